@@ -1,0 +1,46 @@
+// Page ranges, and how they're joined.
+import json { Json }
+
+pub const last_page = 1_000_000
+
+pub type Page = Int where 1 <= it <= last_page
+
+// Both ends are included, so a single page is a range whose ends are equal.
+pub data Range is Json { first: Page, last: Page } where first <= last, "ends before it begins"
+
+pub fn Range.has(self, page: Int) -> Bool { @first <= page <= @last }
+
+pub spec fn covers(ranges: [Range], page: Int) -> Bool {
+  any range in ranges { range.first <= page <= range.last }
+}
+
+// The ranges are in order, with at least one page between each and the next.
+pub spec fn are_apart(ranges: [Range]) -> Bool {
+  every i in 1..ranges.size { ranges[i - 1].last + 1 < ranges[i].first }
+}
+
+// Sorts the ranges, and joins those that overlap or touch, as 3-5 and 6-9 do.
+pub fn join(ranges: [Range]) -> List<Range> {
+  claim every page: Int { covers(result, page) == covers(ranges, page) }
+  claim are_apart(result)
+  claim result.is_empty() == ranges.is_empty()
+
+  sorted = ranges.sorted_by(range => range.first)
+  var joined = List<Range>()
+  for at, range in sorted {
+    invariant every page: Int { covers(joined, page) == covers(sorted[..at], page) }
+    invariant are_apart(joined) and joined.is_empty() == (at == 0)
+    invariant at == 0 or joined[joined.size - 1].first <= sorted[at - 1].first
+
+    if joined.last() is some(previous) and range.first <= previous.last + 1 {
+      joined[joined.size - 1] = Range {
+        first: previous.first,
+        last: max(previous.last, range.last),
+      }
+    } else {
+      joined.push(range)
+    }
+  }
+
+  joined
+}
