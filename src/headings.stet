@@ -1,0 +1,54 @@
+// Headings: when two are the same, and the order that they're listed in.
+import unicode
+
+pub const max_levels = 5
+
+pub type Name = Text
+  where it.size <= 200 and is_readable(it), "must have 1 to 200 bytes, and no control characters"
+
+// A heading as a caller writes it, from the top level down, as in ["cache", "eviction"].
+pub type Path = List<Name> where 1 <= it.size <= max_levels, "must have 1 to 5 levels"
+
+fn is_readable(name: Str) -> Bool {
+  not unicode.trim(name).is_empty()
+    and name.chars.all(c => c.is_space() or unicode.category(c) != :control)
+}
+
+// Two headings are the same if their keys are equal, however they're spelled.
+pub type Key = List<Text>
+
+pub type Heading { pub readonly names: List<Text>, pub readonly key: Key }
+  where 1 <= names.size and names.size == key.size
+
+pub fn Heading.new(path: [Text]) -> Heading {
+  require not path.is_empty()
+
+  names = path.map(name => unicode.words(name).join(" "))
+  Heading { key: names.map(name => unicode.name_key(name)), names }
+}
+
+// Sorting by this puts each heading just ahead of its subheadings. A name's key breaks ties, so
+// that the subheadings of "resume" and "résumé" aren't mixed.
+pub fn order(key: [Text]) -> List<(Text, Text)> { key.map(name => (collated(name), copy name)) }
+
+// Returns a text whose bytes sort as the name should: word by word, without regard to accents, and
+// with symbols first, then numbers by their value, and then letters.
+fn collated(name: Str) -> Text {
+  chars = unicode.nfkd(name).chars.filter(c => unicode.category(c) != :nonspacing_mark)
+  var text = ""
+  for run in chars.chunks_by(c => c.is_digit()) {
+    if run[0].is_digit() {
+      digits = run[(run.find_where(c => c != '0') else run.size)..]
+      text.add("1{digits.size.zero_pad(3)}")
+      for digit in digits { text.push_char(digit) }
+      continue
+    }
+
+    for c in run {
+      text.push(if unicode.is_letter(c) { '2' } else { '0' })
+      text.push_char(c)
+    }
+  }
+
+  text
+}
