@@ -1,13 +1,16 @@
 // Who is calling, and which rows they may reach. A statement takes each table from one of these
 // functions, so a handler can't forget whose rows they are.
 
+import error
 import json { Json }
 import keys
 import sql { Row }
 import server/auth
-import server/http { Staff }
+import server/db { Tx }
+import server/http { SignedIn, Staff }
 import server/row_ids { Id }
 import server/tables
+import server/verbs
 
 // ## Callers
 
@@ -37,6 +40,51 @@ pub fn sign_in(request: http.SignInRequest, admin_token: keys.Key) -> auth.SignI
   })
 }
 
+// The editor of the book in the path, or the author of one of its chapters. Anyone else gets 404.
+pub check Reader { pub book_id: Int, account_id: Int, is_editor: Bool }
+
+// The book's editor, with the book locked. Every write to a book holds that lock, so what a handler
+// has read of the book is still true when it commits.
+pub check Editor { pub reader: Reader }
+
+data InBook { book: Int }
+
+pub Reader is verbs.Caller<Text> {
+  checks = ["on the book"]
+  may_write = false
+  fn admit(take by: SignedIn<Text>, given: InBook, edit tx: Tx) -> Reader {
+    find_reader(edit tx, by, given.book)
+  }
+}
+
+pub Editor is verbs.Caller<Text> {
+  checks = ["on the book", "editor"]
+  fn admit(take by: SignedIn<Text>, given: InBook, edit tx: Tx) -> Editor {
+    reader = lock_book(edit tx, by, given.book)
+    if not reader.is_editor { fail error.forbidden("only the book's editor may do that") }
+    Editor { reader }
+  }
+}
+
+fn account_id_of(user: SignedIn<Text>) -> Int {
+  user.id.to_int() else panic("sign_in gives every caller a number for an id")
+}
+
+data EditedBy is Row { id: Int, editor_id: Int }
+
+fn find_reader(edit tx: Tx, user: SignedIn<Text>, book_id: Int) -> Reader {
+  book = error.found(tx.find<EditedBy>(own_books(user), book_id))
+  account_id = account_id_of(user)
+  Reader { book_id, account_id, is_editor: book.editor_id == account_id }
+}
+
+// The caller is looked up after the wait, since their chapter may have been given away during it.
+fn lock_book(edit tx: Tx, user: SignedIn<Text>, book_id: Int) -> Reader {
+  books = books_of(account_id_of(user))
+  _ = error.found(tx.one<Int>("select id from {books} where id = {book_id} for no key update"))
+  find_reader(edit tx, user, book_id)
+}
+
 // ## Tables
 
 pub type Accounts {}
@@ -55,8 +103,39 @@ pub Books is row_ids.Table {
   fn column() -> row_ids.Column { Books.whole().ids_in("id") }
 }
 
+pub type Chapters {}
+
+Chapters is tables.Shared {
+  name = "chapter"
+  fixed = ["book_id"]
+}
+
+data AccountId is Row { id: Int }
+
+pub fn has_account(edit tx: Tx, id: Int) -> Bool {
+  tx.find<AccountId>(Accounts.whole().any_owner_read<AccountId>("true"), id) is not none
+}
+
 pub fn accounts_for_staff(staff: Staff<Text>) -> sql.Writable<Accounts, sql.Everyone> {
   Accounts.whole().for_staff(staff)
 }
 
 pub fn books_for_staff(_: Staff<Text>) -> sql.Writable<Books, sql.Everyone> { Books.rows() }
+
+fn books_of(account_id: Int) -> sql.Writable<Books, sql.Everyone> {
+  written = Chapters.rows().where("author_id = {account_id}")
+  Books.rows().where_any(["editor_id = {account_id}", "id in (select book_id from {written})"])
+}
+
+// The books that the caller edits, or has a chapter in.
+pub fn own_books(user: SignedIn<Text>) -> sql.Rows<Books> {
+  books_of(account_id_of(user)).read_only()
+}
+
+pub fn Reader.chapters(self) -> sql.Rows<Chapters> {
+  Chapters.rows().where("book_id = {@book_id}").read_only()
+}
+
+pub fn Editor.chapters(self) -> sql.Writable<Chapters, sql.Everyone> {
+  Chapters.rows().restrict_to("book_id = {@reader.book_id}")
+}

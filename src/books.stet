@@ -2,14 +2,20 @@
 import error
 import json { Json }
 import sql { Row }
-import server/db { Tx }
-import server/http { Created, Staff }
+import server/db { Page, Tx }
+import server/http { Created, SignedIn, Staff }
+import server/owned
 import server/row
 import server/row_ids { Id }
 import server/verbs { Verbs }
-import ./access { Books }
+import ./access { Books, Editor, Reader }
 
-pub fn add_routes(edit router: http.Router<Text>) { router.change("POST /books", add_book) }
+pub fn add_routes(edit router: http.Router<Text>) {
+  router.change("POST /books", add_book)
+  router.read("GET /books", list_books)
+  router.change("PUT /books/:book/chapters/:number", set_chapter)
+  router.query("GET /books/:book/chapters", list_chapters)
+}
 
 type Title = Text where 1 <= it.char_count() <= 300
 
@@ -17,11 +23,41 @@ data NewBook is Json { title: Title, editor_id: Int }
 data Book is Json, Row { id: Id<Books>, title: Text, editor_id: Int }
 
 fn add_book(staff: Staff<Text>, edit tx: Tx, new: NewBook) -> Created<Book> {
-  editor =
-    tx.one<Int>("select id from {access.accounts_for_staff(staff)} where id = {new.editor_id}")
-  editor_id = error.check_field("editor_id", editor, "isn't an account")
+  check_account(edit tx, "editor_id", new.editor_id)
   Created(row.required(tx.execute_one<Book>("""
-    insert into {access.books_for_staff(staff)} (title, editor_id) values ({new.title}, {editor_id})
-    returning *
+    insert into {access.books_for_staff(staff)} (title, editor_id)
+    values ({new.title}, {new.editor_id}) returning *
     """)))
+}
+
+fn list_books(user: SignedIn<Text>, paging: owned.Wanted<100>) -> Page<Book> {
+  db.page<Book>(access.own_books(user), "id", paging.page())
+}
+
+// A preface can be chapter 0.
+pub type ChapterNumber = Int where 0 <= it <= 999
+
+data NewChapter is Json { title: Title, author_id: Int }
+data Chapter is Json, Row { number: Int, title: Text, author_id: Int }
+data Contents is Json { chapters: List<Chapter> }
+
+// Adds the chapter, or changes its title or its author.
+fn set_chapter(editor: Editor, edit tx: Tx, number: ChapterNumber, new: NewChapter) {
+  check_account(edit tx, "author_id", new.author_id)
+  tx.execute("""
+    insert into {editor.chapters()} (book_id, number, title, author_id)
+    values ({editor.reader.book_id}, {number}, {new.title}, {new.author_id})
+    on conflict (book_id, number)
+    do update set title = excluded.title, author_id = excluded.author_id
+    """)
+}
+
+fn list_chapters(reader: Reader, edit tx: Tx) -> Contents {
+  Contents { chapters: tx.all<Chapter>("select * from {reader.chapters()} order by number") }
+}
+
+fn check_account(edit tx: Tx, field: Str, id: Int) {
+  if not access.has_account(edit tx, id) {
+    fail error.with_field(error.bad_request("there's no such account"), field)
+  }
 }

@@ -33,5 +33,17 @@ pub Migrations is db.Schema {
         create index book_by_editor on book (editor_id, id)
         """,
     ),
+    db.step(
+      "create_chapter",
+      """
+        create table chapter (
+          book_id bigint not null references book,
+          number integer not null,
+          title text not null,
+          author_id bigint not null references account,
+          primary key (book_id, number));
+        create index chapter_by_author on chapter (author_id, book_id)
+        """,
+    ),
   ]
 }

@@ -35,6 +35,25 @@ fn new_book(title: Str, editor_id: Int) -> Text {
   json.object().text("title", title).int("editor_id", editor_id).finish()
 }
 
+// A book that eve edits, where ann writes chapter 1 and bo writes chapter 2.
+data Team { book: Text, eve: Person, ann: Person, bo: Person }
+
+fn new_team(name: Str = "Systems") -> Team {
+  (eve, ann, bo) = (add_person("eve {name}"), add_person("ann {name}"), add_person("bo {name}"))
+  book = "/books/{admin().post("/books", new_book(name, eve.id)).int_at("id")}"
+  team = Team { book, eve, ann, bo }
+  expect team.assign(1, team.ann.id).status() == 204 and team.assign(2, team.bo.id).status() == 204
+  team
+}
+
+fn new_chapter(number: Int, author_id: Int) -> Text {
+  json.object().text("title", "Chapter {number}").int("author_id", author_id).finish()
+}
+
+fn Team.assign(self, number: Int, author_id: Int) -> Reply {
+  @eve.client.put("{@book}/chapters/{number}", new_chapter(number, author_id))
+}
+
 test "only staff hand out tokens, and a new token ends the last one" {
   with_server(() => {
     ann = add_person("ann")
@@ -52,5 +71,29 @@ test "only staff start a book, and its editor has to have an account" {
     expect admin().post("/books", new_book("Systems", 99)).status() == 400
     expect admin().post("/books", new_book("", eve.id)).status() == 400
     expect admin().post("/books", new_book("Systems", eve.id)).text_at("title") == "Systems"
+  })
+}
+
+test "only the editor assigns chapters, and only to an account" {
+  with_server(() => {
+    team = new_team()
+    mine = new_chapter(2, team.ann.id)
+    expect team.ann.client.put("{team.book}/chapters/2", mine).status() == 403
+    expect add_person("cy").client.put("{team.book}/chapters/2", mine).status() == 404
+    expect team.assign(3, 99).text_at("field") == "author_id"
+    expect team.assign(1000, team.ann.id).status() == 404
+    expect team.ann.client.get("{team.book}/chapters").int_at("chapters.1.author_id") == team.bo.id
+  })
+}
+
+test "an author sees a book for as long as they have a chapter in it" {
+  with_server(() => {
+    team = new_team()
+    _ = new_team("Networks")
+    expect team.bo.client.get("/books").int_at("items.size") == 1
+    expect team.assign(2, team.ann.id).status() == 204
+    expect team.bo.client.get("/books").int_at("items.size") == 0
+    expect team.bo.client.get("{team.book}/chapters").status() == 404
+    expect team.eve.client.get("{team.book}/chapters").int_at("chapters.size") == 2
   })
 }
