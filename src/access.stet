@@ -8,6 +8,7 @@ import sql { Row }
 import server/auth
 import server/db { Tx }
 import server/http { SignedIn, Staff }
+import server/owned
 import server/row_ids { Id }
 import server/tables
 import server/verbs
@@ -47,7 +48,11 @@ pub check Reader { pub book_id: Int, account_id: Int, is_editor: Bool }
 // has read of the book is still true when it commits.
 pub check Editor { pub reader: Reader }
 
+// The author of the chapter in the path, or the editor acting for them. The book is locked too.
+pub check Author { pub reader: Reader, pub chapter: Int }
+
 data InBook { book: Int }
+data InChapter { book: Int, number: Int }
 
 pub Reader is verbs.Caller<Text> {
   checks = ["on the book"]
@@ -66,6 +71,23 @@ pub Editor is verbs.Caller<Text> {
   }
 }
 
+pub Author is verbs.Caller<Text> {
+  checks = ["on the book", "the chapter's author or editor"]
+  fn admit(take by: SignedIn<Text>, given: InChapter, edit tx: Tx) -> Author {
+    reader = lock_book(edit tx, by, given.book)
+    reader.check_own_chapter(edit tx, given.number)
+    Author { reader, chapter: given.number }
+  }
+}
+
+pub fn Reader.check_own_chapter(self, edit tx: Tx, number: Int) {
+  author_id =
+    error.found(tx.one<Int>("select author_id from {@chapters()} where number = {number}"))
+  if not @is_editor and author_id != @account_id {
+    fail error.forbidden("that's another author's chapter")
+  }
+}
+
 fn account_id_of(user: SignedIn<Text>) -> Int {
   user.id.to_int() else panic("sign_in gives every caller a number for an id")
 }
@@ -78,10 +100,15 @@ fn find_reader(edit tx: Tx, user: SignedIn<Text>, book_id: Int) -> Reader {
   Reader { book_id, account_id, is_editor: book.editor_id == account_id }
 }
 
-// The caller is looked up after the wait, since their chapter may have been given away during it.
+type LockedBook {}
+LockedBook is auth.TenantKind { name = "book" }
+
+// A stranger is refused before they can take the lock. The caller is looked up again after the
+// wait, since their chapter may have been given away during it. This can't lock the book's row,
+// because a caller is also admitted ahead of a large body, in a transaction that only reads.
 fn lock_book(edit tx: Tx, user: SignedIn<Text>, book_id: Int) -> Reader {
-  books = books_of(account_id_of(user))
-  _ = error.found(tx.one<Int>("select id from {books} where id = {book_id} for no key update"))
+  reader = find_reader(edit tx, user, book_id)
+  tx.lock(owned.any_tenant<LockedBook>("{reader.book_id}"))
   find_reader(edit tx, user, book_id)
 }
 
@@ -110,6 +137,13 @@ Chapters is tables.Shared {
   fixed = ["book_id"]
 }
 
+pub type Terms {}
+
+Terms is tables.Shared {
+  name = "term"
+  fixed = ["book_id"]
+}
+
 data AccountId is Row { id: Int }
 
 pub fn has_account(edit tx: Tx, id: Int) -> Bool {
@@ -122,14 +156,11 @@ pub fn accounts_for_staff(staff: Staff<Text>) -> sql.Writable<Accounts, sql.Ever
 
 pub fn books_for_staff(_: Staff<Text>) -> sql.Writable<Books, sql.Everyone> { Books.rows() }
 
-fn books_of(account_id: Int) -> sql.Writable<Books, sql.Everyone> {
-  written = Chapters.rows().where("author_id = {account_id}")
-  Books.rows().where_any(["editor_id = {account_id}", "id in (select book_id from {written})"])
-}
-
 // The books that the caller edits, or has a chapter in.
 pub fn own_books(user: SignedIn<Text>) -> sql.Rows<Books> {
-  books_of(account_id_of(user)).read_only()
+  me = account_id_of(user)
+  written = Chapters.rows().where("author_id = {me}")
+  Books.rows().where_any(["editor_id = {me}", "id in (select book_id from {written})"]).read_only()
 }
 
 pub fn Reader.chapters(self) -> sql.Rows<Chapters> {
@@ -138,4 +169,12 @@ pub fn Reader.chapters(self) -> sql.Rows<Chapters> {
 
 pub fn Editor.chapters(self) -> sql.Writable<Chapters, sql.Everyone> {
   Chapters.rows().restrict_to("book_id = {@reader.book_id}")
+}
+
+pub fn Reader.terms(self) -> sql.Rows<Terms> {
+  Terms.rows().where("book_id = {@book_id}").read_only()
+}
+
+pub fn Author.terms(self) -> sql.Writable<Terms, sql.Everyone> {
+  Terms.rows().restrict_to("book_id = {@reader.book_id} and chapter = {@chapter}")
 }

@@ -45,5 +45,26 @@ pub Migrations is db.Schema {
         create index chapter_by_author on chapter (author_id, book_id)
         """,
     ),
+    db.step(
+      "create_term",
+      """
+        create table term (
+          book_id bigint not null,
+          chapter integer not null,
+          position integer not null,
+          heading text[] not null,
+          first_page integer,
+          last_page integer,
+          is_main boolean not null,
+          see text[],
+          see_also text[],
+          primary key (book_id, chapter, position),
+          foreign key (book_id, chapter) references chapter,
+          constraint one_kind check (num_nonnulls(first_page, see, see_also) = 1),
+          constraint whole_range check ((first_page is null) = (last_page is null)),
+          constraint pages_in_order check (1 <= first_page and first_page <= last_page),
+          constraint main_has_pages check (first_page is not null or not is_main))
+        """,
+    ),
   ]
 }

@@ -6,6 +6,7 @@ import server/scenarios {
   Reply, TestClient, anonymous, as_user, becomes_true, day, kill, start, wait,
 }
 import server/test_db
+import ./notation
 
 with scenarios
 
@@ -54,6 +55,14 @@ fn Team.assign(self, number: Int, author_id: Int) -> Reply {
   @eve.client.put("{@book}/chapters/{number}", new_chapter(number, author_id))
 }
 
+fn terms_body(lines: [Str]) -> Text {
+  json.object().put("terms", lines.map(line => notation.mark(line))).finish()
+}
+
+fn Team.submit(self, author: Person, chapter: Int, lines: [Str]) -> Reply {
+  author.client.put("{@book}/chapters/{chapter}/terms", terms_body(lines))
+}
+
 test "only staff hand out tokens, and a new token ends the last one" {
   with_server(() => {
     ann = add_person("ann")
@@ -95,5 +104,49 @@ test "an author sees a book for as long as they have a chapter in it" {
     expect team.bo.client.get("/books").int_at("items.size") == 0
     expect team.bo.client.get("{team.book}/chapters").status() == 404
     expect team.eve.client.get("{team.book}/chapters").int_at("chapters.size") == 2
+  })
+}
+
+test "an author's terms replace their last ones, and outlast a restart" {
+  with_server(() => {
+    team = new_team()
+    lines = ["cache 3-5*", "cache/NULL,\{\"x\"} 7", "buffer see cache", "cache also memory/paging"]
+    expect team.submit(team.ann, 1, ["draft 1"]).status() == 204
+    expect team.submit(team.ann, 1, lines).status() == 204
+
+    kill()
+    start([])
+    expect team.ann.client.get("{team.book}/chapters/1/terms").body == terms_body(lines)
+  })
+}
+
+test "only a chapter's author or the editor sends or reads its terms" {
+  with_server(() => {
+    team = new_team()
+    expect team.submit(team.bo, 1, ["cache 1"]).status() == 403
+    expect team.bo.client.get("{team.book}/chapters/1/terms").status() == 403
+    expect team.submit(team.eve, 1, ["cache 1"]).status() == 204
+    expect team.submit(team.eve, 3, ["cache 1"]).status() == 404
+  })
+}
+
+test "a list with a bad term is refused whole" {
+  with_server(() => {
+    team = new_team()
+    path = "{team.book}/chapters/1/terms"
+    for bad in [
+      `{"heading":["a"]}`,
+      `{"heading":[],"see":["b"]}`,
+      `{"heading":[" "],"see":["b"]}`,
+      `{"heading":["a","b","c","d","e","f"],"see":["b"]}`,
+      `{"heading":["a"],"see":["b"],"see_also":["c"]}`,
+      `{"heading":["a"],"see":["b"],"is_main":true}`,
+      `{"heading":["a"],"pages":{"first":2,"last":1}}`,
+    ] {
+      body = `{"terms":[{"heading":["a"],"see":["b"]},` + bad + "]}"
+      expect team.ann.client.put(path, body).status() == 400
+    }
+
+    expect team.ann.client.get(path).int_at("terms.size") == 0
   })
 }

@@ -1,0 +1,43 @@
+// The routes for a chapter's author.
+import error
+import json { Json }
+import server/db { Tx }
+import server/http
+import server/verbs { Verbs }
+import ./access { Author, Reader }
+import ./books { ChapterNumber }
+import ./stored
+import ./terms { Mark, Term }
+
+const max_chapter_terms = 2_000
+const max_book_terms = 20_000
+
+pub fn add_routes(edit router: http.Router<Text>) {
+  router.with(http.Options { max_body: 5 << 20 }, group => {
+    group.change("PUT /books/:book/chapters/:number/terms", set_terms)
+  })
+
+  router.query("GET /books/:book/chapters/:number/terms", list_terms)
+}
+
+type Marks = List<Mark> where it.size <= max_chapter_terms, "can't have more than 2000 terms"
+data ChapterTerms is Json { terms: Marks }
+
+// Replaces all of the chapter's terms.
+fn set_terms(author: Author, edit tx: Tx, sent: ChapterTerms) {
+  others = stored.load_terms(edit tx, author.reader.terms().where("chapter <> {author.chapter}"))
+  if others.size + sent.terms.size > max_book_terms {
+    fail error.conflict("a book can't have more than {max_book_terms} terms", code: "book_full")
+  }
+
+  var terms = List<Term>()
+  for position, mark in sent.terms { terms.push(Term(author.chapter, position, mark)) }
+  stored.replace_chapter(edit tx, author, terms)
+}
+
+// Returns the terms as they were sent, whatever has become of them.
+fn list_terms(reader: Reader, edit tx: Tx, number: ChapterNumber) -> ChapterTerms {
+  reader.check_own_chapter(edit tx, number)
+  terms = stored.load_terms(edit tx, reader.terms().where("chapter = {number}"))
+  ChapterTerms { terms: terms.map(term => term.mark) }
+}

@@ -1,0 +1,36 @@
+// The terms that authors mark in their chapters.
+import json { Json }
+import ./headings { Heading, Path }
+import ./pages { Range }
+
+// A term as its author wrote it. `is_main` marks its pages as a main discussion.
+pub data Mark is Json {
+  heading: Path,
+  pages: Range? = none,
+  is_main: Bool = false,
+  see: Path? = none,
+  see_also: Path? = none,
+}
+  where is_one_kind(pages is not none, is_main, see is not none, see_also is not none),
+    "needs just one of pages, see and see_also, and only pages can be main"
+
+table is_one_kind(has_pages: Bool, is_main: Bool, has_see: Bool, has_see_also: Bool) -> Bool {
+  true  | _     | false | false => true
+  false | false | true  | false => true
+  false | false | false | true  => true
+  _     | _     | _     | _     => false
+}
+
+// A mark, and where it stands in the index. `position` is its place in its chapter's list.
+pub data Term {
+  chapter: Int,
+  position: Int,
+  mark: Mark,
+  heading: Heading,
+  target: Heading?,  // what it refers to, if it's a cross-reference
+}
+
+pub fn Term.new(chapter: Int, position: Int, mark: Mark) -> Term {
+  target = mark.see.map(path => Heading(path)) else mark.see_also.map(path => Heading(path))
+  Term { chapter, position, mark, heading: Heading(mark.heading), target }
+}
