@@ -13,11 +13,13 @@ import ./accounts
 import ./authoring
 import ./books
 import ./database
+import ./editing
 
 fn add_routes(edit router: http.Router<Text>) {
   accounts.add_routes(edit router)
   books.add_routes(edit router)
   authoring.add_routes(edit router)
+  editing.add_routes(edit router)
   router.health("/healthz", () => true)
 }
 

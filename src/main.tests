@@ -6,6 +6,7 @@ import server/scenarios {
   Reply, TestClient, anonymous, as_user, becomes_true, day, kill, start, wait,
 }
 import server/test_db
+import ./index { Entry }
 import ./notation
 
 with scenarios
@@ -61,6 +62,10 @@ fn terms_body(lines: [Str]) -> Text {
 
 fn Team.submit(self, author: Person, chapter: Int, lines: [Str]) -> Reply {
   author.client.put("{@book}/chapters/{chapter}/terms", terms_body(lines))
+}
+
+fn Team.index(self) -> List<Text> {
+  notation.lines(json.decode<List<Entry>>(@eve.client.get("{@book}/index").json_at("entries")))
 }
 
 test "only staff hand out tokens, and a new token ends the last one" {
@@ -148,5 +153,18 @@ test "a list with a bad term is refused whole" {
     }
 
     expect team.ann.client.get(path).int_at("terms.size") == 0
+  })
+}
+
+test "the index combines the chapters of one book" {
+  with_server(() => {
+    (team, other) = (new_team(), new_team("Networks"))
+    _ = other.submit(other.ann, 1, ["cache 1-99"])
+    _ = team.submit(team.bo, 2, ["cache 21-22*", "bus 30"])
+    _ = team.submit(team.ann, 1, ["Cache 18-20"])
+    expect team.index() == ["bus 30", "Cache 18-22 21-22*"]
+    expect team.ann.client.get("{team.book}/index").json_at("entries.0")
+      == `{"heading":["bus"],"pages":[{"first":30,"last":30}],"main_pages":[]}`
+    expect other.ann.client.get("{team.book}/index").status() == 404
   })
 }

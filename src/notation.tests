@@ -1,9 +1,10 @@
-// A short way for tests to write terms, with a slash between a heading's levels:
+// A short way for tests to write terms and entries, with a slash between a heading's levels:
 //     cache 3      cache/eviction 3-5*      buffer see cache      cache also memory/paging
 // A star marks a main discussion.
 import ./headings { Path }
+import ./index { Entry }
 import ./pages { Range }
-import ./terms { Mark }
+import ./terms { Mark, Term }
 
 pub fn path(text: Str) -> Path { text.split('/').map(name => copy name) }
 
@@ -25,4 +26,28 @@ pub fn mark(line: Str) -> Mark {
     }
     else => panic("that isn't a term")
   }
+}
+
+// Returns the terms of chapters 1, 2 and so on.
+pub fn chapters(book: [[Str]]) -> List<Term> {
+  var terms = List<Term>()
+  for at, chapter in book {
+    for position, line in chapter { terms.push(Term(at + 1, position, mark(line))) }
+  }
+
+  terms
+}
+
+pub fn span(range: Range) -> Text {
+  if range.first == range.last { "{range.first}" } else { "{range.first}-{range.last}" }
+}
+
+// An entry lists all of its pages, and then the main ones again.
+pub fn lines(entries: [Entry]) -> List<Text> {
+  entries.map(entry => {
+    var line = entry.heading.join("/")
+    for pages in entry.pages { line.add(" {span(pages)}") }
+    for pages in entry.main_pages { line.add(" {span(pages)}*") }
+    line
+  })
 }
