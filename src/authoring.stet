@@ -1,16 +1,15 @@
 // The routes for a chapter's author.
-import error
 import json { Json }
 import server/db { Tx }
 import server/http
 import server/verbs { Verbs }
 import ./access { Author, Reader }
 import ./books { ChapterNumber }
+import ./quotas
 import ./stored
 import ./terms { Mark, Term }
 
 const max_chapter_terms = 2_000
-const max_book_terms = 20_000
 
 pub fn add_routes(edit router: http.Router<Text>) {
   router.with(http.Options { max_body: 5 << 20 }, group => {
@@ -26,12 +25,9 @@ data ChapterTerms is Json { terms: Marks }
 // Replaces all of the chapter's terms.
 fn set_terms(author: Author, edit tx: Tx, sent: ChapterTerms) {
   others = stored.load_terms(edit tx, author.reader.terms().where("chapter <> {author.chapter}"))
-  if others.size + sent.terms.size > max_book_terms {
-    fail error.conflict("a book can't have more than {max_book_terms} terms", code: "book_full")
-  }
-
   var terms = List<Term>()
   for position, mark in sent.terms { terms.push(Term(author.chapter, position, mark)) }
+  quotas.check_terms(others + terms)
   stored.replace_chapter(edit tx, author, terms)
 }
 

@@ -4,7 +4,8 @@ import server/db { Tx }
 import server/http
 import server/verbs { Verbs }
 import ./access { Reader }
-import ./index { Entry, Index }
+import ./index { Entry }
+import ./quotas
 import ./stored
 
 pub fn add_routes(edit router: http.Router<Text>) {
@@ -14,5 +15,5 @@ pub fn add_routes(edit router: http.Router<Text>) {
 data Listing is Json { entries: List<Entry> }
 
 fn show_index(reader: Reader, edit tx: Tx) -> Listing {
-  Listing { entries: Index(stored.load_terms(edit tx, reader.terms())).entries() }
+  Listing { entries: quotas.index_of(stored.load_terms(edit tx, reader.terms())).entries() }
 }

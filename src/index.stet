@@ -2,26 +2,34 @@
 import json { Json }
 import ./headings { Key }
 import ./pages { Range }
+import ./references { Network }
 import ./terms { Term }
 
-// `pages` has all of the heading's pages, and `main_pages` has those that are main discussions.
-pub data Entry is Json { heading: List<Text>, pages: List<Range>, main_pages: List<Range> }
+pub data Entry is Json {
+  heading: List<Text>,
+  pages: List<Range>,       // all of them
+  main_pages: List<Range>,  // those that are main discussions
+  see: List<List<Text>>,
+  see_also: List<List<Text>>,
+}
 
 pub type Index {
   pages: Map<Key, List<Range>>,
   main_pages: Map<Key, List<Range>>,
-  listed: Set<Key>,
+  network: Network,
+  references: Map<Key, Set<Key>>,
   spellings: Map<Key, List<Text>>,
 }
 
 pub fn Index.new(terms: [Term]) -> Index {
-  pages = gather_pages(terms, only_main: false)
-  var listed = Set<Key>()
-  for key, _ in pages {
-    for depth in 1..=key.size { listed.put(copy key[..depth]) }
+  network = Network(terms)
+  Index {
+    pages: gather_pages(terms, only_main: false),
+    main_pages: gather_pages(terms, only_main: true),
+    references: gather_references(terms, network),
+    network,
+    spellings: spell(terms),
   }
-
-  Index { pages, main_pages: gather_pages(terms, only_main: true), listed, spellings: spell(terms) }
 }
 
 fn gather_pages(terms: [Term], only_main: Bool) -> Map<Key, List<Range>> {
@@ -33,6 +41,17 @@ fn gather_pages(terms: [Term], only_main: Bool) -> Map<Key, List<Range>> {
   }
 
   for _, edit ranges in gathered { ranges = pages.join(ranges) }
+  gathered
+}
+
+fn gather_references(terms: [Term], network: Network) -> Map<Key, Set<Key>> {
+  var gathered = Map<Key, Set<Key>>()
+  for term in terms {
+    for target in network.targets_of(term) {
+      gathered.get_or_insert(term.heading.key, Set()).add(target)
+    }
+  }
+
   gathered
 }
 
@@ -51,13 +70,25 @@ fn spell(terms: [Term]) -> Map<Key, List<Text>> {
 
 // Returns the entries in order, with each heading just ahead of its subheadings.
 pub fn Index.entries(self) -> List<Entry> {
-  @listed.keys().sorted_by(key => headings.order(key)).map(key => @entry(key))
+  in_order(@network.listed.keys()).map(key => @entry(key))
 }
 
+fn in_order(keys: [Key]) -> List<Key> { keys.sorted_by(key => headings.order(key)) }
+
+// "See" says that there's nothing here, so the heading decides which words a reference gets, and
+// not its author.
 fn Index.entry(self, key: Key) -> Entry {
+  targets = @spelled(@references.get(key).map(keys => keys.keys()) else [])
+  has_content = @network.destinations.has(key)
   Entry {
     heading: @spellings[key],
     pages: @pages.get(key) else [],
     main_pages: @main_pages.get(key) else [],
+    see: if has_content { [] } else { targets },
+    see_also: if has_content { targets } else { [] },
   }
+}
+
+fn Index.spelled(self, keys: [Key]) -> List<List<Text>> {
+  in_order(keys).map(key => @spellings[key])
 }

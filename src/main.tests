@@ -164,7 +164,20 @@ test "the index combines the chapters of one book" {
     _ = team.submit(team.ann, 1, ["Cache 18-20"])
     expect team.index() == ["bus 30", "Cache 18-22 21-22*"]
     expect team.ann.client.get("{team.book}/index").json_at("entries.0")
-      == `{"heading":["bus"],"pages":[{"first":30,"last":30}],"main_pages":[]}`
+      == `{"heading":["bus"],"pages":[{"first":30,"last":30}],"main_pages":[],"see":[],"see_also":[]}`
     expect other.ann.client.get("{team.book}/index").status() == 404
+  })
+}
+
+test "terms are refused if redirecting them would make too many references" {
+  with_server(() => {
+    team = new_team()
+    hub = List.filled_by(250, i => "hub see t{i}") + List.filled_by(250, i => "t{i} 1")
+    expect team.submit(team.ann, 1, hub.map(line => line[..])).status() == 204
+
+    spokes = List.filled_by(200, i => "s{i} see hub")
+    expect team.submit(team.bo, 2, spokes.map(line => line[..])).text_at("code")
+      == "too_many_references"
+    expect team.index().size == 251
   })
 }

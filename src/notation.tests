@@ -48,6 +48,8 @@ pub fn lines(entries: [Entry]) -> List<Text> {
     var line = entry.heading.join("/")
     for pages in entry.pages { line.add(" {span(pages)}") }
     for pages in entry.main_pages { line.add(" {span(pages)}*") }
+    for target in entry.see { line.add(" see {target.join("/")}") }
+    for target in entry.see_also { line.add(" also {target.join("/")}") }
     line
   })
 }

@@ -1,0 +1,28 @@
+// How large a book may grow. Every write checks the book that it would leave, so a stored book
+// always has an index.
+import error
+import ./index { Index }
+import ./references { Network, TooManyReferences, max_references }
+import ./terms { Term }
+
+const max_book_terms = 20_000
+
+pub fn check_terms(terms: [Term]) {
+  if terms.size > max_book_terms {
+    fail error.conflict(
+      "a book can't have more than {max_book_terms} terms",
+      code: "too_many_terms",
+    )
+  }
+
+  _ = Network(terms) catch TooManyReferences(_) {
+    fail error.conflict(
+      "the index would have more than {max_references} cross-references",
+      code: "too_many_references",
+    )
+  }
+}
+
+pub fn index_of(stored_terms: [Term]) -> Index {
+  Index(stored_terms) catch TooManyReferences(_) { panic("stored terms have passed check_terms") }
+}
