@@ -27,6 +27,18 @@ pub fn Heading.new(path: [Text]) -> Heading {
   Heading { key: names.map(name => unicode.name_key(name)), names }
 }
 
+// Whether this is `other`, or is beneath it.
+pub fn Heading.is_within(self, other: Heading) -> Bool { @key.starts_with(other.key) }
+
+// Returns this heading with `to` in place of `from`, or none if that has too many levels.
+pub fn Heading.rebased(self, from: Heading, to: Heading) -> Heading? {
+  require @is_within(from)
+
+  depth = from.key.size
+  if to.key.size + @key.size - depth > max_levels { return none }
+  Heading { names: to.names + @names[depth..], key: to.key + @key[depth..] }
+}
+
 // Sorting by this puts each heading just ahead of its subheadings. A name's key breaks ties, so
 // that the subheadings of "resume" and "résumé" aren't mixed.
 pub fn order(key: [Text]) -> List<(Text, Text)> { key.map(name => (collated(name), copy name)) }

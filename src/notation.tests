@@ -1,6 +1,7 @@
 // A short way for tests to write terms and entries, with a slash between a heading's levels:
 //     cache 3      cache/eviction 3-5*      buffer see cache      cache also memory/paging
 // A star marks a main discussion.
+import ./edits { Edit, Merge, Move }
 import ./headings { Path }
 import ./index { Entry }
 import ./pages { Range }
@@ -26,6 +27,15 @@ pub fn mark(line: Str) -> Mark {
     }
     else => panic("that isn't a term")
   }
+}
+
+pub fn merge(heading: Str, into: Str) -> Edit {
+  :merge(Merge { heading: path(heading), into: path(into) })
+}
+
+// An empty `under` is the top level.
+pub fn move(heading: Str, under: Str) -> Edit {
+  :move(Move { heading: path(heading), under: if under.is_empty() { [] } else { path(under) } })
 }
 
 // Returns the terms of chapters 1, 2 and so on.

@@ -28,9 +28,16 @@ pub data Term {
   mark: Mark,
   heading: Heading,
   target: Heading?,  // what it refers to, if it's a cross-reference
+  was_merged: Bool = false,
+  was_moved: Bool = false,
 }
 
 pub fn Term.new(chapter: Int, position: Int, mark: Mark) -> Term {
   target = mark.see.map(path => Heading(path)) else mark.see_also.map(path => Heading(path))
   Term { chapter, position, mark, heading: Heading(mark.heading), target }
+}
+
+// Whether the term, or what it refers to, is at this heading or beneath it.
+pub fn Term.mentions(self, heading: Heading) -> Bool {
+  @heading.is_within(heading) or (@target is some(target) and target.is_within(heading))
 }
