@@ -144,6 +144,13 @@ Terms is tables.Shared {
   fixed = ["book_id"]
 }
 
+pub type Edits {}
+
+Edits is tables.Shared {
+  name = "edit"
+  fixed = ["book_id"]
+}
+
 data AccountId is Row { id: Int }
 
 pub fn has_account(edit tx: Tx, id: Int) -> Bool {
@@ -177,4 +184,16 @@ pub fn Reader.terms(self) -> sql.Rows<Terms> {
 
 pub fn Author.terms(self) -> sql.Writable<Terms, sql.Everyone> {
   Terms.rows().restrict_to("book_id = {@reader.book_id} and chapter = {@chapter}")
+}
+
+pub fn Editor.terms(self) -> sql.Writable<Terms, sql.Everyone> {
+  Terms.rows().restrict_to("book_id = {@reader.book_id}")
+}
+
+pub fn Reader.edits(self) -> sql.Rows<Edits> {
+  Edits.rows().where("book_id = {@book_id}").read_only()
+}
+
+pub fn Editor.edits(self) -> sql.Writable<Edits, sql.Everyone> {
+  Edits.rows().restrict_to("book_id = {@reader.book_id}")
 }

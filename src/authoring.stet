@@ -24,9 +24,12 @@ data ChapterTerms is Json { terms: Marks }
 
 // Replaces all of the chapter's terms.
 fn set_terms(author: Author, edit tx: Tx, sent: ChapterTerms) {
-  others = stored.load_terms(edit tx, author.reader.terms().where("chapter <> {author.chapter}"))
+  changes = stored.load_edits(edit tx, author.reader).map(saved => saved.details.change())
   var terms = List<Term>()
   for position, mark in sent.terms { terms.push(Term(author.chapter, position, mark)) }
+  quotas.apply_within_depth(changes, edit terms)
+
+  others = stored.load_terms(edit tx, author.reader.terms().where("chapter <> {author.chapter}"))
   quotas.check_terms(others + terms)
   stored.replace_chapter(edit tx, author, terms)
 }

@@ -66,5 +66,24 @@ pub Migrations is db.Schema {
           constraint main_has_pages check (first_page is not null or not is_main))
         """,
     ),
+    db.step(
+      "create_edit",
+      """
+        create table edit (
+          id bigserial primary key,
+          book_id bigint not null references book,
+          details jsonb not null);
+        create index edit_by_book on edit (book_id, id);
+        alter table term
+          add placed_heading text[],
+          add placed_target text[],
+          add was_merged boolean not null default false,
+          add was_moved boolean not null default false;
+        update term set placed_heading = heading, placed_target = coalesce(see, see_also);
+        alter table term
+          alter placed_heading set not null,
+          add constraint target_or_pages check ((placed_target is null) <> (first_page is null))
+        """,
+    ),
   ]
 }

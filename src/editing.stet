@@ -1,19 +1,55 @@
-// The routes for a book's whole index.
+// The routes that show a book's index, and that edit it.
+import error
 import json { Json }
 import server/db { Tx }
-import server/http
+import server/http { Created }
+import server/row
 import server/verbs { Verbs }
-import ./access { Reader }
+import ./access { Editor, Reader }
+import ./edits { Edit, Refusal }
 import ./index { Entry }
 import ./quotas
-import ./stored
+import ./spellings { Spellings }
+import ./stored { SavedEdit }
 
 pub fn add_routes(edit router: http.Router<Text>) {
   router.query("GET /books/:book/index", show_index)
+  router.change("POST /books/:book/edits", add_edit)
+  router.query("GET /books/:book/edits", list_edits)
 }
 
 data Listing is Json { entries: List<Entry> }
 
 fn show_index(reader: Reader, edit tx: Tx) -> Listing {
   Listing { entries: quotas.index_of(stored.load_terms(edit tx, reader.terms())).entries() }
+}
+
+data Added is Json { id: Int }
+
+fn add_edit(editor: Editor, edit tx: Tx, sent: Edit) -> Created<Added> {
+  quotas.check_edit_count(row.required(tx.one<Int>("select count(*) from {editor.edits()}")) + 1)
+  before = stored.load_terms(edit tx, editor.reader.terms())
+  details = sent.spelled_by(Spellings(before))
+  change = details.change()
+  if change.refusal(before) is some(refusal) { fail error_for(refusal) }
+
+  var after = copy before
+  quotas.apply_within_depth([change], edit after)
+  quotas.check_terms(after)
+  stored.save_placements(edit tx, editor, before, after)
+  Created(Added { id: stored.add_edit(edit tx, editor, details) })
+}
+
+fn error_for(refusal: Refusal) -> error.Error {
+  match refusal {
+    :no_such_heading => error.conflict("no term names that heading", code: "no_such_heading")
+    :beneath_itself => error.conflict("a heading can't go beneath itself", code: "beneath_itself")
+    :already_there => error.conflict("the heading is already there", code: "already_there")
+  }
+}
+
+data History is Json { edits: List<SavedEdit> }
+
+fn list_edits(reader: Reader, edit tx: Tx) -> History {
+  History { edits: stored.load_edits(edit tx, reader) }
 }

@@ -1,6 +1,7 @@
 // What the editor does to the index, and what that does to each term.
 import json { Json }
 import ./headings { Heading, Name, Path, max_levels }
+import ./spellings { Spellings }
 import ./terms { Term }
 
 // An edit as it's sent and stored.
@@ -16,6 +17,23 @@ pub data Merge { heading: Path, into: Path }
 // An empty `under` is the top level.
 pub data Move { heading: Path, under: Parent }
 pub type Parent = List<Name> where it.size < max_levels, "can't have more than 4 levels"
+
+// Returns the edit with its headings spelled as the index has them, so that the way the editor
+// typed one doesn't change it. Merging a heading into itself is how to change its capitals.
+pub fn Edit.spelled_by(self, spellings: Spellings) -> Edit {
+  match self {
+    :merge(merge) => {
+      (from, to) = (Heading(merge.heading), Heading(merge.into))
+      var into = spellings.adopted_by(to)
+      if from.key == to.key { into[into.size - 1] = merge.into[merge.into.size - 1] }
+      :merge(Merge { heading: spellings.adopted_by(from), into })
+    }
+    :move(move) => :move(Move {
+      heading: spellings.adopted_by(Heading(move.heading)),
+      under: if move.under.is_empty() { [] } else { spellings.adopted_by(Heading(move.under)) },
+    })
+  }
+}
 
 // An edit with its headings ready to be compared.
 pub type Change = merge(from: Heading, to: Heading) | move(from: Heading, to: Heading)
@@ -39,8 +57,6 @@ pub fn Change.refusal(self, terms: [Term]) -> Refusal? {
       if not terms.any(term => term.mentions(from)) { return :no_such_heading }
       if not to.is_within(from) { return none }
       if to.key != from.key { return :beneath_itself }
-
-      // Merging a heading into itself is how to change its capitals.
       if self is :merge(_, _) and to.names != from.names { none } else { :already_there }
     }
   }

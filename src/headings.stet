@@ -27,6 +27,11 @@ pub fn Heading.new(path: [Text]) -> Heading {
   Heading { key: names.map(name => unicode.name_key(name)), names }
 }
 
+// For names that came from a Path, and so are known to be valid.
+pub fn path_of(names: [Text]) -> Path {
+  names.map(name => Name.of(name) else panic("a heading's names were checked as they came in"))
+}
+
 // Whether this is `other`, or is beneath it.
 pub fn Heading.is_within(self, other: Heading) -> Bool { @key.starts_with(other.key) }
 

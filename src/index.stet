@@ -3,6 +3,7 @@ import json { Json }
 import ./headings { Key }
 import ./pages { Range }
 import ./references { Network }
+import ./spellings { Spellings }
 import ./terms { Term }
 
 pub data Entry is Json {
@@ -18,7 +19,7 @@ pub type Index {
   main_pages: Map<Key, List<Range>>,
   network: Network,
   references: Map<Key, Set<Key>>,
-  spellings: Map<Key, List<Text>>,
+  spellings: Spellings,
 }
 
 pub fn Index.new(terms: [Term]) -> Index {
@@ -28,7 +29,7 @@ pub fn Index.new(terms: [Term]) -> Index {
     main_pages: gather_pages(terms, only_main: true),
     references: gather_references(terms, network),
     network,
-    spellings: spell(terms),
+    spellings: Spellings(terms),
   }
 }
 
@@ -55,19 +56,6 @@ fn gather_references(terms: [Term], network: Network) -> Map<Key, Set<Key>> {
   gathered
 }
 
-// Each level of a heading is spelled as in the first term that's at or beneath it.
-fn spell(terms: [Term]) -> Map<Key, List<Text>> {
-  var spellings = Map<Key, List<Text>>()
-  for term in terms {
-    var names = List<Text>()
-    for level, name in term.heading.names {
-      names = spellings.get_or_insert(copy term.heading.key[..level + 1], names + [name])
-    }
-  }
-
-  spellings
-}
-
 // Returns the entries in order, with each heading just ahead of its subheadings.
 pub fn Index.entries(self) -> List<Entry> {
   in_order(@network.listed.keys()).map(key => @entry(key))
@@ -81,7 +69,7 @@ fn Index.entry(self, key: Key) -> Entry {
   targets = @spelled(@references.get(key).map(keys => keys.keys()) else [])
   has_content = @network.destinations.has(key)
   Entry {
-    heading: @spellings[key],
+    heading: @spellings.of(key),
     pages: @pages.get(key) else [],
     main_pages: @main_pages.get(key) else [],
     see: if has_content { [] } else { targets },
@@ -90,5 +78,5 @@ fn Index.entry(self, key: Key) -> Entry {
 }
 
 fn Index.spelled(self, keys: [Key]) -> List<List<Text>> {
-  in_order(keys).map(key => @spellings[key])
+  in_order(keys).map(key => @spellings.of(key))
 }

@@ -6,8 +6,9 @@ import server/scenarios {
   Reply, TestClient, anonymous, as_user, becomes_true, day, kill, start, wait,
 }
 import server/test_db
+import ./edits { Edit }
 import ./index { Entry }
-import ./notation
+import ./notation { merge, move }
 
 with scenarios
 
@@ -63,6 +64,8 @@ fn terms_body(lines: [Str]) -> Text {
 fn Team.submit(self, author: Person, chapter: Int, lines: [Str]) -> Reply {
   author.client.put("{@book}/chapters/{chapter}/terms", terms_body(lines))
 }
+
+fn Team.make(self, wanted: Edit) -> Reply { @eve.client.post("{@book}/edits", json.encode(wanted)) }
 
 fn Team.index(self) -> List<Text> {
   notation.lines(json.decode<List<Entry>>(@eve.client.get("{@book}/index").json_at("entries")))
@@ -179,5 +182,57 @@ test "terms are refused if redirecting them would make too many references" {
     expect team.submit(team.bo, 2, spokes.map(line => line[..])).text_at("code")
       == "too_many_references"
     expect team.index().size == 251
+  })
+}
+
+test "only the editor merges and moves headings, and the edits are listed" {
+  with_server(() => {
+    team = new_team()
+    _ = team.submit(team.ann, 1, ["car 3-5*", "tire 9", "van see car"])
+    _ = team.submit(team.bo, 2, ["auto 6"])
+    body = `{"action":"merge","heading":["car"],"into":["auto"]}`
+    expect team.ann.client.post("{team.book}/edits", body).status() == 403
+    expect team.eve.client.post("{team.book}/edits", body).status() == 201
+    expect team.make(move("tire", "auto")).status() == 201
+    expect team.index() == ["auto 3-6 3-5*", "auto/tire 9", "van see auto"]
+    expect team.bo.client.get("{team.book}/edits").json_at("edits.0.details") == body
+  })
+}
+
+test "an edit that's refused changes nothing" {
+  with_server(() => {
+    team = new_team()
+    _ = team.submit(team.ann, 1, ["a 1", "a/b/c/d/e 2", "z 3"])
+    before = team.index()
+    expect team.make(merge("y", "z")).text_at("code") == "no_such_heading"
+    expect team.make(move("a", "a/b")).text_at("code") == "beneath_itself"
+    expect team.make(merge("A", "a")).text_at("code") == "already_there"
+    expect team.make(move("a", "z")).text_at("code") == "too_deep"
+    expect team.index() == before
+    expect team.eve.client.get("{team.book}/edits").int_at("edits.size") == 0
+  })
+}
+
+test "an author's revision goes through the edits that were already made" {
+  with_server(() => {
+    team = new_team()
+    _ = team.submit(team.ann, 1, ["car 3"])
+    _ = team.make(merge("car", "auto"))
+    _ = team.make(move("auto", "vehicle"))
+    expect team.submit(team.ann, 1, ["car 4", "van see car"]).status() == 204
+    expect team.submit(team.bo, 2, ["auto/b/c/d/e 9"]).text_at("code") == "too_deep"
+    expect team.index() == ["van see vehicle/auto", "vehicle", "vehicle/auto 4"]
+  })
+}
+
+test "a heading keeps its capitals through an edit, unless it's merged into itself" {
+  with_server(() => {
+    team = new_team()
+    _ = team.submit(team.ann, 1, ["LRU 1", "buffer 2", "Cache 3"])
+    _ = team.make(move("lru", "CACHE"))
+    _ = team.make(merge("Buffer", "cachE"))
+    expect team.index() == ["Cache 2-3", "Cache/LRU 1"]
+    expect team.make(merge("cache", "cache")).status() == 201
+    expect team.index() == ["cache 2-3", "cache/LRU 1"]
   })
 }

@@ -1,11 +1,32 @@
 // How large a book may grow. Every write checks the book that it would leave, so a stored book
 // always has an index.
 import error
+import ./edits { Change, TooDeep }
+import ./headings { max_levels }
 import ./index { Index }
 import ./references { Network, TooManyReferences, max_references }
 import ./terms { Term }
 
 const max_book_terms = 20_000
+const max_book_edits = 5_000
+
+pub fn check_edit_count(count: Int) {
+  if count > max_book_edits {
+    fail error.conflict(
+      "a book can't have more than {max_book_edits} edits",
+      code: "too_many_edits",
+    )
+  }
+}
+
+pub fn apply_within_depth(changes: [Change], edit terms: [Term]) {
+  edits.apply_all(changes, edit terms) catch TooDeep(term) {
+    fail error.conflict(
+      "terms[{term.position}] of chapter {term.chapter} would have more than {max_levels} levels",
+      code: "too_deep",
+    )
+  }
+}
 
 pub fn check_terms(terms: [Term]) {
   if terms.size > max_book_terms {

@@ -1,8 +1,12 @@
-// Loads and saves a book's terms.
+// Loads and saves a book's terms and edits. A term's row has what its author wrote, and also where
+// the edits have put it, so that reading the index doesn't have to make them again.
+import json { Json }
 import sql { Row }
 import server/db { Tx }
-import ./access { Author, Terms }
-import ./headings { Path }
+import server/row
+import ./access { Author, Editor, Reader, Terms }
+import ./edits { Edit }
+import ./headings { Heading, Path }
 import ./pages { Page, Range }
 import ./terms { Mark, Term }
 
@@ -16,6 +20,10 @@ data TermRow is Row {
   is_main: Bool,
   see: Path?,
   see_also: Path?,
+  placed_heading: Path,
+  placed_target: Path?,
+  was_merged: Bool,
+  was_moved: Bool,
 }
 
 fn TermRow.new(book_id: Int, term: Term) -> TermRow {
@@ -29,6 +37,10 @@ fn TermRow.new(book_id: Int, term: Term) -> TermRow {
     is_main: term.mark.is_main,
     see: term.mark.see,
     see_also: term.mark.see_also,
+    placed_heading: headings.path_of(term.heading.names),
+    placed_target: term.target.map(target => headings.path_of(target.names)),
+    was_merged: term.was_merged,
+    was_moved: term.was_moved,
   }
 }
 
@@ -43,15 +55,56 @@ fn TermRow.term(self) -> Term {
     see_also: @see_also,
   }
 
-  Term(@chapter, @position, mark)
+  Term {
+    chapter: @chapter,
+    position: @position,
+    mark,
+    heading: Heading(@placed_heading),
+    target: @placed_target.map(path => Heading(path)),
+    was_merged: @was_merged,
+    was_moved: @was_moved,
+  }
 }
 
 // Returns the terms in the book's order.
 pub fn load_terms(edit tx: Tx, rows: sql.Rows<Terms>) -> List<Term> {
-  tx.all<TermRow>("select * from {rows} order by chapter, position").map(row => row.term())
+  tx.all<TermRow>("select * from {rows} order by chapter, position").map(found => found.term())
 }
 
 pub fn replace_chapter(edit tx: Tx, author: Author, terms: [Term]) {
   tx.execute("delete from {author.terms()}")
   _ = tx.insert_all(author.terms(), terms.map(term => TermRow(author.reader.book_id, term)))
+}
+
+// Saves the terms that differ. The two lists have the same terms, in the same order.
+pub fn save_placements(edit tx: Tx, editor: Editor, before: [Term], after: [Term]) {
+  require before.size == after.size
+
+  var changed = List<TermRow>()
+  for at, term in after {
+    if term != before[at] { changed.push(TermRow(editor.reader.book_id, term)) }
+  }
+
+  _ = tx.insert_all(editor.terms(), changed, on_conflict: """
+    (book_id, chapter, position) do update set
+      placed_heading = excluded.placed_heading, placed_target = excluded.placed_target,
+      was_merged = excluded.was_merged, was_moved = excluded.was_moved
+    """)
+}
+
+pub data SavedEdit is Json { id: Int, details: Edit }
+data EditRow is Row { id: Int, details: json.AsText<Edit> }
+
+// Returns the edits in the order that they were made, which the book's lock keeps their ids in.
+pub fn load_edits(edit tx: Tx, reader: Reader) -> List<SavedEdit> {
+  rows = tx.all<EditRow>("select id, details from {reader.edits()} order by id")
+  rows.map(found => SavedEdit { id: found.id, details: found.details.value })
+}
+
+// Returns the edit's id.
+pub fn add_edit(edit tx: Tx, editor: Editor, details: Edit) -> Int {
+  row.required(tx.execute_one<Int>("""
+    insert into {editor.edits()} (book_id, details)
+    values ({editor.reader.book_id}, {json.AsText(details)}) returning id
+    """))
 }
