@@ -24,7 +24,9 @@ data ChapterTerms is Json { terms: Marks }
 
 // Replaces all of the chapter's terms.
 fn set_terms(author: Author, edit tx: Tx, sent: ChapterTerms) {
-  changes = stored.load_edits(edit tx, author.reader).map(saved => saved.details.change())
+  changes = stored.load_changes(edit tx, author.reader)
+  books.check_not_dropped(changes, author.chapter)
+
   var terms = List<Term>()
   for position, mark in sent.terms { terms.push(Term(author.chapter, position, mark)) }
   quotas.apply_within_depth(changes, edit terms)

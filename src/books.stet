@@ -9,6 +9,7 @@ import server/row
 import server/row_ids { Id }
 import server/verbs { Verbs }
 import ./access { Books, Editor, Reader }
+import ./edits { Change }
 
 pub fn add_routes(edit router: http.Router<Text>) {
   router.change("POST /books", add_book)
@@ -59,5 +60,11 @@ fn list_chapters(reader: Reader, edit tx: Tx) -> Contents {
 fn check_account(edit tx: Tx, field: Str, id: Int) {
   if not access.has_account(edit tx, id) {
     fail error.with_field(error.bad_request("there's no such account"), field)
+  }
+}
+
+pub fn check_not_dropped(changes: [Change], chapter: Int) {
+  if changes.has(:drop_chapter(chapter)) {
+    fail error.conflict("chapter {chapter} has been dropped", code: "chapter_dropped")
   }
 }

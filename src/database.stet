@@ -85,5 +85,6 @@ pub Migrations is db.Schema {
           add constraint target_or_pages check ((placed_target is null) <> (first_page is null))
         """,
     ),
+    db.step("add_term_withdrawal", "alter table term add withdrawal text"),
   ]
 }

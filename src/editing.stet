@@ -3,9 +3,9 @@ import error
 import json { Json }
 import server/db { Tx }
 import server/http { Created }
-import server/row
 import server/verbs { Verbs }
 import ./access { Editor, Reader }
+import ./books
 import ./edits { Edit, Refusal }
 import ./index { Entry }
 import ./quotas
@@ -27,7 +27,17 @@ fn show_index(reader: Reader, edit tx: Tx) -> Listing {
 data Added is Json { id: Int }
 
 fn add_edit(editor: Editor, edit tx: Tx, sent: Edit) -> Created<Added> {
-  quotas.check_edit_count(row.required(tx.one<Int>("select count(*) from {editor.edits()}")) + 1)
+  earlier = stored.load_changes(edit tx, editor.reader)
+  quotas.check_edit_count(earlier.size + 1)
+  if sent is :drop_chapter(dropped) {
+    if tx.one<Int>("select number from {editor.chapters()} where number = {dropped.chapter}")
+        is none {
+      fail error.conflict("the book has no such chapter", code: "no_such_chapter")
+    }
+
+    books.check_not_dropped(earlier, dropped.chapter)
+  }
+
   before = stored.load_terms(edit tx, editor.reader.terms())
   details = sent.spelled_by(Spellings(before))
   change = details.change()

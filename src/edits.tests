@@ -1,5 +1,5 @@
 import ./index { Index }
-import ./notation { merge, move }
+import ./notation { drop_chapter, merge, move, remove }
 
 fn edited(book: [[Str]], edits: [Edit]) -> List<Text> {
   var terms = notation.chapters(book)
@@ -58,4 +58,43 @@ test "a heading can't go where it is, beneath itself or too deep" {
   }
 
   expect edited([["z see a/b/c/d/e"]], [move("a", "z")]) fails TooDeep { chapter: 1, position: 0 }
+}
+
+test "dropping a chapter keeps what another chapter supports, even on the same pages" {
+  book: [[Str]] = [
+    ["Cache 1-6*", "cache/size 2", "bus 3", "disk/seek 4", "RAM see cache"],
+    ["cache 5-9", "disk/cost 8", "wire see bus", "storage see disk", "cache also disk/seek"],
+  ]
+
+  expect edited(book, [drop_chapter(1)]) == ["cache 5-9", "disk", "disk/cost 8", "storage see disk"]
+}
+
+test "a reference that went through a dropped chapter still gets where it went" {
+  book: [[Str]] = [["a see b"], ["b see c"], ["c 9"]]
+  expect edited(book, [drop_chapter(2)]) == ["a see c", "c 9"]
+  expect edited(book, [drop_chapter(2), merge("c", "d")]) == ["a see d", "d 9"]
+  expect edited(book, [drop_chapter(3)]).is_empty()
+}
+
+test "a reference to a heading that's gone goes where that heading pointed" {
+  book: [[Str]] = [["a see b", "c 9"], ["b 5", "b also c"]]
+  expect edited(book, [each(drop_chapter(2), remove("b"))]) == ["a see c", "c 9"]
+}
+
+test "a heading that loses its pages turns its see also into a see" {
+  expect edited([["a also b", "b 1"], ["a 5"]], [drop_chapter(2)]) == ["a see b", "b 1"]
+}
+
+test "a dropped reference doesn't hold up a circle" {
+  expect edited([["a/x see a", "c 1"], ["a see c"]], [drop_chapter(2)]) == ["c 1"]
+}
+
+test "removing a heading removes what's beneath it, and the references to those" {
+  book: [[Str]] = [["a 1", "a/b 2", "a/b/c 3", "x see a/b/c", "y see a"]]
+  expect edited(book, [remove("A/b")]) == ["a 1", "y see a"]
+  expect refusal(["x see a"], remove("a")) == :no_such_heading
+}
+
+test "a dropped term never makes a move too deep" {
+  expect edited([["a 1"], ["a/b/c/d/e 2"]], [drop_chapter(2), move("a", "z")]) == ["z", "z/a 1"]
 }

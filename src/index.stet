@@ -36,7 +36,7 @@ pub fn Index.new(terms: [Term]) -> Index {
 fn gather_pages(terms: [Term], only_main: Bool) -> Map<Key, List<Range>> {
   var gathered = Map<Key, List<Range>>()
   for term in terms {
-    if term.mark.pages is some(range) and (term.mark.is_main or not only_main) {
+    if term.is_live() and term.mark.pages is some(range) and (term.mark.is_main or not only_main) {
       gathered.get_or_insert(term.heading.key, []).push(range)
     }
   }

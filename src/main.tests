@@ -8,7 +8,7 @@ import server/scenarios {
 import server/test_db
 import ./edits { Edit }
 import ./index { Entry }
-import ./notation { merge, move }
+import ./notation { drop_chapter, merge, move, remove }
 
 with scenarios
 
@@ -234,5 +234,19 @@ test "a heading keeps its capitals through an edit, unless it's merged into itse
     expect team.index() == ["Cache 2-3", "Cache/LRU 1"]
     expect team.make(merge("cache", "cache")).status() == 201
     expect team.index() == ["cache 2-3", "cache/LRU 1"]
+  })
+}
+
+test "a chapter is dropped once, and then takes no more terms" {
+  with_server(() => {
+    team = new_team()
+    _ = team.submit(team.ann, 1, ["cache 1-5*", "bus 2"])
+    _ = team.submit(team.bo, 2, ["cache 5-9", "wire see bus", "draft 7"])
+    expect team.make(drop_chapter(1)).status() == 201 and team.make(remove("draft")).status() == 201
+    expect team.make(drop_chapter(1)).text_at("code") == "chapter_dropped"
+    expect team.make(drop_chapter(3)).text_at("code") == "no_such_chapter"
+    expect team.make(merge("draft", "cache")).text_at("code") == "no_such_heading"
+    expect team.submit(team.ann, 1, ["cache 1"]).text_at("code") == "chapter_dropped"
+    expect team.index() == ["cache 5-9"]
   })
 }

@@ -1,7 +1,7 @@
 // A short way for tests to write terms and entries, with a slash between a heading's levels:
 //     cache 3      cache/eviction 3-5*      buffer see cache      cache also memory/paging
 // A star marks a main discussion.
-import ./edits { Edit, Merge, Move }
+import ./edits { DropChapter, Edit, Merge, Move, Remove }
 import ./headings { Path }
 import ./index { Entry }
 import ./pages { Range }
@@ -37,6 +37,10 @@ pub fn merge(heading: Str, into: Str) -> Edit {
 pub fn move(heading: Str, under: Str) -> Edit {
   :move(Move { heading: path(heading), under: if under.is_empty() { [] } else { path(under) } })
 }
+
+pub fn remove(heading: Str) -> Edit { :remove(Remove { heading: path(heading) }) }
+
+pub fn drop_chapter(chapter: Int) -> Edit { :drop_chapter(DropChapter { chapter }) }
 
 // Returns the terms of chapters 1, 2 and so on.
 pub fn chapters(book: [[Str]]) -> List<Term> {

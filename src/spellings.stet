@@ -1,4 +1,5 @@
-// How the index spells each heading. Each level is as in the first term that's at or beneath it.
+// How the index spells each heading. Each level is as in the first live term that's at or beneath
+// it.
 import ./headings { Heading, Key, Path }
 import ./terms { Term }
 
@@ -7,6 +8,8 @@ pub type Spellings { names: Map<Key, List<Text>> }
 pub fn Spellings.new(terms: [Term]) -> Spellings {
   var names = Map<Key, List<Text>>()
   for term in terms {
+    if not term.is_live() { continue }
+
     var above = List<Text>()
     for level, name in term.heading.names {
       above = names.get_or_insert(copy term.heading.key[..level + 1], above + [name])

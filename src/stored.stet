@@ -5,10 +5,10 @@ import sql { Row }
 import server/db { Tx }
 import server/row
 import ./access { Author, Editor, Reader, Terms }
-import ./edits { Edit }
+import ./edits { Change, Edit }
 import ./headings { Heading, Path }
 import ./pages { Page, Range }
-import ./terms { Mark, Term }
+import ./terms { Mark, Term, Withdrawal }
 
 data TermRow is Row {
   book_id: Int,
@@ -24,6 +24,7 @@ data TermRow is Row {
   placed_target: Path?,
   was_merged: Bool,
   was_moved: Bool,
+  withdrawal: Withdrawal?,
 }
 
 fn TermRow.new(book_id: Int, term: Term) -> TermRow {
@@ -41,6 +42,7 @@ fn TermRow.new(book_id: Int, term: Term) -> TermRow {
     placed_target: term.target.map(target => headings.path_of(target.names)),
     was_merged: term.was_merged,
     was_moved: term.was_moved,
+    withdrawal: term.withdrawal,
   }
 }
 
@@ -63,6 +65,7 @@ fn TermRow.term(self) -> Term {
     target: @placed_target.map(path => Heading(path)),
     was_merged: @was_merged,
     was_moved: @was_moved,
+    withdrawal: @withdrawal,
   }
 }
 
@@ -88,7 +91,8 @@ pub fn save_placements(edit tx: Tx, editor: Editor, before: [Term], after: [Term
   _ = tx.insert_all(editor.terms(), changed, on_conflict: """
     (book_id, chapter, position) do update set
       placed_heading = excluded.placed_heading, placed_target = excluded.placed_target,
-      was_merged = excluded.was_merged, was_moved = excluded.was_moved
+      was_merged = excluded.was_merged, was_moved = excluded.was_moved,
+      withdrawal = excluded.withdrawal
     """)
 }
 
@@ -107,4 +111,8 @@ pub fn add_edit(edit tx: Tx, editor: Editor, details: Edit) -> Int {
     insert into {editor.edits()} (book_id, details)
     values ({editor.reader.book_id}, {json.AsText(details)}) returning id
     """))
+}
+
+pub fn load_changes(edit tx: Tx, reader: Reader) -> List<Change> {
+  load_edits(edit tx, reader).map(saved => saved.details.change())
 }

@@ -1,5 +1,6 @@
 // The terms that authors mark in their chapters.
 import json { Json }
+import sql { Row }
 import ./headings { Heading, Path }
 import ./pages { Range }
 
@@ -21,6 +22,10 @@ table is_one_kind(has_pages: Bool, is_main: Bool, has_see: Bool, has_see_also: B
   _     | _     | _     | _     => false
 }
 
+// Why the editor has taken a term out of the index.
+pub type Withdrawal = chapter_dropped | removed
+pub Withdrawal is Row
+
 // A mark, and where it stands in the index. `position` is its place in its chapter's list.
 pub data Term {
   chapter: Int,
@@ -30,12 +35,15 @@ pub data Term {
   target: Heading?,  // what it refers to, if it's a cross-reference
   was_merged: Bool = false,
   was_moved: Bool = false,
+  withdrawal: Withdrawal? = none,
 }
 
 pub fn Term.new(chapter: Int, position: Int, mark: Mark) -> Term {
   target = mark.see.map(path => Heading(path)) else mark.see_also.map(path => Heading(path))
   Term { chapter, position, mark, heading: Heading(mark.heading), target }
 }
+
+pub fn Term.is_live(self) -> Bool { @withdrawal is none }
 
 // Whether the term, or what it refers to, is at this heading or beneath it.
 pub fn Term.mentions(self, heading: Heading) -> Bool {
