@@ -11,11 +11,13 @@ import ./index { Entry }
 import ./quotas
 import ./spellings { Spellings }
 import ./stored { SavedEdit }
+import ./terms { Term }
 
 pub fn add_routes(edit router: http.Router<Text>) {
   router.query("GET /books/:book/index", show_index)
   router.change("POST /books/:book/edits", add_edit)
   router.query("GET /books/:book/edits", list_edits)
+  router.change("DELETE /books/:book/edits/:id", undo_edit)
 }
 
 data Listing is Json { entries: List<Entry> }
@@ -62,4 +64,15 @@ data History is Json { edits: List<SavedEdit> }
 
 fn list_edits(reader: Reader, edit tx: Tx) -> History {
   History { edits: stored.load_edits(edit tx, reader) }
+}
+
+// Places every term again, as if this edit had never been made.
+fn undo_edit(editor: Editor, edit tx: Tx, id: Int) {
+  tx.must_change("delete from {editor.edits()} where id = {id}")
+  changes = stored.load_changes(edit tx, editor.reader)
+  before = stored.load_terms(edit tx, editor.reader.terms())
+  var after = before.map(term => Term(term.chapter, term.position, term.mark))
+  quotas.apply_within_depth(changes, edit after)
+  quotas.check_terms(after)
+  stored.save_placements(edit tx, editor, before, after)
 }

@@ -67,6 +67,8 @@ fn Team.submit(self, author: Person, chapter: Int, lines: [Str]) -> Reply {
 
 fn Team.make(self, wanted: Edit) -> Reply { @eve.client.post("{@book}/edits", json.encode(wanted)) }
 
+fn Team.undo(self, id: Int) -> Reply { @eve.client.delete("{@book}/edits/{id}") }
+
 fn Team.index(self) -> List<Text> {
   notation.lines(json.decode<List<Entry>>(@eve.client.get("{@book}/index").json_at("entries")))
 }
@@ -248,5 +250,23 @@ test "a chapter is dropped once, and then takes no more terms" {
     expect team.make(merge("draft", "cache")).text_at("code") == "no_such_heading"
     expect team.submit(team.ann, 1, ["cache 1"]).text_at("code") == "chapter_dropped"
     expect team.index() == ["cache 5-9"]
+  })
+}
+
+test "undoing an edit parts what it merged, and keeps the later edits" {
+  with_server(() => {
+    (team, other) = (new_team(), new_team("Networks"))
+    _ = team.submit(team.ann, 1, ["car 3*", "van see car"])
+    _ = team.submit(team.bo, 2, ["cart 4"])
+    merged = team.make(merge("car", "cart")).int_at("id")
+    dropped = team.make(drop_chapter(2)).int_at("id")
+    _ = team.make(move("van", "truck"))
+    expect other.undo(merged).status() == 404
+    expect team.ann.client.delete("{team.book}/edits/{merged}").status() == 403
+
+    expect team.undo(merged).status() == 204 and team.undo(merged).status() == 404
+    expect team.index() == ["car 3 3*", "truck", "truck/van see car"]
+    expect team.undo(dropped).status() == 204
+    expect team.index() == ["car 3 3*", "cart 4", "truck", "truck/van see car"]
   })
 }
