@@ -182,6 +182,11 @@ pub fn Reader.terms(self) -> sql.Rows<Terms> {
   Terms.rows().where("book_id = {@book_id}").read_only()
 }
 
+// The chapters that the caller answers for, which for the editor is all of them.
+pub fn Reader.own_chapters(self) -> sql.Rows<Chapters> {
+  if @is_editor { @chapters() } else { @chapters().where("author_id = {@account_id}") }
+}
+
 pub fn Author.terms(self) -> sql.Writable<Terms, sql.Everyone> {
   Terms.rows().restrict_to("book_id = {@reader.book_id} and chapter = {@chapter}")
 }

@@ -6,6 +6,7 @@ import server/verbs { Verbs }
 import ./access { Author, Reader }
 import ./books { ChapterNumber }
 import ./quotas
+import ./report { Outcome }
 import ./stored
 import ./terms { Mark, Term }
 
@@ -17,6 +18,7 @@ pub fn add_routes(edit router: http.Router<Text>) {
   })
 
   router.query("GET /books/:book/chapters/:number/terms", list_terms)
+  router.query("GET /books/:book/report", show_report)
 }
 
 type Marks = List<Mark> where it.size <= max_chapter_terms, "can't have more than 2000 terms"
@@ -41,4 +43,14 @@ fn list_terms(reader: Reader, edit tx: Tx, number: ChapterNumber) -> ChapterTerm
   reader.check_own_chapter(edit tx, number)
   terms = stored.load_terms(edit tx, reader.terms().where("chapter = {number}"))
   ChapterTerms { terms: terms.map(term => term.mark) }
+}
+
+data Report is Json { terms: List<Outcome> }
+
+fn show_report(reader: Reader, edit tx: Tx) -> Report {
+  chapters = Set.of(tx.all<Int>("select number from {reader.own_chapters()}"))
+  terms = stored.load_terms(edit tx, reader.terms())
+  index = quotas.index_of(terms)
+  own_terms = terms.filter(term => chapters.has(term.chapter))
+  Report { terms: own_terms.map(term => report.outcome_of(term, index)) }
 }

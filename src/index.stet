@@ -17,9 +17,9 @@ pub data Entry is Json {
 pub type Index {
   pages: Map<Key, List<Range>>,
   main_pages: Map<Key, List<Range>>,
-  network: Network,
+  pub readonly network: Network,
   references: Map<Key, Set<Key>>,
-  spellings: Spellings,
+  pub readonly spellings: Spellings,
 }
 
 pub fn Index.new(terms: [Term]) -> Index {
@@ -77,6 +77,13 @@ fn Index.entry(self, key: Key) -> Entry {
   }
 }
 
-fn Index.spelled(self, keys: [Key]) -> List<List<Text>> {
+// Returns these headings in order, as the index spells them.
+pub fn Index.spelled(self, keys: [Key]) -> List<List<Text>> {
   in_order(keys).map(key => @spellings.of(key))
+}
+
+// Returns the range that has this page of this heading.
+pub fn Index.range_around(self, key: Key, page: Int) -> Range {
+  ranges = @pages[key]
+  ranges[ranges.partition_point(range => range.last < page)]
 }

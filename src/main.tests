@@ -9,6 +9,7 @@ import server/test_db
 import ./edits { Edit }
 import ./index { Entry }
 import ./notation { drop_chapter, merge, move, remove }
+import ./report { Outcome }
 
 with scenarios
 
@@ -68,6 +69,11 @@ fn Team.submit(self, author: Person, chapter: Int, lines: [Str]) -> Reply {
 fn Team.make(self, wanted: Edit) -> Reply { @eve.client.post("{@book}/edits", json.encode(wanted)) }
 
 fn Team.undo(self, id: Int) -> Reply { @eve.client.delete("{@book}/edits/{id}") }
+
+fn Team.report(self, person: Person) -> List<Text> {
+  outcomes = json.decode<List<Outcome>>(person.client.get("{@book}/report").json_at("terms"))
+  outcomes.map(outcome => notation.outcome(outcome))
+}
 
 fn Team.index(self) -> List<Text> {
   notation.lines(json.decode<List<Entry>>(@eve.client.get("{@book}/index").json_at("entries")))
@@ -268,5 +274,23 @@ test "undoing an edit parts what it merged, and keeps the later edits" {
     expect team.index() == ["car 3 3*", "truck", "truck/van see car"]
     expect team.undo(dropped).status() == 204
     expect team.index() == ["car 3 3*", "cart 4", "truck", "truck/van see car"]
+  })
+}
+
+test "each author is told about their own terms, and the editor about everyone's" {
+  with_server(() => {
+    team = new_team()
+    _ = team.assign(3, team.ann.id)
+    _ = team.submit(team.ann, 3, ["van 40"])
+    _ = team.submit(team.ann, 1, ["car 3", "truck see van"])
+    _ = team.submit(team.bo, 2, ["auto 4"])
+    _ = team.make(merge("car", "auto"))
+    _ = team.make(drop_chapter(3))
+    expect team.report(team.ann)
+      == ["listed auto 3-4 merged pages_joined", "leads_nowhere", "chapter_dropped"]
+    expect team.report(team.bo) == ["listed auto 3-4 pages_joined"]
+    expect team.report(team.eve).size == 4
+    expect team.ann.client.get("{team.book}/report").json_at("terms.1.term")
+      == json.encode(notation.mark("truck see van"))
   })
 }

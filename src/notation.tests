@@ -5,6 +5,7 @@ import ./edits { DropChapter, Edit, Merge, Move, Remove }
 import ./headings { Path }
 import ./index { Entry }
 import ./pages { Range }
+import ./report { Outcome }
 import ./terms { Mark, Term }
 
 pub fn path(text: Str) -> Path { text.split('/').map(name => copy name) }
@@ -66,4 +67,14 @@ pub fn lines(entries: [Entry]) -> List<Text> {
     for target in entry.see_also { line.add(" also {target.join("/")}") }
     line
   })
+}
+
+pub fn outcome(told: Outcome) -> Text {
+  var line = copy told.status.name
+  if told.heading is some(heading) { line.add(" {heading.join("/")}") }
+  if told.pages is some(pages) { line.add(" {span(pages)}") }
+  for target in told.see else [] { line.add(" see {target.join("/")}") }
+  for target in told.see_also else [] { line.add(" also {target.join("/")}") }
+  for change in told.changes { line.add(" {change.name}") }
+  line
 }

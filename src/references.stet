@@ -17,8 +17,8 @@ data Link { source: Key, is_live: Bool }
 pub type Network {
   pub readonly listed: Set<Key> = Set(),
   pub readonly destinations: Set<Key> = Set(),
-  leading: Set<Key> = Set(),         // the headings that a reference can get somewhere from
-  ends: Map<Key, Set<Key>> = Map(),  // the destinations of a reference to each heading
+  pub readonly leading: Set<Key> = Set(),  // the headings that a reference can get somewhere from
+  ends: Map<Key, Set<Key>> = Map(),        // the destinations of a reference to each heading
 }
 
 pub fn Network.new(terms: [Term]) -> Network {

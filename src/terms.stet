@@ -22,6 +22,10 @@ table is_one_kind(has_pages: Bool, is_main: Bool, has_see: Bool, has_see_also: B
   _     | _     | _     | _     => false
 }
 
+pub fn Mark.target(self) -> Heading? {
+  @see.map(path => Heading(path)) else @see_also.map(path => Heading(path))
+}
+
 // Why the editor has taken a term out of the index.
 pub type Withdrawal = chapter_dropped | removed
 pub Withdrawal is Row
@@ -39,8 +43,7 @@ pub data Term {
 }
 
 pub fn Term.new(chapter: Int, position: Int, mark: Mark) -> Term {
-  target = mark.see.map(path => Heading(path)) else mark.see_also.map(path => Heading(path))
-  Term { chapter, position, mark, heading: Heading(mark.heading), target }
+  Term { chapter, position, mark, heading: Heading(mark.heading), target: mark.target() }
 }
 
 pub fn Term.is_live(self) -> Bool { @withdrawal is none }
