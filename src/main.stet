@@ -18,8 +18,13 @@ import ./editing
 fn add_routes(edit router: http.Router<Text>) {
   accounts.add_routes(edit router)
   books.add_routes(edit router)
-  authoring.add_routes(edit router)
-  editing.add_routes(edit router)
+
+  // These work on a whole book at once, and the limits are for the largest that quotas.stet allows.
+  router.with(http.Options { cpu: 30s, time_limit: 60s, memory: 2 << 30 }, group => {
+    authoring.add_routes(edit group)
+    editing.add_routes(edit group)
+  })
+
   router.health("/healthz", () => true)
 }
 

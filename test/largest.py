@@ -1,0 +1,108 @@
+#!/usr/bin/env python3
+"""Sends the largest book that the limits allow through each route of the built server.
+
+It has 20,000 terms, each with five levels of the longest names, and half of them references.
+EDITS is how many edits come before those terms.
+"""
+import json
+import os
+import subprocess
+import time
+import urllib.error
+import urllib.request
+
+ADMIN = "the admin's token for this script"
+EDITS = int(os.environ.get("EDITS", "20"))
+CHAPTERS, TERMS = 10, 2000
+
+
+def call(token, method, path, body=None, status=None):
+    request = urllib.request.Request(
+        os.environ["URL"] + path,
+        method=method,
+        data=None if body is None else json.dumps(body, ensure_ascii=False).encode(),
+        headers={"authorization": "Bearer " + token, "content-type": "application/json"},
+    )
+    try:
+        reply = urllib.request.urlopen(request, timeout=120)
+    except urllib.error.HTTPError as refusal:
+        reply = refusal
+    text = reply.read()
+    assert reply.status == status if status else reply.status < 300, (path, reply.status, text[:300])
+    return json.loads(text) if text else None
+
+
+def timed(label, *args):
+    began = time.monotonic()
+    reply = call(*args)
+    print(f"{label}: {time.monotonic() - began:.2f} s", flush=True)
+    return reply
+
+
+def wait_until_up():
+    for _ in range(600):
+        try:
+            return urllib.request.urlopen(os.environ["URL"] + "/healthz")
+        except OSError:
+            time.sleep(0.1)
+    raise SystemExit("the server didn't start")
+
+
+def name(label):
+    return f"É{label}".rjust(199, "x")
+
+
+def heading(number):
+    return [name("root")] + [name(f"{number} {level}") for level in range(4)]
+
+
+def term(number):
+    if number % 2:
+        return {"heading": heading(number), "see": heading(number - 1)}
+    return {"heading": heading(number), "pages": {"first": 1, "last": 1_000_000}, "is_main": True}
+
+
+def chapter_terms(chapter):
+    return {"terms": [term(chapter * TERMS + at) for at in range(TERMS)]}
+
+
+def check():
+    account = call(ADMIN, "POST", "/accounts", {"name": "eve", "role": "member"})["id"]
+    eve = call(ADMIN, "POST", f"/accounts/{account}/token", {})["token"]
+    book = "/books/%d" % call(ADMIN, "POST", "/books", {"title": "Big", "editor_id": account})["id"]
+    for chapter in range(CHAPTERS + 1):
+        call(eve, "PUT", f"{book}/chapters/{chapter}", {"title": "One", "author_id": account})
+
+    # The last two edits that the book has room for are made below.
+    call(eve, "PUT", f"{book}/chapters/0/terms", {"terms": [term(n) for n in range(2)]})
+    old = heading(0)
+    for number in range(EDITS - 2):
+        new = heading(0)[:4] + [name(f"renamed {number}")]
+        call(eve, "POST", f"{book}/edits", {"action": "merge", "heading": old, "into": new})
+        old = new
+
+    for chapter in range(CHAPTERS):
+        timed("send terms", eve, "PUT", f"{book}/chapters/{chapter}/terms", chapter_terms(chapter))
+    extra = call(eve, "PUT", f"{book}/chapters/{CHAPTERS}/terms", {"terms": [term(0)]}, 409)
+    assert extra["code"] == "too_many_terms"
+    assert timed("read terms", eve, "GET", f"{book}/chapters/3/terms")["terms"][0] == term(3 * TERMS)
+
+    merge = {"action": "merge", "heading": [name("root")], "into": [name("top")]}
+    merged = timed("merge", eve, "POST", f"{book}/edits", merge)["id"]
+    entries = timed("index", eve, "GET", f"{book}/index")["entries"]
+    assert len(entries) == 1 + 4 * CHAPTERS * TERMS and entries[0]["heading"] == [name("top")]
+    told = timed("report", eve, "GET", f"{book}/report")["terms"]
+    assert [each["status"] for each in told] == ["listed"] * (CHAPTERS * TERMS)
+
+    timed("drop", eve, "POST", f"{book}/edits", {"action": "drop_chapter", "chapter": 9})
+    assert len(timed("list edits", eve, "GET", f"{book}/edits")["edits"]) == EDITS
+    timed("undo", eve, "DELETE", f"{book}/edits/{merged}")
+
+
+server = subprocess.Popen([os.environ["PROGRAM"]], env={**os.environ, "ADMIN_TOKEN": ADMIN})
+try:
+    wait_until_up()
+    check()
+finally:
+    server.terminate()
+    server.wait()
