@@ -1,5 +1,5 @@
 #!/bin/sh
-# The largest book again, with as many edits as a book may have. Making them takes a few minutes.
+# The largest book again, with as many edits as a book may have. That takes about a minute.
 # It needs PROGRAM, PORT, URL and an empty database in DATABASE_URL, as the scripts in test/ do.
 set -e
-EDITS=5000 exec "$(dirname "$0")/../test/largest.py"
+EDITS=2000 exec "$(dirname "$0")/../test/largest.py"

@@ -15,12 +15,14 @@ import ./books
 import ./database
 import ./editing
 
+const book_time_limit = 60s
+
 fn add_routes(edit router: http.Router<Text>) {
   accounts.add_routes(edit router)
   books.add_routes(edit router)
 
   // These work on a whole book at once, and the limits are for the largest that quotas.stet allows.
-  router.with(http.Options { cpu: 30s, time_limit: 60s, memory: 2 << 30 }, group => {
+  router.with(http.Options { cpu: book_time_limit, time_limit: book_time_limit, memory: 2 << 30 }, group => {
     authoring.add_routes(edit group)
     editing.add_routes(edit group)
   })
@@ -46,6 +48,9 @@ fn main() {
   // Each write to a book reads all of its terms, so serializable ones would keep conflicting. They
   // take turns instead, by locking the book in access.stet.
   var opened = db.open_from_settings(db.all_read_committed())
+
+  // A transaction is idle while its handler works on the book.
+  opened.idle_transaction_timeout = book_time_limit
   opened.migrate<database.Migrations>()
 
   // Up to four cores serve requests. They share what's created above, and the database's

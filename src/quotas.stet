@@ -8,7 +8,7 @@ import ./references { Network, TooManyReferences, max_references }
 import ./terms { Term }
 
 const max_book_terms = 20_000
-const max_book_edits = 5_000
+const max_book_edits = 2_000
 
 pub fn check_edit_count(count: Int) {
   if count > max_book_edits {

@@ -2,7 +2,7 @@
 """Sends the largest book that the limits allow through each route of the built server.
 
 It has 20,000 terms, each with five levels of the longest names, and half of them references.
-EDITS is how many edits come before those terms.
+EDITS is how many edits it gets, nearly all of which move every term.
 """
 import json
 import os
@@ -75,9 +75,9 @@ def check():
 
     # The last two edits that the book has room for are made below.
     call(eve, "PUT", f"{book}/chapters/0/terms", {"terms": [term(n) for n in range(2)]})
-    old = heading(0)
+    old = [name("root")]
     for number in range(EDITS - 2):
-        new = heading(0)[:4] + [name(f"renamed {number}")]
+        new = [name(f"renamed {number}")]
         call(eve, "POST", f"{book}/edits", {"action": "merge", "heading": old, "into": new})
         old = new
 
@@ -87,7 +87,7 @@ def check():
     assert extra["code"] == "too_many_terms"
     assert timed("read terms", eve, "GET", f"{book}/chapters/3/terms")["terms"][0] == term(3 * TERMS)
 
-    merge = {"action": "merge", "heading": [name("root")], "into": [name("top")]}
+    merge = {"action": "merge", "heading": old, "into": [name("top")]}
     merged = timed("merge", eve, "POST", f"{book}/edits", merge)["id"]
     entries = timed("index", eve, "GET", f"{book}/index")["entries"]
     assert len(entries) == 1 + 4 * CHAPTERS * TERMS and entries[0]["heading"] == [name("top")]
