@@ -1,4 +1,5 @@
-import ./index { Index }
+import ./index { Entry, Index }
+import ./model { Action, Draft }
 import ./notation { drop_chapter, merge, move, remove }
 
 fn edited(book: [[Str]], edits: [Edit]) -> List<Text> {
@@ -97,4 +98,49 @@ test "removing a heading removes what's beneath it, and the references to those"
 
 test "a dropped term never makes a move too deep" {
   expect edited([["a 1"], ["a/b/c/d/e 2"]], [drop_chapter(2), move("a", "z")]) == ["z", "z/a 1"]
+}
+
+// Three edits can't take a term of two levels past five.
+type Actions = List<Action> where it.size <= 3
+
+fn entries_after(drafts: [Draft], actions: [Action]) -> List<Entry> {
+  var terms = List<Term>()
+  for at, draft in drafts {
+    for position, written in draft {
+      terms.push(Term(at + 1, position, notation.mark(written.line())))
+    }
+  }
+
+  apply_all(actions.map(action => action.as_edit().change()), edit terms)
+  Index(terms).entries()
+}
+
+test "the index agrees with a plain model" (one: Draft, two: Draft, actions: Actions) {
+  expect notation.lines(entries_after([one, two], actions)) == model.index([one, two], actions)
+}
+
+test "a reader can get from every entry to some page" (one: Draft, two: Draft, actions: Actions) {
+  entries = entries_after([one, two], actions)
+  var useful = entries.filter(entry => not entry.pages.is_empty()).map(entry => entry.heading)
+  for _ in entries {
+    for entry in entries {
+      is_useful = useful.any(other => {
+        other.starts_with(entry.heading) or entry.see.has(other) or entry.see_also.has(other)
+      })
+
+      if is_useful { useful.push_unique(entry.heading) }
+    }
+  }
+
+  expect useful.size == entries.size
+}
+
+test "a drop keeps every entry that the other chapter supports alone, and adds none" (
+  one: Draft,
+  two: Draft,
+) {
+  before = entries_after([one, two], []).map(entry => entry.heading)
+  after = entries_after([one, two], [:drop(2)]).map(entry => entry.heading)
+  expect entries_after([one], []).all(entry => after.has(entry.heading))
+  expect after.all(heading => before.has(heading))
 }

@@ -22,10 +22,13 @@ fn add_routes(edit router: http.Router<Text>) {
   books.add_routes(edit router)
 
   // These work on a whole book at once, and the limits are for the largest that quotas.stet allows.
-  router.with(http.Options { cpu: book_time_limit, time_limit: book_time_limit, memory: 2 << 30 }, group => {
-    authoring.add_routes(edit group)
-    editing.add_routes(edit group)
-  })
+  router.with(
+    http.Options { cpu: book_time_limit, time_limit: book_time_limit, memory: 2 << 30 },
+    group => {
+      authoring.add_routes(edit group)
+      editing.add_routes(edit group)
+    },
+  )
 
   router.health("/healthz", () => true)
 }

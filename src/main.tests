@@ -8,6 +8,7 @@ import server/scenarios {
 import server/test_db
 import ./edits { Edit }
 import ./index { Entry }
+import ./model { Action, Chapter, Draft }
 import ./notation { drop_chapter, merge, move, remove }
 import ./report { Outcome }
 
@@ -292,5 +293,44 @@ test "each author is told about their own terms, and the editor about everyone's
     expect team.report(team.eve).size == 4
     expect team.ann.client.get("{team.book}/report").json_at("terms.1.term")
       == json.encode(notation.mark("truck see van"))
+  })
+}
+
+type Step = send(Chapter, Draft) | make(Action) | undo_oldest
+type Steps = List<Step> where it.size <= 8
+
+test "the server agrees with a plain model" (one: Draft, two: Draft, steps: Steps) {
+  set_time_limit(120s)
+  with_server(() => {
+    team = new_team()
+    var drafts: List<Draft> = [[], []], actions = List<Action>(), ids = List<Int>()
+    for step in [Step.send(1, one), :send(2, two)] + steps {
+      match step {
+        :send(chapter, draft) => {
+          lines = draft.map(written => written.line())
+          status = team.submit(team.eve, chapter, lines.map(line => line[..])).status()
+          expect status == if actions.has(:drop(chapter)) { 409 } else { 204 }
+          if status == 204 { drafts[chapter - 1] = draft }
+        }
+
+        // The model has no limit on levels, which it takes a fourth edit to reach.
+        :make(action) => if actions.size < 3 {
+          reply = team.make(action.as_edit())
+          if reply.status() == 201 {
+            actions.push(action)
+            ids.push(reply.int_at("id"))
+          } else {
+            expect reply.status() == 409
+          }
+        }
+        :undo_oldest => if not ids.is_empty() {
+          expect team.undo(ids.remove(0)).status() == 204
+          actions.remove(0)
+        }
+      }
+
+      expect team.index() == model.index(drafts, actions)
+      expect team.report(team.eve).size == drafts.sum(draft => draft.size)
+    }
   })
 }
