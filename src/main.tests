@@ -1,6 +1,8 @@
 // These tests run the real server beside an empty database, on a simulated network and clock.
 import json
 import keys { FakeKeys }
+import tasks
+import server/access_test { Customer }
 import server/db { Schema }
 import server/scenarios {
   Reply, TestClient, anonymous, as_user, becomes_true, day, kill, start, wait,
@@ -333,4 +335,63 @@ test "the server agrees with a plain model" (one: Draft, two: Draft, steps: Step
       expect team.report(team.eve).size == drafts.sum(draft => draft.size)
     }
   })
+}
+
+test "terms that arrive during a merge are merged too" {
+  with_server(() => {
+    team = new_team()
+    _ = team.submit(team.ann, 1, ["car 1"])
+    statuses = simulate(only: [], () => tasks.map_index(3, i => match i {
+      0 => team.submit(team.ann, 1, ["car 2"]).status()
+      1 => team.make(merge("car", "auto")).status()
+      else => team.submit(team.bo, 2, ["car 3*", "van see car"]).status()
+    }))
+
+    expect statuses == [204, 201, 204]
+    expect team.index() == ["auto 2-3 3*", "van see auto"]
+  })
+}
+
+test "when a chapter is dropped twice at once, only one drop is made" {
+  with_server(() => {
+    team = new_team()
+    statuses =
+      simulate(only: [], () => tasks.map_index(2, _ => team.make(drop_chapter(1)).status()))
+    expect statuses.sorted() == [201, 409]
+  })
+}
+
+test "a retry doesn't make an edit twice, even if a reply is lost" {
+  with_server(() => {
+    team = new_team()
+    _ = team.submit(team.ann, 1, ["a/a 1", "a/a/a 2"])
+    eve = team.eve.client.with_header("idempotency-key", "k")
+    body = json.encode(merge("a/a", "a"))
+    _ = simulate(only: [:lost_reply], () => eve.post("{team.book}/edits", body))
+    expect eve.post("{team.book}/edits", body).status() == 201
+    expect team.index() == ["a 1", "a/a 2"]
+  })
+}
+
+fn set_up_book(name: Str) -> Customer {
+  team = new_team(name)
+  _ = admin().post("/books", new_book("More {name}", team.eve.id))
+  _ = team.eve.client.get("/books?after={team.eve.client.get("/books?limit=1").text_at("next")}")
+  _ = team.submit(team.ann, 1, ["{name} 1", "old 2", "other see old"])
+  _ = team.make(merge("old", name))
+  Customer {
+    people: [team.eve.client, team.ann.client, team.bo.client],
+    refused: [(team.ann.client, "POST DELETE /books/:book/edits/*")],
+  }
+}
+
+// This finds each route by itself, and fails if one book's people can see or change another book.
+test "each route keeps books apart" {
+  set_time_limit(5m)
+  access_test.run(with_server, set_up_book, [
+    // Accounts are the publisher's, so any of them can be given a chapter in any book.
+    :shared_input("PUT /books/:book/chapters/:number", "author_id"),
+    :untested("/accounts/*"),  // Only staff can call these two.
+    :untested("POST /books"),
+  ])
 }
