@@ -21,8 +21,30 @@ pub type Index {
   references: Map<Key, Set<Key>>,
   pub readonly spellings: Spellings,
 }
+  claim every _, ranges in @pages { pages.are_apart(ranges) and not ranges.is_empty() }
+  claim every _, ranges in @main_pages { pages.are_apart(ranges) }
+
+// Whether the index lists this page under this heading, or with `only_main`, as a main discussion.
+pub spec fn Index.shows(self, key: Key, page: Int, only_main: Bool) -> Bool {
+  has_page(if only_main { @main_pages } else { @pages }, key, page)
+}
+
+spec fn has_page(by_heading: Map<Key, List<Range>>, key: Key, page: Int) -> Bool {
+  by_heading.get(key) is some(ranges) and pages.covers(ranges, page)
+}
+
+pub spec fn is_given(terms: [Term], key: Key, page: Int, only_main: Bool) -> Bool {
+  any term in terms { term.heading.key == key and term.gives(page, only_main) }
+}
 
 pub fn Index.new(terms: [Term]) -> Index {
+  // A heading has exactly the pages that its terms give it, and exactly their main pages.
+  claim every key: Key, page: Int, only_main: Bool {
+    if succeeds {
+      result.shows(key, page, only_main) == is_given(terms, key, page, only_main)
+    }
+  }
+
   network = Network(terms)
   Index {
     pages: gather_pages(terms, only_main: false),
@@ -34,8 +56,20 @@ pub fn Index.new(terms: [Term]) -> Index {
 }
 
 fn gather_pages(terms: [Term], only_main: Bool) -> Map<Key, List<Range>> {
+  claim every key: Key, page: Int {
+    has_page(result, key, page) == is_given(terms, key, page, only_main)
+  }
+
+  claim every _, ranges in result { pages.are_apart(ranges) and not ranges.is_empty() }
+
   var gathered = Map<Key, List<Range>>()
-  for term in terms {
+  for at, term in terms {
+    invariant every key: Key, page: Int {
+      has_page(gathered, key, page) == is_given(terms[..at], key, page, only_main)
+    }
+
+    invariant every _, ranges in gathered { not ranges.is_empty() }
+
     if term.is_live() and term.mark.pages is some(range) and (term.mark.is_main or not only_main) {
       gathered.get_or_insert(term.heading.key, []).push(range)
     }

@@ -377,8 +377,8 @@ fn set_up_book(name: Str) -> Customer {
   team = new_team(name)
   _ = admin().post("/books", new_book("More {name}", team.eve.id))
   _ = team.eve.client.get("/books?after={team.eve.client.get("/books?limit=1").text_at("next")}")
-  _ = team.submit(team.ann, 1, ["{name} 1", "old 2", "other see old"])
-  _ = team.make(merge("old", name))
+  _ = team.submit(team.ann, 1, ["{name}/a 1*", "{name}/b 2", "other also {name}/b"])
+  _ = team.make(merge("{name}/b", "{name}/a"))
   Customer {
     people: [team.eve.client, team.ann.client, team.bo.client],
     refused: [(team.ann.client, "POST DELETE /books/:book/edits/*")],

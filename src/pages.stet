@@ -8,8 +8,6 @@ pub type Page = Int where 1 <= it <= last_page
 // Both ends are included, so a single page is a range whose ends are equal.
 pub data Range is Json { first: Page, last: Page } where first <= last, "ends before it begins"
 
-pub fn Range.has(self, page: Int) -> Bool { @first <= page <= @last }
-
 pub spec fn covers(ranges: [Range], page: Int) -> Bool {
   any range in ranges { range.first <= page <= range.last }
 }

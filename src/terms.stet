@@ -48,6 +48,14 @@ pub fn Term.new(chapter: Int, position: Int, mark: Mark) -> Term {
 
 pub fn Term.is_live(self) -> Bool { @withdrawal is none }
 
+// Whether the term puts this page in the index, or with `only_main`, as a main discussion.
+pub spec fn Term.gives(self, page: Int, only_main: Bool) -> Bool {
+  @withdrawal is none
+    and (@mark.is_main or not only_main)
+    and @mark.pages is some(range)
+    and range.first <= page <= range.last
+}
+
 // Whether the term, or what it refers to, is at this heading or beneath it.
 pub fn Term.mentions(self, heading: Heading) -> Bool {
   @heading.is_within(heading) or (@target is some(target) and target.is_within(heading))
