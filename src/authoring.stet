@@ -29,9 +29,8 @@ fn set_terms(author: Author, edit tx: Tx, sent: ChapterTerms) {
   changes = stored.load_changes(edit tx, author.reader)
   books.check_not_dropped(changes, author.chapter)
 
-  var terms = List<Term>()
-  for position, mark in sent.terms { terms.push(Term(author.chapter, position, mark)) }
-  quotas.apply_within_depth(changes, edit terms)
+  written = List.filled_by(sent.terms.size, at => Term(author.chapter, at, sent.terms[at]))
+  terms = quotas.applied_within_depth(changes, written)
 
   others = stored.load_terms(edit tx, author.reader.terms().where("chapter <> {author.chapter}"))
   quotas.check_terms(others + terms)

@@ -45,8 +45,7 @@ fn add_edit(editor: Editor, edit tx: Tx, sent: Edit) -> Created<Added> {
   change = details.change()
   if change.refusal(before) is some(refusal) { fail error_for(refusal) }
 
-  var after = copy before
-  quotas.apply_within_depth([change], edit after)
+  after = quotas.applied_within_depth([change], before)
   quotas.check_terms(after)
   stored.save_placements(edit tx, editor, before, after)
   Created(Added { id: stored.add_edit(edit tx, editor, details) })
@@ -71,8 +70,8 @@ fn undo_edit(editor: Editor, edit tx: Tx, id: Int) {
   tx.must_change("delete from {editor.edits()} where id = {id}")
   changes = stored.load_changes(edit tx, editor.reader)
   before = stored.load_terms(edit tx, editor.reader.terms())
-  var after = before.map(term => Term(term.chapter, term.position, term.mark))
-  quotas.apply_within_depth(changes, edit after)
+  written = before.map(term => Term(term.chapter, term.position, term.mark))
+  after = quotas.applied_within_depth(changes, written)
   quotas.check_terms(after)
   stored.save_placements(edit tx, editor, before, after)
 }

@@ -1,6 +1,7 @@
 // What the editor does to the index, and what that does to each term.
 import json { Json }
-import ./headings { Heading, Name, Path, max_levels }
+import ./headings { Heading, Key, Name, Path, max_levels }
+import ./index { Index }
 import ./spellings { Spellings }
 import ./terms { Term }
 
@@ -80,7 +81,9 @@ pub fn Change.refusal(self, terms: [Term]) -> Refusal? {
 // This term, or what it refers to, would have too many levels.
 pub data TooDeep { chapter: Int, position: Int }
 
-pub fn apply(change: Change, edit term: Term) {
+fn apply(change: Change, edit term: Term) {
+  claim if succeeds { follows(change, old term, term) }
+
   match change {
     :merge(from, to) => {
       if term.heading.is_within(from) { term.was_merged = true }
@@ -118,8 +121,110 @@ fn refuse_depth(term: Term) {
 
 // Makes the changes in order. Terms that arrive after an edit go through it too, so an author's
 // revision doesn't undo the editor's work.
-pub fn apply_all(changes: [Change], edit terms: [Term]) {
-  for edit term in terms {
-    for change in changes { apply(change, edit term) }
+pub fn applied(changes: [Change], terms: [Term]) -> List<Term> {
+  claim if succeeds { result.size == terms.size }
+  claim if succeeds and changes.size == 1 {
+    every i in 0..terms.size { follows(changes[0], terms[i], result[i]) }
+  }
+
+  var placed = List<Term>()
+  for at, term in terms {
+    invariant placed.size == at
+    invariant if changes.size == 1 {
+      every i in 0..at { follows(changes[0], terms[i], placed[i]) }
+    }
+
+    var current = copy term
+    for made, change in changes {
+      invariant if made == 0 { current == term }
+      invariant if made == 1 { follows(changes[0], term, current) }
+
+      apply(change, edit current)
+    }
+
+    placed.push(current)
+  }
+
+  placed
+}
+
+// Where a heading is once `from` has become `to`.
+spec fn relocated(key: [Text], from: [Text], to: [Text]) -> [Text] {
+  if from.size <= key.size and key[..from.size] == from { to + key[from.size..] } else { key }
+}
+
+// What a change has to do to a term.
+spec fn follows(change: Change, before: Term, after: Term) -> Bool {
+  after.mark == before.mark and after.chapter == before.chapter and match change {
+    :merge(from, to) | :move(from, to) => after.withdrawal == before.withdrawal
+      and (not before.is_live()
+        or after.heading.key == relocated(before.heading.key, from.key, to.key))
+    :remove(heading) => after.heading == before.heading
+      and after.target == before.target
+      and after.is_live() == (before.is_live() and not before.heading.is_within(heading))
+    :drop_chapter(chapter) => after.heading == before.heading
+      and after.target == before.target
+      and after.is_live() == (before.is_live() and before.chapter != chapter)
+  }
+}
+
+// After a merge or a move, a heading has exactly the pages of the headings that went there or
+// stayed there. So no page is lost or added, and the same goes for main discussions.
+pub proof fn merging_keeps_pages(
+  terms: [Term],
+  change: Change,
+  key: Key,
+  page: Int,
+  only_main: Bool,
+) {
+  claim if change is :merge(from, to) | :move(from, to)
+      and Index(terms) returns before
+      and applied([change], terms) returns placed
+      and Index(placed) returns after {
+    after.shows(key, page, only_main) == any origin: Key {
+      before.shows(origin, page, only_main) and relocated(origin, from.key, to.key) == key
+    }
+  }
+
+  if change is :merge(from, to) | :move(from, to)
+      and Index(terms) returns before
+      and applied([change], terms) returns placed
+      and Index(placed) returns after {
+    prove every i in 0..terms.size {
+      placed[i].gives(page, only_main) == terms[i].gives(page, only_main)
+        and (not terms[i].gives(page, only_main)
+          or placed[i].heading.key == relocated(terms[i].heading.key, from.key, to.key))
+    }
+
+    prove every i in 0..terms.size {
+      if terms[i].gives(page, only_main) {
+        before.shows(terms[i].heading.key, page, only_main)
+          and after.shows(placed[i].heading.key, page, only_main)
+      }
+    }
+
+    prove after.shows(key, page, only_main) == index.is_given(placed, key, page, only_main)
+    prove every origin: Key {
+      if before.shows(origin, page, only_main) and relocated(origin, from.key, to.key) == key {
+        after.shows(key, page, only_main)
+      }
+    } by {
+      prove index.is_given(terms, origin, page, only_main)
+    }
+  }
+}
+
+// After a drop, a heading has exactly the pages that the other chapters give it.
+pub proof fn dropping_keeps_other_pages(
+  terms: [Term],
+  chapter: Int,
+  key: Key,
+  page: Int,
+  only_main: Bool,
+) {
+  claim if applied([:drop_chapter(chapter)], terms) returns placed and Index(placed) returns after {
+    after.shows(key, page, only_main) == any term in terms {
+      term.chapter != chapter and term.heading.key == key and term.gives(page, only_main)
+    }
   }
 }

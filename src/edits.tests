@@ -3,8 +3,7 @@ import ./model { Action, Draft }
 import ./notation { drop_chapter, merge, move, remove }
 
 fn edited(book: [[Str]], edits: [Edit]) -> List<Text> {
-  var terms = notation.chapters(book)
-  apply_all(edits.map(each_edit => each_edit.change()), edit terms)
+  terms = applied(edits.map(made => made.change()), notation.chapters(book))
   notation.lines(Index(terms).entries())
 }
 
@@ -111,8 +110,7 @@ fn entries_after(drafts: [Draft], actions: [Action]) -> List<Entry> {
     }
   }
 
-  apply_all(actions.map(action => action.as_edit().change()), edit terms)
-  Index(terms).entries()
+  Index(applied(actions.map(action => action.as_edit().change()), terms)).entries()
 }
 
 test "the index agrees with a plain model" (one: Draft, two: Draft, actions: Actions) {

@@ -19,8 +19,8 @@ pub fn check_edit_count(count: Int) {
   }
 }
 
-pub fn apply_within_depth(changes: [Change], edit terms: [Term]) {
-  edits.apply_all(changes, edit terms) catch TooDeep(term) {
+pub fn applied_within_depth(changes: [Change], terms: [Term]) -> List<Term> {
+  edits.applied(changes, terms) catch TooDeep(term) {
     fail error.conflict(
       "terms[{term.position}] of chapter {term.chapter} would have more than {max_levels} levels",
       code: "too_deep",
