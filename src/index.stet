@@ -23,6 +23,16 @@ pub type Index {
 }
   claim every _, ranges in @pages { pages.are_apart(ranges) and not ranges.is_empty() }
   claim every _, ranges in @main_pages { pages.are_apart(ranges) }
+  claim every key, _ in @pages { @network.listed.has(key) }
+
+  // No cross-reference points to itself, and each leads to a heading with pages or subheadings.
+  claim every key, targets in @references { not targets.has(key) }
+  claim every _, targets in @references {
+    every target in targets {
+      @network.listed.has(target)
+        and (@pages.has(target) or references.has_subheading(@network.listed, target))
+    }
+  }
 
 // Whether the index lists this page under this heading, or with `only_main`, as a main discussion.
 pub spec fn Index.shows(self, key: Key, page: Int, only_main: Bool) -> Bool {
@@ -61,6 +71,7 @@ fn gather_pages(terms: [Term], only_main: Bool) -> Map<Key, List<Range>> {
   }
 
   claim every _, ranges in result { pages.are_apart(ranges) and not ranges.is_empty() }
+  claim only_main or every key: Key { result.has(key) == references.has_pages(terms, key) }
 
   var gathered = Map<Key, List<Range>>()
   for at, term in terms {
@@ -69,6 +80,8 @@ fn gather_pages(terms: [Term], only_main: Bool) -> Map<Key, List<Range>> {
     }
 
     invariant every _, ranges in gathered { not ranges.is_empty() }
+    invariant only_main
+      or every key: Key { gathered.has(key) == references.has_pages(terms[..at], key) }
 
     if term.is_live() and term.mark.pages is some(range) and (term.mark.is_main or not only_main) {
       gathered.get_or_insert(term.heading.key, []).push(range)
@@ -79,10 +92,23 @@ fn gather_pages(terms: [Term], only_main: Bool) -> Map<Key, List<Range>> {
   gathered
 }
 
+spec fn lead_elsewhere(gathered: Map<Key, Set<Key>>, network: Network) -> Bool {
+  every key, targets in gathered {
+    every target in targets { target != key and network.destinations.has(target) }
+  }
+}
+
 fn gather_references(terms: [Term], network: Network) -> Map<Key, Set<Key>> {
+  proved require network.ends_at_destinations()
+  claim lead_elsewhere(result, network)
+
   var gathered = Map<Key, Set<Key>>()
   for term in terms {
+    invariant lead_elsewhere(gathered, network)
+
     for target in network.targets_of(term) {
+      invariant lead_elsewhere(gathered, network)
+
       gathered.get_or_insert(term.heading.key, Set()).add(target)
     }
   }
