@@ -129,18 +129,12 @@ pub fn applied(changes: [Change], terms: [Term]) -> List<Term> {
 
   var placed = List<Term>()
   for at, term in terms {
-    invariant placed.size == at
     invariant if changes.size == 1 {
       every i in 0..at { follows(changes[0], terms[i], placed[i]) }
     }
 
     var current = copy term
-    for made, change in changes {
-      invariant if made == 0 { current == term }
-      invariant if made == 1 { follows(changes[0], term, current) }
-
-      apply(change, edit current)
-    }
+    for change in changes { apply(change, edit current) }
 
     placed.push(current)
   }

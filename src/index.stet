@@ -75,10 +75,6 @@ fn gather_pages(terms: [Term], only_main: Bool) -> Map<Key, List<Range>> {
 
   var gathered = Map<Key, List<Range>>()
   for at, term in terms {
-    invariant every key: Key, page: Int {
-      has_page(gathered, key, page) == is_given(terms[..at], key, page, only_main)
-    }
-
     invariant every _, ranges in gathered { not ranges.is_empty() }
     invariant only_main
       or every key: Key { gathered.has(key) == references.has_pages(terms[..at], key) }

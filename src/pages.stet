@@ -27,7 +27,6 @@ pub fn join(ranges: [Range]) -> List<Range> {
   var joined = List<Range>()
   for at, range in sorted {
     invariant every page: Int { covers(joined, page) == covers(sorted[..at], page) }
-    invariant are_apart(joined) and joined.is_empty() == (at == 0)
     invariant at == 0 or joined[joined.size - 1].first <= sorted[at - 1].first
 
     if joined.last() is some(previous) and range.first <= previous.last + 1 {

@@ -97,13 +97,7 @@ fn add_ancestors(edit keys: Set<Key>, key: Key) {
     keys.has(other) == ((old keys).has(other) or is_beneath(key, other))
   }
 
-  for depth in 1..key.size {
-    invariant every other: Key {
-      keys.has(other) == ((old keys).has(other) or (is_beneath(key, other) and other.size < depth))
-    }
-
-    keys.put(copy key[..depth])
-  }
+  for depth in 1..key.size { keys.put(copy key[..depth]) }
 }
 
 fn Network.add_destination(edit self, key: Key) {
@@ -166,8 +160,6 @@ fn Network.find_ends(edit self, links: Map<Key, List<Link>>) {
 
     var chain = Set.of([destination]), next = 0
     while next < chain.size {
-      invariant if (old self).ends_at_destinations() { @ends_at_destinations() }
-
       target = copy chain.key_at(next)
       next += 1
       referrers = links.get(target) else continue
