@@ -373,6 +373,23 @@ test "a retry doesn't make an edit twice, even if a reply is lost" {
   })
 }
 
+// The test below can't make up an edit that works, so this one sends them by hand.
+test "another book's editor can't edit this one, and their own edits stay in theirs" {
+  with_server(() => {
+    (team, other) = (new_team(), new_team("Networks"))
+    _ = team.submit(team.ann, 1, ["a 1", "b 2"])
+    _ = other.submit(other.ann, 1, ["a 1", "b 2"])
+    for wanted in [move("a", "b"), merge("b", "c"), remove("c/a"), drop_chapter(1)] {
+      expect other.eve.client.post("{team.book}/edits", json.encode(wanted)).status() == 404
+      expect other.make(wanted).status() == 201
+    }
+
+    expect team.submit(other.eve, 1, ["z/y 3*"]).status() == 404
+    expect team.submit(team.ann, 1, ["a 1", "b 3"]).status() == 204
+    expect team.index() == ["a 1", "b 3"]
+  })
+}
+
 fn set_up_book(name: Str) -> Customer {
   team = new_team(name)
   _ = admin().post("/books", new_book("More {name}", team.eve.id))
