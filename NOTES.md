@@ -17,3 +17,23 @@
 6. An author is told what became of every one of their terms.
 7. Only a book's editor reshapes its index, an author changes only their own chapters, and nobody
    else sees the book.
+
+## Other rules
+- Names match whatever their capitals and spacing, but accents count. A heading is spelled as in the
+  book's first term for it. Merging it into itself with other capitals respells it.
+- Headings sort word by word, ignoring capitals and accents: symbols, then numbers by value, then
+  letters.
+- A subheading's headings are listed even if nobody marked them.
+- A reference to a heading that only refers onward is redirected to everywhere that those
+  references end. One that ends nowhere is left out, and comes back if its target does.
+- That also follows references that were dropped or removed, unless their heading still has terms
+  beneath it. So "a, see b" stays "a, see c" when the chapter with "b, see c" is dropped.
+- A heading with pages or subheadings says "see also", and any other says "see", whichever its
+  author wrote.
+- A merge or a move takes along subheadings, and the references to them. Its destination needn't
+  exist, so a merge can rename. A move with an empty `under` goes to the top level.
+- A heading that's only named by a reference can be merged, which mends a misspelled target.
+- Edits also apply, in order, to terms that are sent later. So a removed heading stays removed until
+  that edit is undone. A dropped chapter takes no terms until its drop is undone.
+- An author who has no chapter left in a book no longer sees it. A dropped chapter still counts.
+- A book keeps the editor that it was started with. Staff don't see a book unless they're on it.

@@ -1,3 +1,92 @@
 # Book index
 
-An HTTP service on Postgres that merges the index terms of a book's authors into one index.
+An HTTP service on Postgres that merges the index terms of a book's authors into one index. Authors
+send their chapters' terms. The editor merges, moves and removes headings, and drops chapters. The
+service joins page ranges, repairs cross-references, and tells each author what became of each term.
+
+## Running it
+`stet build` writes the server to tmp/main. It needs Postgres 14 or later in `DATABASE_URL`, and a
+secret of 16 bytes or more in `ADMIN_TOKEN`. It listens on `HOST` and `PORT`, or 127.0.0.1:8080. To
+try it on a development database:
+
+    export ADMIN_TOKEN=$(openssl rand -hex 16)
+    kit/bin/with-database tmp/main &
+
+    api() { curl -s -X "$2" "127.0.0.1:8080$3" -H "Authorization: Bearer $1" ${4:+--json} ${4:+"$4"}; }
+    token() { api "$ADMIN_TOKEN" POST "/accounts/$1/token" | cut -d '"' -f 4; }
+
+Once it's up, add an editor and an author, who get ids 2 and 3, and a book:
+
+    api "$ADMIN_TOKEN" POST /accounts '{"name": "Eve", "role": "member"}'; EVE=$(token 2)
+    api "$ADMIN_TOKEN" POST /accounts '{"name": "Ann", "role": "member"}'; ANN=$(token 3)
+    api "$ADMIN_TOKEN" POST /books '{"title": "Systems", "editor_id": 2}'
+    api "$EVE" PUT /books/1/chapters/1 '{"title": "Memory", "author_id": 3}'
+    api "$ANN" PUT /books/1/chapters/1/terms '{"terms": [
+      {"heading": ["cache"], "pages": {"first": 3, "last": 5}, "is_main": true},
+      {"heading": ["caching"], "pages": {"first": 6, "last": 9}},
+      {"heading": ["buffer"], "see": ["caching"]}]}'
+    api "$EVE" POST /books/1/edits '{"action": "merge", "heading": ["caching"], "into": ["cache"]}'
+    api "$EVE" GET /books/1/index
+    api "$ANN" GET /books/1/report
+
+The index now has "buffer, see cache", and "cache, 3-9" with 3-5 as its main discussion.
+
+## Routes
+| Route | Who | What it does |
+|-|-|-|
+| `POST /accounts`, `POST /accounts/:id/token` | staff | Adds an account, or replaces its token |
+| `POST /books` | staff | Starts a book, and names its editor |
+| `GET /books` | any account | Lists the books that they edit or write for, a page at a time |
+| `PUT /books/:book/chapters/:number` | editor | Adds a chapter, or changes its title or author |
+| `GET /books/:book/chapters` | editor, authors | Lists the chapters |
+| `PUT`, `GET /books/:book/chapters/:number/terms` | editor, its author | Replaces or reads the chapter's terms |
+| `POST /books/:book/edits` | editor | Makes an edit |
+| `DELETE /books/:book/edits/:id` | editor | Undoes one, as if it had never been made |
+| `GET /books/:book/edits` | editor, authors | Lists the edits |
+| `GET /books/:book/index` | editor, authors | Returns the sorted index |
+| `GET /books/:book/report` | editor, authors | Says what became of the caller's terms. The editor gets everyone's |
+
+**A heading** is a list of names from the top level down, as in `["cache", "eviction"]`. **A term**
+has a `heading`, and one of `pages` (which may be `is_main`), `see` and `see_also`. **An edit** is
+one of these:
+
+    {"action": "merge", "heading": ["caching"], "into": ["cache"]}
+    {"action": "move", "heading": ["LRU"], "under": ["cache", "eviction"]}
+    {"action": "remove", "heading": ["miscellany"]}
+    {"action": "drop_chapter", "chapter": 4}
+
+**The index** is a list of `entries`, with each heading just ahead of its subheadings. An entry has
+its `heading`, all of its `pages`, the `main_pages` among those, `see` and `see_also`.
+
+**The report** gives each term a `status`: `listed`, `chapter_dropped`, `removed`,
+`points_to_itself` or `leads_nowhere`. A listed one also has its `heading` and its `pages`, `see` or
+`see_also` as they are now, and its `changes`: `merged`, `moved`, `pages_joined`, `redirected`,
+`became_see` or `became_see_also`.
+
+Bad input gets 400. A write that the book's state rules out gets 409 with a `code`, and changes
+nothing. A write that's repeated with the same `idempotency-key` header is made only once.
+
+**Limits.** A name has up to 200 bytes, and a heading 5 levels. Chapters are numbered 0 to 999, and
+pages 1 to 1,000,000. A chapter has up to 2,000 terms. A book has up to 20,000 terms and 2,000
+edits, and 50,000 references, counting each heading that one is redirected to. With all of its
+names at their longest, such a book takes about 3 s and 1 GB to list, and up to 10 s for an undo.
+
+## What's proved
+These are proved of the index as it's worked out in memory, for any terms and edit that are accepted:
+- A heading has exactly the pages that its terms give it, leaving out those dropped or removed, and
+  exactly their main pages. Its ranges are in order, and neither overlap nor touch.
+- After a merge or a move, a heading has exactly the pages and main pages of the headings that went
+  there or stayed there.
+- After a chapter is dropped, a heading has exactly the pages and main pages that the other chapters
+  give it, and a heading with pages is always listed.
+- No cross-reference points to itself, and each leads to a listed heading with pages or subheadings.
+
+## What's only tested
+- That no good cross-reference is lost, where each is redirected to, and which entries without pages
+  survive a drop. These are compared with a plain model on generated books, in memory and through
+  the server.
+- Matching, spelling and sorting names, turning the index into a reply, and the authors' reports.
+- Which terms and edits are refused, reading an edit, undoing one, and putting later terms
+  through earlier edits.
+- Saving and loading, who may do what, writes that race, retries, and the largest book
+  (test/largest.py, and slow/most_edits.sh with the most edits).
