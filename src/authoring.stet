@@ -13,7 +13,8 @@ import ./terms { Mark, Term }
 const max_chapter_terms = 2_000
 
 pub fn add_routes(edit router: http.Router<Text>) {
-  router.with(http.Options { max_body: 5 << 20 }, group => {
+  // The largest chapter is 4 MB, or three times that if its JSON escapes every accent.
+  router.with(http.Options { max_body: 16 << 20 }, group => {
     group.change("PUT /books/:book/chapters/:number/terms", set_terms)
   })
 
