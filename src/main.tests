@@ -3,7 +3,7 @@ import json
 import keys { FakeKeys }
 import tasks
 import server/access_test { Customer }
-import server/db { Schema }
+import server/db { Db, Schema }
 import server/scenarios {
   Reply, TestClient, anonymous, as_user, becomes_true, day, kill, start, wait,
 }
@@ -81,6 +81,8 @@ fn Team.report(self, person: Person) -> List<Text> {
 fn Team.index(self) -> List<Text> {
   notation.lines(json.decode<List<Entry>>(@eve.client.get("{@book}/index").json_at("entries")))
 }
+
+fn Team.edit_count(self) -> Int { @eve.client.get("{@book}/edits").int_at("edits.size") }
 
 test "only staff hand out tokens, and a new token ends the last one" {
   with_server(() => {
@@ -220,7 +222,7 @@ test "an edit that's refused changes nothing" {
     expect team.make(merge("A", "a")).text_at("code") == "already_there"
     expect team.make(move("a", "z")).text_at("code") == "too_deep"
     expect team.index() == before
-    expect team.eve.client.get("{team.book}/edits").int_at("edits.size") == 0
+    expect team.edit_count() == 0
   })
 }
 
@@ -277,6 +279,66 @@ test "undoing an edit parts what it merged, and keeps the later edits" {
     expect team.index() == ["car 3 3*", "truck", "truck/van see car"]
     expect team.undo(dropped).status() == 204
     expect team.index() == ["car 3 3*", "cart 4", "truck", "truck/van see car"]
+  })
+}
+
+test "an undo that would put a term too deep is refused, and changes nothing" {
+  with_server(() => {
+    team = new_team()
+    _ = team.submit(team.ann, 1, ["a 1"])
+    _ = team.submit(team.bo, 2, ["a/b/c/d/e 2"])
+    dropped = team.make(drop_chapter(2)).int_at("id")
+    moved = team.make(move("a", "z")).int_at("id")
+    expect team.undo(dropped).text_at("code") == "too_deep"
+    expect team.index() == ["z", "z/a 1"] and team.edit_count() == 2
+    expect team.report(team.bo) == ["chapter_dropped"]
+
+    expect team.undo(moved).status() == 204 and team.undo(dropped).status() == 204
+    expect team.report(team.bo) == ["listed a/b/c/d/e 2"]
+  })
+}
+
+test "an edit or an undo that would make too many references is refused, and changes nothing" {
+  with_server(() => {
+    team = new_team()
+    hub = List.filled_by(250, i => "hub see t{i}") + List.filled_by(250, i => "t{i} 1")
+    spokes = List.filled_by(200, i => "s{i} see rim")
+    _ = team.submit(team.ann, 1, hub.map(line => line[..]))
+    _ = team.submit(team.bo, 2, spokes.map(line => line[..]))
+    expect team.make(merge("rim", "hub")).text_at("code") == "too_many_references"
+    expect team.index().size == 251 and team.edit_count() == 0
+
+    aside = team.make(merge("hub", "center")).int_at("id")
+    expect team.make(merge("rim", "hub")).status() == 201
+    before = team.index()
+    expect team.undo(aside).text_at("code") == "too_many_references"
+    expect team.index() == before and team.edit_count() == 2
+  })
+}
+
+// Gives each book this many more edits, which name a heading that no test uses.
+fn add_idle_edits(count: Int) {
+  with db.Pool = db.new_pool(), Db = test_db.of_scene() {
+    _ = db.execute("""
+      insert into edit (book_id, details)
+      select id, {json.AsText(remove("unused"))} from book, generate_series(1, {count}::bigint)
+      """)
+  }
+}
+
+test "a book takes 2,000 edits and no more, until one is undone" {
+  with_server(() => {
+    team = new_team()
+    _ = team.submit(team.ann, 1, ["a 1", "b 2"])
+    add_idle_edits(1_999)
+    last = team.make(merge("a", "c")).int_at("id")
+    refused = team.make(merge("b", "c"))
+    expect refused.status() == 409 and refused.text_at("code") == "too_many_edits"
+    expect team.index() == ["b 2", "c 1"] and team.edit_count() == 2_000
+
+    expect team.submit(team.bo, 2, ["a 5"]).status() == 204
+    expect team.undo(last).status() == 204 and team.make(merge("b", "c")).status() == 201
+    expect team.index() == ["a 1 5", "c 2"]
   })
 }
 
@@ -358,6 +420,63 @@ test "when a chapter is dropped twice at once, only one drop is made" {
     statuses =
       simulate(only: [], () => tasks.map_index(2, _ => team.make(drop_chapter(1)).status()))
     expect statuses.sorted() == [201, 409]
+  })
+}
+
+test "an undo that races with new terms and another edit loses neither" {
+  with_server(() => {
+    team = new_team()
+    _ = team.submit(team.ann, 1, ["car 1", "van 7"])
+    merged = team.make(merge("car", "auto")).int_at("id")
+    statuses = simulate(only: [], () => tasks.map_index(3, i => match i {
+      0 => team.undo(merged).status()
+      1 => team.submit(team.bo, 2, ["car 2*", "van 8"]).status()
+      else => team.make(merge("van", "truck")).status()
+    }))
+
+    expect statuses == [204, 204, 201]
+    expect team.index() == ["car 1-2 2*", "truck 7-8"]
+  })
+}
+
+test "undos that race undo each edit once" {
+  with_server(() => {
+    team = new_team()
+    _ = team.submit(team.ann, 1, ["a 1", "b 2"])
+    ids = [team.make(merge("a", "c")).int_at("id"), team.make(merge("b", "c")).int_at("id")]
+    statuses = simulate(only: [], () => tasks.map_index(3, i => team.undo(ids[i % 2]).status()))
+    expect statuses.sorted() == [204, 204, 404] and statuses[1] == 204
+    expect team.index() == ["a 1", "b 2"]
+  })
+}
+
+test "of an undo and terms that are too deep together, only one is taken" {
+  with_server(() => {
+    team = new_team()
+    _ = team.submit(team.ann, 1, ["a/b 1", "a 2"])
+    removed = team.make(remove("a/b")).int_at("id")
+    _ = team.make(move("a", "z"))
+    statuses = simulate(only: [], () => tasks.map_index(2, i => match i {
+      0 => team.undo(removed).status()
+      else => team.submit(team.bo, 2, ["a/b/c/d/e 3"]).status()
+    }))
+
+    if statuses == [204, 409] {
+      expect team.index() == ["z", "z/a 2", "z/a/b 1"] and team.report(team.bo).is_empty()
+    } else {
+      expect statuses == [409, 204]
+      expect team.index() == ["z", "z/a 2"] and team.report(team.bo) == ["removed"]
+    }
+  })
+}
+
+test "when two edits race for a book's last place, only one is made" {
+  with_server(() => {
+    team = new_team()
+    add_idle_edits(1_999)
+    statuses =
+      simulate(only: [], () => tasks.map_index(2, i => team.make(drop_chapter(i + 1)).status()))
+    expect statuses.sorted() == [201, 409] and team.edit_count() == 2_000
   })
 }
 
