@@ -1,5 +1,6 @@
 import ./index { Entry, Index }
 import ./model { Action, Draft }
+import ./report
 import ./notation { drop_chapter, merge, move, remove }
 
 fn edited(book: [[Str]], edits: [Edit]) -> List<Text> {
@@ -99,10 +100,9 @@ test "a dropped term never makes a move too deep" {
   expect edited([["a 1"], ["a/b/c/d/e 2"]], [drop_chapter(2), move("a", "z")]) == ["z", "z/a 1"]
 }
 
-// Three edits can't take a term of two levels past five.
-type Actions = List<Action> where it.size <= 3
+type Actions = List<Action> where it.size <= 5
 
-fn entries_after(drafts: [Draft], actions: [Action]) -> List<Entry> {
+fn terms_after(drafts: [Draft], actions: [Action]) -> List<Term> {
   var terms = List<Term>()
   for at, draft in drafts {
     for position, written in draft {
@@ -110,15 +110,46 @@ fn entries_after(drafts: [Draft], actions: [Action]) -> List<Entry> {
     }
   }
 
-  Index(applied(actions.map(action => action.as_edit().change()), terms)).entries()
+  applied(actions.map(action => action.as_edit().change()), terms)
 }
 
-test "the index agrees with a plain model" (one: Draft, two: Draft, actions: Actions) {
-  expect notation.lines(entries_after([one, two], actions)) == model.index([one, two], actions)
+fn entries_after(drafts: [Draft], actions: [Action]) -> List<Entry> {
+  Index(terms_after(drafts, actions)).entries()
+}
+
+test "the index and the reports agree with a plain model" (
+  one: Draft,
+  two: Draft,
+  actions: Actions,
+) {
+  book = model.Book { drafts: [one, two], actions }
+  if book.is_too_deep() {
+    expect terms_after([one, two], actions) fails TooDeep { .. }
+    return
+  }
+
+  (terms, expected) = (terms_after([one, two], actions), book.view())
+  index = Index(terms)
+  expect notation.lines(index.entries()) == expected.index
+  expect terms.map(term => notation.outcome(report.outcome_of(term, index)))
+    == expected.reports[0] + expected.reports[1]
+}
+
+test "an edit is refused just when a plain model refuses it" (
+  draft: Draft,
+  actions: Actions,
+  next: Action,
+) {
+  book = model.Book { drafts: [draft, []], actions }
+
+  // It's the route that refuses a second drop.
+  if book.is_too_deep() or next is :drop(_) { return }
+  refused = next.as_edit().change().refusal(terms_after([draft], actions))
+  expect refused.map(reason => copy reason.name) == book.refusal(next)
 }
 
 test "a reader can get from every entry to some page" (one: Draft, two: Draft, actions: Actions) {
-  entries = entries_after([one, two], actions)
+  entries = entries_after([one, two], actions) catch TooDeep(_) { return }
   var useful = entries.filter(entry => not entry.pages.is_empty()).map(entry => entry.heading)
   for _ in entries {
     for entry in entries {

@@ -360,41 +360,56 @@ test "each author is told about their own terms, and the editor about everyone's
   })
 }
 
-type Step = send(Chapter, Draft) | make(Action) | undo_oldest
+// `undo` counts from the oldest edit that stands.
+type Step = send(Chapter, Draft) | make(Action) | undo(u8)
 type Steps = List<Step> where it.size <= 8
+
+// Takes the step on the server and in the model. `ids` are those of the edits that stand.
+fn Team.take_step(self, step: Step, edit book: model.Book, edit ids: List<Int>) {
+  var next = copy book, next_ids = copy ids, refusal: Text? = none
+  reply = match step {
+    :send(chapter, draft) => {
+      next.drafts[chapter - 1] = draft
+      if book.actions.has(:drop(chapter)) { refusal = "chapter_dropped" }
+      lines = draft.map(written => written.line())
+      @submit(if chapter == 1 { @ann } else { @bo }, chapter, lines.map(line => line[..]))
+    }
+    :make(action) => {
+      next.actions.push(action)
+      refusal = book.refusal(action)
+      @make(action.as_edit())
+    }
+    :undo(count) => {
+      if ids.is_empty() { return }
+      at = Int(count) % ids.size
+      next.actions.remove(at)
+      @undo(next_ids.remove(at))
+    }
+  }
+
+  if refusal is none and next.is_too_deep() { refusal = "too_deep" }
+  if refusal is some(code) {
+    expect reply.status() == 409 and reply.text_at("code") == code
+    return
+  }
+
+  expect reply.status() == if step is :make(_) { 201 } else { 204 }
+  if step is :make(_) { next_ids.push(reply.int_at("id")) }
+  book = next
+  ids = next_ids
+}
 
 test "the server agrees with a plain model" (one: Draft, two: Draft, steps: Steps) {
   set_time_limit(120s)
   with_server(() => {
     team = new_team()
-    var drafts: List<Draft> = [[], []], actions = List<Action>(), ids = List<Int>()
+    var book = model.Book {}, ids = List<Int>()
     for step in [Step.send(1, one), :send(2, two)] + steps {
-      match step {
-        :send(chapter, draft) => {
-          lines = draft.map(written => written.line())
-          status = team.submit(team.eve, chapter, lines.map(line => line[..])).status()
-          expect status == if actions.has(:drop(chapter)) { 409 } else { 204 }
-          if status == 204 { drafts[chapter - 1] = draft }
-        }
-
-        // The model has no limit on levels, which it takes a fourth edit to reach.
-        :make(action) => if actions.size < 3 {
-          reply = team.make(action.as_edit())
-          if reply.status() == 201 {
-            actions.push(action)
-            ids.push(reply.int_at("id"))
-          } else {
-            expect reply.status() == 409
-          }
-        }
-        :undo_oldest => if not ids.is_empty() {
-          expect team.undo(ids.remove(0)).status() == 204
-          actions.remove(0)
-        }
-      }
-
-      expect team.index() == model.index(drafts, actions)
-      expect team.report(team.eve).size == drafts.sum(draft => draft.size)
+      team.take_step(step, edit book, edit ids)
+      expected = book.view()
+      expect team.index() == expected.index
+      expect [team.report(team.ann), team.report(team.bo)] == expected.reports
+      expect team.report(team.eve) == expected.reports[0] + expected.reports[1]
     }
   })
 }

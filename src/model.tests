@@ -1,5 +1,6 @@
-// A slow, plain model of the index, written from the rules. It calls none of the code that it
-// checks. A heading is a text such as "a/b", and pages are kept one by one.
+// A slow, plain model of a book's index, reports and refusals, written from the rules. It calls
+// none of the code that it checks. A heading is a text such as "a/b", and pages are kept one by
+// one.
 import ./edits { Edit }
 import ./notation
 
@@ -9,7 +10,13 @@ pub type Place = top(Word) | sub(Word, Word)
 pub type SmallPage = Int where 1 <= it <= 7
 pub type Chapter = Int where 1 <= it <= 2
 
-pub type Written = pages(Place, SmallPage, SmallPage, Bool) | see(Place, Place) | also(Place, Place)
+// `deep` has four levels, as its heading or its target, so that two edits can make it too deep.
+pub type Written =
+  | pages(Place, SmallPage, SmallPage, Bool)
+  | see(Place, Place)
+  | also(Place, Place)
+  | deep(Word, is_target: Bool)
+
 pub type Action = merge(Place, Place) | move(Place, Word?) | remove(Place) | drop(Chapter)
 pub type Draft = List<Written> where it.size <= 12
 
@@ -20,12 +27,19 @@ fn Place.text(self) -> Text {
   }
 }
 
+fn Word.deep_text(self) -> Text { "{@name}/a/b/c" }
+
 pub fn Written.line(self) -> Text {
   match self {
     :pages(at, one, other, is_main) =>
       "{at.text()} {min(one, other)}-{max(one, other)}{if is_main { "*" } else { "" }}"
     :see(at, target) => "{at.text()} see {target.text()}"
     :also(at, target) => "{at.text()} also {target.text()}"
+    :deep(word, is_target) => if is_target {
+      "c see {word.deep_text()}"
+    } else {
+      "{word.deep_text()} 7"
+    }
   }
 }
 
@@ -38,13 +52,33 @@ pub fn Action.as_edit(self) -> Edit {
   }
 }
 
+// Where a merge or a move takes its heading from, and to.
+fn Action.route(self) -> (Text, Text)? {
+  match self {
+    :merge(from, into) => (from.text(), into.text())
+    :move(from, under) => {
+      name = match from {
+        :top(word) | :sub(_, word) => word.name
+      }
+
+      (from.text(), if under is some(parent) { "{parent.name}/{name}" } else { name })
+    }
+    :remove(_) | :drop(_) => none
+  }
+}
+
 data Note {
   chapter: Int,
   heading: Text,
   pages: List<Int> = [],
   is_main: Bool = false,
   target: Text? = none,
-  is_live: Bool = true,
+  written_target: Text? = none,
+  says_also: Bool = false,
+  was_merged: Bool = false,
+  was_moved: Bool = false,
+  fate: Text? = none,  // why it's no longer live
+  is_too_deep: Bool = false,
 }
 
 fn Note.new(chapter: Int, written: Written) -> Note {
@@ -53,13 +87,24 @@ fn Note.new(chapter: Int, written: Written) -> Note {
       pages = List.filled_by((one - other).abs() + 1, i => min(one, other) + i)
       Note { chapter, heading: at.text(), pages, is_main }
     }
-    :see(at, target) | :also(at, target) => Note {
-      chapter,
-      heading: at.text(),
-      target: target.text(),
+    :see(at, target) => Note.reference(chapter, at.text(), target.text())
+    :also(at, target) => Note {
+      ..Note.reference(chapter, at.text(), target.text()),
+      says_also: true,
+    }
+    :deep(word, is_target) => if is_target {
+      Note.reference(chapter, "c", word.deep_text())
+    } else {
+      Note { chapter, heading: word.deep_text(), pages: [7] }
     }
   }
 }
+
+fn Note.reference(chapter: Int, heading: Str, target: Str) -> Note {
+  Note { chapter, heading, target: copy target, written_target: copy target }
+}
+
+fn Note.is_live(self) -> Bool { @fate is none }
 
 fn is_beneath(heading: Str, other: Str) -> Bool { heading.starts_with("{other}/") }
 fn is_within(heading: Str, other: Str) -> Bool { heading == other or is_beneath(heading, other) }
@@ -68,30 +113,33 @@ fn renamed(heading: Str, from: Str, to: Str) -> Text {
   if is_within(heading, from) { to + heading[from.size..] } else { heading }
 }
 
+fn fits(heading: Str) -> Bool { heading.count("/") < 5 }
+
+// A note that isn't live leaves behind whatever doesn't fit.
 fn Note.rename(edit self, from: Str, to: Str) {
-  @heading = renamed(@heading, from, to)
-  @target = @target.map(target => renamed(target, from, to))
+  (heading, target) = (renamed(@heading, from, to), @target.map(aim => renamed(aim, from, to)))
+  all_fits = fits(heading) and fits(target else "")
+  if @is_live() and not all_fits { @is_too_deep = true }
+  if fits(heading) { @heading = heading }
+  if all_fits { @target = target }
 }
 
 fn Note.undergo(edit self, action: Action) {
-  match action {
-    :merge(from, into) => @rename(from.text(), into.text())
-    :move(from, under) => {
-      name = match from {
-        :top(word) | :sub(_, word) => word.name
-      }
-
-      @rename(from.text(), if under is some(parent) { "{parent.name}/{name}" } else { name })
-    }
-    :remove(at) => if is_within(@heading, at.text()) { @is_live = false }
-    :drop(chapter) => if @chapter == chapter { @is_live = false }
+  if action.route() is some((from, to)) {
+    if is_within(@heading, from) and action is :merge(_, _) { @was_merged = true }
+    if is_within(@heading, from) and action is :move(_, _) { @was_moved = true }
+    @rename(from, to)
   }
+
+  if not @is_live() { return }
+  if action is :remove(at) and is_within(@heading, at.text()) { @fate = "removed" }
+  if action == :drop(@chapter) { @fate = "chapter_dropped" }
 }
 
 type Model { notes: List<Note>, listed: Set<Text> = Set() }
 
 fn Model.pages_of(self, heading: Str, only_main: Bool) -> List<Int> {
-  here = @notes.filter(note => note.is_live and note.heading == heading)
+  here = @notes.filter(note => note.is_live() and note.heading == heading)
   here.filter(note => note.is_main or not only_main).flat_map(note => note.pages)
 }
 
@@ -104,60 +152,140 @@ fn Model.follow(self, heading: Str, visited: List<Text>) -> List<Text> {
   if @has_content(heading) { return [heading] }
   if visited.has(heading) { return [] }
 
-  has_terms_beneath = @notes.any(note => note.is_live and is_beneath(note.heading, heading))
+  has_terms_beneath = @notes.any(note => note.is_live() and is_beneath(note.heading, heading))
   onward =
-    @notes.filter(note => note.heading == heading and (note.is_live or not has_terms_beneath))
+    @notes.filter(note => note.heading == heading and (note.is_live() or not has_terms_beneath))
   Set.of(onward.filter_map(note => note.target))
     .keys()
     .flat_map(target => @follow(target, visited + [heading]))
 }
 
-fn Model.references_of(self, heading: Str) -> List<Text> {
-  targets =
-    @notes.filter(note => note.is_live and note.heading == heading).filter_map(note => note.target)
-  ends = targets.filter(target => target != heading).flat_map(target => @follow(target, []))
-  Set.of(ends.filter(end => end != heading)).keys().sorted()
+fn Model.ends_of(self, note: Note) -> List<Text> {
+  target = note.target else return []
+  if not note.is_live() or target == note.heading { return [] }
+  Set.of(@follow(target, []).filter(end => end != note.heading)).keys().sorted()
+}
+
+fn Model.references(self, heading: Str, ends: [Text]) -> Text {
+  word = if @has_content(heading) { "also" } else { "see" }
+  Set.of(ends).keys().sorted().map(end => " {word} {end}").join("")
+}
+
+// Returns the unbroken run of these pages that has this one.
+fn run_around(pages: [Int], page: Int) -> (Int, Int) {
+  var first = page, last = page
+  while pages.has(first - 1) { first -= 1 }
+  while pages.has(last + 1) { last += 1 }
+  (first, last)
+}
+
+fn span(first: Int, last: Int) -> Text {
+  if first == last { " {first}" } else { " {first}-{last}" }
 }
 
 fn spans(pages: [Int], suffix: Str) -> Text {
   var text = ""
   for first in 1..=7 {
-    if not pages.has(first) or pages.has(first - 1) { continue }
-
-    var last = first
-    while pages.has(last + 1) { last += 1 }
-    text.add(if first == last { " {first}{suffix}" } else { " {first}-{last}{suffix}" })
+    if pages.has(first) and not pages.has(first - 1) {
+      text.add(span(first, run_around(pages, first).1) + suffix)
+    }
   }
 
   text
 }
 
-// Returns the index's lines, for chapters 1 and 2 after these actions.
-pub fn index(drafts: [Draft], actions: [Action]) -> List<Text> {
-  var model = Model { notes: [] }
-  for at, draft in drafts {
+fn Model.entry(self, heading: Str) -> Text {
+  pages = spans(@pages_of(heading, false), "") + spans(@pages_of(heading, true), "*")
+  ends = @notes.filter(note => note.heading == heading).flat_map(note => @ends_of(note))
+  heading + pages + @references(heading, ends)
+}
+
+fn Model.outcome(self, note: Note) -> Text {
+  if note.fate is some(fate) { return fate }
+
+  var place = "", changes = ""
+  if note.was_merged { changes.add(" merged") }
+  if note.was_moved { changes.add(" moved") }
+  if note.target is some(target) {
+    ends = @ends_of(note)
+    if ends.is_empty() {
+      comes_back = target == note.heading or @follow(target, []).has(note.heading)
+      return if comes_back { "points_to_itself" } else { "leads_nowhere" }
+    }
+
+    place = @references(note.heading, ends)
+    if ends.size > 1 or ends[0] != note.written_target { changes.add(" redirected") }
+    if @has_content(note.heading) != note.says_also {
+      changes.add(if note.says_also { " became_see" } else { " became_see_also" })
+    }
+  } else {
+    (first, last) = run_around(@pages_of(note.heading, false), note.pages[0])
+    place = span(first, last)
+    if last - first + 1 > note.pages.size { changes.add(" pages_joined") }
+  }
+
+  "listed {note.heading}{place}{changes}"
+}
+
+// Chapters 1 and 2, and the edits that stand.
+pub data Book { drafts: List<Draft> = [[], []], actions: List<Action> = [] }
+
+fn Book.notes(self) -> List<Note> {
+  var notes = List<Note>()
+  for at, draft in @drafts {
     for written in draft {
       var note = Note(at + 1, written)
-      for action in actions { note.undergo(action) }
-      model.notes.push(note)
+      for action in @actions { note.undergo(action) }
+      notes.push(note)
     }
   }
+
+  notes
+}
+
+pub fn Book.is_too_deep(self) -> Bool { @notes().any(note => note.is_too_deep) }
+
+// Returns the code that this edit is refused with, for any reason but depth.
+pub fn Book.refusal(self, action: Action) -> Text? {
+  if action is :drop(_) and @actions.has(action) { return "chapter_dropped" }
+
+  live = @notes().filter(note => note.is_live())
+  headings = live.map(note => note.heading)
+  if action is :remove(at) and not headings.any(heading => is_within(heading, at.text())) {
+    return "no_such_heading"
+  }
+
+  (from, to) = try action.route()
+  named = headings + live.filter_map(note => note.target)
+  if not named.any(heading => is_within(heading, from)) { return "no_such_heading" }
+  if is_beneath(to, from) { return "beneath_itself" }
+  if to == from { "already_there" } else { none }
+}
+
+// The index's lines, and for each chapter, what its author is told.
+pub data View { index: List<Text>, reports: List<List<Text>> }
+
+pub fn Book.view(self) -> View {
+  var model = Model { notes: @notes() }
 
   // Each round lists at least one more term's heading, until there's none left to list.
-  for _ in 0..model.notes.size {
-    supported = model.notes.map(note => note.heading).filter(heading => {
-      model.has_content(heading) or not model.references_of(heading).is_empty()
+  loop {
+    count = model.listed.size
+    supported = model.notes.filter(note => {
+      model.has_content(note.heading) or not model.ends_of(note).is_empty()
     })
 
-    for heading in supported {
+    for heading in supported.map(note => note.heading) {
       for end in 1..=heading.size by 2 { model.listed.add(heading[..end]) }
     }
+
+    if model.listed.size == count { break }
   }
 
-  model.listed.keys().sorted().map(heading => {
-    word = if model.has_content(heading) { "also" } else { "see" }
-    references = model.references_of(heading).map(target => " {word} {target}").join("")
-    pages = spans(model.pages_of(heading, false), "") + spans(model.pages_of(heading, true), "*")
-    heading + pages + references
-  })
+  View {
+    index: model.listed.keys().sorted().map(heading => model.entry(heading)),
+    reports: List.filled_by(@drafts.size, at => {
+      model.notes.filter(note => note.chapter == at + 1).map(note => model.outcome(note))
+    }),
+  }
 }
