@@ -20,7 +20,10 @@
 
 ## Other rules
 - Names match whatever their capitals and spacing, but accents count. A heading is spelled as in the
-  book's first term for it. Merging it into itself with other capitals respells it.
+  book's first term whose author wrote that name. If none did, it's as the editor first typed it in a
+  merge or a move. Merging it into itself with other capitals respells it.
+- An edit is listed as it was sent. Undoing one keeps the later edits, even those that no longer
+  name any term, and is refused if the book would then be over a limit.
 - Headings sort word by word, ignoring capitals and accents: symbols, then numbers by value, then
   letters.
 - A subheading's headings are listed even if nobody marked them.

@@ -9,7 +9,6 @@ import ./books
 import ./edits { Edit, Refusal }
 import ./index { Entry }
 import ./quotas
-import ./spellings { Spellings }
 import ./stored { SavedEdit }
 import ./terms { Term }
 
@@ -41,14 +40,13 @@ fn add_edit(editor: Editor, edit tx: Tx, sent: Edit) -> Created<Added> {
   }
 
   before = stored.load_terms(edit tx, editor.reader.terms())
-  details = sent.spelled_by(Spellings(before))
-  change = details.change()
+  change = sent.change(earlier.size + 1)
   if change.refusal(before) is some(refusal) { fail error_for(refusal) }
 
   after = quotas.applied_within_depth([change], before)
   quotas.check_terms(after)
   stored.save_placements(edit tx, editor, before, after)
-  Created(Added { id: stored.add_edit(edit tx, editor, details) })
+  Created(Added { id: stored.add_edit(edit tx, editor, sent) })
 }
 
 fn error_for(refusal: Refusal) -> error.Error {

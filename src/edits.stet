@@ -1,6 +1,6 @@
 // What the editor does to the index, and what that does to each term.
 import json { Json }
-import ./headings { Heading, Key, Name, Path, max_levels }
+import ./headings { Heading, Key, Name, Path, Rank, max_levels }
 import ./index { Index }
 import ./spellings { Spellings }
 import ./terms { Term }
@@ -22,41 +22,33 @@ pub type Parent = List<Name> where it.size < max_levels, "can't have more than 4
 pub data Remove { heading: Path }
 pub data DropChapter { chapter: Int }
 
-// Returns the edit with its headings spelled as the index has them, so that the way the editor
-// typed one doesn't change it. Merging a heading into itself is how to change its capitals.
-pub fn Edit.spelled_by(self, spellings: Spellings) -> Edit {
-  match self {
-    :merge(merge) => {
-      (from, to) = (Heading(merge.heading), Heading(merge.into))
-      var into = spellings.adopted_by(to)
-      if from.key == to.key { into[into.size - 1] = merge.into[merge.into.size - 1] }
-      :merge(Merge { heading: spellings.adopted_by(from), into })
-    }
-    :move(move) => :move(Move {
-      heading: spellings.adopted_by(Heading(move.heading)),
-      under: if move.under.is_empty() { [] } else { spellings.adopted_by(Heading(move.under)) },
-    })
-    :remove(_) | :drop_chapter(_) => self
-  }
-}
-
-// An edit with its headings ready to be compared.
+// An edit with its headings ready to be compared. `rank` is for the names that it gives to terms.
 pub type Change =
-  | merge(from: Heading, to: Heading)
-  | move(from: Heading, to: Heading)
+  | merge(from: Heading, to: Heading, rank: Rank)
+  | move(from: Heading, to: Heading, rank: Rank)
   | remove(Heading)
   | drop_chapter(Int)
 
-pub fn Edit.change(self) -> Change {
+// `number` is the edit's place among the book's edits, counting from 1.
+pub fn Edit.change(self, number: Rank) -> Change {
   match self {
-    :merge(merge) => :merge(Heading(merge.heading), Heading(merge.into))
+    :merge(merge) => {
+      // Merging a heading into itself respells it, which counts as much as an author's spelling.
+      (from, to) = (Heading(merge.heading), Heading(merge.into))
+      :merge(from, to, if from.key == to.key { 0 } else { number })
+    }
     :move(move) => {
       name = move.heading[move.heading.size - 1]
-      :move(Heading(move.heading), Heading(move.under + [name]))
+      :move(Heading(move.heading), Heading(move.under + [name]), number)
     }
     :remove(remove) => :remove(Heading(remove.heading))
     :drop_chapter(dropped) => :drop_chapter(dropped.chapter)
   }
+}
+
+// Takes all of a book's edits, in the order that they were made.
+pub fn changes_of(edits: [Edit]) -> List<Change> {
+  List.filled_by(edits.size, at => edits[at].change(at + 1))
 }
 
 pub type Refusal = no_such_heading | beneath_itself | already_there
@@ -64,11 +56,13 @@ pub type Refusal = no_such_heading | beneath_itself | already_there
 // Returns why the editor can't make this change to a book that has these terms, if they can't.
 pub fn Change.refusal(self, terms: [Term]) -> Refusal? {
   match self {
-    :merge(from, to) | :move(from, to) => {
+    :merge(from, to, _) | :move(from, to, _) => {
       if not terms.any(term => term.is_live() and term.mentions(from)) { return :no_such_heading }
       if not to.is_within(from) { return none }
       if to.key != from.key { return :beneath_itself }
-      if self is :merge(_, _) and to.names != from.names { none } else { :already_there }
+
+      name = Spellings(terms).last_name(from.key) else from.last_name()
+      if self is :merge(_, _, _) and to.last_name() != name { none } else { :already_there }
     }
     :remove(heading) => {
       has_terms = terms.any(term => term.is_live() and term.heading.is_within(heading))
@@ -85,13 +79,13 @@ fn apply(change: Change, edit term: Term) {
   claim if succeeds { follows(change, old term, term) }
 
   match change {
-    :merge(from, to) => {
+    :merge(from, to, rank) => {
       if term.heading.is_within(from) { term.was_merged = true }
-      relocate(edit term, from, to)
+      relocate(edit term, from, to, rank, keeps_name: false)
     }
-    :move(from, to) => {
+    :move(from, to, rank) => {
       if term.heading.is_within(from) { term.was_moved = true }
-      relocate(edit term, from, to)
+      relocate(edit term, from, to, rank, keeps_name: true)
     }
     :remove(heading) => if term.is_live() and term.heading.is_within(heading) {
       term.withdrawal = :removed
@@ -102,13 +96,14 @@ fn apply(change: Change, edit term: Term) {
   }
 }
 
-fn relocate(edit term: Term, from: Heading, to: Heading) {
+fn relocate(edit term: Term, from: Heading, to: Heading, rank: Rank, keeps_name: Bool) {
   if term.heading.is_within(from) {
-    term.heading = term.heading.rebased(from, to) else return refuse_depth(term)
+    term.heading = term.heading.rebased(from, to, rank, keeps_name) else return refuse_depth(term)
   }
 
+  // The index never shows a target's own names, so they need no ranks.
   if term.target is some(target) and target.is_within(from) {
-    term.target = target.rebased(from, to) else return refuse_depth(term)
+    term.target = target.rebased(from, to, 0, keeps_name) else return refuse_depth(term)
   }
 }
 
@@ -150,7 +145,7 @@ spec fn relocated(key: [Text], from: [Text], to: [Text]) -> [Text] {
 // What a change has to do to a term.
 spec fn follows(change: Change, before: Term, after: Term) -> Bool {
   after.mark == before.mark and after.chapter == before.chapter and match change {
-    :merge(from, to) | :move(from, to) => after.withdrawal == before.withdrawal
+    :merge(from, to, _) | :move(from, to, _) => after.withdrawal == before.withdrawal
       and (not before.is_live()
         or after.heading.key == relocated(before.heading.key, from.key, to.key))
     :remove(heading) => after.heading == before.heading
@@ -171,7 +166,7 @@ pub proof fn merging_keeps_pages(
   page: Int,
   only_main: Bool,
 ) {
-  claim if change is :merge(from, to) | :move(from, to)
+  claim if change is :merge(from, to, _) | :move(from, to, _)
       and Index(terms) returns before
       and applied([change], terms) returns placed
       and Index(placed) returns after {
@@ -180,7 +175,7 @@ pub proof fn merging_keeps_pages(
     }
   }
 
-  if change is :merge(from, to) | :move(from, to)
+  if change is :merge(from, to, _) | :move(from, to, _)
       and Index(terms) returns before
       and applied([change], terms) returns placed
       and Index(placed) returns after {

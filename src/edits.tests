@@ -4,12 +4,12 @@ import ./report
 import ./notation { drop_chapter, merge, move, remove }
 
 fn edited(book: [[Str]], edits: [Edit]) -> List<Text> {
-  terms = applied(edits.map(made => made.change()), notation.chapters(book))
+  terms = applied(changes_of(edits), notation.chapters(book))
   notation.lines(Index(terms).entries())
 }
 
 fn refusal(lines: [Str], wanted: Edit) -> Refusal? {
-  wanted.change().refusal(notation.chapters([lines]))
+  wanted.change(1).refusal(notation.chapters([lines]))
 }
 
 test "a merge joins pages, combines matching subheadings and keeps what's main" {
@@ -45,6 +45,15 @@ test "a move takes along subheadings and references, and can go back to the top"
     == ["aging see cache/LRU", "cache", "cache/LRU 3-4 3*", "cache/LRU/cost 5"]
   expect edited(book, [move("LRU", "cache"), move("cache/LRU", "")])
     == ["aging see LRU", "LRU 3-4 3*", "LRU/cost 5"]
+}
+
+test "the editor's capitals only show where no author or earlier edit has spelled the heading" {
+  expect edited([["x 1", "Cache 2"]], [merge("x", "cachE")]) == ["Cache 1-2"]
+  expect edited([["x 1", "y 2"]], [move("y", "New"), move("X", "new")])
+    == ["New", "New/x 1", "New/y 2"]
+  expect edited([["Top/x 1"]], [merge("top/x", "TOP/Y")]) == ["Top", "Top/Y 1"]
+  expect edited([["Top/x 1"]], [merge("top/x", "TOP/X")]) == ["Top", "Top/X 1"]
+  expect edited([["x 1"], ["Cache 2"]], [merge("x", "cachE"), drop_chapter(2)]) == ["cachE 1"]
 }
 
 test "a heading can't go where it is, beneath itself or too deep" {
@@ -110,12 +119,14 @@ fn terms_after(drafts: [Draft], actions: [Action]) -> List<Term> {
     }
   }
 
-  applied(actions.map(action => action.as_edit().change()), terms)
+  applied(changes_of(actions.map(action => action.as_edit())), terms)
 }
 
 fn entries_after(drafts: [Draft], actions: [Action]) -> List<Entry> {
   Index(terms_after(drafts, actions)).entries()
 }
+
+fn lowered(heading: [Text]) -> Text { heading.join("/").lower_ascii() }
 
 test "the index and the reports agree with a plain model" (
   one: Draft,
@@ -144,7 +155,7 @@ test "an edit is refused just when a plain model refuses it" (
 
   // It's the route that refuses a second drop.
   if book.is_too_deep() or next is :drop(_) { return }
-  refused = next.as_edit().change().refusal(terms_after([draft], actions))
+  refused = next.as_edit().change(actions.size + 1).refusal(terms_after([draft], actions))
   expect refused.map(reason => copy reason.name) == book.refusal(next)
 }
 
@@ -168,8 +179,29 @@ test "a drop keeps every entry that the other chapter supports alone, and adds n
   one: Draft,
   two: Draft,
 ) {
-  before = entries_after([one, two], []).map(entry => entry.heading)
-  after = entries_after([one, two], [:drop(2)]).map(entry => entry.heading)
-  expect entries_after([one], []).all(entry => after.has(entry.heading))
+  before = entries_after([one, two], []).map(entry => lowered(entry.heading))
+  after = entries_after([one, two], [:drop(2)]).map(entry => lowered(entry.heading))
+  expect entries_after([one], []).all(entry => after.has(lowered(entry.heading)))
   expect after.all(heading => before.has(heading))
+}
+
+test "a merge or a move doesn't respell the headings that it puts terms under" (
+  draft: Draft,
+  actions: Actions,
+  next: Action,
+) {
+  (from, to) = next.route() else return
+  before = terms_after([draft], actions) catch TooDeep(_) { return }
+  after = terms_after([draft], actions + [next]) catch TooDeep(_) { return }
+  (source, destination) = (Heading(notation.path(from)), Heading(notation.path(to)))
+  for depth in 1..=destination.key.size {
+    key = destination.key[..depth]
+
+    // A move brings its own last name, which may be the book's first.
+    if next is :move(_, _) and depth == destination.key.size { continue }
+    if key.starts_with(source.key) { continue }
+    if Spellings(before).last_name(key) is some(name) {
+      expect Spellings(after).last_name(key) == name
+    }
+  }
 }

@@ -17,15 +17,29 @@ fn is_readable(name: Str) -> Bool {
 // Two headings are the same if their keys are equal, however they're spelled.
 pub type Key = List<Text>
 
-pub type Heading { pub readonly names: List<Text>, pub readonly key: Key }
-  where 1 <= names.size and names.size == key.size
+// Where terms spell a level differently, the index shows the name with the lowest rank. An author's
+// name has rank 0, and one that the editor typed has the number of that edit, counting from 1.
+pub type Rank = Size
 
-pub fn Heading.new(path: [Text]) -> Heading {
+pub type Heading {
+  pub readonly names: List<Text>,
+  pub readonly ranks: List<Rank>,
+  pub readonly key: Key,
+} where 1 <= names.size and names.size == key.size and names.size == ranks.size
+
+// A level that's given no rank has 0.
+pub fn Heading.new(path: [Text], ranks: [Rank] = []) -> Heading {
   require not path.is_empty()
 
   names = path.map(name => unicode.words(name).join(" "))
-  Heading { key: names.map(name => unicode.name_key(name)), names }
+  Heading {
+    key: names.map(name => unicode.name_key(name)),
+    ranks: List.filled_by(names.size, level => ranks.get(level) else 0),
+    names,
+  }
 }
+
+pub fn Heading.last_name(self) -> Str { @names[@names.size - 1] }
 
 // For names that came from a Path, and so are known to be valid.
 pub fn path_of(names: [Text]) -> Path {
@@ -35,13 +49,29 @@ pub fn path_of(names: [Text]) -> Path {
 // Whether this is `other`, or is beneath it.
 pub fn Heading.is_within(self, other: Heading) -> Bool { @key.starts_with(other.key) }
 
-// Returns this heading with `to` in place of `from`, or none if that has too many levels.
-pub fn Heading.rebased(self, from: Heading, to: Heading) -> Heading? {
+// Returns this heading with `to` in place of `from`, or none if that has too many levels. It keeps
+// its own spelling of the headings that it stays under, and with `keeps_name`, of `from`'s last
+// level. It takes the rest of `to`'s names, at this rank.
+pub fn Heading.rebased(self, from: Heading, to: Heading, rank: Rank, keeps_name: Bool) -> Heading? {
   require @is_within(from)
 
   depth = from.key.size
   if to.key.size + @key.size - depth > max_levels { return none }
-  Heading { names: to.names + @names[depth..], key: to.key + @key[depth..] }
+
+  start = shared_levels(from.key[..depth - 1], to.key)
+  kept = if keeps_name and start < to.key.size { 1 } else { 0 }
+  typed = to.names[start..to.key.size - kept]
+  Heading {
+    names: @names[..start] + typed + @names[depth - kept..],
+    ranks: @ranks[..start] + List.filled(typed.size, rank) + @ranks[depth - kept..],
+    key: to.key + @key[depth..],
+  }
+}
+
+fn shared_levels(one: [Text], other: [Text]) -> Size {
+  var count = 0
+  while count < min(one.size, other.size) and one[count] == other[count] { count += 1 }
+  count
 }
 
 // Sorting by this puts each heading just ahead of its subheadings. A name's key breaks ties, so

@@ -1,6 +1,7 @@
 // These tests run the real server beside an empty database, on a simulated network and clock.
 import json
 import keys { FakeKeys }
+import sql
 import tasks
 import server/access_test { Customer }
 import server/db { Db, Schema }
@@ -282,6 +283,25 @@ test "undoing an edit parts what it merged, and keeps the later edits" {
   })
 }
 
+test "undoing an edit takes back the capitals that later edits got from it" {
+  with_server(() => {
+    team = new_team()
+    _ = team.submit(team.ann, 1, ["lru 1", "cache 2"])
+    respelled = team.make(merge("lru", "LRU")).int_at("id")
+    _ = team.make(move("LRU", "cache"))
+    expect team.index() == ["cache 2", "cache/LRU 1"]
+    expect team.undo(respelled).status() == 204
+    expect team.index() == ["cache 2", "cache/lru 1"]
+
+    renamed = team.make(merge("cache", "Store")).int_at("id")
+    _ = team.submit(team.bo, 2, ["bus 3"])
+    _ = team.make(move("bus", "STORE"))
+    expect team.index() == ["Store 2", "Store/bus 3", "Store/lru 1"]
+    expect team.undo(renamed).status() == 204
+    expect team.index() == ["cache 2", "cache/lru 1", "STORE", "STORE/bus 3"]
+  })
+}
+
 test "an undo that would put a term too deep is refused, and changes nothing" {
   with_server(() => {
     team = new_team()
@@ -316,14 +336,31 @@ test "an edit or an undo that would make too many references is refused, and cha
   })
 }
 
+// Writes to the database behind the server's back.
+fn run_sql(statement: sql.Statement) {
+  with db.Pool = db.new_pool(), Db = test_db.of_scene() { _ = db.execute(statement) }
+}
+
+test "terms that were saved before names had ranks keep their spelling, and can be edited" {
+  with_server(() => {
+    team = new_team()
+    _ = team.submit(team.ann, 1, ["lru 1", "x/y 2"])
+    respelled = team.make(merge("lru", "LRU")).int_at("id")
+    _ = team.make(move("LRU", "Cache"))
+    run_sql("update term set name_ranks = default")
+    expect team.make(move("x", "CACHE")).status() == 201
+    expect team.index() == ["Cache", "Cache/LRU 1", "Cache/x", "Cache/x/y 2"]
+    expect team.undo(respelled).status() == 204
+    expect team.index() == ["Cache", "Cache/lru 1", "Cache/x", "Cache/x/y 2"]
+  })
+}
+
 // Gives each book this many more edits, which name a heading that no test uses.
 fn add_idle_edits(count: Int) {
-  with db.Pool = db.new_pool(), Db = test_db.of_scene() {
-    _ = db.execute("""
-      insert into edit (book_id, details)
-      select id, {json.AsText(remove("unused"))} from book, generate_series(1, {count}::bigint)
-      """)
-  }
+  run_sql("""
+    insert into edit (book_id, details)
+    select id, {json.AsText(remove("unused"))} from book, generate_series(1, {count}::bigint)
+    """)
 }
 
 test "a book takes 2,000 edits and no more, until one is undone" {
@@ -364,6 +401,11 @@ test "each author is told about their own terms, and the editor about everyone's
 type Step = send(Chapter, Draft) | make(Action) | undo(u8)
 type Steps = List<Step> where it.size <= 8
 
+fn Team.send(self, chapter: Chapter, draft: Draft) -> Reply {
+  lines = draft.map(written => written.line())
+  @submit(if chapter == 1 { @ann } else { @bo }, chapter, lines.map(line => line[..]))
+}
+
 // Takes the step on the server and in the model. `ids` are those of the edits that stand.
 fn Team.take_step(self, step: Step, edit book: model.Book, edit ids: List<Int>) {
   var next = copy book, next_ids = copy ids, refusal: Text? = none
@@ -371,8 +413,7 @@ fn Team.take_step(self, step: Step, edit book: model.Book, edit ids: List<Int>) 
     :send(chapter, draft) => {
       next.drafts[chapter - 1] = draft
       if book.actions.has(:drop(chapter)) { refusal = "chapter_dropped" }
-      lines = draft.map(written => written.line())
-      @submit(if chapter == 1 { @ann } else { @bo }, chapter, lines.map(line => line[..]))
+      @send(chapter, draft)
     }
     :make(action) => {
       next.actions.push(action)
@@ -411,6 +452,36 @@ test "the server agrees with a plain model" (one: Draft, two: Draft, steps: Step
       expect [team.report(team.ann), team.report(team.bo)] == expected.reports
       expect team.report(team.eve) == expected.reports[0] + expected.reports[1]
     }
+  })
+}
+
+// This doesn't use the model's answers, so it holds even where the model shares a mistake.
+test "a book whose edit was undone is the same as one that never had it" (
+  draft: Draft,
+  undone: Action,
+  later: Steps,
+) {
+  set_time_limit(120s)
+  with_server(() => {
+    (team, twin) = (new_team(), new_team("Twin"))
+    _ = team.send(1, draft)
+    _ = twin.send(1, draft)
+    made = team.make(undone.as_edit())
+    if made.status() != 201 { return }
+
+    // The twin gets what the first book took. If it refuses that, the two can't be compared.
+    for step in later {
+      if step is :send(chapter, terms) and team.send(chapter, terms).status() == 204 {
+        if twin.send(chapter, terms).status() != 204 { return }
+      }
+
+      if step is :make(action) and team.make(action.as_edit()).status() == 201 {
+        if twin.make(action.as_edit()).status() != 201 { return }
+      }
+    }
+
+    expect team.undo(made.int_at("id")).status() == 204
+    expect team.index() == twin.index() and team.report(team.eve) == twin.report(twin.eve)
   })
 }
 

@@ -5,7 +5,8 @@ import ./edits { Edit }
 import ./notation
 
 // There are few of each thing, so that generated terms and edits often meet.
-pub type Word = a | b | c
+pub type Letter = a | b | c
+pub data Word { letter: Letter, is_capital: Bool }
 pub type Place = top(Word) | sub(Word, Word)
 pub type SmallPage = Int where 1 <= it <= 7
 pub type Chapter = Int where 1 <= it <= 2
@@ -20,14 +21,18 @@ pub type Written =
 pub type Action = merge(Place, Place) | move(Place, Word?) | remove(Place) | drop(Chapter)
 pub type Draft = List<Written> where it.size <= 12
 
-fn Place.text(self) -> Text {
-  match self {
-    :top(word) => word.name
-    :sub(word, beneath) => "{word.name}/{beneath.name}"
-  }
+fn Word.text(self) -> Text {
+  if @is_capital { @letter.name.upper_ascii() } else { @letter.name }
 }
 
-fn Word.deep_text(self) -> Text { "{@name}/a/b/c" }
+fn Word.deep_text(self) -> Text { "{@text()}/a/b/c" }
+
+fn Place.text(self) -> Text {
+  match self {
+    :top(word) => word.text()
+    :sub(word, beneath) => "{word.text()}/{beneath.text()}"
+  }
+}
 
 pub fn Written.line(self) -> Text {
   match self {
@@ -46,30 +51,41 @@ pub fn Written.line(self) -> Text {
 pub fn Action.as_edit(self) -> Edit {
   match self {
     :merge(from, into) => notation.merge(from.text(), into.text())
-    :move(from, under) => notation.move(from.text(), under?.name else "")
+    :move(from, under) => notation.move(from.text(), under?.text() else "")
     :remove(at) => notation.remove(at.text())
     :drop(chapter) => notation.drop_chapter(chapter)
   }
 }
 
-// Where a merge or a move takes its heading from, and to.
-fn Action.route(self) -> (Text, Text)? {
+// Where a merge or a move takes its heading from, and to, as the editor typed them.
+pub fn Action.route(self) -> (Text, Text)? {
   match self {
     :merge(from, into) => (from.text(), into.text())
     :move(from, under) => {
       name = match from {
-        :top(word) | :sub(_, word) => word.name
+        :top(word) | :sub(_, word) => word.text()
       }
 
-      (from.text(), if under is some(parent) { "{parent.name}/{name}" } else { name })
+      (from.text(), if under is some(parent) { "{parent.text()}/{name}" } else { name })
     }
     :remove(_) | :drop(_) => none
   }
 }
 
+// `edit_number` says which edit gave a note this name. It's 0 for an author's name or a respelling.
+data Label { name: Text, edit_number: Int }
+
+fn labels_of(heading: Str, edit_number: Int) -> List<Label> {
+  heading.split('/').map(name => Label { name, edit_number })
+}
+
+fn levels(heading: Str) -> Int { heading.count("/") + 1 }
+
+// Headings and targets are in lower case, and `labels` has the heading's capitals.
 data Note {
   chapter: Int,
   heading: Text,
+  labels: List<Label>,
   pages: List<Int> = [],
   is_main: Bool = false,
   target: Text? = none,
@@ -85,7 +101,7 @@ fn Note.new(chapter: Int, written: Written) -> Note {
   match written {
     :pages(at, one, other, is_main) => {
       pages = List.filled_by((one - other).abs() + 1, i => min(one, other) + i)
-      Note { chapter, heading: at.text(), pages, is_main }
+      Note { ..Note.at(chapter, at.text()), pages, is_main }
     }
     :see(at, target) => Note.reference(chapter, at.text(), target.text())
     :also(at, target) => Note {
@@ -95,13 +111,18 @@ fn Note.new(chapter: Int, written: Written) -> Note {
     :deep(word, is_target) => if is_target {
       Note.reference(chapter, "c", word.deep_text())
     } else {
-      Note { chapter, heading: word.deep_text(), pages: [7] }
+      Note { ..Note.at(chapter, word.deep_text()), pages: [7] }
     }
   }
 }
 
+fn Note.at(chapter: Int, heading: Str) -> Note {
+  Note { chapter, heading: heading.lower_ascii(), labels: labels_of(heading, 0) }
+}
+
 fn Note.reference(chapter: Int, heading: Str, target: Str) -> Note {
-  Note { chapter, heading, target: copy target, written_target: copy target }
+  lower = target.lower_ascii()
+  Note { ..Note.at(chapter, heading), target: lower, written_target: lower }
 }
 
 fn Note.is_live(self) -> Bool { @fate is none }
@@ -113,7 +134,7 @@ fn renamed(heading: Str, from: Str, to: Str) -> Text {
   if is_within(heading, from) { to + heading[from.size..] } else { heading }
 }
 
-fn fits(heading: Str) -> Bool { heading.count("/") < 5 }
+fn fits(heading: Str) -> Bool { levels(heading) <= 5 }
 
 // A note that isn't live leaves behind whatever doesn't fit.
 fn Note.rename(edit self, from: Str, to: Str) {
@@ -124,19 +145,48 @@ fn Note.rename(edit self, from: Str, to: Str) {
   if all_fits { @target = target }
 }
 
-fn Note.undergo(edit self, action: Action) {
-  if action.route() is some((from, to)) {
-    if is_within(@heading, from) and action is :merge(_, _) { @was_merged = true }
-    if is_within(@heading, from) and action is :move(_, _) { @was_moved = true }
+// For a note that's at `from` or beneath it.
+fn Note.relabel(edit self, from: Str, typed: Str, number: Int, is_move: Bool) {
+  to = typed.lower_ascii()
+  var labels = labels_of(typed, if to == from { 0 } else { number })
+  if is_move { labels[labels.size - 1] = @labels[levels(from) - 1] }
+  for level in 0..labels.size {
+    stays_under = is_beneath(from, to[..2 * level + 1])
+    if stays_under { labels[level] = @labels[level] }
+  }
+
+  @labels = labels + @labels[levels(from)..]
+}
+
+fn Note.undergo(edit self, action: Action, number: Int) {
+  if action.route() is some((typed_from, typed_to)) {
+    (from, to) = (typed_from.lower_ascii(), typed_to.lower_ascii())
+    if is_within(@heading, from) {
+      is_move = action is :move(_, _)
+      if is_move { @was_moved = true } else { @was_merged = true }
+      if fits(renamed(@heading, from, to)) { @relabel(from, typed_to, number, is_move) }
+    }
+
     @rename(from, to)
   }
 
   if not @is_live() { return }
-  if action is :remove(at) and is_within(@heading, at.text()) { @fate = "removed" }
+  if action is :remove(at) and is_within(@heading, at.text().lower_ascii()) { @fate = "removed" }
   if action == :drop(@chapter) { @fate = "chapter_dropped" }
 }
 
 type Model { notes: List<Note>, listed: Set<Text> = Set() }
+
+fn last_name(notes: [Note], heading: Str) -> Text? {
+  here = notes.filter(note => note.is_live() and is_within(note.heading, heading))
+  labels = here.map(note => note.labels[levels(heading) - 1])
+  labels.sorted_by(label => label.edit_number).first()?.name
+}
+
+fn Model.spelled(self, heading: Str) -> Text {
+  names = List.filled_by(levels(heading), level => last_name(@notes, heading[..2 * level + 1]))
+  names.map(name => name else "?").join("/")
+}
 
 fn Model.pages_of(self, heading: Str, only_main: Bool) -> List<Int> {
   here = @notes.filter(note => note.is_live() and note.heading == heading)
@@ -168,7 +218,7 @@ fn Model.ends_of(self, note: Note) -> List<Text> {
 
 fn Model.references(self, heading: Str, ends: [Text]) -> Text {
   word = if @has_content(heading) { "also" } else { "see" }
-  Set.of(ends).keys().sorted().map(end => " {word} {end}").join("")
+  Set.of(ends).keys().sorted().map(end => " {word} {@spelled(end)}").join("")
 }
 
 // Returns the unbroken run of these pages that has this one.
@@ -197,7 +247,7 @@ fn spans(pages: [Int], suffix: Str) -> Text {
 fn Model.entry(self, heading: Str) -> Text {
   pages = spans(@pages_of(heading, false), "") + spans(@pages_of(heading, true), "*")
   ends = @notes.filter(note => note.heading == heading).flat_map(note => @ends_of(note))
-  heading + pages + @references(heading, ends)
+  @spelled(heading) + pages + @references(heading, ends)
 }
 
 fn Model.outcome(self, note: Note) -> Text {
@@ -224,7 +274,7 @@ fn Model.outcome(self, note: Note) -> Text {
     if last - first + 1 > note.pages.size { changes.add(" pages_joined") }
   }
 
-  "listed {note.heading}{place}{changes}"
+  "listed {@spelled(note.heading)}{place}{changes}"
 }
 
 // Chapters 1 and 2, and the edits that stand.
@@ -235,7 +285,7 @@ fn Book.notes(self) -> List<Note> {
   for at, draft in @drafts {
     for written in draft {
       var note = Note(at + 1, written)
-      for action in @actions { note.undergo(action) }
+      for earlier, action in @actions { note.undergo(action, earlier + 1) }
       notes.push(note)
     }
   }
@@ -251,15 +301,20 @@ pub fn Book.refusal(self, action: Action) -> Text? {
 
   live = @notes().filter(note => note.is_live())
   headings = live.map(note => note.heading)
-  if action is :remove(at) and not headings.any(heading => is_within(heading, at.text())) {
+  if action is :remove(at)
+      and not headings.any(heading => is_within(heading, at.text().lower_ascii())) {
     return "no_such_heading"
   }
 
-  (from, to) = try action.route()
+  (typed_from, typed_to) = try action.route()
+  (from, to) = (typed_from.lower_ascii(), typed_to.lower_ascii())
   named = headings + live.filter_map(note => note.target)
   if not named.any(heading => is_within(heading, from)) { return "no_such_heading" }
   if is_beneath(to, from) { return "beneath_itself" }
-  if to == from { "already_there" } else { none }
+  if to != from { return none }
+
+  name = last_name(live, from) else typed_from.last_bytes(1)
+  if action is :move(_, _) or typed_to.ends_with(name) { "already_there" } else { none }
 }
 
 // The index's lines, and for each chapter, what its author is told.

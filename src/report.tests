@@ -3,7 +3,7 @@ import ./notation { drop_chapter, merge, move, remove }
 
 // Returns the outcomes of chapter 1's terms.
 fn told(book: [[Str]], made: [Edit] = []) -> List<Text> {
-  terms = edits.applied(made.map(one => one.change()), notation.chapters(book))
+  terms = edits.applied(edits.changes_of(made), notation.chapters(book))
   index = Index(terms)
   terms.filter(term => term.chapter == 1).map(term => notation.outcome(outcome_of(term, index)))
 }

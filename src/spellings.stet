@@ -1,35 +1,33 @@
-// How the index spells each heading. Each level is as in the first live term that's at or beneath
-// it.
-import ./headings { Heading, Key, Path }
+// How the index spells each heading. Of the live terms that are at or beneath it, it takes the name
+// with the lowest rank, and of those the first. Nothing about this is kept in an edit, or undoing
+// an earlier one would leave its spelling behind.
+import ./headings { Key, Rank }
 import ./terms { Term }
 
-pub type Spellings { names: Map<Key, List<Text>> }
+data Choice { name: Text, rank: Rank }
+
+// Each heading's last level.
+pub type Spellings { choices: Map<Key, Choice> }
 
 pub fn Spellings.new(terms: [Term]) -> Spellings {
-  var names = Map<Key, List<Text>>()
+  var choices = Map<Key, Choice>()
   for term in terms {
     if not term.is_live() { continue }
 
-    var above = List<Text>()
     for level, name in term.heading.names {
-      above = names.get_or_insert(copy term.heading.key[..level + 1], above + [name])
+      (key, rank) = (copy term.heading.key[..level + 1], term.heading.ranks[level])
+      if choices.get(key) is some(known) and known.rank <= rank { continue }
+      choices.put(key, Choice { name, rank })
     }
   }
 
-  Spellings { names }
+  Spellings { choices }
 }
+
+pub fn Spellings.last_name(self, key: [Text]) -> Text? { @choices.get(copy key)?.name }
 
 pub fn Spellings.of(self, key: Key) -> List<Text> {
-  @names.get(key) else panic("some term is at or beneath every heading that's listed")
-}
-
-// Returns the heading's names, with the index's spelling for as many levels as it has.
-pub fn Spellings.adopted_by(self, heading: Heading) -> Path {
-  for depth in reverse 1..heading.key.size + 1 {
-    if @names.get(copy heading.key[..depth]) is some(known) {
-      return headings.path_of(known + heading.names[depth..])
-    }
-  }
-
-  headings.path_of(heading.names)
+  List.filled_by(key.size, level => {
+    @last_name(key[..level + 1]) else panic("some term is at or beneath every listed heading")
+  })
 }

@@ -6,7 +6,7 @@ import server/db { Tx }
 import server/row
 import ./access { Author, Editor, Reader, Terms }
 import ./edits { Change, Edit }
-import ./headings { Heading, Path }
+import ./headings { Heading, Path, Rank }
 import ./pages { Page, Range }
 import ./terms { Mark, Term, Withdrawal }
 
@@ -21,6 +21,7 @@ data TermRow is Row {
   see: Path?,
   see_also: Path?,
   placed_heading: Path,
+  name_ranks: List<Rank>,
   placed_target: Path?,
   was_merged: Bool,
   was_moved: Bool,
@@ -39,6 +40,7 @@ fn TermRow.new(book_id: Int, term: Term) -> TermRow {
     see: term.mark.see,
     see_also: term.mark.see_also,
     placed_heading: headings.path_of(term.heading.names),
+    name_ranks: term.heading.ranks,
     placed_target: term.target.map(target => headings.path_of(target.names)),
     was_merged: term.was_merged,
     was_moved: term.was_moved,
@@ -61,7 +63,7 @@ fn TermRow.term(self) -> Term {
     chapter: @chapter,
     position: @position,
     mark,
-    heading: Heading(@placed_heading),
+    heading: Heading(@placed_heading, @name_ranks),
     target: @placed_target.map(path => Heading(path)),
     was_merged: @was_merged,
     was_moved: @was_moved,
@@ -90,9 +92,9 @@ pub fn save_placements(edit tx: Tx, editor: Editor, before: [Term], after: [Term
 
   _ = tx.insert_all(editor.terms(), changed, on_conflict: """
     (book_id, chapter, position) do update set
-      placed_heading = excluded.placed_heading, placed_target = excluded.placed_target,
-      was_merged = excluded.was_merged, was_moved = excluded.was_moved,
-      withdrawal = excluded.withdrawal
+      placed_heading = excluded.placed_heading, name_ranks = excluded.name_ranks,
+      placed_target = excluded.placed_target, was_merged = excluded.was_merged,
+      was_moved = excluded.was_moved, withdrawal = excluded.withdrawal
     """)
 }
 
@@ -114,5 +116,5 @@ pub fn add_edit(edit tx: Tx, editor: Editor, details: Edit) -> Int {
 }
 
 pub fn load_changes(edit tx: Tx, reader: Reader) -> List<Change> {
-  load_edits(edit tx, reader).map(saved => saved.details.change())
+  edits.changes_of(load_edits(edit tx, reader).map(saved => saved.details))
 }
