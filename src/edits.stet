@@ -3,7 +3,9 @@ import json { Json }
 import ./headings { Heading, Key, Name, Path, Rank, max_levels }
 import ./index { Index }
 import ./spellings { Spellings }
-import ./terms { Term }
+import ./terms { Term, Withdrawal }
+
+part proofs/edits
 
 // An edit as it's sent and stored.
 pub type Edit = merge(Merge) | move(Move) | remove(Remove) | drop_chapter(DropChapter)
@@ -75,17 +77,21 @@ pub fn Change.refusal(self, terms: [Term]) -> Refusal? {
 // This term, or what it refers to, would have too many levels.
 pub data TooDeep { chapter: Int, position: Int }
 
-fn apply(change: Change, edit term: Term) {
-  claim if succeeds { follows(change, old term, term) }
+// Returns the term after this change, or none if that puts a live term too deep. One that's been
+// withdrawn stays behind instead, so that it's never in the editor's way.
+fn Change.applied_to(self, take term: Term) -> Term? {
+  claim (result is none) == ((old term).is_live() and is_too_deep(self, old term))
+  claim if result is some(after) { follows(self, old term, after) }
 
-  match change {
+  var fits = true
+  match self {
     :merge(from, to, rank) => {
       if term.heading.is_within(from) { term.was_merged = true }
-      relocate(edit term, from, to, rank, keeps_name: false)
+      fits = relocate(edit term, from, to, rank, keeps_name: false)
     }
     :move(from, to, rank) => {
       if term.heading.is_within(from) { term.was_moved = true }
-      relocate(edit term, from, to, rank, keeps_name: true)
+      fits = relocate(edit term, from, to, rank, keeps_name: true)
     }
     :remove(heading) => if term.is_live() and term.heading.is_within(heading) {
       term.withdrawal = :removed
@@ -94,126 +100,133 @@ fn apply(change: Change, edit term: Term) {
       term.withdrawal = :chapter_dropped
     }
   }
+
+  if fits or not term.is_live() { term } else { none }
 }
 
-fn relocate(edit term: Term, from: Heading, to: Heading, rank: Rank, keeps_name: Bool) {
+// Returns false if the term's heading or its target would have too many levels.
+fn relocate(edit term: Term, from: Heading, to: Heading, rank: Rank, keeps_name: Bool) -> Bool {
   if term.heading.is_within(from) {
-    term.heading = term.heading.rebased(from, to, rank, keeps_name) else return refuse_depth(term)
+    term.heading = term.heading.rebased(from, to, rank, keeps_name) else return false
   }
 
   // The index never shows a target's own names, so they need no ranks.
   if term.target is some(target) and target.is_within(from) {
-    term.target = target.rebased(from, to, 0, keeps_name) else return refuse_depth(term)
+    term.target = target.rebased(from, to, 0, keeps_name) else return false
   }
-}
 
-// A term that's been withdrawn stays behind instead, so that it's never in the editor's way.
-fn refuse_depth(term: Term) {
-  if term.is_live() {
-    fail TooDeep { chapter: term.chapter, position: term.position }
-  }
+  true
 }
 
 // Makes the changes in order. Terms that arrive after an edit go through it too, so an author's
 // revision doesn't undo the editor's work.
 pub fn applied(changes: [Change], terms: [Term]) -> List<Term> {
+  claim fails == any term in terms { replayed(changes, term) is none }
   claim if succeeds { result.size == terms.size }
+  claim if succeeds {
+    every i in 0..terms.size { replayed(changes, terms[i]) == some(result[i]) }
+  }
+
   claim if succeeds and changes.size == 1 {
     every i in 0..terms.size { follows(changes[0], terms[i], result[i]) }
   }
 
   var placed = List<Term>()
   for at, term in terms {
+    invariant placed.size == at
+    invariant every i in 0..at { replayed(changes, terms[i]) == some(placed[i]) }
     invariant if changes.size == 1 {
       every i in 0..at { follows(changes[0], terms[i], placed[i]) }
     }
 
-    var current = copy term
-    for change in changes { apply(change, edit current) }
-
-    placed.push(current)
+    too_deep = TooDeep { chapter: term.chapter, position: term.position }
+    placed.push(after_all(changes, term) else fail too_deep)
   }
 
   placed
 }
 
+fn after_all(changes: [Change], term: Term) -> Term? {
+  claim result == replayed(changes, term)
+  claim if changes.size == 1 and result is some(after) { follows(changes[0], term, after) }
+
+  var current = copy term
+  for at, change in changes {
+    invariant replayed(changes[..at], term) == some(current)
+    invariant if at == 0 { current == term }
+    invariant if at == 1 { follows(changes[0], term, current) }
+
+    proof changes_add_up(changes[..at + 1], changes[at + 1..], term)
+    prove changes[..at + 1] + changes[at + 1..] == changes
+    prove changes[..at + 1][..at] == changes[..at]
+    current = try change.applied_to(current)
+  }
+
+  current
+}
+
+// The term after each of the changes in turn, or none if one of them puts it too deep.
+pub spec fn replayed(changes: [Change], term: Term) -> Term? {
+  claim if result is some(after) { is_same_mark(term, after) }
+
+  last = changes.last() else return term
+  last.applied_to(try replayed(changes[..changes.size - 1], term))
+}
+
+spec fn is_same_mark(before: Term, after: Term) -> Bool {
+  after.mark == before.mark
+    and after.chapter == before.chapter
+    and after.position == before.position
+}
+
+spec fn is_within(key: [Text], above: [Text]) -> Bool {
+  above.size <= key.size and key[..above.size] == above
+}
+
 // Where a heading is once `from` has become `to`.
 spec fn relocated(key: [Text], from: [Text], to: [Text]) -> [Text] {
-  if from.size <= key.size and key[..from.size] == from { to + key[from.size..] } else { key }
+  if is_within(key, from) { to + key[from.size..] } else { key }
+}
+
+spec fn is_too_deep(change: Change, term: Term) -> Bool {
+  change is :merge(from, to, _) | :move(from, to, _)
+    and (sinks(term.heading, from, to) or (term.target is some(target) and sinks(target, from, to)))
+}
+
+spec fn sinks(heading: Heading, from: Heading, to: Heading) -> Bool {
+  is_within(heading.key, from.key) and relocated(heading.key, from.key, to.key).size > 5
 }
 
 // What a change has to do to a term.
 spec fn follows(change: Change, before: Term, after: Term) -> Bool {
-  after.mark == before.mark and after.chapter == before.chapter and match change {
-    :merge(from, to, _) | :move(from, to, _) => after.withdrawal == before.withdrawal
-      and (not before.is_live()
-        or after.heading.key == relocated(before.heading.key, from.key, to.key))
-    :remove(heading) => after.heading == before.heading
-      and after.target == before.target
-      and after.is_live() == (before.is_live() and not before.heading.is_within(heading))
-    :drop_chapter(chapter) => after.heading == before.heading
-      and after.target == before.target
-      and after.is_live() == (before.is_live() and before.chapter != chapter)
+  is_same_mark(before, after) and match change {
+    :merge(from, to, _) | :move(from, to, _) => {
+      is_taken = is_within(before.heading.key, from.key)
+      after.withdrawal == before.withdrawal
+        and after.was_merged == (before.was_merged or (is_taken and change is :merge(_, _, _)))
+        and after.was_moved == (before.was_moved or (is_taken and change is :move(_, _, _)))
+        and if is_too_deep(change, before) {
+          not before.is_live()
+        } else {
+          is_relocated(before, after, from.key, to.key)
+        }
+    }
+    :remove(heading) =>
+      is_withdrawn_if(is_within(before.heading.key, heading.key), :removed, before, after)
+    :drop_chapter(chapter) =>
+      is_withdrawn_if(before.chapter == chapter, :chapter_dropped, before, after)
   }
 }
 
-// After a merge or a move, a heading has exactly the pages of the headings that went there or
-// stayed there. So no page is lost or added, and the same goes for main discussions.
-pub proof fn merging_keeps_pages(
-  terms: [Term],
-  change: Change,
-  key: Key,
-  page: Int,
-  only_main: Bool,
-) {
-  claim if change is :merge(from, to, _) | :move(from, to, _)
-      and Index(terms) returns before
-      and applied([change], terms) returns placed
-      and Index(placed) returns after {
-    after.shows(key, page, only_main) == any origin: Key {
-      before.shows(origin, page, only_main) and relocated(origin, from.key, to.key) == key
-    }
-  }
-
-  if change is :merge(from, to, _) | :move(from, to, _)
-      and Index(terms) returns before
-      and applied([change], terms) returns placed
-      and Index(placed) returns after {
-    prove every i in 0..terms.size {
-      placed[i].gives(page, only_main) == terms[i].gives(page, only_main)
-        and (not terms[i].gives(page, only_main)
-          or placed[i].heading.key == relocated(terms[i].heading.key, from.key, to.key))
-    }
-
-    prove every i in 0..terms.size {
-      if terms[i].gives(page, only_main) {
-        before.shows(terms[i].heading.key, page, only_main)
-          and after.shows(placed[i].heading.key, page, only_main)
-      }
-    }
-
-    prove after.shows(key, page, only_main) == index.is_given(placed, key, page, only_main)
-    prove every origin: Key {
-      if before.shows(origin, page, only_main) and relocated(origin, from.key, to.key) == key {
-        after.shows(key, page, only_main)
-      }
-    } by {
-      prove index.is_given(terms, origin, page, only_main)
-    }
+spec fn is_relocated(before: Term, after: Term, from: Key, to: Key) -> Bool {
+  after.heading.key == relocated(before.heading.key, from, to) and match before.target {
+    some(target) => after.target is some(now) and now.key == relocated(target.key, from, to)
+    none => after.target is none
   }
 }
 
-// After a drop, a heading has exactly the pages that the other chapters give it.
-pub proof fn dropping_keeps_other_pages(
-  terms: [Term],
-  chapter: Int,
-  key: Key,
-  page: Int,
-  only_main: Bool,
-) {
-  claim if applied([:drop_chapter(chapter)], terms) returns placed and Index(placed) returns after {
-    after.shows(key, page, only_main) == any term in terms {
-      term.chapter != chapter and term.heading.key == key and term.gives(page, only_main)
-    }
-  }
+// A term keeps the first reason that it was withdrawn for.
+spec fn is_withdrawn_if(is_named: Bool, reason: Withdrawal, before: Term, after: Term) -> Bool {
+  after
+    == if is_named and before.is_live() { Term { ..before, withdrawal: reason } } else { before }
 }

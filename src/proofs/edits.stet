@@ -1,0 +1,116 @@
+// What edits do to a whole book.
+part of edits
+
+// Making some changes and then more is the same as making them all at once. So what's proved of one
+// change holds at each step of a list, whether its terms were saved before that step or sent after.
+pub proof fn changes_add_up(earlier: [Change], later: [Change], term: Term) {
+  claim replayed(earlier + later, term) == match replayed(earlier, term) {
+    some(between) => replayed(later, between)
+    none => none
+  }
+
+  if not later.is_empty() {
+    changes_add_up(earlier, later[..later.size - 1], term)
+    prove (earlier + later)[..earlier.size + later.size - 1] == earlier + later[..later.size - 1]
+  }
+}
+
+// Where a heading is once each of these changes has been made.
+spec fn destination(changes: [Change], key: [Text]) -> [Text] {
+  last = changes.last() else return key
+  earlier = destination(changes[..changes.size - 1], key)
+  match last {
+    :merge(from, to, _) | :move(from, to, _) => relocated(earlier, from.key, to.key)
+    :remove(_) | :drop_chapter(_) => earlier
+  }
+}
+
+// One of the changes drops the term's chapter, or removes a heading that it's within by then.
+spec fn withdraw(changes: [Change], term: Term) -> Bool {
+  last = changes.last() else return false
+  earlier = changes[..changes.size - 1]
+  withdraw(earlier, term) or match last {
+    :merge(_, _, _) | :move(_, _, _) => false
+    :remove(heading) => is_within(destination(earlier, term.heading.key), heading.key)
+    :drop_chapter(chapter) => term.chapter == chapter
+  }
+}
+
+// A term stays in the index until an edit withdraws it, and both its heading and its target follow
+// every merge and move.
+pub proof fn terms_follow_every_change(changes: [Change], term: Term) {
+  claim if replayed(changes, term) is some(placed) {
+    placed.is_live() == (term.is_live() and not withdraw(changes, term))
+      and if placed.is_live() {
+        placed.heading.key == destination(changes, term.heading.key)
+          and if term.target is some(target) {
+            placed.target is some(now) and now.key == destination(changes, target.key)
+          } else {
+            placed.target is none
+          }
+      }
+  }
+
+  if not changes.is_empty() { terms_follow_every_change(changes[..changes.size - 1], term) }
+}
+
+// After a merge or a move, a heading has exactly the pages of the headings that went there or
+// stayed there. So no page is lost or added, and the same goes for main discussions.
+pub proof fn merging_keeps_pages(
+  terms: [Term],
+  change: Change,
+  key: Key,
+  page: Int,
+  only_main: Bool,
+) {
+  claim if change is :merge(from, to, _) | :move(from, to, _)
+      and Index(terms) returns before
+      and applied([change], terms) returns placed
+      and Index(placed) returns after {
+    after.shows(key, page, only_main) == any origin: Key {
+      before.shows(origin, page, only_main) and relocated(origin, from.key, to.key) == key
+    }
+  }
+
+  if change is :merge(from, to, _) | :move(from, to, _)
+      and Index(terms) returns before
+      and applied([change], terms) returns placed
+      and Index(placed) returns after {
+    prove every i in 0..terms.size {
+      placed[i].gives(page, only_main) == terms[i].gives(page, only_main)
+        and (not terms[i].gives(page, only_main)
+          or placed[i].heading.key == relocated(terms[i].heading.key, from.key, to.key))
+    }
+
+    prove every i in 0..terms.size {
+      if terms[i].gives(page, only_main) {
+        before.shows(terms[i].heading.key, page, only_main)
+          and after.shows(placed[i].heading.key, page, only_main)
+      }
+    }
+
+    prove after.shows(key, page, only_main) == index.is_given(placed, key, page, only_main)
+    prove every origin: Key {
+      if before.shows(origin, page, only_main) and relocated(origin, from.key, to.key) == key {
+        after.shows(key, page, only_main)
+      }
+    } by {
+      prove index.is_given(terms, origin, page, only_main)
+    }
+  }
+}
+
+// After a drop, a heading has exactly the pages that the other chapters give it.
+pub proof fn dropping_keeps_other_pages(
+  terms: [Term],
+  chapter: Int,
+  key: Key,
+  page: Int,
+  only_main: Bool,
+) {
+  claim if applied([:drop_chapter(chapter)], terms) returns placed and Index(placed) returns after {
+    after.shows(key, page, only_main) == any term in terms {
+      term.chapter != chapter and term.heading.key == key and term.gives(page, only_main)
+    }
+  }
+}
