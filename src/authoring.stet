@@ -9,6 +9,7 @@ import ./quotas
 import ./report { Outcome }
 import ./stored
 import ./terms { Mark, Term }
+import ./edits
 
 const max_chapter_terms = 2_000
 
@@ -27,6 +28,16 @@ data ChapterTerms is Json { terms: Marks }
 
 // Replaces all of the chapter's terms.
 fn set_terms(author: Author, edit tx: Tx, sent: ChapterTerms) {
+  // What's saved is what was sent, placed by the book's edits.
+  claim if succeeds {
+    last stored.load_changes returned changes
+      and last stored.replace_chapter(_, _, saved) returned _
+      and saved.size == sent.terms.size
+      and every i in 0..saved.size {
+        edits.replayed(changes, Term(author.chapter, i, sent.terms[i])) == some(saved[i])
+      }
+  }
+
   changes = stored.load_changes(edit tx, author.reader)
   books.check_not_dropped(changes, author.chapter)
 

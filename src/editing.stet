@@ -6,7 +6,7 @@ import server/http { Created }
 import server/verbs { Verbs }
 import ./access { Editor, Reader }
 import ./books
-import ./edits { Edit, Refusal }
+import ./edits { Edit, Refusal, replayed }
 import ./index { Entry }
 import ./quotas
 import ./stored { SavedEdit }
@@ -28,6 +28,24 @@ fn show_index(reader: Reader, edit tx: Tx) -> Listing {
 data Added is Json { id: Int }
 
 fn add_edit(editor: Editor, edit tx: Tx, sent: Edit) -> Created<Added> {
+  // If the saved terms were where the saved edits put them, they still are.
+  claim if succeeds {
+    last stored.load_changes returned earlier
+      and last stored.load_terms returned before
+      and last stored.add_edit(_, _, details) returned _
+      and last stored.save_placements(_, _, replaced, after) returned _
+      and details == sent
+      and replaced == before
+      and after.size == before.size
+      and every i in 0..before.size {
+        every written: Term {
+          if replayed(earlier, written) == some(before[i]) {
+            replayed(earlier + [sent.change(earlier.size + 1)], written) == some(after[i])
+          }
+        }
+      }
+  }
+
   earlier = stored.load_changes(edit tx, editor.reader)
   quotas.check_edit_count(earlier.size + 1)
   if sent is :drop_chapter(dropped) {
@@ -65,10 +83,20 @@ fn list_edits(reader: Reader, edit tx: Tx) -> History {
 
 // Places every term again, as if this edit had never been made.
 fn undo_edit(editor: Editor, edit tx: Tx, id: Int) {
-  tx.must_change("delete from {editor.edits()} where id = {id}")
+  claim before stored.load_changes(_, _) { stored.delete_edit(_, _, id) returned _ }
+  claim if succeeds {
+    last stored.load_changes returned changes
+      and last stored.load_terms returned before
+      and last stored.save_placements(_, _, replaced, after) returned _
+      and replaced == before
+      and after.size == before.size
+      and every i in 0..before.size { replayed(changes, before[i].as_written()) == some(after[i]) }
+  }
+
+  stored.delete_edit(edit tx, editor, id)
   changes = stored.load_changes(edit tx, editor.reader)
   before = stored.load_terms(edit tx, editor.reader.terms())
-  written = before.map(term => Term(term.chapter, term.position, term.mark))
+  written = before.map(term => term.as_written())
   after = quotas.applied_within_depth(changes, written)
   quotas.check_terms(after)
   stored.save_placements(edit tx, editor, before, after)

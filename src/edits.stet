@@ -50,6 +50,9 @@ pub fn Edit.change(self, number: Rank) -> Change {
 
 // Takes all of a book's edits, in the order that they were made.
 pub fn changes_of(edits: [Edit]) -> List<Change> {
+  claim result.size == edits.size
+  claim every at in 0..edits.size { result[at] == edits[at].change(at + 1) }
+
   List.filled_by(edits.size, at => edits[at].change(at + 1))
 }
 

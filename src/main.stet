@@ -14,6 +14,25 @@ import ./authoring
 import ./books
 import ./database
 import ./editing
+import ./stored
+
+// These handlers each prove that they leave the saved terms where the saved edits put them, so a
+// new one has to do that before it's listed here.
+claim never uses stored.replace_chapter except [authoring.set_terms]
+claim never uses stored.add_edit except [editing.add_edit]
+claim never uses stored.delete_edit except [editing.undo_edit]
+claim never uses stored.save_placements except [editing.add_edit, editing.undo_edit]
+
+claim never uses Db.write except [
+  accounts.add_account,
+  accounts.replace_token,
+  books.add_book,
+  books.set_chapter,
+  stored.add_edit,
+  stored.delete_edit,
+  stored.replace_chapter,
+  stored.save_placements,
+]
 
 const book_time_limit = 60s
 

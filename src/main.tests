@@ -355,6 +355,21 @@ test "terms that were saved before names had ranks keep their spelling, and can 
   })
 }
 
+test "the database refuses a term that's malformed, whoever writes it" {
+  with_server(() => {
+    team = new_team()
+    _ = team.submit(team.ann, 1, ["a 3-5*", "b see a"])
+    expect run_sql("update term set see = heading where position = 0") fails _
+    expect run_sql("update term set last_page = null where position = 0") fails _
+    expect run_sql("update term set last_page = 2 where position = 0") fails _
+    expect run_sql("update term set is_main = true where position = 1") fails _
+    expect run_sql("update term set placed_target = null where position = 1") fails _
+    expect run_sql("update term set chapter = 9") fails _
+    run_sql("update term set last_page = 4 where position = 0")
+    expect team.index() == ["a 3-4 3-4*", "b see a"]
+  })
+}
+
 // Gives each book this many more edits, which name a heading that no test uses.
 fn add_idle_edits(count: Int) {
   run_sql("""
@@ -440,6 +455,15 @@ fn Team.take_step(self, step: Step, edit book: model.Book, edit ids: List<Int>) 
   ids = next_ids
 }
 
+// An undo places every term from scratch, so undoing an idle edit has to leave each row as it is.
+fn Team.expect_rows_follow_from_edits(self) {
+  before = test_db.rows("select * from term order by chapter, position")
+  add_idle_edits(1)
+  id = @eve.client.get("{@book}/edits").int_at("edits.{@edit_count() - 1}.id")
+  expect @undo(id).status() == 204
+  expect test_db.rows("select * from term order by chapter, position") == before
+}
+
 test "the server agrees with a plain model" (one: Draft, two: Draft, steps: Steps) {
   set_time_limit(120s)
   with_server(() => {
@@ -452,6 +476,8 @@ test "the server agrees with a plain model" (one: Draft, two: Draft, steps: Step
       expect [team.report(team.ann), team.report(team.bo)] == expected.reports
       expect team.report(team.eve) == expected.reports[0] + expected.reports[1]
     }
+
+    team.expect_rows_follow_from_edits()
   })
 }
 

@@ -115,6 +115,11 @@ pub fn add_edit(edit tx: Tx, editor: Editor, details: Edit) -> Int {
     """))
 }
 
+// Fails with 404 if the book has no such edit.
+pub fn delete_edit(edit tx: Tx, editor: Editor, id: Int) {
+  tx.must_change("delete from {editor.edits()} where id = {id}")
+}
+
 pub fn load_changes(edit tx: Tx, reader: Reader) -> List<Change> {
   edits.changes_of(load_edits(edit tx, reader).map(saved => saved.details))
 }

@@ -46,6 +46,9 @@ pub fn Term.new(chapter: Int, position: Int, mark: Mark) -> Term {
   Term { chapter, position, mark, heading: Heading(mark.heading), target: mark.target() }
 }
 
+// The term as it was before any edit.
+pub fn Term.as_written(self) -> Term { Term(@chapter, @position, @mark) }
+
 pub fn Term.is_live(self) -> Bool { @withdrawal is none }
 
 // Whether the term puts this page in the index, or with `only_main`, as a main discussion.
