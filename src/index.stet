@@ -4,6 +4,7 @@ import ./headings { Key }
 import ./pages { Range }
 import ./references { Network }
 import ./spellings { Spellings }
+import ./support
 import ./terms { Term }
 
 pub data Entry is Json {
@@ -55,6 +56,8 @@ pub fn Index.new(terms: [Term]) -> Index {
     }
   }
 
+  claim if succeeds { result.network.has_headings_of(terms) }
+
   network = Network(terms)
   Index {
     pages: gather_pages(terms, only_main: false),
@@ -71,13 +74,13 @@ fn gather_pages(terms: [Term], only_main: Bool) -> Map<Key, List<Range>> {
   }
 
   claim every _, ranges in result { pages.are_apart(ranges) and not ranges.is_empty() }
-  claim only_main or every key: Key { result.has(key) == references.has_pages(terms, key) }
+  claim only_main or every key: Key { result.has(key) == support.has_pages(terms, key) }
 
   var gathered = Map<Key, List<Range>>()
   for at, term in terms {
     invariant every _, ranges in gathered { not ranges.is_empty() }
     invariant only_main
-      or every key: Key { gathered.has(key) == references.has_pages(terms[..at], key) }
+      or every key: Key { gathered.has(key) == support.has_pages(terms[..at], key) }
 
     if term.is_live() and term.mark.pages is some(range) and (term.mark.is_main or not only_main) {
       gathered.get_or_insert(term.heading.key, []).push(range)

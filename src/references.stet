@@ -4,7 +4,13 @@
 // that heading's own references, until it comes to destinations. It follows withdrawn ones too, so
 // "a, see b" still ends at c after the chapter that said "b, see c" has been dropped.
 import ./headings { Key }
+import ./support {
+  Steps, has_content, has_link, has_own_support, has_pages, has_terms_beneath, is_beneath,
+  is_supported, leads_in, leads_to_page,
+}
 import ./terms { Term }
+
+part proofs/references
 
 // One reference can be redirected to many headings, so the index could be far larger than its
 // terms.
@@ -14,6 +20,9 @@ pub data TooManyReferences {}
 
 data Link { source: Key, is_live: Bool }
 
+// The references to each heading.
+type Links = Map<Key, List<Link>>
+
 pub type Network {
   pub readonly listed: Set<Key> = Set(),
   pub readonly destinations: Set<Key> = Set(),
@@ -21,18 +30,14 @@ pub type Network {
   ends: Map<Key, Set<Key>> = Map(),        // the destinations of a reference to each heading
 }
 
-pub spec fn is_beneath(key: [Text], above: [Text]) -> Bool {
-  1 <= above.size < key.size and key[..above.size] == above
-}
-
 pub spec fn has_subheading(listed: Set<Key>, key: Key) -> Bool {
   any other in listed { is_beneath(other, key) }
 }
 
-pub spec fn has_pages(terms: [Term], key: Key) -> Bool {
-  any term in terms {
-    term.is_live() and term.mark.pages is not none and term.heading.key == key
-  }
+pub spec fn Network.has_headings_of(self, terms: [Term]) -> Bool {
+  (every key: Key { @listed.has(key) == is_supported(terms, key) })
+    and (every key: Key { @destinations.has(key) == has_content(terms, key) })
+    and every key: Key { @leading.has(key) == leads_to_page(terms, key) }
 }
 
 // Each destination is listed, and has pages or subheadings.
@@ -49,39 +54,48 @@ pub spec fn Network.ends_at_destinations(self) -> Bool {
 }
 
 pub fn Network.new(terms: [Term]) -> Network {
+  claim if succeeds { result.has_headings_of(terms) }
   claim if succeeds { result.is_sound(terms) and result.ends_at_destinations() }
-  claim if succeeds {
-    every key: Key {
-      if has_pages(terms, key) { result.destinations.has(key) }
-    }
-  }
 
   links = links_by_target(terms)
   var network = Network {}
   for at, term in terms {
-    invariant network.is_sound(terms) and network.ends.is_empty()
-    invariant every key: Key {
-      if has_pages(terms[..at], key) { network.destinations.has(key) }
-    }
+    invariant network.ends.is_empty() and network.is_justified(terms)
+    invariant network.holds_pages(terms[..at])
 
-    if term.is_live() and term.mark.pages is not none { network.add_destination(term.heading.key) }
+    if term.is_live() and term.mark.pages is not none {
+      prove has_pages(terms, term.heading.key)
+      network.destinations.add(term.heading.key)
+      network.list(term.heading.key, terms)
+    }
   }
 
-  network.list_referrers(links)
+  network.list_referrers(links, terms)
+  proof closed_is_exact(network, terms)
   network.find_ends(links)
   network
 }
 
 // A withdrawn reference is left out if its heading still has terms beneath it. Otherwise one of
 // those could be listed for referring to that heading, which would then show no way to any page.
-fn links_by_target(terms: [Term]) -> Map<Key, List<Link>> {
+fn links_by_target(terms: [Term]) -> Links {
+  claim are_links_of(result, terms)
+
   var parents = Set<Key>()
-  for term in terms {
+  for at, term in terms {
+    invariant every key: Key { parents.has(key) == has_terms_beneath(terms[..at], key) }
+
     if term.is_live() { add_ancestors(edit parents, term.heading.key) }
   }
 
   var links = Map<Key, List<Link>>()
-  for term in terms {
+  for at, term in terms {
+    invariant every source: Key, target: Key, is_live: Bool {
+      is_link(links, source, target, is_live)
+        == ((any earlier in terms[..at] { support.refers(earlier, source, target, is_live) })
+          and (is_live or not parents.has(source)))
+    }
+
     target = term.target else continue
     source = term.heading.key
     if target.key != source and (term.is_live() or not parents.has(source)) {
@@ -97,24 +111,17 @@ fn add_ancestors(edit keys: Set<Key>, key: Key) {
     keys.has(other) == ((old keys).has(other) or is_beneath(key, other))
   }
 
+  claim (old keys).keys().is_prefix_of(keys.keys())
+
   for depth in 1..key.size { keys.put(copy key[..depth]) }
 }
 
-fn Network.add_destination(edit self, key: Key) {
-  @destinations.add(key)
-  @list(key)
-}
+// Lists a heading, and those that it's beneath. Here and below, `terms` is only for the claims.
+fn Network.list(edit self, key: Key, terms: [Term]) {
+  proved require @is_justified(terms) and has_own_support(terms, key)
+  claim @is_justified(terms) and @holds(key) and @has_grown_from(old self)
 
-// Lists a heading, and those that it's beneath.
-fn Network.list(edit self, key: Key) {
-  claim every other: Key {
-    @listed.has(other) == ((old @listed).has(other) or other == key or is_beneath(key, other))
-  }
-
-  claim every other: Key {
-    @destinations.has(other) == ((old @destinations).has(other) or is_beneath(key, other))
-  }
-
+  proof support_leads(terms, key)
   @listed.add(key)
   @leading.add(key)
   add_ancestors(edit @listed, key)
@@ -122,36 +129,48 @@ fn Network.list(edit self, key: Key) {
   add_ancestors(edit @destinations, key)
 }
 
-// Nothing is lost, and each new destination has a subheading.
+// Nothing is lost, and `leading` keeps its order.
 spec fn Network.has_grown_from(self, before: Network) -> Bool {
   (every key in before.listed { @listed.has(key) })
     and (every key in before.destinations { @destinations.has(key) })
-    and every key in @destinations {
-      before.destinations.has(key) or (@listed.has(key) and has_subheading(@listed, key))
-    }
+    and (every key in before.leading { @leading.has(key) })
+    and before.leading.keys().is_prefix_of(@leading.keys())
 }
 
 // Works backward from the headings with pages, so references that only lead to each other are
 // never reached.
-fn Network.list_referrers(edit self, links: Map<Key, List<Link>>) {
-  claim @has_grown_from(old self)
+fn Network.list_referrers(edit self, links: Links, terms: [Term]) {
+  proved require are_links_of(links, terms) and @is_justified(terms) and @holds_pages(terms)
+  claim @is_justified(terms) and @is_closed(terms)
 
   var next = 0
   while next < @leading.size {
-    invariant @has_grown_from(old self)
+    invariant @is_justified(terms) and @holds_pages(terms)
+    invariant 0 <= next <= @leading.size
+    invariant every i in 0..next { @holds_referrers(terms, @leading.keys()[i]) }
 
-    referrers = links.get(@leading.key_at(next))
+    @list_referrers_of(copy @leading.key_at(next), links, terms)
     next += 1
-    for link in referrers else continue {
-      invariant @has_grown_from(old self)
+  }
+}
 
-      if link.is_live { @list(link.source) } else { @leading.add(link.source) }
-    }
+fn Network.list_referrers_of(edit self, target: Key, links: Links, terms: [Term]) {
+  proved require are_links_of(links, terms) and @is_justified(terms) and @leading.has(target)
+  claim @is_justified(terms) and @has_grown_from(old self) and @holds_referrers(terms, target)
+
+  referrers = links.get(target) else return
+  for at, link in referrers {
+    invariant @is_justified(terms) and @has_grown_from(old self)
+    invariant every done in referrers[..at] { @holds_referrer(done.source, done.is_live) }
+
+    prove is_link(links, link.source, target, link.is_live)
+    proof links_lead(terms, link.source, target, link.is_live, link.source)
+    if link.is_live { @list(link.source, terms) } else { @leading.add(link.source) }
   }
 }
 
 // Passes each destination back along the chains of references that end at it.
-fn Network.find_ends(edit self, links: Map<Key, List<Link>>) {
+fn Network.find_ends(edit self, links: Links) {
   claim if (old self).ends_at_destinations() { @ends_at_destinations() }
 
   var references = 0

@@ -1,6 +1,8 @@
 // What edits do to a whole book.
 part of edits
 
+import ../support
+
 // Making some changes and then more is the same as making them all at once. So what's proved of one
 // change holds at each step of a list, whether its terms were saved before that step or sent after.
 pub proof fn changes_add_up(earlier: [Change], later: [Change], term: Term) {
@@ -112,5 +114,37 @@ pub proof fn dropping_keeps_other_pages(
     after.shows(key, page, only_main) == any term in terms {
       term.chapter != chapter and term.heading.key == key and term.gives(page, only_main)
     }
+  }
+}
+
+// A drop removes no entry that the other chapters would have listed by themselves.
+pub proof fn dropping_keeps_other_entries(terms: [Term], chapter: Int, key: Key) {
+  claim if applied([:drop_chapter(chapter)], terms) returns placed
+      and Index(placed) returns after
+      and support.is_supported(terms.filter(term => term.chapter != chapter), key) {
+    after.network.listed.has(key)
+  }
+
+  others = terms.filter(term => term.chapter != chapter)
+  if applied([:drop_chapter(chapter)], terms) returns placed and support.is_supported(others, key) {
+    prove every i in 0..terms.size {
+      if terms[i].chapter == chapter { not placed[i].is_live() } else { placed[i] == terms[i] }
+    }
+
+    prove every term in others {
+      any other in placed { other == term }
+    }
+
+    prove every term in placed {
+      if term.is_live() {
+        any other in others { other == term }
+      }
+    }
+
+    prove every above: Key {
+      if support.has_terms_beneath(placed, above) { support.has_terms_beneath(others, above) }
+    }
+
+    support.support_grows(others, placed, key)
   }
 }
