@@ -2,7 +2,7 @@
 import json { Json }
 import ./headings { Key }
 import ./pages { Range }
-import ./references { Network }
+import ./references { Network, has_end }
 import ./spellings { Spellings }
 import ./support
 import ./terms { Term }
@@ -40,6 +40,8 @@ pub spec fn Index.shows(self, key: Key, page: Int, only_main: Bool) -> Bool {
   has_page(if only_main { @main_pages } else { @pages }, key, page)
 }
 
+pub spec fn Index.refers(self, key: Key, end: Key) -> Bool { has_end(@references, key, end) }
+
 spec fn has_page(by_heading: Map<Key, List<Range>>, key: Key, page: Int) -> Bool {
   by_heading.get(key) is some(ranges) and pages.covers(ranges, page)
 }
@@ -56,7 +58,16 @@ pub fn Index.new(terms: [Term]) -> Index {
     }
   }
 
-  claim if succeeds { result.network.has_headings_of(terms) }
+  // It lists just the headings that they support, with each reference wherever it ends.
+  claim if succeeds {
+    result.network.has_headings_of(terms) and result.network.has_ends_of(terms)
+  }
+
+  claim every key: Key, end: Key {
+    if succeeds {
+      result.refers(key, end) == support.has_reference(terms, key, end)
+    }
+  }
 
   network = Network(terms)
   Index {
@@ -100,19 +111,35 @@ spec fn lead_elsewhere(gathered: Map<Key, Set<Key>>, network: Network) -> Bool {
 fn gather_references(terms: [Term], network: Network) -> Map<Key, Set<Key>> {
   proved require network.ends_at_destinations()
   claim lead_elsewhere(result, network)
+  claim every key: Key, end: Key {
+    has_end(result, key, end) == is_referred(terms, network, key, end)
+  }
 
   var gathered = Map<Key, Set<Key>>()
-  for term in terms {
+  for at, term in terms {
     invariant lead_elsewhere(gathered, network)
+    invariant every key: Key, end: Key {
+      has_end(gathered, key, end) == is_referred(terms[..at], network, key, end)
+    }
 
-    for target in network.targets_of(term) {
+    spec before = gathered
+    targets = network.targets_of(term)
+    for done, target in targets {
       invariant lead_elsewhere(gathered, network)
+      invariant every key: Key, end: Key {
+        has_end(gathered, key, end)
+          == (has_end(before, key, end) or (key == term.heading.key and targets[..done].has(end)))
+      }
 
       gathered.get_or_insert(term.heading.key, Set()).add(target)
     }
   }
 
   gathered
+}
+
+spec fn is_referred(terms: [Term], network: Network, key: Key, end: Key) -> Bool {
+  any term in terms { term.heading.key == key and network.redirects(term, end) }
 }
 
 // Returns the entries in order, with each heading just ahead of its subheadings.

@@ -5,8 +5,8 @@
 // "a, see b" still ends at c after the chapter that said "b, see c" has been dropped.
 import ./headings { Key }
 import ./support {
-  Steps, has_content, has_link, has_own_support, has_pages, has_terms_beneath, is_beneath,
-  is_supported, leads_in, leads_to_page,
+  Steps, ends_at, ends_in, has_content, has_link, has_own_support, has_pages, has_terms_beneath,
+  is_beneath, is_supported, leads_in, leads_to_page,
 }
 import ./terms { Term }
 
@@ -47,6 +47,19 @@ pub spec fn Network.is_sound(self, terms: [Term]) -> Bool {
   }
 }
 
+// It knows just where each reference ends.
+pub spec fn Network.has_ends_of(self, terms: [Term]) -> Bool {
+  every term in terms {
+    every end: Key {
+      @redirects(term, end) == support.is_redirected_to(terms, term, end)
+    }
+  }
+}
+
+pub spec fn has_end(ends: Map<Key, Set<Key>>, key: Key, end: Key) -> Bool {
+  ends.get(key) is some(found) and found.has(end)
+}
+
 pub spec fn Network.ends_at_destinations(self) -> Bool {
   every _, ends in @ends {
     every key in ends { @destinations.has(key) }
@@ -54,13 +67,13 @@ pub spec fn Network.ends_at_destinations(self) -> Bool {
 }
 
 pub fn Network.new(terms: [Term]) -> Network {
-  claim if succeeds { result.has_headings_of(terms) }
+  claim if succeeds { result.has_headings_of(terms) and result.has_ends_of(terms) }
   claim if succeeds { result.is_sound(terms) and result.ends_at_destinations() }
 
   links = links_by_target(terms)
   var network = Network {}
   for at, term in terms {
-    invariant network.ends.is_empty() and network.is_justified(terms)
+    invariant network.is_justified(terms)
     invariant network.holds_pages(terms[..at])
 
     if term.is_live() and term.mark.pages is not none {
@@ -72,7 +85,16 @@ pub fn Network.new(terms: [Term]) -> Network {
 
   network.list_referrers(links, terms)
   proof closed_is_exact(network, terms)
-  network.find_ends(links)
+  network.ends = find_ends(network.destinations, links, terms)
+  proof ends_have_content(terms)
+  prove every term in terms {
+    if term.is_live() and term.target is some(target) and target.key != term.heading.key {
+      has_link(terms, term.heading.key, target.key, true)
+        and is_link(links, term.heading.key, target.key, true)
+        and links.has(target.key)
+    }
+  }
+
   network
 }
 
@@ -169,28 +191,88 @@ fn Network.list_referrers_of(edit self, target: Key, links: Links, terms: [Term]
   }
 }
 
-// Passes each destination back along the chains of references that end at it.
-fn Network.find_ends(edit self, links: Links) {
-  claim if (old self).ends_at_destinations() { @ends_at_destinations() }
+// Returns the destinations of a reference to each heading.
+fn find_ends(destinations: Set<Key>, links: Links, terms: [Term]) -> Map<Key, Set<Key>> {
+  proved require are_links_of(links, terms) and are_destinations_of(destinations, terms)
+  claim if succeeds {
+    every key: Key, end: Key {
+      has_end(result, key, end)
+        == (links.has(key) and destinations.has(end) and ends_at(terms, key, end))
+    }
+  }
 
-  var references = 0
-  for destination in @destinations {
-    invariant if (old self).ends_at_destinations() { @ends_at_destinations() }
+  var ends = Map<Key, Set<Key>>(), references = 0
+  for destination in destinations {
+    invariant every key: Key, end: Key {
+      has_end(ends, key, end)
+        == (links.has(key)
+          and destinations.has(end)
+          and not _rest.has(end)
+          and ends_at(terms, key, end))
+    }
 
-    var chain = Set.of([destination]), next = 0
-    while next < chain.size {
-      target = copy chain.key_at(next)
-      next += 1
+    spec before = ends
+    chain = chain_to(destination, destinations, links, terms)
+    for target in chain {
+      invariant every key: Key, end: Key {
+        has_end(ends, key, end)
+          == (has_end(before, key, end)
+            or (end == destination and links.has(key) and chain.has(key) and not _rest.has(key)))
+      }
+
       referrers = links.get(target) else continue
       references += referrers.size
       if references > max_references { fail TooManyReferences {} }
 
-      @ends.get_or_insert(target, Set()).add(destination)
-      for link in referrers {
-        if not @destinations.has(link.source) { chain.add(link.source) }
+      ends.get_or_insert(target, Set()).add(destination)
+    }
+  }
+
+  ends
+}
+
+// Works backward from a destination, to every heading whose references end at it.
+fn chain_to(destination: Key, destinations: Set<Key>, links: Links, terms: [Term]) -> Set<Key> {
+  proved require are_links_of(links, terms) and are_destinations_of(destinations, terms)
+  proved require destinations.has(destination)
+  claim every key: Key { result.has(key) == ends_at(terms, key, destination) }
+
+  proof content_ends(terms, destination)
+  var chain = Set.of([destination]), next = 0
+  while next < chain.size {
+    invariant chain.has(destination) and 0 <= next <= chain.size
+    invariant every key in chain { ends_at(terms, key, destination) }
+    invariant every i in 0..next { has_referrers(chain, terms, chain.keys()[i]) }
+
+    spec before = chain
+    target = copy chain.key_at(next)
+    next += 1
+    referrers = links.get(target) else continue
+    for at, link in referrers {
+      invariant before.keys().is_prefix_of(chain.keys()) and every key in before { chain.has(key) }
+      invariant every key in chain { ends_at(terms, key, destination) }
+      invariant every done in referrers[..at] {
+        destinations.has(done.source) or chain.has(done.source)
+      }
+
+      if not destinations.has(link.source) {
+        prove is_link(links, link.source, target, link.is_live)
+        proof links_end(terms, link.source, target, link.is_live, destination)
+        chain.add(link.source)
       }
     }
   }
+
+  proof chain_is_whole(chain, terms, destination)
+  chain
+}
+
+pub spec fn Network.redirects(self, term: Term, end: Key) -> Bool {
+  term.is_live()
+    and term.target is some(target)
+    and target.key != term.heading.key
+    and end != term.heading.key
+    and has_end(@ends, target.key, end)
 }
 
 // Returns the headings that a term refers to once it's been redirected.
@@ -199,6 +281,8 @@ pub fn Network.targets_of(self, term: Term) -> List<Key> {
   claim if @ends_at_destinations() {
     every key in result { @destinations.has(key) }
   }
+
+  claim every end: Key { result.has(end) == @redirects(term, end) }
 
   target = term.target else return []
   if not term.is_live() or target.key == term.heading.key { return [] }

@@ -77,6 +77,36 @@ pub spec fn has_content(terms: [Term], key: Key) -> Bool {
   has_pages(terms, key) or has_subheadings(terms, key)
 }
 
+// A reader who's sent to `key`, and follows references until a heading has content, can end at
+// `end`.
+pub spec fn ends_at(terms: [Term], key: Key, end: Key) -> Bool {
+  opaque
+
+  any steps: Steps { ends_in(terms, key, end, steps.count) }
+}
+
+pub spec fn ends_in(terms: [Term], key: Key, end: Key, steps: Int) -> Bool {
+  if has_content(terms, key) { return key == end }
+  steps > 0 and any target: Key, is_live: Bool {
+    has_link(terms, key, target, is_live) and ends_in(terms, target, end, steps - 1)
+  }
+}
+
+// The index has to refer from `key` to `end`.
+pub spec fn has_reference(terms: [Term], key: Key, end: Key) -> Bool {
+  any term in terms {
+    term.heading.key == key and is_redirected_to(terms, term, end)
+  }
+}
+
+pub spec fn is_redirected_to(terms: [Term], term: Term, end: Key) -> Bool {
+  term.withdrawal is none
+    and term.target is some(target)
+    and target.key != term.heading.key
+    and end != term.heading.key
+    and ends_at(terms, target.key, end)
+}
+
 // More pages and references never take a heading's support away.
 pub proof fn support_grows(fewer: [Term], more: [Term], key: Key) {
   require has_all_of(more, fewer), is_supported(fewer, key)

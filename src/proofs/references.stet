@@ -118,3 +118,81 @@ proof fn closed_is_exact(network: Network, terms: [Term]) {
     if has_own_support(terms, key) { network.holds(key) }
   }
 }
+
+spec fn are_destinations_of(destinations: Set<Key>, terms: [Term]) -> Bool {
+  every key: Key { destinations.has(key) == has_content(terms, key) }
+}
+
+// The chain has each heading that has no content, and refers to `target`.
+spec fn has_referrers(chain: Set<Key>, terms: [Term], target: Key) -> Bool {
+  every source: Key, is_live: Bool {
+    if has_link(terms, source, target, is_live) { has_content(terms, source) or chain.has(source) }
+  }
+}
+
+proof fn content_ends(terms: [Term], key: Key) {
+  require has_content(terms, key)
+  claim ends_at(terms, key, key)
+
+  prove ends_in(terms, key, key, Steps { count: 0 }.count)
+}
+
+proof fn links_end(terms: [Term], source: Key, target: Key, is_live: Bool, end: Key) {
+  require has_link(terms, source, target, is_live), ends_at(terms, target, end)
+  require not has_content(terms, source)
+  claim ends_at(terms, source, end)
+
+  prove every steps: Steps {
+    if ends_in(terms, target, end, steps.count) { ends_at(terms, source, end) }
+  } by {
+    count = max(steps.count, 0)
+    prove ends_in(terms, target, end, count)
+    prove ends_in(terms, source, end, Steps { count: count + 1 }.count)
+  }
+}
+
+proof fn chain_has_ends_in(chain: Set<Key>, terms: [Term], end: Key, steps: Int) {
+  require chain.has(end), every target in chain { has_referrers(chain, terms, target) }
+  claim every key: Key {
+    if ends_in(terms, key, end, steps) { chain.has(key) }
+  }
+
+  if steps > 0 { chain_has_ends_in(chain, terms, end, steps - 1) }
+}
+
+proof fn chain_is_whole(chain: Set<Key>, terms: [Term], end: Key) {
+  require chain.has(end), every target in chain { has_referrers(chain, terms, target) }
+  claim every key: Key {
+    if ends_at(terms, key, end) { chain.has(key) }
+  }
+
+  prove every steps: Steps {
+    every key: Key {
+      if ends_in(terms, key, end, steps.count) { chain.has(key) }
+    }
+  } by {
+    chain_has_ends_in(chain, terms, end, steps.count)
+  }
+}
+
+proof fn ends_in_content(terms: [Term], steps: Int) {
+  claim every key: Key, end: Key {
+    if ends_in(terms, key, end, steps) { has_content(terms, end) }
+  }
+
+  if steps > 0 { ends_in_content(terms, steps - 1) }
+}
+
+proof fn ends_have_content(terms: [Term]) {
+  claim every key: Key, end: Key {
+    if ends_at(terms, key, end) { has_content(terms, end) }
+  }
+
+  prove every steps: Steps {
+    every key: Key, end: Key {
+      if ends_in(terms, key, end, steps.count) { has_content(terms, end) }
+    }
+  } by {
+    ends_in_content(terms, steps.count)
+  }
+}
