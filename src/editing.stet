@@ -22,6 +22,10 @@ pub fn add_routes(edit router: http.Router<Text>) {
 data Listing is Json { entries: List<Entry> }
 
 fn show_index(reader: Reader, edit tx: Tx) -> Listing {
+  claim if succeeds {
+    last stored.load_terms returned saved and index.is_index_of(result.entries, saved)
+  }
+
   Listing { entries: quotas.index_of(stored.load_terms(edit tx, reader.terms())).entries() }
 }
 

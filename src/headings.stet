@@ -26,6 +26,17 @@ pub type Heading {
   pub readonly ranks: List<Rank>,
   pub readonly key: Key,
 } where 1 <= names.size and names.size == key.size and names.size == ranks.size
+  claim spells(@names, @key)
+
+// These names are one way to write the heading that has this key.
+pub spec fn spells(names: [Text], key: [Text]) -> Bool {
+  opaque
+
+  names.size == key.size and every level in 0..key.size { key_of(names[level]) == key[level] }
+}
+
+// This is optional so that a claim can call it without showing that it returns.
+pub fn key_of(name: Str) -> Text? { unicode.name_key(name) }
 
 // A level that's given no rank has 0.
 pub fn Heading.new(path: [Text], ranks: [Rank] = []) -> Heading {
@@ -54,6 +65,7 @@ pub fn Heading.is_within(self, other: Heading) -> Bool { @key.starts_with(other.
 // level. It takes the rest of `to`'s names, at this rank.
 pub fn Heading.rebased(self, from: Heading, to: Heading, rank: Rank, keeps_name: Bool) -> Heading? {
   require @is_within(from)
+  require not keeps_name or from.key.last() == to.key.last()
 
   depth = from.key.size
   if to.key.size + @key.size - depth > max_levels { return none }
@@ -69,6 +81,9 @@ pub fn Heading.rebased(self, from: Heading, to: Heading, rank: Rank, keeps_name:
 }
 
 fn shared_levels(one: [Text], other: [Text]) -> Size {
+  claim result <= one.size and result <= other.size
+  claim every level in 0..result { one[level] == other[level] }
+
   var count = 0
   while count < min(one.size, other.size) and one[count] == other[count] { count += 1 }
   count

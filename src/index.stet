@@ -1,11 +1,13 @@
 // The index that a book's terms make. It's never stored, so it can't fall behind them.
 import json { Json }
-import ./headings { Key }
+import ./headings { Key, spells }
 import ./pages { Range }
 import ./references { Network, has_end }
 import ./spellings { Spellings }
 import ./support
 import ./terms { Term }
+
+part proofs/index
 
 pub data Entry is Json {
   heading: List<Text>,
@@ -50,24 +52,57 @@ pub spec fn is_given(terms: [Term], key: Key, page: Int, only_main: Bool) -> Boo
   any term in terms { term.heading.key == key and term.gives(page, only_main) }
 }
 
+// It lists just the headings that the terms support, each with exactly their pages and main pages,
+// and with their references wherever those end.
+pub spec fn Index.is_made_from(self, terms: [Term]) -> Bool {
+  @network.has_headings_of(terms)
+    and @network.has_ends_of(terms)
+    and (every key: Key, page: Int, only_main: Bool {
+      @shows(key, page, only_main) == is_given(terms, key, page, only_main)
+    })
+    and every key: Key, end: Key { @refers(key, end) == support.has_reference(terms, key, end) }
+}
+
+// Each heading that the terms support has one entry, and there are no others.
+pub spec fn is_index_of(entries: [Entry], terms: [Term]) -> Bool {
+  (every key: Key {
+    support.is_supported(terms, key) == any entry in entries { spells(entry.heading, key) }
+  })
+    and (every entry in entries {
+      any key: Key { spells(entry.heading, key) }
+    })
+    and every i in 0..entries.size {
+      every key: Key {
+        if spells(entries[i].heading, key) {
+          is_entry_for(entries[i], terms, key)
+            and every j in 0..i { not spells(entries[j].heading, key) }
+        }
+      }
+    }
+}
+
+pub spec fn is_entry_for(entry: Entry, terms: [Term], key: Key) -> Bool {
+  has_content = support.has_content(terms, key)
+  targets = if has_content { entry.see_also } else { entry.see }
+  pages.are_apart(entry.pages)
+    and pages.are_apart(entry.main_pages)
+    and (every page: Int {
+      pages.covers(entry.pages, page) == is_given(terms, key, page, false)
+    })
+    and (every page: Int {
+      pages.covers(entry.main_pages, page) == is_given(terms, key, page, true)
+    })
+    and (if has_content { entry.see.is_empty() } else { entry.see_also.is_empty() })
+    and (every end: Key {
+      names_heading(targets, end) == support.has_reference(terms, key, end)
+    })
+    and every names in targets {
+      any end: Key { spells(names, end) }
+    }
+}
+
 pub fn Index.new(terms: [Term]) -> Index {
-  // A heading has exactly the pages that its terms give it, and exactly their main pages.
-  claim every key: Key, page: Int, only_main: Bool {
-    if succeeds {
-      result.shows(key, page, only_main) == is_given(terms, key, page, only_main)
-    }
-  }
-
-  // It lists just the headings that they support, with each reference wherever it ends.
-  claim if succeeds {
-    result.network.has_headings_of(terms) and result.network.has_ends_of(terms)
-  }
-
-  claim every key: Key, end: Key {
-    if succeeds {
-      result.refers(key, end) == support.has_reference(terms, key, end)
-    }
-  }
+  claim if succeeds { result.is_made_from(terms) }
 
   network = Network(terms)
   Index {
@@ -144,15 +179,61 @@ spec fn is_referred(terms: [Term], network: Network, key: Key, end: Key) -> Bool
 
 // Returns the entries in order, with each heading just ahead of its subheadings.
 pub fn Index.entries(self) -> List<Entry> {
+  claim result.size == @network.listed.size
+  claim every i, key in in_order(@network.listed.keys()) { @describes(result[i], key) }
+  claim every terms: [Term] {
+    if @is_made_from(terms) { is_index_of(result, terms) }
+  } by {
+    entries_are_exact(self, in_order(@network.listed.keys()), result, terms)
+  }
+
   in_order(@network.listed.keys()).map(key => @entry(key))
 }
 
-fn in_order(keys: [Key]) -> List<Key> { keys.sorted_by(key => headings.order(key)) }
+fn in_order(keys: [Key]) -> List<Key> {
+  claim is_permutation(result, keys)
+  claim every i in 1..result.size {
+    not (headings.order(result[i]) < headings.order(result[i - 1]))
+  }
+
+  keys.sorted_by(key => headings.order(key))
+}
+
+// The entry has all that the index holds for this heading, and nothing else.
+spec fn Index.describes(self, entry: Entry, key: Key) -> Bool {
+  (targets, unused) = if @network.destinations.has(key) {
+    (entry.see_also, entry.see)
+  } else {
+    (entry.see, entry.see_also)
+  }
+
+  spells(entry.heading, key)
+    and pages.are_apart(entry.pages)
+    and pages.are_apart(entry.main_pages)
+    and (every page: Int { pages.covers(entry.pages, page) == @shows(key, page, false) })
+    and (every page: Int {
+      pages.covers(entry.main_pages, page) == @shows(key, page, true)
+    })
+    and unused.is_empty()
+    and (every end: Key { names_heading(targets, end) == @refers(key, end) })
+    and every names in targets {
+      any end: Key { spells(names, end) }
+    }
+}
+
+pub spec fn names_heading(spelled: [List<Text>], key: Key) -> Bool {
+  any names in spelled { spells(names, key) }
+}
 
 // "See" says that there's nothing here, so the heading decides which words a reference gets, and
 // not its author.
 fn Index.entry(self, key: Key) -> Entry {
-  targets = @spelled(@references.get(key).map(keys => keys.keys()) else [])
+  claim @describes(result, key)
+
+  ends = @references.get(key).map(keys => keys.keys()) else []
+  prove every end: Key { ends.has(end) == @refers(key, end) }
+  targets = @spelled(ends)
+  prove every end: Key { names_heading(targets, end) == @refers(key, end) }
   has_content = @network.destinations.has(key)
   Entry {
     heading: @spellings.of(key),
@@ -165,7 +246,22 @@ fn Index.entry(self, key: Key) -> Entry {
 
 // Returns these headings in order, as the index spells them.
 pub fn Index.spelled(self, keys: [Key]) -> List<List<Text>> {
-  in_order(keys).map(key => @spellings.of(key))
+  claim result.size == keys.size
+  claim every key: Key { names_heading(result, key) == keys.has(key) }
+  claim every names in result {
+    any key in keys { spells(names, key) }
+  }
+
+  sorted = in_order(keys)
+  spelled = sorted.map(key => @spellings.of(key))
+  prove every i in 0..sorted.size { spells(spelled[i], sorted[i]) }
+  prove every key: Key { sorted.has(key) == keys.has(key) }
+  prove every i in 0..sorted.size { keys.has(sorted[i]) }
+  prove every i in 0..sorted.size {
+    any key in keys { spells(spelled[i], key) }
+  }
+
+  spelled
 }
 
 // Returns the range that has this page of this heading.

@@ -45,5 +45,7 @@ pub fn check_terms(terms: [Term]) {
 }
 
 pub fn index_of(stored_terms: [Term]) -> Index {
+  claim result.is_made_from(stored_terms)
+
   Index(stored_terms) catch TooManyReferences(_) { panic("stored terms have passed check_terms") }
 }

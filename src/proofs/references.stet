@@ -183,7 +183,7 @@ proof fn ends_in_content(terms: [Term], steps: Int) {
   if steps > 0 { ends_in_content(terms, steps - 1) }
 }
 
-proof fn ends_have_content(terms: [Term]) {
+pub proof fn ends_have_content(terms: [Term]) {
   claim every key: Key, end: Key {
     if ends_at(terms, key, end) { has_content(terms, end) }
   }
