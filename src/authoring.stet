@@ -59,9 +59,17 @@ fn list_terms(reader: Reader, edit tx: Tx, number: ChapterNumber) -> ChapterTerm
 data Report is Json { terms: List<Outcome> }
 
 fn show_report(reader: Reader, edit tx: Tx) -> Report {
-  chapters = Set.of(tx.all<Int>("select number from {reader.own_chapters()}"))
+  claim if succeeds {
+    last stored.load_terms returned saved
+      and last own_chapters returned chapters
+      and report.is_report_of(result.terms, saved, chapters)
+  }
+
+  chapters = own_chapters(edit tx, reader)
   terms = stored.load_terms(edit tx, reader.terms())
-  index = quotas.index_of(terms)
-  own_terms = terms.filter(term => chapters.has(term.chapter))
-  Report { terms: own_terms.map(term => report.outcome_of(term, index)) }
+  Report { terms: report.outcomes_of(terms, chapters, quotas.index_of(terms)) }
+}
+
+fn own_chapters(edit tx: Tx, reader: Reader) -> Set<Int> {
+  Set.of(tx.all<Int>("select number from {reader.own_chapters()}"))
 }

@@ -142,7 +142,7 @@ test "the index and the reports agree with a plain model" (
   (terms, expected) = (terms_after([one, two], actions), book.view())
   index = Index(terms)
   expect notation.lines(index.entries()) == expected.index
-  expect terms.map(term => notation.outcome(report.outcome_of(term, index)))
+  expect report.outcomes_of(terms, Set.of([1, 2]), index).map(told => notation.outcome(told))
     == expected.reports[0] + expected.reports[1]
 }
 

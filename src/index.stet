@@ -264,8 +264,30 @@ pub fn Index.spelled(self, keys: [Key]) -> List<List<Text>> {
   spelled
 }
 
-// Returns the range that has this page of this heading.
-pub fn Index.range_around(self, key: Key, page: Int) -> Range {
+// `joined` takes in all of `range`, and is an unbroken run of the heading's pages from end to end.
+pub spec fn is_range_around(joined: Range, range: Range, terms: [Term], key: Key) -> Bool {
+  joined.first <= range.first
+    and range.last <= joined.last
+    and (every page in joined.first..=joined.last { is_given(terms, key, page, false) })
+    and not is_given(terms, key, joined.first - 1, false)
+    and not is_given(terms, key, joined.last + 1, false)
+}
+
+// Returns the range that these pages of this heading are part of. `terms` is only for the claim.
+pub fn Index.range_around(self, key: Key, range: Range, terms: [Term]) -> Range {
+  proved require @is_made_from(terms)
+  proved require every page in range.first..=range.last { is_given(terms, key, page, false) }
+  claim is_range_around(result, range, terms, key)
+
+  prove every page: Int {
+    is_given(terms, key, page, false) == @shows(key, page, false)
+  }
+
+  prove @shows(key, range.first, false)
   ranges = @pages[key]
-  ranges[ranges.partition_point(range => range.last < page)]
+  prove every page: Int {
+    is_given(terms, key, page, false) == pages.covers(ranges, page)
+  }
+
+  pages.around(ranges, range)
 }

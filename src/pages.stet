@@ -41,3 +41,20 @@ pub fn join(ranges: [Range]) -> List<Range> {
 
   joined
 }
+
+// Returns the one of these joined ranges that takes in `piece`.
+pub fn around(ranges: [Range], piece: Range) -> Range {
+  proved require are_apart(ranges)
+  proved require every page in piece.first..=piece.last { covers(ranges, page) }
+  claim ranges.has(result) and result.first <= piece.first and piece.last <= result.last
+  claim not covers(ranges, result.first - 1) and not covers(ranges, result.last + 1)
+
+  prove every j in 0..ranges.size {
+    every i in 0..j { ranges[i].last + 1 < ranges[j].first }
+  }
+
+  prove covers(ranges, piece.first)
+  found = ranges[ranges.partition_point(range => range.last < piece.first)]
+  prove not covers(ranges, found.last + 1)
+  found
+}

@@ -4,8 +4,7 @@ import ./notation { drop_chapter, merge, move, remove }
 // Returns the outcomes of chapter 1's terms.
 fn told(book: [[Str]], made: [Edit] = []) -> List<Text> {
   terms = edits.applied(edits.changes_of(made), notation.chapters(book))
-  index = Index(terms)
-  terms.filter(term => term.chapter == 1).map(term => notation.outcome(outcome_of(term, index)))
+  outcomes_of(terms, Set.of([1]), Index(terms)).map(outcome => notation.outcome(outcome))
 }
 
 test "a term with pages is told its heading, and the range that it's now part of" {

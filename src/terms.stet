@@ -40,7 +40,7 @@ pub data Term {
   was_merged: Bool = false,
   was_moved: Bool = false,
   withdrawal: Withdrawal? = none,
-}
+} where (target is none) == (mark.pages is not none)
 
 pub fn Term.new(chapter: Int, position: Int, mark: Mark) -> Term {
   Term { chapter, position, mark, heading: Heading(mark.heading), target: mark.target() }

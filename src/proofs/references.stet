@@ -56,7 +56,7 @@ proof fn pages_lead(terms: [Term], own: Key, key: Key) {
   prove leads_in(terms, key, Steps { count: 0 }.count)
 }
 
-proof fn links_lead(terms: [Term], source: Key, target: Key, is_live: Bool, key: Key) {
+pub proof fn links_lead(terms: [Term], source: Key, target: Key, is_live: Bool, key: Key) {
   require has_link(terms, source, target, is_live), leads_to_page(terms, target)
   require source == key or (is_live and is_beneath(source, key))
   claim leads_to_page(terms, key)
@@ -70,7 +70,7 @@ proof fn links_lead(terms: [Term], source: Key, target: Key, is_live: Bool, key:
   }
 }
 
-proof fn support_leads(terms: [Term], own: Key) {
+pub proof fn support_leads(terms: [Term], own: Key) {
   require has_own_support(terms, own)
   claim every key: Key {
     if own == key or is_beneath(own, key) { leads_to_page(terms, key) }
@@ -130,14 +130,14 @@ spec fn has_referrers(chain: Set<Key>, terms: [Term], target: Key) -> Bool {
   }
 }
 
-proof fn content_ends(terms: [Term], key: Key) {
+pub proof fn content_ends(terms: [Term], key: Key) {
   require has_content(terms, key)
   claim ends_at(terms, key, key)
 
   prove ends_in(terms, key, key, Steps { count: 0 }.count)
 }
 
-proof fn links_end(terms: [Term], source: Key, target: Key, is_live: Bool, end: Key) {
+pub proof fn links_end(terms: [Term], source: Key, target: Key, is_live: Bool, end: Key) {
   require has_link(terms, source, target, is_live), ends_at(terms, target, end)
   require not has_content(terms, source)
   claim ends_at(terms, source, end)
