@@ -39,4 +39,5 @@
 - Edits also apply, in order, to terms that are sent later. So a removed heading stays removed until
   that edit is undone. A dropped chapter takes no terms until its drop is undone.
 - An author who has no chapter left in a book no longer sees it. A dropped chapter still counts.
+- Edits' ids come from one sequence, so the gaps in a book's show how many edits all others had.
 - A book keeps the editor that it was started with. Staff don't see a book unless they're on it.

@@ -65,6 +65,12 @@ pub Reader is verbs.Caller<Text> {
 pub Editor is verbs.Caller<Text> {
   checks = ["on the book", "editor"]
   fn admit(take by: SignedIn<Text>, given: InBook, edit tx: Tx) -> Editor {
+    claim if succeeds {
+      last lock_book(_, _, given.book) returned locked
+        and result.reader == locked
+        and locked.is_editor
+    }
+
     reader = lock_book(edit tx, by, given.book)
     if not reader.is_editor { fail error.forbidden("only the book's editor may do that") }
     Editor { reader }
@@ -74,6 +80,12 @@ pub Editor is verbs.Caller<Text> {
 pub Author is verbs.Caller<Text> {
   checks = ["on the book", "the chapter's author or editor"]
   fn admit(take by: SignedIn<Text>, given: InChapter, edit tx: Tx) -> Author {
+    claim if succeeds {
+      last lock_book(_, _, given.book) returned locked
+        and result.reader == locked
+        and Reader.check_own_chapter(locked, _, result.chapter) returned _
+    }
+
     reader = lock_book(edit tx, by, given.book)
     reader.check_own_chapter(edit tx, given.number)
     Author { reader, chapter: given.number }
@@ -107,6 +119,12 @@ LockedBook is auth.TenantKind { name = "book" }
 // wait, since their chapter may have been given away during it. This can't lock the book's row,
 // because a caller is also admitted ahead of a large body, in a transaction that only reads.
 fn lock_book(edit tx: Tx, user: SignedIn<Text>, book_id: Int) -> Reader {
+  claim if succeeds {
+    Tx.lock returned _ and last find_reader(_, _, book_id) returned found and result == found
+  }
+
+  claim after Tx.lock(_, _) returned _ { find_reader called }
+
   reader = find_reader(edit tx, user, book_id)
   tx.lock(owned.any_tenant<LockedBook>("{reader.book_id}"))
   find_reader(edit tx, user, book_id)

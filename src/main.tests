@@ -9,6 +9,7 @@ import server/scenarios {
   Reply, TestClient, anonymous, as_user, becomes_true, day, kill, start, wait,
 }
 import server/test_db
+import server/two_worlds
 import ./edits { Edit }
 import ./index { Entry }
 import ./model { Action, Chapter, Draft }
@@ -626,20 +627,73 @@ fn set_up_book(name: Str) -> Customer {
   _ = admin().post("/books", new_book("More {name}", team.eve.id))
   _ = team.eve.client.get("/books?after={team.eve.client.get("/books?limit=1").text_at("next")}")
   _ = team.submit(team.ann, 1, ["{name}/a 1*", "{name}/b 2", "other also {name}/b"])
+  _ = team.submit(team.eve, 2, ["{name}/c 700*", "{name}/d see {name}/c"])
   _ = team.make(merge("{name}/b", "{name}/a"))
+
+  spare = add_person("spare {name}")
+  _ = team.assign(3, spare.id)
+  (eve, ann) = (team.eve.client, team.ann.client)
   Customer {
-    people: [team.eve.client, team.ann.client, team.bo.client],
-    refused: [(team.ann.client, "POST DELETE /books/:book/edits/*")],
+    people: [eve, ann, team.bo.client],
+    refused: [(ann, "POST DELETE /books/:book/edits/*")],
+    never_changes: [
+      ([ann], "select * from edit"),
+      ([ann], "select * from chapter"),
+      (
+        [ann],
+        """
+          select * from term where (book_id, chapter) in
+            (select book_id, number from chapter where author_id <> {team.ann.id})
+          """,
+      ),
+    ],
+    leavers: [
+      (spare.client, eve.new_request("PUT", "{team.book}/chapters/3", new_chapter(3, team.bo.id))),
+    ],
   }
 }
 
 // This finds each route by itself, and fails if one book's people can see or change another book.
 test "each route keeps books apart" {
   set_time_limit(5m)
-  access_test.run(with_server, set_up_book, [
-    // Accounts are the publisher's, so any of them can be given a chapter in any book.
-    :shared_input("PUT /books/:book/chapters/:number", "author_id"),
-    :untested("/accounts/*"),  // Only staff can call these two.
-    :untested("POST /books"),
-  ])
+  access_test.run(
+    with_server,
+    set_up_book,
+    [
+      // Accounts are the publisher's, so any of them can be given a chapter in any book.
+      :shared_input("PUT /books/:book/chapters/:number", "author_id"),
+      :untested("/accounts/*"),  // Only staff can call these two.
+      :untested("POST /books"),
+    ],
+    read_rows: test_db.rows,
+  )
+}
+
+test "nobody outside a book can tell what its terms are" {
+  set_time_limit(5m)
+  two_worlds.run(with_server, worlds => {
+    (team, other) = (new_team(), new_team("Networks"))
+    _ = other.submit(other.ann, 1, ["cache 1", "wire see secret"])
+    _ = worlds.secretly(
+      owner: team.ann.client,
+      outsiders: [other.eve.client, other.ann.client, admin(), anonymous()],
+      () => team.submit(team.ann, 1, ["Cache 2-3*", "secret 4", "bus see cache"]),
+    )
+    _ = other.make(merge("secret", "cache"))
+    _ = other.make(merge("bus", "cache"))
+  })
+}
+
+test "terms that race with the chapter's being given away never replace the new author's" {
+  with_server(() => {
+    team = new_team()
+    statuses = simulate(only: [], () => tasks.map_index(2, i => {
+      if i == 0 { return team.submit(team.ann, 1, ["old 1"]).status() }
+      expect team.assign(1, team.bo.id).status() == 204
+      team.submit(team.bo, 1, ["new 2"]).status()
+    }))
+
+    expect statuses[0] is 204 | 404 and statuses[1] == 204
+    expect team.index() == ["new 2"]
+  })
 }
