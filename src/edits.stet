@@ -137,10 +137,6 @@ pub fn applied(changes: [Change], terms: [Term]) -> List<Term> {
   var placed = List<Term>()
   for at, term in terms {
     invariant placed.size == at
-    invariant every i in 0..at { replayed(changes, terms[i]) == some(placed[i]) }
-    invariant if changes.size == 1 {
-      every i in 0..at { follows(changes[0], terms[i], placed[i]) }
-    }
 
     too_deep = TooDeep { chapter: term.chapter, position: term.position }
     placed.push(after_all(changes, term) else fail too_deep)
@@ -156,12 +152,8 @@ fn after_all(changes: [Change], term: Term) -> Term? {
   var current = copy term
   for at, change in changes {
     invariant replayed(changes[..at], term) == some(current)
-    invariant if at == 0 { current == term }
-    invariant if at == 1 { follows(changes[0], term, current) }
 
     proof changes_add_up(changes[..at + 1], changes[at + 1..], term)
-    prove changes[..at + 1] + changes[at + 1..] == changes
-    prove changes[..at + 1][..at] == changes[..at]
     current = try change.applied_to(current)
   }
 

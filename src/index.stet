@@ -231,7 +231,6 @@ fn Index.entry(self, key: Key) -> Entry {
   claim @describes(result, key)
 
   ends = @references.get(key).map(keys => keys.keys()) else []
-  prove every end: Key { ends.has(end) == @refers(key, end) }
   targets = @spelled(ends)
   prove every end: Key { names_heading(targets, end) == @refers(key, end) }
   has_content = @network.destinations.has(key)
@@ -252,16 +251,7 @@ pub fn Index.spelled(self, keys: [Key]) -> List<List<Text>> {
     any key in keys { spells(names, key) }
   }
 
-  sorted = in_order(keys)
-  spelled = sorted.map(key => @spellings.of(key))
-  prove every i in 0..sorted.size { spells(spelled[i], sorted[i]) }
-  prove every key: Key { sorted.has(key) == keys.has(key) }
-  prove every i in 0..sorted.size { keys.has(sorted[i]) }
-  prove every i in 0..sorted.size {
-    any key in keys { spells(spelled[i], key) }
-  }
-
-  spelled
+  in_order(keys).map(key => @spellings.of(key))
 }
 
 // `joined` takes in all of `range`, and is an unbroken run of the heading's pages from end to end.
@@ -283,11 +273,7 @@ pub fn Index.range_around(self, key: Key, range: Range, terms: [Term]) -> Range 
     is_given(terms, key, page, false) == @shows(key, page, false)
   }
 
-  prove @shows(key, range.first, false)
   ranges = @pages[key]
-  prove every page: Int {
-    is_given(terms, key, page, false) == pages.covers(ranges, page)
-  }
 
   pages.around(ranges, range)
 }

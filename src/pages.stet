@@ -53,8 +53,6 @@ pub fn around(ranges: [Range], piece: Range) -> Range {
     every i in 0..j { ranges[i].last + 1 < ranges[j].first }
   }
 
-  prove covers(ranges, piece.first)
   found = ranges[ranges.partition_point(range => range.last < piece.first)]
-  prove not covers(ranges, found.last + 1)
   found
 }

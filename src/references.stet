@@ -168,7 +168,6 @@ fn Network.list_referrers(edit self, links: Links, terms: [Term]) {
   var next = 0
   while next < @leading.size {
     invariant @is_justified(terms) and @holds_pages(terms)
-    invariant 0 <= next <= @leading.size
     invariant every i in 0..next { @holds_referrers(terms, @leading.keys()[i]) }
 
     @list_referrers_of(copy @leading.key_at(next), links, terms)
@@ -237,7 +236,6 @@ fn chain_to(destination: Key, destinations: Set<Key>, links: Links, terms: [Term
   proved require destinations.has(destination)
   claim every key: Key { result.has(key) == ends_at(terms, key, destination) }
 
-  proof content_ends(terms, destination)
   var chain = Set.of([destination]), next = 0
   while next < chain.size {
     invariant chain.has(destination) and 0 <= next <= chain.size
@@ -250,7 +248,6 @@ fn chain_to(destination: Key, destinations: Set<Key>, links: Links, terms: [Term
     referrers = links.get(target) else continue
     for at, link in referrers {
       invariant before.keys().is_prefix_of(chain.keys()) and every key in before { chain.has(key) }
-      invariant every key in chain { ends_at(terms, key, destination) }
       invariant every done in referrers[..at] {
         destinations.has(done.source) or chain.has(done.source)
       }

@@ -119,10 +119,6 @@ pub proof fn support_grows(fewer: [Term], more: [Term], key: Key) {
   } by {
     leads_grow(fewer, more, steps.count)
   }
-
-  prove every start: Key {
-    if leads_to_page(fewer, start) { leads_to_page(more, start) }
-  }
 }
 
 pub spec fn has_all_of(more: [Term], fewer: [Term]) -> Bool {

@@ -11,10 +11,7 @@ pub proof fn changes_add_up(earlier: [Change], later: [Change], term: Term) {
     none => none
   }
 
-  if not later.is_empty() {
-    changes_add_up(earlier, later[..later.size - 1], term)
-    prove (earlier + later)[..earlier.size + later.size - 1] == earlier + later[..later.size - 1]
-  }
+  if not later.is_empty() { changes_add_up(earlier, later[..later.size - 1], term) }
 }
 
 // Where a heading is once each of these changes has been made.
@@ -131,18 +128,10 @@ pub proof fn dropping_keeps_other_entries(terms: [Term], chapter: Int, key: Key)
       if terms[i].chapter == chapter { not placed[i].is_live() } else { placed[i] == terms[i] }
     }
 
-    prove every term in others {
-      any other in placed { other == term }
-    }
-
     prove every term in placed {
       if term.is_live() {
         any other in others { other == term }
       }
-    }
-
-    prove every above: Key {
-      if support.has_terms_beneath(placed, above) { support.has_terms_beneath(others, above) }
     }
 
     support.support_grows(others, placed, key)

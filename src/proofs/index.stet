@@ -4,8 +4,6 @@ part of index
 proof fn spells_one_key(names: [Text], one: Key, other: Key) {
   require spells(names, one), spells(names, other)
   claim one == other
-
-  prove every level in 0..one.size { one[level] == other[level] }
 }
 
 proof fn entries_are_exact(index: Index, keys: [Key], entries: [Entry], terms: [Term]) {

@@ -49,13 +49,6 @@ spec fn Network.is_closed(self, terms: [Term]) -> Bool {
   @holds_pages(terms) and every target in @leading { @holds_referrers(terms, target) }
 }
 
-proof fn pages_lead(terms: [Term], own: Key, key: Key) {
-  require has_pages(terms, own), own == key or is_beneath(own, key)
-  claim leads_to_page(terms, key)
-
-  prove leads_in(terms, key, Steps { count: 0 }.count)
-}
-
 pub proof fn links_lead(terms: [Term], source: Key, target: Key, is_live: Bool, key: Key) {
   require has_link(terms, source, target, is_live), leads_to_page(terms, target)
   require source == key or (is_live and is_beneath(source, key))
@@ -65,19 +58,16 @@ pub proof fn links_lead(terms: [Term], source: Key, target: Key, is_live: Bool, 
     if leads_in(terms, target, steps.count) { leads_to_page(terms, key) }
   } by {
     count = max(steps.count, 0)
-    prove leads_in(terms, target, count)
     prove leads_in(terms, key, Steps { count: count + 1 }.count)
   }
 }
 
-pub proof fn support_leads(terms: [Term], own: Key) {
+proof fn support_leads(terms: [Term], own: Key) {
   require has_own_support(terms, own)
   claim every key: Key {
     if own == key or is_beneath(own, key) { leads_to_page(terms, key) }
   } by {
-    if has_pages(terms, own) {
-      pages_lead(terms, own, key)
-    } else {
+    if not has_pages(terms, own) {
       prove every target: Key {
         if has_link(terms, own, target, true) and leads_to_page(terms, target) {
           leads_to_page(terms, key)
@@ -113,10 +103,6 @@ proof fn closed_is_exact(network: Network, terms: [Term]) {
   prove every key: Key {
     if leads_to_page(terms, key) { network.leading.has(key) }
   }
-
-  prove every key: Key {
-    if has_own_support(terms, key) { network.holds(key) }
-  }
 }
 
 spec fn are_destinations_of(destinations: Set<Key>, terms: [Term]) -> Bool {
@@ -130,13 +116,6 @@ spec fn has_referrers(chain: Set<Key>, terms: [Term], target: Key) -> Bool {
   }
 }
 
-pub proof fn content_ends(terms: [Term], key: Key) {
-  require has_content(terms, key)
-  claim ends_at(terms, key, key)
-
-  prove ends_in(terms, key, key, Steps { count: 0 }.count)
-}
-
 pub proof fn links_end(terms: [Term], source: Key, target: Key, is_live: Bool, end: Key) {
   require has_link(terms, source, target, is_live), ends_at(terms, target, end)
   require not has_content(terms, source)
@@ -146,7 +125,6 @@ pub proof fn links_end(terms: [Term], source: Key, target: Key, is_live: Bool, e
     if ends_in(terms, target, end, steps.count) { ends_at(terms, source, end) }
   } by {
     count = max(steps.count, 0)
-    prove ends_in(terms, target, end, count)
     prove ends_in(terms, source, end, Steps { count: count + 1 }.count)
   }
 }

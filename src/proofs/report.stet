@@ -6,9 +6,7 @@ proof fn leads_end(terms: [Term], steps: Int) {
     if support.leads_in(terms, key, steps) { ends_somewhere(terms, key) }
   } by {
     if steps > 0 { leads_end(terms, steps - 1) }
-    if support.has_content(terms, key) {
-      references.content_ends(terms, key)
-    } else {
+    if not support.has_content(terms, key) {
       prove every source: Key, target: Key, is_live: Bool, end: Key {
         if source == key
             and support.has_link(terms, source, target, is_live)
@@ -17,12 +15,6 @@ proof fn leads_end(terms: [Term], steps: Int) {
         }
       } by {
         references.links_end(terms, source, target, is_live, end)
-      }
-
-      prove every target: Key {
-        if support.leads_in(terms, target, steps - 1) { support.leads_to_page(terms, target) }
-      } by {
-        prove support.leads_in(terms, target, Steps { count: steps - 1 }.count)
       }
     }
   }
@@ -33,13 +25,6 @@ proof fn ends_lead(terms: [Term], steps: Int) {
     if support.ends_in(terms, key, end, steps) { support.leads_to_page(terms, key) }
   } by {
     if steps > 0 { ends_lead(terms, steps - 1) }
-    prove every own: Key {
-      if support.has_own_support(terms, own) and (own == key or support.is_beneath(own, key)) {
-        support.leads_to_page(terms, key)
-      }
-    } by {
-      references.support_leads(terms, own)
-    }
 
     prove every target: Key, is_live: Bool {
       if support.has_link(terms, key, target, is_live) and support.leads_to_page(terms, target) {
