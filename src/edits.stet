@@ -109,16 +109,13 @@ fn Change.applied_to(self, take term: Term) -> Term? {
 
 // Returns false if the term's heading or its target would have too many levels.
 fn relocate(edit term: Term, from: Heading, to: Heading, rank: Rank, keeps_name: Bool) -> Bool {
-  if term.heading.is_within(from) {
-    term.heading = term.heading.rebased(from, to, rank, keeps_name) else return false
+  if term.heading.is_within(from) and not term.heading.rebase(from, to, rank, keeps_name) {
+    return false
   }
 
   // The index never shows a target's own names, so they need no ranks.
-  if term.target is some(target) and target.is_within(from) {
-    term.target = target.rebased(from, to, 0, keeps_name) else return false
-  }
-
-  true
+  edit target = term.target else return true
+  not target.is_within(from) or target.rebase(from, to, 0, keeps_name)
 }
 
 // Makes the changes in order. Terms that arrive after an edit go through it too, so an author's

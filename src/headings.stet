@@ -60,23 +60,38 @@ pub fn path_of(names: [Text]) -> Path {
 // Whether this is `other`, or is beneath it.
 pub fn Heading.is_within(self, other: Heading) -> Bool { @key.starts_with(other.key) }
 
-// Returns this heading with `to` in place of `from`, or none if that has too many levels. It keeps
-// its own spelling of the headings that it stays under, and with `keeps_name`, of `from`'s last
-// level. It takes the rest of `to`'s names, at this rank.
-pub fn Heading.rebased(self, from: Heading, to: Heading, rank: Rank, keeps_name: Bool) -> Heading? {
+// Puts `to` in place of `from`, or returns false if that makes too many levels. The heading keeps
+// its own spelling of those that it stays under, and with `keeps_name`, of `from`'s last level. It
+// takes the rest of `to`'s names, at this rank. An undo may call this 80 million times, so it works
+// in place.
+pub fn Heading.rebase(edit self, from: Heading, to: Heading, rank: Rank, keeps_name: Bool) -> Bool {
   require @is_within(from)
   require not keeps_name or from.key.last() == to.key.last()
+  claim result == (to.key.size + (old @key).size - from.key.size <= max_levels)
+  claim if result { @key == to.key + (old @key)[from.key.size..] } else { self == old self }
 
   depth = from.key.size
-  if to.key.size + @key.size - depth > max_levels { return none }
+  if to.key.size + @key.size - depth > max_levels { return false }
 
   start = shared_levels(from.key[..depth - 1], to.key)
   kept = if keeps_name and start < to.key.size { 1 } else { 0 }
   typed = to.names[start..to.key.size - kept]
-  Heading {
-    names: @names[..start] + typed + @names[depth - kept..],
-    ranks: @ranks[..start] + List.filled(typed.size, rank) + @ranks[depth - kept..],
-    key: to.key + @key[depth..],
+  splice(edit @names, start, depth - kept, typed)
+  splice(edit @ranks, start, depth - kept, [rank; max_levels][..typed.size])
+  splice(edit @key, 0, depth, to.key)
+  true
+}
+
+fn splice<T: Copy + Equal>(edit items: List<T>, start: Size, end: Size, replacement: [T]) {
+  from replacement
+  require start <= end <= items.size
+  claim items == (old items)[..start] + replacement + (old items)[end..]
+
+  items.remove_range(start, end)
+  for at, item in replacement {
+    invariant items == (old items)[..start] + replacement[..at] + (old items)[end..]
+
+    items.insert(start + at, item)
   }
 }
 

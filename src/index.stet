@@ -274,6 +274,5 @@ pub fn Index.range_around(self, key: Key, range: Range, terms: [Term]) -> Range 
   }
 
   ranges = @pages[key]
-
   pages.around(ranges, range)
 }
