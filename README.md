@@ -72,21 +72,60 @@ edits, and 50,000 references, counting each heading that one is redirected to. W
 names at their longest, such a book takes about 3 s and 1 GB to list, and up to 10 s for an undo.
 
 ## What's proved
-These are proved of the index as it's worked out in memory, for any terms and edit that are accepted:
-- A heading has exactly the pages that its terms give it, leaving out those dropped or removed, and
+**The index that a caller is sent,** given the terms that were loaded. src/support.stet states the
+rules.
+- It has one entry for each heading that has pages, a reference that leads to some, or a subheading
+  with either, and no other entries.
+- An entry has exactly the pages that its terms give it, leaving out those dropped or removed, and
   exactly their main pages. Its ranges are in order, and neither overlap nor touch.
+- An entry refers to every other heading where its terms' references end, and to no more. It says
+  "see also" if it has pages or subheadings, and otherwise "see".
+- No cross-reference points to itself, and each leads to an entry with pages or subheadings.
+
+**Edits,** for any terms and any list of them.
+- A term stays in the index until its chapter is dropped or its heading removed. Until then, its
+  heading and its target follow every merge and move, and what its author wrote never changes.
+- A list of edits is too deep just when one of them takes such a term or its target past 5 levels.
 - After a merge or a move, a heading has exactly the pages and main pages of the headings that went
   there or stayed there.
-- After a chapter is dropped, a heading has exactly the pages and main pages that the other chapters
-  give it, and a heading with pages is always listed.
-- No cross-reference points to itself, and each leads to a listed heading with pages or subheadings.
+- After a drop, a heading has exactly the pages and main pages that the other chapters give it, and
+  every heading that those would list by themselves is still listed.
+
+**What's saved.** Sending terms and undoing an edit both save each term just as the loaded edits
+leave what its author wrote, capitals included. A new edit keeps that true, if it was true before.
+No other route writes terms or edits through src/stored.stet, and a new function that writes
+anything has to be listed in src/main.stet.
+
+**A report** has one outcome for each loaded term of the caller's chapters, in order, with its true
+status. A term that's called listed has its heading in the index, and is told that heading, and the
+whole range that its pages are in or all the headings that it refers to.
+
+**Access.** An editor or an author who writes to a book is looked up again after taking its lock.
+
+**Where the proofs stop.** They begin with the rows that were loaded and end with the records that
+are saved or sent, so they don't cover SQL or JSON. They take two names to be the same if the
+library's `name_key` says so. They say nothing of a request that fails or panics, so they don't show
+that a valid one is accepted.
 
 ## What's only tested
-- That no good cross-reference is lost, where each is redirected to, and which entries without pages
-  survive a drop. These are compared with a plain model on generated books, in memory and through
-  the server.
-- Matching, spelling and sorting names, turning the index into a reply, and the authors' reports.
-- Which terms and edits are refused, reading an edit, undoing one, and putting later terms
-  through earlier edits.
-- Saving and loading, who may do what, writes that race, retries, and the largest book
-  (test/largest.py, and slow/most_edits.sh with the most edits).
+Generated books are compared with a plain model, in memory and through the server, for:
+- Which capitals a heading is shown with, and a report's `changes`.
+- That valid terms, edits and undos are accepted, and the code that each other is refused with.
+- Reading an edit, and where a withdrawn term is left if it's too deep to move.
+- That the right rows are loaded and saved. A book whose edit was undone is also compared with a twin
+  that never had it.
+
+These have hand-written cases:
+- Which names match, and how they sort.
+- The limits on terms, references and edits, and that a refused edit or undo changes nothing.
+- Writes and undos that race, retries, and the largest book (test/largest.py, and
+  slow/most_edits.sh with the most edits).
+- Who may do what. Generated requests also try to cross between books on each of a book's routes
+  except `POST /books/:book/edits`, and to learn a book's terms from outside it.
+
+## What's checked as it runs
+- Postgres refuses a term that isn't exactly one kind, has a backward range or has no chapter.
+- Each write of terms or edits checks that the book stays within its limits.
+- Nothing checks the saved places against the saved edits when they're read, so a change made
+  straight to the database goes unnoticed until an undo places every term again. Terms that were
+  saved before the migration `add_name_ranks` keep the capitals that they had until then, too.

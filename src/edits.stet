@@ -185,6 +185,7 @@ spec fn is_too_deep(change: Change, term: Term) -> Bool {
     and (sinks(term.heading, from, to) or (term.target is some(target) and sinks(target, from, to)))
 }
 
+// The limit is written out, so that a slip in `max_levels` can't change the claim too.
 spec fn sinks(heading: Heading, from: Heading, to: Heading) -> Bool {
   is_within(heading.key, from.key) and relocated(heading.key, from.key, to.key).size > 5
 }
