@@ -34,8 +34,8 @@ fn admin() -> TestClient { with_token("admin", admin_token) }
 
 data Person { id: Int, client: TestClient }
 
-fn add_person(name: Str) -> Person {
-  body = json.object().text("name", name).text("role", "member").finish()
+fn add_person(name: Str, role: Str = "member") -> Person {
+  body = json.object().text("name", name).text("role", role).finish()
   id = admin().post("/accounts", body).int_at("id")
   Person { id, client: with_token(name, admin().post("/accounts/{id}/token", "").text_at("token")) }
 }
@@ -92,6 +92,21 @@ test "only staff hand out tokens, and a new token ends the last one" {
     expect ann.client.post("/accounts/{ann.id}/token", "").status() == 403
     expect admin().post("/accounts/{ann.id}/token", "").status() == 201
     expect ann.client.post("/accounts/{ann.id}/token", "").status() == 401
+  })
+}
+
+test "a token that's replaced while its request arrives can't get itself a new one" {
+  with_server(() => {
+    sam = add_person("sam", role: "staff")
+    path = "/accounts/{sam.id}/token"
+    replies = tasks.map_index(2, i => {
+      if i == 0 { return sam.client.with_slow_body(2s).post(path, "\{      }") }
+      wait(1s)
+      admin().post(path, "")
+    })
+
+    expect replies[0].status() == 401
+    expect with_token("sam", replies[1].text_at("token")).get("/books").status() == 200
   })
 }
 
