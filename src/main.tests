@@ -6,7 +6,7 @@ import tasks
 import server/access_test { Customer }
 import server/db { Db, Schema }
 import server/scenarios {
-  Reply, TestClient, anonymous, as_user, becomes_true, day, kill, start, wait,
+  Call, Reply, TestClient, anonymous, as_user, becomes_true, day, kill, served_routes, start, wait,
 }
 import server/test_db
 import server/two_worlds
@@ -710,5 +710,83 @@ test "terms that race with the chapter's being given away never replace the new 
 
     expect statuses[0] is 204 | 404 and statuses[1] == 204
     expect team.index() == ["new 2"]
+  })
+}
+
+// A write that works, and the account that sends it.
+data Write { route: Text, by: Person, call: Call }
+
+fn Write.new(by: Person, method: Str, pattern: Str, path: Str, body: Str) -> Write {
+  Write { route: "{method} {pattern}", by, call: by.client.new_request(method, path, body) }
+}
+
+const write_route_count = 7
+
+// Returns a write for each route that has one, and fails if the server has any other.
+fn every_write() -> List<Write> {
+  (team, sam) = (new_team(), add_person("sam", role: "staff"))
+  (book, eve) = (team.book, team.eve)
+  _ = team.submit(team.ann, 1, ["a 1"])
+  made = team.make(merge("a", "b")).int_at("id")
+  chapter = "/books/:book/chapters/:number"
+  writes: List<Write> = [
+    Write(sam, "POST", "/accounts", "/accounts", `{"name":"cy","role":"staff"}`),
+    Write(sam, "POST", "/accounts/:id/token", "/accounts/{eve.id}/token", "\{  }"),
+    Write(sam, "POST", "/books", "/books", new_book("More", eve.id)),
+    Write(eve, "PUT", chapter, "{book}/chapters/1", new_chapter(1, eve.id)),
+    Write(team.ann, "PUT", "{chapter}/terms", "{book}/chapters/1/terms", terms_body([])),
+    Write(eve, "POST", "/books/:book/edits", "{book}/edits", json.encode(remove("b"))),
+    Write(eve, "DELETE", "/books/:book/edits/:id", "{book}/edits/{made}", "\{  }"),
+  ]
+
+  served = served_routes().filter(((method, _)) => method != "GET")
+  expect writes.size == write_route_count
+  expect writes.map(write => copy write.route).sorted()
+    == served.map(((method, pattern)) => "{method} {pattern}").sorted()
+  writes
+}
+
+fn all_rows() -> Text {
+  [
+    "{test_db.rows("select id, role, token_hash::text from account order by id")}",
+    "{test_db.rows("select * from book order by id")}",
+    "{test_db.rows("select * from chapter order by book_id, number")}",
+    "{test_db.rows("select * from term order by book_id, chapter, position")}",
+    "{test_db.rows("select * from edit order by id")}",
+  ].join("\n")
+}
+
+// Sends the write, and replaces its sender's token after `delay`. Nothing may change once that has
+// been answered. Returns the write's status.
+fn Write.race_with_new_token(self, delay: Duration) -> Int {
+  results = tasks.map_index(2, i => {
+    if i == 0 { return (@call.send().status(), "") }
+    wait(delay)
+    (admin().post("/accounts/{@by.id}/token", "").status(), all_rows())
+  })
+
+  expect results[1] == (201, all_rows())
+  results[0].0
+}
+
+test "no route saves a write that was still arriving when its token was replaced" {
+  at = each(0..write_route_count)
+  with_server(() => {
+    var write = copy every_write()[at]
+    write.call.send_duration = 2s
+    expect write.race_with_new_token(1s) == 401
+
+    // It was refused only for its token.
+    token = admin().post("/accounts/{write.by.id}/token", "").text_at("token")
+    expect Call { ..write.call, headers: with_token("again", token).headers }.send().status() < 300
+  })
+}
+
+test "a write that races with its token's replacement is saved before that, or not at all" {
+  set_time_limit(120s)
+  at = each(0..write_route_count)
+  with_server(() => {
+    write = every_write()[at]
+    expect simulate(only: [], () => write.race_with_new_token(0s)) is 201 | 204 | 401
   })
 }
