@@ -17,6 +17,7 @@
 6. An author is told what became of every one of their terms.
 7. Only a book's editor reshapes its index, an author changes only their own chapters, and nobody
    else sees the book.
+8. Once a token's replacement has been answered, nothing more is saved with that token.
 
 ## Other rules
 - Names match whatever their capitals and spacing, but accents count. A heading is spelled as in the
@@ -41,3 +42,5 @@
 - An author who has no chapter left in a book no longer sees it. A dropped chapter still counts.
 - Edits' ids come from one sequence, so the gaps in a book's show how many edits all others had.
 - A book keeps the editor that it was started with. Staff don't see a book unless they're on it.
+- Replacing a token waits for a write that's being made with it, and any that haven't begun get 401.
+  A read that's under way still finishes. An account's writes take turns, even in different books.

@@ -101,6 +101,7 @@ status. A term that's called listed has its heading in the index, and is told th
 whole range that its pages are in or all the headings that it refers to.
 
 **Access.** An editor or an author who writes to a book is looked up again after taking its lock.
+Every write follows a second check of its caller's token, in the same transaction.
 
 **Where the proofs stop.** They begin with the rows that were loaded and end with the records that
 are saved or sent, so they don't cover SQL or JSON. They take two names to be the same if the
@@ -120,6 +121,7 @@ These have hand-written cases:
 - The limits on terms, references and edits, and that a refused edit or undo changes nothing.
 - Writes and undos that race, retries, and the largest book (test/largest.py, and
   slow/most_edits.sh with the most edits).
+- That nothing is saved with a token once its replacement has been answered, on each route.
 - Who may do what. Generated requests also try to cross between books on each of a book's routes
   except `POST /books/:book/edits`, and to learn a book's terms from outside it.
 

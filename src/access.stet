@@ -21,25 +21,51 @@ pub Role is Json
 pub Role is Row
 
 // The first migration adds this account, which is staff.
-const admin_id: Str = "1"
+const admin_id = 1
+
+// Who signed in, and with which token. The admin's isn't stored, so it has no hash.
+pub type Account { id: Int, token_hash: [u8; 32]? }
+
+fn Account.id_text(self) -> Text { "{@id}" }
 
 data TokenOwner is Row { id: Int, role: Role }
 
 // The admin's token is a setting. Every other is stored, as its hash.
-pub fn sign_in(request: http.SignInRequest, admin_token: keys.Key) -> auth.SignIn<Text> {
+pub fn sign_in(request: http.SignInRequest, admin_token: keys.Key) -> auth.SignIn<Account> {
   proof = auth.verify_key("ADMIN_TOKEN", request.bearer(), admin_token) catch e {
     return auth.key_unavailable(e)
   }
 
   if proof is not none {
-    return auth.by_proof_lookup(proof, _ => :found(copy admin_id, Int(Role.staff)))
+    admin = Account { id: admin_id, token_hash: none }
+    return auth.by_proof_lookup_with_id(proof, _ => :found(admin, Int(Role.staff)), Account.id_text)
   }
 
-  auth.by_hash(request.bearer(), hash => {
-    owner = Accounts.whole().find_by_token<TokenOwner>("token_hash", hash) else return :unknown
-    :found("{owner.id}", Int(owner.role))
-  })
+  auth.by_hash_with_id(request.bearer(), token_owner, Account.id_text)
 }
+
+fn token_owner(take hash: [u8; 32]) -> auth.LookupResult<Account> {
+  owner = Accounts.whole().find_by_token<TokenOwner>("token_hash", hash) else return :unknown
+  :found(Account { id: owner.id, token_hash: hash }, Int(owner.role))
+}
+
+type LockedAccount {}
+LockedAccount is auth.TenantKind { name = "account" }
+
+// An account's writes take turns with whatever replaces its token.
+pub fn lock_account(edit tx: Tx, id: Int) { tx.lock(owned.any_tenant<LockedAccount>("{id}")) }
+
+// Fails with 401 if the token has been replaced since the request began, and otherwise keeps it
+// from being replaced until the commit.
+pub fn hold_token(edit tx: Tx, account: Account) {
+  hash = account.token_hash else return
+  lock_account(edit tx, account.id)
+  holders = Accounts.whole().any_owner_read<AccountId>("token_hash = {hash}")
+  if tx.find<AccountId>(holders, account.id) is none { fail error.new(401, code: "token_replaced") }
+}
+
+// A member of staff, with their token held.
+pub check Staffer { staff: Staff<Account> }
 
 // The editor of the book in the path, or the author of one of its chapters. Anyone else gets 404.
 pub check Reader { pub book_id: Int, account_id: Int, is_editor: Bool }
@@ -54,17 +80,25 @@ pub check Author { pub reader: Reader, pub chapter: Int }
 data InBook { book: Int }
 data InChapter { book: Int, number: Int }
 
-pub Reader is verbs.Caller<Text> {
+pub Staffer is verbs.Caller<Account> {
+  checks = ["staff"]
+  fn admit(take by: Staff<Account>, _given: (), edit tx: Tx) -> Staffer {
+    hold_token(edit tx, by.id)
+    Staffer { staff: by }
+  }
+}
+
+pub Reader is verbs.Caller<Account> {
   checks = ["on the book"]
   may_write = false
-  fn admit(take by: SignedIn<Text>, given: InBook, edit tx: Tx) -> Reader {
+  fn admit(take by: SignedIn<Account>, given: InBook, edit tx: Tx) -> Reader {
     find_reader(edit tx, by, given.book)
   }
 }
 
-pub Editor is verbs.Caller<Text> {
+pub Editor is verbs.Caller<Account> {
   checks = ["on the book", "editor"]
-  fn admit(take by: SignedIn<Text>, given: InBook, edit tx: Tx) -> Editor {
+  fn admit(take by: SignedIn<Account>, given: InBook, edit tx: Tx) -> Editor {
     claim if succeeds {
       last lock_book(_, _, given.book) returned locked
         and result.reader == locked
@@ -77,9 +111,9 @@ pub Editor is verbs.Caller<Text> {
   }
 }
 
-pub Author is verbs.Caller<Text> {
+pub Author is verbs.Caller<Account> {
   checks = ["on the book", "the chapter's author or editor"]
-  fn admit(take by: SignedIn<Text>, given: InChapter, edit tx: Tx) -> Author {
+  fn admit(take by: SignedIn<Account>, given: InChapter, edit tx: Tx) -> Author {
     claim if succeeds {
       last lock_book(_, _, given.book) returned locked
         and result.reader == locked
@@ -100,15 +134,11 @@ pub fn Reader.check_own_chapter(self, edit tx: Tx, number: Int) {
   }
 }
 
-fn account_id_of(user: SignedIn<Text>) -> Int {
-  user.id.to_int() else panic("sign_in gives every caller a number for an id")
-}
-
 data EditedBy is Row { id: Int, editor_id: Int }
 
-fn find_reader(edit tx: Tx, user: SignedIn<Text>, book_id: Int) -> Reader {
+fn find_reader(edit tx: Tx, user: SignedIn<Account>, book_id: Int) -> Reader {
   book = error.found(tx.find<EditedBy>(own_books(user), book_id))
-  account_id = account_id_of(user)
+  account_id = user.id.id
   Reader { book_id, account_id, is_editor: book.editor_id == account_id }
 }
 
@@ -116,17 +146,19 @@ type LockedBook {}
 LockedBook is auth.TenantKind { name = "book" }
 
 // A stranger is refused before they can take the lock. The caller is looked up again after the
-// wait, since their chapter may have been given away during it. This can't lock the book's row,
-// because a caller is also admitted ahead of a large body, in a transaction that only reads.
-fn lock_book(edit tx: Tx, user: SignedIn<Text>, book_id: Int) -> Reader {
+// wait, since their chapter may have been given away during it, or their token replaced. This can't
+// lock the book's row, because a caller is also admitted ahead of a large body, in a transaction
+// that only reads.
+fn lock_book(edit tx: Tx, user: SignedIn<Account>, book_id: Int) -> Reader {
   claim if succeeds {
     Tx.lock returned _ and last find_reader(_, _, book_id) returned found and result == found
   }
 
-  claim after Tx.lock(_, _) returned _ { find_reader called }
+  claim after Tx.lock(_, _) returned _ { find_reader called or fails }
 
   reader = find_reader(edit tx, user, book_id)
   tx.lock(owned.any_tenant<LockedBook>("{reader.book_id}"))
+  hold_token(edit tx, user.id)
   find_reader(edit tx, user, book_id)
 }
 
@@ -175,15 +207,15 @@ pub fn has_account(edit tx: Tx, id: Int) -> Bool {
   tx.find<AccountId>(Accounts.whole().any_owner_read<AccountId>("true"), id) is not none
 }
 
-pub fn accounts_for_staff(staff: Staff<Text>) -> sql.Writable<Accounts, sql.Everyone> {
-  Accounts.whole().for_staff(staff)
+pub fn accounts_for_staff(staffer: Staffer) -> sql.Writable<Accounts, sql.Everyone> {
+  Accounts.whole().for_staff(staffer.staff)
 }
 
-pub fn books_for_staff(_: Staff<Text>) -> sql.Writable<Books, sql.Everyone> { Books.rows() }
+pub fn books_for_staff(_: Staffer) -> sql.Writable<Books, sql.Everyone> { Books.rows() }
 
 // The books that the caller edits, or has a chapter in.
-pub fn own_books(user: SignedIn<Text>) -> sql.Rows<Books> {
-  me = account_id_of(user)
+pub fn own_books(user: SignedIn<Account>) -> sql.Rows<Books> {
+  me = user.id.id
   written = Chapters.rows().where("author_id = {me}")
   Books.rows().where_any(["editor_id = {me}", "id in (select book_id from {written})"]).read_only()
 }

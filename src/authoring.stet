@@ -3,7 +3,7 @@ import json { Json }
 import server/db { Tx }
 import server/http
 import server/verbs { Verbs }
-import ./access { Author, Reader }
+import ./access { Account, Author, Reader }
 import ./books { ChapterNumber }
 import ./quotas
 import ./report { Outcome }
@@ -13,7 +13,7 @@ import ./edits
 
 const max_chapter_terms = 2_000
 
-pub fn add_routes(edit router: http.Router<Text>) {
+pub fn add_routes(edit router: http.Router<Account>) {
   // The largest chapter is 4 MB, or three times that if its JSON escapes every accent.
   router.with(http.Options { max_body: 16 << 20 }, group => {
     group.change("PUT /books/:book/chapters/:number/terms", set_terms)

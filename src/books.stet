@@ -3,15 +3,15 @@ import error
 import json { Json }
 import sql { Row }
 import server/db { Page, Tx }
-import server/http { Created, SignedIn, Staff }
+import server/http { Created, SignedIn }
 import server/owned
 import server/row
 import server/row_ids { Id }
 import server/verbs { Verbs }
-import ./access { Books, Editor, Reader }
+import ./access { Account, Books, Editor, Reader, Staffer }
 import ./edits { Change }
 
-pub fn add_routes(edit router: http.Router<Text>) {
+pub fn add_routes(edit router: http.Router<Account>) {
   router.change("POST /books", add_book)
   router.read("GET /books", list_books)
   router.change("PUT /books/:book/chapters/:number", set_chapter)
@@ -23,7 +23,7 @@ type Title = Text where 1 <= it.char_count() <= 300
 data NewBook is Json { title: Title, editor_id: Int }
 data Book is Json, Row { id: Id<Books>, title: Text, editor_id: Int }
 
-fn add_book(staff: Staff<Text>, edit tx: Tx, new: NewBook) -> Created<Book> {
+fn add_book(staff: Staffer, edit tx: Tx, new: NewBook) -> Created<Book> {
   check_account(edit tx, "editor_id", new.editor_id)
   Created(row.required(tx.execute_one<Book>("""
     insert into {access.books_for_staff(staff)} (title, editor_id)
@@ -31,7 +31,7 @@ fn add_book(staff: Staff<Text>, edit tx: Tx, new: NewBook) -> Created<Book> {
     """)))
 }
 
-fn list_books(user: SignedIn<Text>, paging: owned.Wanted<100>) -> Page<Book> {
+fn list_books(user: SignedIn<Account>, paging: owned.Wanted<100>) -> Page<Book> {
   db.page<Book>(access.own_books(user), "id", paging.page())
 }
 

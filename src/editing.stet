@@ -4,7 +4,7 @@ import json { Json }
 import server/db { Tx }
 import server/http { Created }
 import server/verbs { Verbs }
-import ./access { Editor, Reader }
+import ./access { Account, Editor, Reader }
 import ./books
 import ./edits { Edit, Refusal, replayed }
 import ./index { Entry }
@@ -12,7 +12,7 @@ import ./quotas
 import ./stored { SavedEdit }
 import ./terms { Term }
 
-pub fn add_routes(edit router: http.Router<Text>) {
+pub fn add_routes(edit router: http.Router<Account>) {
   router.query("GET /books/:book/index", show_index)
   router.change("POST /books/:book/edits", add_edit)
   router.query("GET /books/:book/edits", list_edits)

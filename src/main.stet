@@ -8,7 +8,7 @@ import system
 import server/config
 import server/db { Db, Tx }
 import server/http
-import ./access { Role }
+import ./access { Account, Role }
 import ./accounts
 import ./authoring
 import ./books
@@ -34,9 +34,12 @@ claim never uses Db.write except [
   stored.save_placements,
 ]
 
+// Whoever writes has had their token checked again, in the same transaction.
+claim before Db.write() inside db.change { access.hold_token returned _ }
+
 const book_time_limit = 60s
 
-fn add_routes(edit router: http.Router<Text>) {
+fn add_routes(edit router: http.Router<Account>) {
   accounts.add_routes(edit router)
   books.add_routes(edit router)
 

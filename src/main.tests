@@ -782,6 +782,17 @@ test "no route saves a write that was still arriving when its token was replaced
   })
 }
 
+test "when two staff replace each other's tokens at once, one of them keeps theirs" {
+  with_server(() => {
+    staff = [add_person("sam", role: "staff"), add_person("sue", role: "staff")]
+    statuses = simulate(only: [], () => tasks.map_index(2, i => {
+      staff[i].client.post("/accounts/{staff[1 - i].id}/token", "").status()
+    }))
+
+    expect statuses.sorted() == [201, 401]
+  })
+}
+
 test "a write that races with its token's replacement is saved before that, or not at all" {
   set_time_limit(120s)
   at = each(0..write_route_count)
