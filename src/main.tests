@@ -782,6 +782,34 @@ test "no route saves a write that was still arriving when its token was replaced
   })
 }
 
+// Keeps anyone from saving terms for this long.
+fn hold_up_terms(time: Duration) {
+  with db.Pool = db.new_pool(), Db = test_db.of_scene() {
+    db.transaction_no_retry(tx => {
+      _ = tx.execute_and_count("update term set position = position")
+      wait(time)
+    })
+  }
+}
+
+test "replacing a token waits for a write that's being made with it" {
+  with_server(() => {
+    team = new_team()
+    _ = team.submit(team.ann, 1, ["old 1"])
+    _ = tasks.map_index(3, i => {
+      wait(200ms * i)
+      match i {
+        0 => hold_up_terms(600ms)
+        1 => { expect team.submit(team.ann, 1, ["new 2"]).status() == 204 }
+        else => {
+          expect admin().post("/accounts/{team.ann.id}/token", "").status() == 201
+          expect team.index() == ["new 2"]
+        }
+      }
+    })
+  })
+}
+
 test "when two staff replace each other's tokens at once, one of them keeps theirs" {
   with_server(() => {
     staff = [add_person("sam", role: "staff"), add_person("sue", role: "staff")]
