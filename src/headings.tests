@@ -35,3 +35,23 @@ test "headings are listed word by word, with symbols, then numbers, then letters
 
   expect listed.reversed().sorted_by(path => order(Heading(path).key)) == listed
 }
+
+test "a letter sorts as a plain one, even with a stroke, in a ligature or in a mathematical style" {
+  listed: List<Text> = [
+    "Adder",
+    "Æther",
+    "algebra",
+    "Đoković",
+    "JavaScript",
+    "Java™",
+    "lambda",
+    "Łukasiewicz logic",
+    "Ørsted",
+    "queue",
+    "ℝ",
+    "ring",
+    "zero",
+  ]
+
+  expect listed.reversed().sorted_by(name => order(Heading([name]).key)) == listed
+}
