@@ -26,7 +26,7 @@
 - An edit is listed as it was sent. Undoing one keeps the later edits, even those that no longer
   name any term, and is refused if the book would then be over a limit.
 - Headings sort word by word, ignoring capitals and accents: symbols, then numbers by value, then
-  letters.
+  letters. So Ł sorts as L, Æ as AE and ℝ as R. Other alphabets come after Z.
 - A subheading's headings are listed even if nobody marked them.
 - A reference to a heading that only refers onward is redirected to everywhere that those
   references end. One that ends nowhere is left out, and comes back if its target does.

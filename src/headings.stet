@@ -1,4 +1,5 @@
 // Headings: when two are the same, and the order that they're listed in.
+import text_search
 import unicode
 
 pub const max_levels = 5
@@ -108,10 +109,11 @@ fn shared_levels(one: [Text], other: [Text]) -> Size {
 // that the subheadings of "resume" and "résumé" aren't mixed.
 pub fn order(key: [Text]) -> List<(Text, Text)> { key.map(name => (collated(name), copy name)) }
 
-// Returns a text whose bytes sort as the name should: word by word, without regard to accents, and
-// with symbols first, then numbers by their value, and then letters.
+// Returns a text whose bytes sort as the name should: word by word, without regard to capitals or
+// accents, and with symbols first, then numbers by their value, and then letters.
 fn collated(name: Str) -> Text {
-  chars = unicode.nfkd(name).chars.filter(c => unicode.category(c) != :nonspacing_mark)
+  plain = text_search.fold(unicode.nfkd(name))
+  chars = plain.chars.filter(c => unicode.category(c) != :nonspacing_mark)
   var text = ""
   for run in chars.chunks_by(c => c.is_digit()) {
     if run[0].is_digit() {
