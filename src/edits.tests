@@ -109,6 +109,12 @@ test "a dropped term never makes a move too deep" {
   expect edited([["a 1"], ["a/b/c/d/e 2"]], [drop_chapter(2), move("a", "z")]) == ["z", "z/a 1"]
 }
 
+test "a reference follows a move, even through dropped terms that are too deep to move" {
+  book: [[Str]] = [["a see b", "c/z 1"], ["b see c/d/e/f/g", "c/d/e/f/g see c/z"]]
+  expect edited(book, [drop_chapter(2)]) == ["a see c/z", "c", "c/z 1"]
+  expect edited(book, [drop_chapter(2), move("c", "y")]) == ["a see y/c/z", "y", "y/c", "y/c/z 1"]
+}
+
 type Actions = List<Action> where it.size <= 5
 
 fn terms_after(drafts: [Draft], actions: [Action]) -> List<Term> {
