@@ -198,11 +198,8 @@ spec fn follows(change: Change, before: Term, after: Term) -> Bool {
       after.withdrawal == before.withdrawal
         and after.was_merged == (before.was_merged or (is_taken and change is :merge(_, _, _)))
         and after.was_moved == (before.was_moved or (is_taken and change is :move(_, _, _)))
-        and if is_too_deep(change, before) {
-          not before.is_live()
-        } else {
-          is_relocated(before, after, from.key, to.key)
-        }
+        and not (before.is_live() and is_too_deep(change, before))
+        and is_relocated(before, after, from, to)
     }
     :remove(heading) =>
       is_withdrawn_if(is_within(before.heading.key, heading.key), :removed, before, after)
@@ -211,10 +208,19 @@ spec fn follows(change: Change, before: Term, after: Term) -> Bool {
   }
 }
 
-spec fn is_relocated(before: Term, after: Term, from: Key, to: Key) -> Bool {
-  after.heading.key == relocated(before.heading.key, from, to) and match before.target {
-    some(target) => after.target is some(now) and now.key == relocated(target.key, from, to)
+// A term's heading and its target each go along if they fit, whatever becomes of the other.
+spec fn is_relocated(before: Term, after: Term, from: Heading, to: Heading) -> Bool {
+  goes_along(before.heading, after.heading, from, to) and match before.target {
+    some(target) => after.target is some(now) and goes_along(target, now, from, to)
     none => after.target is none
+  }
+}
+
+spec fn goes_along(before: Heading, after: Heading, from: Heading, to: Heading) -> Bool {
+  if sinks(before, from, to) {
+    after.key == before.key
+  } else {
+    after.key == relocated(before.key, from.key, to.key)
   }
 }
 
