@@ -86,6 +86,7 @@ rules.
 - A term stays in the index until its chapter is dropped or its heading removed. Until then, its
   heading and its target follow every merge and move, and what its author wrote never changes.
 - A list of edits is too deep just when one of them takes such a term or its target past 5 levels.
+- A dropped or removed term's heading and target each follow a merge or a move too, if they fit.
 - After a merge or a move, a heading has exactly the pages and main pages of the headings that went
   there or stayed there.
 - After a drop, a heading has exactly the pages and main pages that the other chapters give it, and
@@ -112,7 +113,7 @@ that a valid one is accepted.
 Generated books are compared with a plain model, in memory and through the server, for:
 - Which capitals a heading is shown with, and a report's `changes`.
 - That valid terms, edits and undos are accepted, and the code that each other is refused with.
-- Reading an edit, and where a withdrawn term is left if it's too deep to move.
+- Reading an edit.
 - That the right rows are loaded and saved. A book whose edit was undone is also compared with a twin
   that never had it.
 

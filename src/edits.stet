@@ -81,7 +81,7 @@ pub fn Change.refusal(self, terms: [Term]) -> Refusal? {
 pub data TooDeep { chapter: Int, position: Int }
 
 // Returns the term after this change, or none if that puts a live term too deep. One that's been
-// withdrawn stays behind instead, so that it's never in the editor's way.
+// withdrawn leaves behind what doesn't fit instead, so that it's never in the editor's way.
 fn Change.applied_to(self, take term: Term) -> Term? {
   claim (result is none) == ((old term).is_live() and is_too_deep(self, old term))
   claim if result is some(after) { follows(self, old term, after) }
@@ -109,13 +109,12 @@ fn Change.applied_to(self, take term: Term) -> Term? {
 
 // Returns false if the term's heading or its target would have too many levels.
 fn relocate(edit term: Term, from: Heading, to: Heading, rank: Rank, keeps_name: Bool) -> Bool {
-  if term.heading.is_within(from) and not term.heading.rebase(from, to, rank, keeps_name) {
-    return false
-  }
+  heading_fits = not term.heading.is_within(from) or term.heading.rebase(from, to, rank, keeps_name)
 
   // The index never shows a target's own names, so they need no ranks.
-  edit target = term.target else return true
-  not target.is_within(from) or target.rebase(from, to, 0, keeps_name)
+  edit target = term.target else return heading_fits
+  target_fits = not target.is_within(from) or target.rebase(from, to, 0, keeps_name)
+  heading_fits and target_fits
 }
 
 // Makes the changes in order. Terms that arrive after an edit go through it too, so an author's

@@ -139,10 +139,10 @@ fn fits(heading: Str) -> Bool { levels(heading) <= 5 }
 // A note that isn't live leaves behind whatever doesn't fit.
 fn Note.rename(edit self, from: Str, to: Str) {
   (heading, target) = (renamed(@heading, from, to), @target.map(aim => renamed(aim, from, to)))
-  all_fits = fits(heading) and fits(target else "")
-  if @is_live() and not all_fits { @is_too_deep = true }
+  target_fits = fits(target else "")
+  if @is_live() and not (fits(heading) and target_fits) { @is_too_deep = true }
   if fits(heading) { @heading = heading }
-  if all_fits { @target = target }
+  if target_fits { @target = target }
 }
 
 // For a note that's at `from` or beneath it.
