@@ -123,8 +123,8 @@ These have hand-written cases:
 - Writes and undos that race, retries, and the largest book (test/largest.py, and
   slow/most_edits.sh with the most edits).
 - That nothing is saved with a token once its replacement has been answered, on each route.
-- Who may do what. Generated requests also try to cross between books on each of a book's routes
-  except `POST /books/:book/edits`, and to learn a book's terms from outside it.
+- Who may do what. Generated requests also try to cross between books on each of a book's routes,
+  and to learn a book's terms from outside it. They don't try every kind of edit or term.
 
 ## What's checked as it runs
 - Postgres refuses a term that isn't exactly one kind, has a backward range or has no chapter.

@@ -642,8 +642,15 @@ fn set_up_book(name: Str) -> Customer {
   _ = admin().post("/books", new_book("More {name}", team.eve.id))
   _ = team.eve.client.get("/books?after={team.eve.client.get("/books?limit=1").text_at("next")}")
   _ = team.submit(team.ann, 1, ["{name}/a 1*", "{name}/b 2", "other also {name}/b"])
-  _ = team.submit(team.eve, 2, ["{name}/c 700*", "{name}/d see {name}/c"])
+  _ = team.submit(team.eve, 2, ["{name}/c 700*", "{name}/d see {name}/c", "e see stray"])
   _ = team.make(merge("{name}/b", "{name}/a"))
+  _ = team.make(remove("{name}/d"))
+
+  // With `name` here, the test would give it to a heading of the other book, and call that a leak.
+  _ = team.make(move("other", "e/f"))
+
+  // It also needs an edit that works however often it's sent.
+  _ = team.make(merge("stray", "Stray"))
 
   spare = add_person("spare {name}")
   _ = team.assign(3, spare.id)
