@@ -68,8 +68,11 @@ nothing. A write that's repeated with the same `idempotency-key` header is made 
 
 **Limits.** A name has up to 200 bytes, and a heading 5 levels. Chapters are numbered 0 to 999, and
 pages 1 to 1,000,000. A chapter has up to 2,000 terms. A book has up to 20,000 terms and 2,000
-edits, and 50,000 references, counting each heading that one is redirected to. With all of its
-names at their longest, such a book takes about 3 s and 1 GB to list, and up to 10 s for an undo.
+edits, and 50,000 references, counting each heading that one is redirected to. Dropped and removed
+terms and references still count. With all of its names at their longest, such a book takes about
+3 s and 1 GB to list, and up to 15 s for an undo. Names made of the costliest Unicode characters
+raise that to 20 s and 2 GB, and can take an undo past the limit of 60 s, so that it fails with 500.
+`/healthz` can answer 503 during such work, and each listing that runs at once needs its own memory.
 
 ## What's proved
 **The index that a caller is sent,** given the terms that were loaded. src/support.stet states the
@@ -102,7 +105,8 @@ status. A term that's called listed has its heading in the index, and is told th
 whole range that its pages are in or all the headings that it refers to.
 
 **Access.** An editor or an author who writes to a book is looked up again after taking its lock.
-Every write follows a second check of its caller's token, in the same transaction.
+Every write comes after the call that checks the caller's token again, in the same transaction. That
+the check works is only tested.
 
 **Where the proofs stop.** They begin with the rows that were loaded and end with the records that
 are saved or sent, so they don't cover SQL or JSON. They take two names to be the same if the
