@@ -99,6 +99,17 @@ test "a dropped reference doesn't hold up a circle" {
   expect edited([["a/x see a", "c 1"], ["a see c"]], [drop_chapter(2)]) == ["c 1"]
 }
 
+test "a dropped reference isn't followed if its heading has a term beneath it, even an unlisted one" {
+  book: [[Str]] = [["a see b", "b/x see nothing", "c 1"], ["b see c"]]
+  expect edited(book, [drop_chapter(2)]) == ["c 1"]
+}
+
+test "a term under a name that was merged away follows that merge, though the name is used again" {
+  book: [[Str]] = [["memory 1", "cache 2"], ["memory/cache 3"]]
+  expect edited(book, [merge("memory", "RAM"), move("cache", "memory")])
+    == ["memory", "memory/cache 2", "RAM 1", "RAM/cache 3"]
+}
+
 test "removing a heading removes what's beneath it, and the references to those" {
   book: [[Str]] = [["a 1", "a/b 2", "a/b/c 3", "x see a/b/c", "y see a"]]
   expect edited(book, [remove("A/b")]) == ["a 1", "y see a"]

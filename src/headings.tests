@@ -1,6 +1,7 @@
 test "capitals, spacing and the way that an accent is typed don't make a new heading" {
   expect Heading([" Hash\u{a0} Table\n"]).names == ["Hash Table"]
   expect Heading([" Hash  Table", "CAFÉ"]).key == Heading(["hash table", "cafe\u{301}"]).key
+  expect Heading(["Maße"]).key == Heading(["Masse"]).key
   expect Heading(["resume"]).key != Heading(["résumé"]).key
   expect Heading(["C"]).key != Heading(["C++"]).key
 }

@@ -95,6 +95,8 @@ def check():
     assert [each["status"] for each in told] == ["listed"] * (CHAPTERS * TERMS)
 
     timed("drop", eve, "POST", f"{book}/edits", {"action": "drop_chapter", "chapter": 9})
+    extra = call(eve, "PUT", f"{book}/chapters/{CHAPTERS}/terms", {"terms": [term(0)]}, 409)
+    assert extra["code"] == "too_many_terms", "dropped terms still count"
     assert len(timed("list edits", eve, "GET", f"{book}/edits")["edits"]) == EDITS
     timed("undo", eve, "DELETE", f"{book}/edits/{merged}")
 
