@@ -42,6 +42,8 @@ None.
 - A term that's sent under a name that was merged away follows that merge, even if a later edit has
   used the name again.
 - Dropped and removed terms count toward a book's limits.
+- A saved book that has too many references is still listed, and takes any write that doesn't raise
+  their count.
 - An author who has no chapter left in a book no longer sees it. A dropped chapter still counts.
 - A book keeps the editor that it was started with. Staff don't see a book unless they're on it.
 - All staff are trusted with every book, since they can get a token for any account.

@@ -5,6 +5,7 @@ import server/http
 import server/verbs { Verbs }
 import ./access { Account, Author, Reader }
 import ./books { ChapterNumber }
+import ./index { Index }
 import ./quotas
 import ./report { Outcome }
 import ./stored
@@ -44,8 +45,8 @@ fn set_terms(author: Author, edit tx: Tx, sent: ChapterTerms) {
   written = List.filled_by(sent.terms.size, at => Term(author.chapter, at, sent.terms[at]))
   terms = quotas.applied_within_depth(changes, written)
 
-  others = stored.load_terms(edit tx, author.reader.terms().where("chapter <> {author.chapter}"))
-  quotas.check_terms(others + terms)
+  before = stored.load_terms(edit tx, author.reader.terms())
+  quotas.check_terms(before, before.filter(term => term.chapter != author.chapter) + terms)
   stored.replace_chapter(edit tx, author, terms)
 }
 
@@ -67,7 +68,7 @@ fn show_report(reader: Reader, edit tx: Tx) -> Report {
 
   chapters = own_chapters(edit tx, reader)
   terms = stored.load_terms(edit tx, reader.terms())
-  Report { terms: report.outcomes_of(terms, chapters, quotas.index_of(terms)) }
+  Report { terms: report.outcomes_of(terms, chapters, Index(terms)) }
 }
 
 fn own_chapters(edit tx: Tx, reader: Reader) -> Set<Int> {

@@ -7,7 +7,7 @@ import server/verbs { Verbs }
 import ./access { Account, Editor, Reader }
 import ./books
 import ./edits { Edit, Refusal, replayed }
-import ./index { Entry }
+import ./index { Entry, Index }
 import ./quotas
 import ./stored { SavedEdit }
 import ./terms { Term }
@@ -26,7 +26,7 @@ fn show_index(reader: Reader, edit tx: Tx) -> Listing {
     last stored.load_terms returned saved and index.is_index_of(result.entries, saved)
   }
 
-  Listing { entries: quotas.index_of(stored.load_terms(edit tx, reader.terms())).entries() }
+  Listing { entries: Index(stored.load_terms(edit tx, reader.terms())).entries() }
 }
 
 data Added is Json { id: Int }
@@ -66,7 +66,7 @@ fn add_edit(editor: Editor, edit tx: Tx, sent: Edit) -> Created<Added> {
   if change.refusal(before) is some(refusal) { fail error_for(refusal) }
 
   after = quotas.applied_within_depth([change], before)
-  quotas.check_terms(after)
+  quotas.check_terms(before, after)
   stored.save_placements(edit tx, editor, before, after)
   Created(Added { id: stored.add_edit(edit tx, editor, sent) })
 }
@@ -102,6 +102,6 @@ fn undo_edit(editor: Editor, edit tx: Tx, id: Int) {
   before = stored.load_terms(edit tx, editor.reader.terms())
   written = before.map(term => term.as_written())
   after = quotas.applied_within_depth(changes, written)
-  quotas.check_terms(after)
+  quotas.check_terms(before, after)
   stored.save_placements(edit tx, editor, before, after)
 }

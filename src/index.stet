@@ -102,7 +102,7 @@ pub spec fn is_entry_for(entry: Entry, terms: [Term], key: Key) -> Bool {
 }
 
 pub fn Index.new(terms: [Term]) -> Index {
-  claim if succeeds { result.is_made_from(terms) }
+  claim result.is_made_from(terms)
 
   network = Network(terms)
   Index {

@@ -371,6 +371,28 @@ test "terms that were saved before names had ranks keep their spelling, and can 
   })
 }
 
+test "a saved book with too many references is listed, and takes any write that adds none" {
+  with_server(() => {
+    team = new_team()
+    hub = List.filled_by(250, i => "hub see t{i}") + List.filled_by(250, i => "t{i} 1")
+    spokes = List.filled_by(201, i => "s{i} see hub")
+    _ = team.submit(team.ann, 1, hub.map(line => line[..]))
+    _ = team.submit(team.bo, 2, List.filled_by(201, i => "s{i} see rim").map(line => line[..]))
+    renamed = team.make(merge("t0", "u")).int_at("id")
+    run_sql("update term set see = '\{hub}', placed_target = '\{hub}' where chapter = 2")
+    expect team.index().size == 452 and team.report(team.bo).size == 201
+    expect team.undo(renamed).status() == 204
+
+    expect team.submit(team.bo, 2, spokes[..200].map(line => line[..])).status() == 204
+    expect team.submit(team.bo, 2, spokes.map(line => line[..])).text_at("code")
+      == "too_many_references"
+
+    // Once it's been mended, it can grow to the limit. With the hub's own, these make 50,000.
+    expect team.submit(team.bo, 2, []).status() == 204
+    expect team.submit(team.bo, 2, spokes[..199].map(line => line[..])).status() == 204
+  })
+}
+
 test "the database refuses a term that's malformed, whoever writes it" {
   with_server(() => {
     team = new_team()

@@ -1,14 +1,13 @@
-// How large a book may grow. Every write checks the book that it would leave, so a stored book
-// always has an index.
+// How large a book may grow. Every write checks the book that it would leave.
 import error
 import ./edits { Change, TooDeep }
 import ./headings { max_levels }
-import ./index { Index }
-import ./references { Network, TooManyReferences, max_references }
+import ./references
 import ./terms { Term }
 
 const max_book_terms = 20_000
 const max_book_edits = 2_000
+const max_references = 50_000
 
 pub fn check_edit_count(count: Int) {
   if count > max_book_edits {
@@ -28,7 +27,8 @@ pub fn applied_within_depth(changes: [Change], terms: [Term]) -> List<Term> {
   }
 }
 
-pub fn check_terms(terms: [Term]) {
+// Checks the terms that are to replace the `saved` ones.
+pub fn check_terms(saved: [Term], terms: [Term]) {
   if terms.size > max_book_terms {
     fail error.conflict(
       "a book can't have more than {max_book_terms} terms",
@@ -36,16 +36,15 @@ pub fn check_terms(terms: [Term]) {
     )
   }
 
-  _ = Network(terms) catch TooManyReferences(_) {
+  if references.count(terms, max_references) <= max_references { return }
+
+  // A book that was saved when fewer names matched can be over the limit already. It may keep what
+  // it has, or it couldn't be mended a step at a time.
+  allowed = references.count(saved, Int.max_value())
+  if references.count(terms, allowed) > allowed {
     fail error.conflict(
       "the index would have more than {max_references} cross-references",
       code: "too_many_references",
     )
   }
-}
-
-pub fn index_of(stored_terms: [Term]) -> Index {
-  claim result.is_made_from(stored_terms)
-
-  Index(stored_terms) catch TooManyReferences(_) { panic("stored terms have passed check_terms") }
 }

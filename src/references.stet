@@ -12,12 +12,6 @@ import ./terms { Term }
 
 part proofs/references
 
-// One reference can be redirected to many headings, so the index could be far larger than its
-// terms.
-pub const max_references = 50_000
-
-pub data TooManyReferences {}
-
 data Link { source: Key, is_live: Bool }
 
 // The references to each heading.
@@ -67,10 +61,45 @@ pub spec fn Network.ends_at_destinations(self) -> Bool {
 }
 
 pub fn Network.new(terms: [Term]) -> Network {
-  claim if succeeds { result.has_headings_of(terms) and result.has_ends_of(terms) }
-  claim if succeeds { result.is_sound(terms) and result.ends_at_destinations() }
+  claim result.has_headings_of(terms) and result.has_ends_of(terms)
+  claim result.is_sound(terms) and result.ends_at_destinations()
 
   links = links_by_target(terms)
+  var network = Network.without_ends(links, terms)
+  network.ends = find_ends(network.destinations, links, terms)
+  proof ends_have_content(terms)
+  prove every term in terms {
+    if term.is_live() and term.target is some(target) and target.key != term.heading.key {
+      has_link(terms, term.heading.key, target.key, true)
+        and is_link(links, term.heading.key, target.key, true)
+        and links.has(target.key)
+    }
+  }
+
+  network
+}
+
+// Counts each reference once for every heading that it's redirected to. That can be far more than
+// there are terms, so the count stops once it's past `limit`.
+pub fn count(terms: [Term], limit: Int) -> Int {
+  links = links_by_target(terms)
+  network = Network.without_ends(links, terms)
+  var total = 0
+  for destination in network.destinations {
+    for target in chain_to(destination, network.destinations, links, terms) {
+      if links.get(target) is some(referrers) { total += referrers.size }
+    }
+
+    if total > limit { break }
+  }
+
+  total
+}
+
+fn Network.without_ends(links: Links, terms: [Term]) -> Network {
+  proved require are_links_of(links, terms)
+  claim result.has_headings_of(terms) and result.is_sound(terms)
+
   var network = Network {}
   for at, term in terms {
     invariant network.is_justified(terms)
@@ -85,16 +114,6 @@ pub fn Network.new(terms: [Term]) -> Network {
 
   network.list_referrers(links, terms)
   proof closed_is_exact(network, terms)
-  network.ends = find_ends(network.destinations, links, terms)
-  proof ends_have_content(terms)
-  prove every term in terms {
-    if term.is_live() and term.target is some(target) and target.key != term.heading.key {
-      has_link(terms, term.heading.key, target.key, true)
-        and is_link(links, term.heading.key, target.key, true)
-        and links.has(target.key)
-    }
-  }
-
   network
 }
 
@@ -193,14 +212,12 @@ fn Network.list_referrers_of(edit self, target: Key, links: Links, terms: [Term]
 // Returns the destinations of a reference to each heading.
 fn find_ends(destinations: Set<Key>, links: Links, terms: [Term]) -> Map<Key, Set<Key>> {
   proved require are_links_of(links, terms) and are_destinations_of(destinations, terms)
-  claim if succeeds {
-    every key: Key, end: Key {
-      has_end(result, key, end)
-        == (links.has(key) and destinations.has(end) and ends_at(terms, key, end))
-    }
+  claim every key: Key, end: Key {
+    has_end(result, key, end)
+      == (links.has(key) and destinations.has(end) and ends_at(terms, key, end))
   }
 
-  var ends = Map<Key, Set<Key>>(), references = 0
+  var ends = Map<Key, Set<Key>>()
   for destination in destinations {
     invariant every key: Key, end: Key {
       has_end(ends, key, end)
@@ -219,11 +236,7 @@ fn find_ends(destinations: Set<Key>, links: Links, terms: [Term]) -> Map<Key, Se
             or (end == destination and links.has(key) and chain.has(key) and not _rest.has(key)))
       }
 
-      referrers = links.get(target) else continue
-      references += referrers.size
-      if references > max_references { fail TooManyReferences {} }
-
-      ends.get_or_insert(target, Set()).add(destination)
+      if links.has(target) { ends.get_or_insert(target, Set()).add(destination) }
     }
   }
 
