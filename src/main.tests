@@ -267,6 +267,55 @@ test "a heading keeps its capitals through an edit, unless it's merged into itse
   })
 }
 
+test "names that look alike are one heading, which can be respelled and removed" {
+  with_server(() => {
+    team = new_team()
+    _ = team.submit(team.ann, 1, ["Moore's_law 3-5"])
+    _ = team.submit(team.bo, 2, ["Moore’s_law 6-8*"])
+    expect team.index() == ["Moore's law 3-8 6-8*"]
+    expect team.report(team.eve) == ["listed Moore's law 3-8 pages_joined"; 2]
+    expect team.bo.client.get("{team.book}/chapters/2/terms").text_at("terms.0.heading.0")
+      == "Moore’s law"
+
+    respelling = merge("Moore's_law", "Moore’s_law")
+    made = team.make(respelling)
+    expect made.status() == 201 and team.index() == ["Moore’s law 3-8 6-8*"]
+    expect team.eve.client.get("{team.book}/edits").json_at("edits.0.details")
+      == json.encode(respelling)
+    expect team.undo(made.int_at("id")).status() == 204
+    expect team.index() == ["Moore's law 3-8 6-8*"]
+
+    expect team.make(remove("Moore’s_law")).status() == 201
+    expect team.index().is_empty() and team.report(team.eve) == ["removed", "removed"]
+  })
+}
+
+test "a reference finds a heading that looks like its target, unless that's its own" {
+  with_server(() => {
+    team = new_team()
+    _ = team.submit(team.ann, 1, ["Amdahl's_law 9"])
+    _ = team.submit(team.bo, 2, ["speedup see Amdahl’s_law", "Amdahl’s_law also Amdahl's_law"])
+    expect team.index() == ["Amdahl's law 9", "speedup see Amdahl's law"]
+    expect team.report(team.bo) == ["listed speedup see Amdahl's law", "points_to_itself"]
+  })
+}
+
+test "a dash matches a hyphen and a soft hyphen matches nothing, but other marks still count" {
+  with_server(() => {
+    (team, other) = (new_team(), new_team("Networks"))
+    _ = team.submit(team.ann, 1, ["client\u{2013}server/latency 11", "database 5"])
+    _ = team.submit(team.bo, 2, ["Client-server/latency 12", "data\u{ad}base 4"])
+    expect team.index()
+      == ["client\u{2013}server", "client\u{2013}server/latency 11-12", "database 4-5"]
+
+    apart = [
+      "re-sign 1", "resign 2", "write_back 3", "write-back 4", "-f 5", "--f 6", "f' 7", "f′ 8",
+    ]
+    _ = other.submit(other.ann, 1, apart)
+    expect other.index().size == 8
+  })
+}
+
 test "a chapter is dropped once, and then takes no more terms" {
   with_server(() => {
     team = new_team()

@@ -1,6 +1,6 @@
 // A short way for tests to write terms and entries, with a slash between a heading's levels:
 //     cache 3      cache/eviction 3-5*      buffer see cache      cache also memory/paging
-// A star marks a main discussion.
+// A star marks a main discussion, and an underscore in a term or an edit stands for a space.
 import ./edits { DropChapter, Edit, Merge, Move, Remove }
 import ./headings { Path }
 import ./index { Entry }
@@ -8,7 +8,7 @@ import ./pages { Range }
 import ./report { Outcome }
 import ./terms { Mark, Term }
 
-pub fn path(text: Str) -> Path { text.split('/').map(name => copy name) }
+pub fn path(text: Str) -> Path { text.split('/').map(name => name.replace("_", " ")) }
 
 fn range(text: Str) -> Range {
   (first, last) = text.cut('-')
