@@ -143,7 +143,7 @@ fn entries_after(drafts: [Draft], actions: [Action]) -> List<Entry> {
   Index(terms_after(drafts, actions)).entries()
 }
 
-fn lowered(heading: [Text]) -> Text { heading.join("/").lower_ascii() }
+fn plain(heading: [Text]) -> Text { model.plain(heading.join("/")) }
 
 test "the index and the reports agree with a plain model" (
   one: Draft,
@@ -196,9 +196,9 @@ test "a drop keeps every entry that the other chapter supports alone, and adds n
   one: Draft,
   two: Draft,
 ) {
-  before = entries_after([one, two], []).map(entry => lowered(entry.heading))
-  after = entries_after([one, two], [:drop(2)]).map(entry => lowered(entry.heading))
-  expect entries_after([one], []).all(entry => after.has(lowered(entry.heading)))
+  before = entries_after([one, two], []).map(entry => plain(entry.heading))
+  after = entries_after([one, two], [:drop(2)]).map(entry => plain(entry.heading))
+  expect entries_after([one], []).all(entry => after.has(plain(entry.heading)))
   expect after.all(heading => before.has(heading))
 }
 

@@ -5,8 +5,13 @@ import ./edits { Edit }
 import ./notation
 
 // There are few of each thing, so that generated terms and edits often meet.
-pub type Letter = a | b | c
-pub data Word { letter: Letter, is_capital: Bool }
+pub table Stem | plain: Str | look_alike: Str {
+  a            | "a'"       | "a\u{2019}"
+  b            | "b-"       | "b\u{2013}"
+  c            | "c"        | "\u{ad}c"
+}
+
+pub data Word { stem: Stem, is_capital: Bool, is_look_alike: Bool }
 pub type Place = top(Word) | sub(Word, Word)
 pub type SmallPage = Int where 1 <= it <= 7
 pub type Chapter = Int where 1 <= it <= 2
@@ -22,10 +27,18 @@ pub type Action = merge(Place, Place) | move(Place, Word?) | remove(Place) | dro
 pub type Draft = List<Written> where it.size <= 12
 
 fn Word.text(self) -> Text {
-  if @is_capital { @letter.name.upper_ascii() } else { @letter.name }
+  name = if @is_look_alike { @stem.look_alike } else { @stem.plain }
+  if @is_capital { name.upper_ascii() } else { name }
 }
 
-fn Word.deep_text(self) -> Text { "{@text()}/a/b/c" }
+fn Word.deep_text(self) -> Text { "{@text()}/a'/b-/c" }
+
+// The one spelling that all the ways to write a heading share.
+pub fn plain(heading: Str) -> Text {
+  var text = heading.lower_ascii()
+  for stem in Stem.all { text = text.replace(stem.look_alike, stem.plain) }
+  text
+}
 
 fn Place.text(self) -> Text {
   match self {
@@ -81,7 +94,10 @@ fn labels_of(heading: Str, edit_number: Int) -> List<Label> {
 
 fn levels(heading: Str) -> Int { heading.count("/") + 1 }
 
-// Headings and targets are in lower case, and `labels` has the heading's capitals.
+// The heading at this level, counting from 0, on the way down to this one.
+fn down_to(heading: Str, level: Int) -> Text { heading.split('/').list()[..level + 1].join("/") }
+
+// Headings and targets are plain, and `labels` has the heading's spelling.
 data Note {
   chapter: Int,
   heading: Text,
@@ -117,12 +133,11 @@ fn Note.new(chapter: Int, written: Written) -> Note {
 }
 
 fn Note.at(chapter: Int, heading: Str) -> Note {
-  Note { chapter, heading: heading.lower_ascii(), labels: labels_of(heading, 0) }
+  Note { chapter, heading: plain(heading), labels: labels_of(heading, 0) }
 }
 
 fn Note.reference(chapter: Int, heading: Str, target: Str) -> Note {
-  lower = target.lower_ascii()
-  Note { ..Note.at(chapter, heading), target: lower, written_target: lower }
+  Note { ..Note.at(chapter, heading), target: plain(target), written_target: plain(target) }
 }
 
 fn Note.is_live(self) -> Bool { @fate is none }
@@ -147,11 +162,11 @@ fn Note.rename(edit self, from: Str, to: Str) {
 
 // For a note that's at `from` or beneath it.
 fn Note.relabel(edit self, from: Str, typed: Str, number: Int, is_move: Bool) {
-  to = typed.lower_ascii()
+  to = plain(typed)
   var labels = labels_of(typed, if to == from { 0 } else { number })
   if is_move { labels[labels.size - 1] = @labels[levels(from) - 1] }
   for level in 0..labels.size {
-    stays_under = is_beneath(from, to[..2 * level + 1])
+    stays_under = is_beneath(from, down_to(to, level))
     if stays_under { labels[level] = @labels[level] }
   }
 
@@ -160,7 +175,7 @@ fn Note.relabel(edit self, from: Str, typed: Str, number: Int, is_move: Bool) {
 
 fn Note.undergo(edit self, action: Action, number: Int) {
   if action.route() is some((typed_from, typed_to)) {
-    (from, to) = (typed_from.lower_ascii(), typed_to.lower_ascii())
+    (from, to) = (plain(typed_from), plain(typed_to))
     if is_within(@heading, from) {
       is_move = action is :move(_, _)
       if is_move { @was_moved = true } else { @was_merged = true }
@@ -171,7 +186,7 @@ fn Note.undergo(edit self, action: Action, number: Int) {
   }
 
   if not @is_live() { return }
-  if action is :remove(at) and is_within(@heading, at.text().lower_ascii()) { @fate = "removed" }
+  if action is :remove(at) and is_within(@heading, plain(at.text())) { @fate = "removed" }
   if action == :drop(@chapter) { @fate = "chapter_dropped" }
 }
 
@@ -184,7 +199,7 @@ fn last_name(notes: [Note], heading: Str) -> Text? {
 }
 
 fn Model.spelled(self, heading: Str) -> Text {
-  names = List.filled_by(levels(heading), level => last_name(@notes, heading[..2 * level + 1]))
+  names = List.filled_by(levels(heading), level => last_name(@notes, down_to(heading, level)))
   names.map(name => name else "?").join("/")
 }
 
@@ -301,20 +316,19 @@ pub fn Book.refusal(self, action: Action) -> Text? {
 
   live = @notes().filter(note => note.is_live())
   headings = live.map(note => note.heading)
-  if action is :remove(at)
-      and not headings.any(heading => is_within(heading, at.text().lower_ascii())) {
+  if action is :remove(at) and not headings.any(heading => is_within(heading, plain(at.text()))) {
     return "no_such_heading"
   }
 
   (typed_from, typed_to) = try action.route()
-  (from, to) = (typed_from.lower_ascii(), typed_to.lower_ascii())
+  (from, to) = (plain(typed_from), plain(typed_to))
   named = headings + live.filter_map(note => note.target)
   if not named.any(heading => is_within(heading, from)) { return "no_such_heading" }
   if is_beneath(to, from) { return "beneath_itself" }
   if to != from { return none }
 
-  name = last_name(live, from) else typed_from.last_bytes(1)
-  if action is :move(_, _) or typed_to.ends_with(name) { "already_there" } else { none }
+  name = last_name(live, from) else typed_from.split('/').list()[levels(from) - 1]
+  if action is :move(_, _) or "/{typed_to}".ends_with("/{name}") { "already_there" } else { none }
 }
 
 // The index's lines, and for each chapter, what its author is told.
@@ -331,7 +345,7 @@ pub fn Book.view(self) -> View {
     })
 
     for heading in supported.map(note => note.heading) {
-      for end in 1..=heading.size by 2 { model.listed.add(heading[..end]) }
+      for level in 0..levels(heading) { model.listed.add(down_to(heading, level)) }
     }
 
     if model.listed.size == count { break }
