@@ -14,15 +14,22 @@ None.
 7. Only a book's editor reshapes its index, an author changes only their own chapters, and nobody
    else sees the book.
 8. Once a token's replacement has been answered, nothing more is saved with that token.
+9. Two names with the same plain form are never listed as two headings in the same place.
+10. Joining them keeps exactly their pages and main pages, and leaves no reference that points to
+    itself.
 
 ## Other rules
 - Names match whatever their capitals and spacing, but accents count. So "Go" and "go" are one
-  heading, as are "Maße" and "Masse". A report calls such a match neither a merge nor a redirection.
+  heading, as are "Maße" and "Masse".
+- A name matches and sorts as its plain form does, at every level of a heading, a target or an edit.
+  In that form ‘ and ’ are ', and “ and ” are ". U+2010, U+2011, U+2013 and U+2212 are each one -.
+  U+00AD, U+200B, U+2060 and U+FEFF are left out.
+- A report calls a match between two spellings neither a merge nor a redirection.
 - A heading is spelled as in the book's first term whose author wrote that name. If none did, it's as
-  the editor first typed it in a merge or a move. Merging it into itself with other capitals respells
-  it.
-- An edit is listed as it was sent. Undoing one keeps the later edits, even those that no longer
-  name any term, and is refused if the book would then be over a limit.
+  the editor first typed it in a merge or a move. Merging it into itself with another spelling
+  respells it.
+- Terms and edits read back as they were sent. Undoing an edit keeps the later ones, even those that
+  no longer name any term, and is refused if the book would then be over a limit.
 - Headings sort word by word, ignoring capitals and accents: symbols, then numbers by value, then
   letters. So Ł sorts as L, Æ as AE and ℝ as R. Other alphabets come after Z.
 - A subheading's headings are listed even if nobody marked them.

@@ -37,15 +37,41 @@ pub spec fn spells(names: [Text], key: [Text]) -> Bool {
 }
 
 // This is optional so that a claim can call it without showing that it returns.
-pub fn key_of(name: Str) -> Text? { unicode.name_key(name) }
+pub fn key_of(name: Str) -> Text? { name_key(name) }
+
+// The key of a single-spaced name is that of its plain form.
+fn name_key(name: Str) -> Text {
+  if name.chars.all(c => plain_form(c) is none) { return unicode.name_key(name) }
+
+  var plain = ""
+  for c in name.chars {
+    if plain_form(c) is some(text) { plain.add(text) } else { plain.push_char(c) }
+  }
+
+  // What was left out may have stood between two spaces.
+  unicode.name_key(single_spaced(plain))
+}
+
+// What stands for each character that some authors' tools put in, and others' don't.
+table plain_form(c: Char) -> Str? {
+  '\u{2018}' or '\u{2019}'               => "'"
+  '\u{201c}' or '\u{201d}'               => "\""
+  '\u{2010}' or '\u{2011}'               => "-"  // hyphens
+  '\u{2013}' or '\u{2212}'               => "-"  // en dash and minus sign
+  '\u{ad}'                               => ""   // soft hyphen
+  '\u{200b}' or '\u{2060}' or '\u{feff}' => ""   // these have no width
+  else                                   => none
+}
+
+fn single_spaced(name: Str) -> Text { unicode.words(name).join(" ") }
 
 // A level that's given no rank has 0.
 pub fn Heading.new(path: [Text], ranks: [Rank] = []) -> Heading {
   require not path.is_empty()
 
-  names = path.map(name => unicode.words(name).join(" "))
+  names = path.map(name => single_spaced(name))
   Heading {
-    key: names.map(name => unicode.name_key(name)),
+    key: names.map(name => name_key(name)),
     ranks: List.filled_by(names.size, level => ranks.get(level) else 0),
     names,
   }
