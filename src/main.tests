@@ -189,6 +189,20 @@ test "a list with a bad term is refused whole" {
   })
 }
 
+test "a name that shows nothing is refused, and changes nothing" {
+  blank = each("\u{200b}", "\u{ad}_\u{200d}")
+  with_server(() => {
+    team = new_team()
+    _ = team.submit(team.ann, 1, ["a 1"])
+    for line in ["{blank} 2", "a/{blank} 2", "b see {blank}"] {
+      expect team.submit(team.ann, 1, ["c 3", line]).status() == 400
+    }
+
+    expect team.make(merge("a", blank)).status() == 400
+    expect team.index() == ["a 1"] and team.edit_count() == 0
+  })
+}
+
 test "the index combines the chapters of one book" {
   with_server(() => {
     (team, other) = (new_team(), new_team("Networks"))
