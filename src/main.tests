@@ -3,6 +3,7 @@ import json
 import keys { FakeKeys }
 import sql
 import tasks
+import unicode
 import server/access_test { Customer }
 import server/db { Db, Schema }
 import server/scenarios {
@@ -200,6 +201,56 @@ test "a name that shows nothing is refused, and changes nothing" {
 
     expect team.make(merge("a", blank)).status() == 400
     expect team.index() == ["a 1"] and team.edit_count() == 0
+  })
+}
+
+// Sends the name at this level of each path that a term or an edit has. Returns the statuses.
+fn Team.send_everywhere(self, name: Str, level: Int) -> List<Int> {
+  path = json.encode(List.filled_by(4, at => if at == level { name } else { "a" }))
+  edited = [
+    `{"action":"merge","heading":PATH,"into":["z"]}`,
+    `{"action":"merge","heading":["z"],"into":PATH}`,
+    `{"action":"move","heading":PATH,"under":["z"]}`,
+    `{"action":"move","heading":["z"],"under":PATH}`,
+    `{"action":"remove","heading":PATH}`,
+  ].map(body => @eve.client.post("{@book}/edits", body.replace("PATH", path)).status())
+
+  sent = [
+    `{"terms":[{"heading":PATH,"pages":{"first":1,"last":1}}]}`,
+    `{"terms":[{"heading":["b"],"see":PATH}]}`,
+    `{"terms":[{"heading":["b"],"see_also":PATH}]}`,
+  ].map(body => @ann.client.put("{@book}/chapters/1/terms", body.replace("PATH", path)).status())
+
+  edited + sent
+}
+
+fn characters_in(category: Str) -> List<Char> {
+  ranges = unicode.category_ranges(category) else panic("that's a category")
+  var chars = List<Char>()
+  for range in ranges.chunks(2) {
+    for code in range[0]..=range[1] { chars.push(Char.of(u32(code)) else panic("that's a Char")) }
+  }
+
+  chars
+}
+
+type Picks = List<u8> where 1 <= it.size <= 4
+type Level = Int where 0 <= it <= 3
+
+test "wherever a name is given, it needs more than spaces and format characters" (
+  picks: Picks,
+  level: Level,
+) {
+  set_time_limit(120s)
+  unseen = characters_in("Cf") + characters_in("Z") + ['\t']
+  blank = picks.map(at => "{unseen[Int(at) % unseen.size]}").join("")
+  with_server(() => {
+    team = new_team()
+    before = all_rows()
+    expect team.send_everywhere(blank, level) == [400; 8] and all_rows() == before
+
+    // The book is empty, so a well-formed edit finds no such heading.
+    expect team.send_everywhere("{blank}.{blank}", level) == [409; 5][..] + [204; 3]
   })
 }
 
