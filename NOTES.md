@@ -24,6 +24,8 @@ None.
 - A name matches and sorts as its plain form does, at every level of a heading, a target or an edit.
   In that form ‘ and ’ are ', and “ and ” are ". U+2010, U+2011, U+2013 and U+2212 are each one -.
   U+00AD, U+200B, U+2060 and U+FEFF are left out.
+- A name with nothing but spaces and format characters (category Cf) gets 400, wherever a term or an
+  edit gives it. One that's already saved is still listed.
 - A report calls a match between two spellings neither a merge nor a redirection.
 - A heading is spelled as in the book's first term whose author wrote that name. If none did, it's as
   the editor first typed it in a merge or a move. Merging it into itself with another spelling

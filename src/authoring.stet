@@ -9,7 +9,7 @@ import ./index { Index }
 import ./quotas
 import ./report { Outcome }
 import ./stored
-import ./terms { Mark, Term }
+import ./terms { Mark, NewMark, Term }
 import ./edits
 
 const max_chapter_terms = 2_000
@@ -24,11 +24,11 @@ pub fn add_routes(edit router: http.Router<Account>) {
   router.query("GET /books/:book/report", show_report)
 }
 
-type Marks = List<Mark> where it.size <= max_chapter_terms, "can't have more than 2000 terms"
-data ChapterTerms is Json { terms: Marks }
+type NewMarks = List<NewMark> where it.size <= max_chapter_terms, "can't have more than 2000 terms"
+data NewTerms is Json { terms: NewMarks }
 
 // Replaces all of the chapter's terms.
-fn set_terms(author: Author, edit tx: Tx, sent: ChapterTerms) {
+fn set_terms(author: Author, edit tx: Tx, sent: NewTerms) {
   // What's saved is what was sent, placed by the book's edits.
   claim if succeeds {
     last stored.load_changes returned changes
@@ -49,6 +49,8 @@ fn set_terms(author: Author, edit tx: Tx, sent: ChapterTerms) {
   quotas.check_terms(before, before.filter(term => term.chapter != author.chapter) + terms)
   stored.replace_chapter(edit tx, author, terms)
 }
+
+data ChapterTerms is Json { terms: List<Mark> }
 
 // Returns the terms as they were sent, whatever has become of them.
 fn list_terms(reader: Reader, edit tx: Tx, number: ChapterNumber) -> ChapterTerms {

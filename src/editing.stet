@@ -6,7 +6,7 @@ import server/http { Created }
 import server/verbs { Verbs }
 import ./access { Account, Editor, Reader }
 import ./books
-import ./edits { Edit, Refusal, replayed }
+import ./edits { NewEdit, Refusal, replayed }
 import ./index { Entry, Index }
 import ./quotas
 import ./stored { SavedEdit }
@@ -31,7 +31,7 @@ fn show_index(reader: Reader, edit tx: Tx) -> Listing {
 
 data Added is Json { id: Int }
 
-fn add_edit(editor: Editor, edit tx: Tx, sent: Edit) -> Created<Added> {
+fn add_edit(editor: Editor, edit tx: Tx, sent: NewEdit) -> Created<Added> {
   // If the saved terms were where the saved edits put them, they still are.
   claim if succeeds {
     last stored.load_changes returned earlier

@@ -1,6 +1,6 @@
 // What the editor does to the index, and what that does to each term.
 import json { Json }
-import ./headings { Heading, Key, Name, Path, Rank, max_levels }
+import ./headings { Heading, Key, Name, Path, Rank, has_blank_name, max_levels }
 import ./index { Index }
 import ./spellings { Spellings }
 import ./terms { Term, Withdrawal }
@@ -23,6 +23,18 @@ pub type Parent = List<Name> where it.size < max_levels, "can't have more than 4
 
 pub data Remove { heading: Path }
 pub data DropChapter { chapter: Int }
+
+// An edit that's being sent, and not one that was saved.
+pub type NewEdit = Edit where not it.has_blank_name(), "can't have a blank name"
+
+fn Edit.has_blank_name(self) -> Bool {
+  match self {
+    :merge(merge) => has_blank_name(merge.heading) or has_blank_name(merge.into)
+    :move(move) => has_blank_name(move.heading) or has_blank_name(move.under)
+    :remove(remove) => has_blank_name(remove.heading)
+    :drop_chapter(_) => false
+  }
+}
 
 // An edit with its headings ready to be compared. `rank` is for the names that it gives to terms.
 pub type Change =

@@ -15,6 +15,12 @@ fn is_readable(name: Str) -> Bool {
     and name.chars.all(c => c.is_space() or unicode.category(c) != :control)
 }
 
+// Whether some name has nothing but spaces and format characters. A saved book may have such a
+// name, so a Name allows it, and it's refused where terms and edits come in.
+pub fn has_blank_name(names: [Text]) -> Bool {
+  names.any(name => name.chars.all(c => c.is_space() or unicode.category(c) == :format))
+}
+
 // Two headings are the same if their keys are equal, however they're spelled.
 pub type Key = List<Text>
 

@@ -54,6 +54,11 @@ test "a name can't be blank, too long or hold a control character" {
   expect Name.of("a".repeat(201)) is none and Name.of("a".repeat(200)) is not none
 }
 
+test "a name is blank if it has only spaces and format characters" {
+  expect has_blank_name(["a", each("\u{200d}", "\u{ad} \u{202e}", "\u{600}", "\u{e0001}\u{3000}")])
+  expect not has_blank_name(["a", each("\u{200d}a", "\u{2019}", "\u{301}", "\u{fe0f}")])
+}
+
 test "headings are listed word by word, with symbols, then numbers, then letters" {
   listed: List<List<Text>> = [
     ["~/.profile"],

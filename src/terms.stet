@@ -1,7 +1,7 @@
 // The terms that authors mark in their chapters.
 import json { Json }
 import sql { Row }
-import ./headings { Heading, Path }
+import ./headings { Heading, Path, has_blank_name }
 import ./pages { Range }
 
 // A term as its author wrote it. `is_main` marks its pages as a main discussion.
@@ -20,6 +20,13 @@ table is_one_kind(has_pages: Bool, is_main: Bool, has_see: Bool, has_see_also: B
   false | false | true  | false => true
   false | false | false | true  => true
   _     | _     | _     | _     => false
+}
+
+// A mark that's being sent, and not one that was saved.
+pub type NewMark = Mark where not it.has_blank_name(), "can't have a blank name"
+
+fn Mark.has_blank_name(self) -> Bool {
+  has_blank_name(@heading) or has_blank_name(@see else []) or has_blank_name(@see_also else [])
 }
 
 pub fn Mark.target(self) -> Heading? {
