@@ -81,9 +81,11 @@ fn Team.report(self, person: Person) -> List<Text> {
   outcomes.map(outcome => notation.outcome(outcome))
 }
 
-fn Team.index(self) -> List<Text> {
-  notation.lines(json.decode<List<Entry>>(@eve.client.get("{@book}/index").json_at("entries")))
+fn Team.entries(self) -> List<Entry> {
+  json.decode<List<Entry>>(@eve.client.get("{@book}/index").json_at("entries"))
 }
+
+fn Team.index(self) -> List<Text> { notation.lines(@entries()) }
 
 fn Team.edit_count(self) -> Int { @eve.client.get("{@book}/edits").int_at("edits.size") }
 
@@ -485,15 +487,126 @@ test "terms that were saved before names had ranks keep their spelling, and can 
   })
 }
 
+// A book from before look-alikes matched is made with stand-ins for them, which match nothing else
+// and aren't blank. `swap_in_look_alikes` then leaves the rows that were saved in those days.
+const stand_ins: Str = "^=~%"
+const look_alikes: Str = "\u{2019}\u{2013}\u{ad}\u{200b}"
+
+fn with_stand_ins(text: Str) -> Text {
+  var changed = copy text
+  for at, c in look_alikes.char_list() { changed = changed.replace("{c}", stand_ins[at..at + 1]) }
+  changed
+}
+
+fn swap_in_look_alikes() {
+  run_sql("""
+    update term set
+      heading = translate(heading::text, {stand_ins}, {look_alikes})::text[],
+      see = translate(see::text, {stand_ins}, {look_alikes})::text[],
+      see_also = translate(see_also::text, {stand_ins}, {look_alikes})::text[],
+      placed_heading = translate(placed_heading::text, {stand_ins}, {look_alikes})::text[],
+      placed_target = translate(placed_target::text, {stand_ins}, {look_alikes})::text[]
+    """)
+  run_sql("update edit set details = translate(details::text, {stand_ins}, {look_alikes})::jsonb")
+}
+
+test "a saved book's look-alikes join at once, and its blank name and its edits are kept" {
+  with_server(() => {
+    team = new_team()
+    _ = team.submit(team.ann, 1, [
+      "Moore's_law 3-5", "Moore^s_law 6-8", "O'Neil 1", "O^Neil 2", "% 7",
+    ])
+    moved = team.make(move("O^Neil", "O'Neil")).int_at("id")
+    swap_in_look_alikes()
+    expect team.index() == ["\u{200b} 7", "Moore's law 3-8", "O'Neil 1", "O'Neil/O’Neil 2"]
+    expect team.report(team.ann)[3..] == ["listed O'Neil/O’Neil 2 moved", "listed \u{200b} 7"]
+    expect team.ann.client.get("{team.book}/chapters/1/terms").text_at("terms.4.heading.0")
+      == "\u{200b}"
+    expect team.eve.client.get("{team.book}/edits").json_at("edits.0.details")
+      == json.encode(move("O’Neil", "O'Neil"))
+
+    expect team.undo(moved).status() == 204
+    expect team.index() == ["\u{200b} 7", "Moore's law 3-8", "O'Neil 1-2"]
+  })
+}
+
+test "a saved edit that's applied again matches look-alikes, and may name a blank heading" {
+  with_server(() => {
+    team = new_team()
+    _ = team.submit(team.ann, 1, ["a' 1", "a^ 2", "b' 3", "b^ 4", "% 5"])
+    _ = team.make(remove("a^"))
+    _ = team.make(move("b^", "b'"))
+    merged = team.make(merge("%", "c")).int_at("id")
+    swap_in_look_alikes()
+    expect team.submit(team.bo, 2, ["a' 6", "b' 8"]).status() == 204
+    expect team.index() == ["a' 1", "b' 3", "b'/b’ 4 8", "c 5"]
+
+    expect team.undo(merged).status() == 204
+    expect team.index() == ["\u{200b} 5", "b'", "b'/b' 3-4 8"]
+  })
+}
+
+// Each page of each heading, and whether that's a main page of it, however the heading is spelled.
+fn pages_in(entries: [Entry]) -> Set<(Text, Int, Bool)> {
+  var found = Set<(Text, Int, Bool)>()
+  for entry in entries {
+    heading = model.plain(entry.heading.join("/"))
+    for (ranges, is_main) in [(entry.pages, false), (entry.main_pages, true)] {
+      for range in ranges {
+        for page in range.first..=range.last { found.add((heading, page, is_main)) }
+      }
+    }
+  }
+
+  found
+}
+
+type Actions = List<Action> where it.size <= 4
+
+test "any saved book keeps exactly its pages as its look-alikes join, and can be undone" (
+  draft: Draft,
+  actions: Actions,
+) {
+  set_time_limit(120s)
+  with_server(() => {
+    team = new_team()
+    lines = draft.map(written => with_stand_ins(written.line()))
+    expect team.submit(team.ann, 1, lines.map(line => line[..])).status() == 204
+    var book = model.Book { drafts: [draft, []] }, ids = List<Int>()
+    for action in actions {
+      body = with_stand_ins(json.encode(action.as_edit()))
+      made = team.eve.client.post("{team.book}/edits", body)
+      if made.status() != 201 { continue }
+      book.actions.push(action)
+      ids.push(made.int_at("id"))
+    }
+
+    var listed = team.eve.client.get("{team.book}/index").json_at("entries")
+    for at, c in look_alikes.char_list() { listed = listed.replace(stand_ins[at..at + 1], "{c}") }
+    swap_in_look_alikes()
+    entries = team.entries()
+    expect pages_in(entries) == pages_in(json.decode<List<Entry>>(listed))
+    expect Set.of(entries.map(entry => model.plain(entry.heading.join("/")))).size == entries.size
+    expect entries.all(entry => not (entry.see + entry.see_also).has(entry.heading))
+    expect team.report(team.ann).size == draft.size and team.edit_count() == ids.size
+
+    // After an undo it's like any other book.
+    if ids.is_empty() { return }
+    book.actions.remove(0)
+    expect team.undo(ids[0]).status() == if book.is_too_deep() { 409 } else { 204 }
+    if not book.is_too_deep() { expect team.index() == book.view().index }
+  })
+}
+
 test "a saved book with too many references is listed, and takes any write that adds none" {
   with_server(() => {
     team = new_team()
     hub = List.filled_by(250, i => "hub see t{i}") + List.filled_by(250, i => "t{i} 1")
     spokes = List.filled_by(201, i => "s{i} see hub")
     _ = team.submit(team.ann, 1, hub.map(line => line[..]))
-    _ = team.submit(team.bo, 2, List.filled_by(201, i => "s{i} see rim").map(line => line[..]))
+    _ = team.submit(team.bo, 2, List.filled_by(201, i => "s{i} see h~ub").map(line => line[..]))
     renamed = team.make(merge("t0", "u")).int_at("id")
-    run_sql("update term set see = '\{hub}', placed_target = '\{hub}' where chapter = 2")
+    swap_in_look_alikes()
     expect team.index().size == 452 and team.report(team.bo).size == 201
     expect team.undo(renamed).status() == 204
 
