@@ -6,7 +6,7 @@ import server/http { Created }
 import server/verbs { Verbs }
 import ./access { Account, Editor, Reader }
 import ./books
-import ./edits { NewEdit, Refusal, replayed }
+import ./edits { Edit, Refusal, replayed }
 import ./index { Entry, Index }
 import ./quotas
 import ./stored { SavedEdit }
@@ -31,7 +31,7 @@ fn show_index(reader: Reader, edit tx: Tx) -> Listing {
 
 data Added is Json { id: Int }
 
-fn add_edit(editor: Editor, edit tx: Tx, sent: NewEdit) -> Created<Added> {
+fn add_edit(editor: Editor, edit tx: Tx, sent: Edit) -> Created<Added> {
   // If the saved terms were where the saved edits put them, they still are.
   claim if succeeds {
     last stored.load_changes returned earlier
@@ -49,6 +49,8 @@ fn add_edit(editor: Editor, edit tx: Tx, sent: NewEdit) -> Created<Added> {
         }
       }
   }
+
+  if sent.has_blank_name() { fail error.bad_request("an edit can't have a blank name") }
 
   earlier = stored.load_changes(edit tx, editor.reader)
   quotas.check_edit_count(earlier.size + 1)

@@ -24,10 +24,7 @@ pub type Parent = List<Name> where it.size < max_levels, "can't have more than 4
 pub data Remove { heading: Path }
 pub data DropChapter { chapter: Int }
 
-// An edit that's being sent, and not one that was saved.
-pub type NewEdit = Edit where not it.has_blank_name(), "can't have a blank name"
-
-fn Edit.has_blank_name(self) -> Bool {
+pub fn Edit.has_blank_name(self) -> Bool {
   match self {
     :merge(merge) => has_blank_name(merge.heading) or has_blank_name(merge.into)
     :move(move) => has_blank_name(move.heading) or has_blank_name(move.under)

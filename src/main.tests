@@ -198,10 +198,12 @@ test "a name that shows nothing is refused, and changes nothing" {
     team = new_team()
     _ = team.submit(team.ann, 1, ["a 1"])
     for line in ["{blank} 2", "a/{blank} 2", "b see {blank}"] {
-      expect team.submit(team.ann, 1, ["c 3", line]).status() == 400
+      refused = team.submit(team.ann, 1, ["c 3", line])
+      expect refused.status() == 400 and refused.contains("terms[1]: can't have a blank name")
     }
 
-    expect team.make(merge("a", blank)).status() == 400
+    refused = team.make(merge("a", blank))
+    expect refused.status() == 400 and refused.contains("can't have a blank name")
     expect team.index() == ["a 1"] and team.edit_count() == 0
   })
 }
