@@ -151,7 +151,13 @@ test "an author sees a book for as long as they have a chapter in it" {
 test "an author's terms replace their last ones, and outlast a restart" {
   with_server(() => {
     team = new_team()
-    lines = ["cache 3-5*", "cache/NULL,\{\"x\"} 7", "buffer see cache", "cache also memory/paging"]
+    lines = [
+      "cache 3-5*",
+      "cache/NULL,\{\"x\"} 7",
+      "buffer see cache",
+      "cache also memory/paging",
+      "\u{feff}“a\u{ad}” 8",
+    ]
     expect team.submit(team.ann, 1, ["draft 1"]).status() == 204
     expect team.submit(team.ann, 1, lines).status() == 204
 
