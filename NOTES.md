@@ -25,13 +25,14 @@ None.
   In that form ‘ and ’ are ', and “ and ” are ". U+2010, U+2011, U+2013 and U+2212 are each one -.
   U+00AD, U+200B, U+2060 and U+FEFF are left out.
 - A name with nothing but spaces and format characters (category Cf) gets 400, wherever a term or an
-  edit gives it. One that's already saved is still listed.
+  edit gives it.
 - A report calls a match between two spellings neither a merge nor a redirection.
 - A heading is spelled as in the book's first term whose author wrote that name. If none did, it's as
   the editor first typed it in a merge or a move. Merging it into itself with another spelling
   respells it.
 - Terms and edits read back as they were sent. Undoing an edit keeps the later ones, even those that
-  no longer name any term, and is refused if the book would then be over a limit.
+  no longer name any term, and is refused if the book would then be over a limit. README.md has the
+  exception for an older book with too many references.
 - Headings sort word by word, ignoring capitals and accents: symbols, then numbers by value, then
   letters. So Ł sorts as L, Æ as AE and ℝ as R. Other alphabets come after Z.
 - A subheading's headings are listed even if nobody marked them.
@@ -51,8 +52,6 @@ None.
 - A term that's sent under a name that was merged away follows that merge, even if a later edit has
   used the name again.
 - Dropped and removed terms count toward a book's limits.
-- A saved book that has too many references is still listed, and takes any write that doesn't raise
-  their count.
 - An author who has no chapter left in a book no longer sees it. A dropped chapter still counts.
 - A book keeps the editor that it was started with. Staff don't see a book unless they're on it.
 - All staff are trusted with every book, since they can get a token for any account.

@@ -55,6 +55,10 @@ one of these:
     {"action": "remove", "heading": ["miscellany"]}
     {"action": "drop_chapter", "chapter": 4}
 
+**Names** match whatever their capitals and spacing, and whether or not a tool has curled their
+quotes, made a hyphen an en dash or slipped in a soft hyphen. NOTES.md lists the characters. A name
+with nothing but spaces and Unicode format characters gets 400.
+
 **The index** is a list of `entries`, with each heading just ahead of its subheadings. An entry has
 its `heading`, all of its `pages`, the `main_pages` among those, `see` and `see_also`.
 
@@ -73,6 +77,16 @@ terms and references still count. With all of its names at their longest, such a
 3 s and 1 GB to list, and up to 15 s for an undo. Names made of the costliest Unicode characters
 raise that to 20 s and 2 GB, and can take an undo past the limit of 60 s, so that it fails with 500.
 `/healthz` can answer 503 during such work, and each listing that runs at once needs its own memory.
+
+**Books that were saved before look-alike names matched** have those headings joined at once, and
+their terms otherwise stay where their edits put them. These limits apply:
+- When an old edit is applied again, to terms that are sent or after any undo, it matches names by
+  the new rule. So an old removal of "Moore’s law" then takes "Moore's law" too, and an old move of
+  "O’Neil" under "O'Neil" takes both spellings down a level. If that puts the book over a limit, the
+  write is refused. Undo the old edit first.
+- A blank name is still listed, but no new edit can give it. Send its chapter again without it.
+- Joining can take a book past 50,000 references. It's still listed, as far as a request's 60 s and
+  2 GB allow, and takes any write that doesn't raise the count.
 
 ## What's proved
 **The index that a caller is sent,** given the terms that were loaded. src/support.stet states the
@@ -109,21 +123,28 @@ Every write comes after the call that checks the caller's token again, in the sa
 the check works is only tested.
 
 **Where the proofs stop.** They begin with the rows that were loaded and end with the records that
-are saved or sent, so they don't cover SQL or JSON. They take two names to be the same if the
-library's `name_key` says so. They say nothing of a request that fails or panics, so they don't show
-that a valid one is accepted.
+are saved or sent, so they don't cover SQL or JSON. They take two names to be the same if they
+have the same key in src/headings.stet, and that look-alikes do is only tested. They say nothing of a
+request that fails or panics, so they don't show that a valid one is accepted.
 
 ## What's only tested
 Generated books are compared with a plain model, in memory and through the server, for:
-- Which capitals a heading is shown with, and a report's `changes`.
+- Which spelling a heading is shown with, look-alikes included, and a report's `changes`.
 - That valid terms, edits and undos are accepted, and the code that each other is refused with.
 - Reading an edit.
 - That the right rows are loaded and saved. A book whose edit was undone is also compared with a twin
   that never had it.
 
+Other generated cases test:
+- That a name matches and sorts as its plain form. Each Unicode character is also tried by itself,
+  to see that the plain form changes no others.
+- That a blank name is refused wherever a term or an edit gives it.
+- That an older book keeps exactly its pages and main pages as its look-alikes join.
+
 These have hand-written cases:
-- Which names match, and how they sort.
+- Which other names match, and how they sort.
 - The limits on terms, references and edits, and that a refused edit or undo changes nothing.
+- An older book that has a blank name, or too many references.
 - Writes and undos that race, retries, and the largest book (test/largest.py, and
   slow/most_edits.sh with the most edits).
 - That nothing is saved with a token once its replacement has been answered, on each route.
