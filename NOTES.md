@@ -1,7 +1,12 @@
 # Notes
 
 ## Open questions
-None.
+- Do terms with no pages left count toward the 50,000 references? The ticket says that limits treat
+  them as any other, but also that a layout can make too many references, which it only does if they
+  count as dropped. For now a book is counted both ways, and has to be within the limit in each.
+- May the editor respell a heading as a term with no pages left spells it? If edits treated that
+  term just as any other, the merge would get `already_there`, though the index shows another
+  spelling. For now it's taken, so that a heading can always be respelled.
 
 ## Rules that must always hold
 1. Every cross-reference leads to a heading with pages or subheadings.
@@ -17,6 +22,12 @@ None.
 9. Two names with the same plain form are never listed as two headings in the same place.
 10. Joining them keeps exactly their pages and main pages, and leaves no reference that points to
     itself.
+11. Placed chapters never share a page, and each of their listed terms lies within its own chapter's
+    pages.
+12. A listed term's remaining pages are all under its heading at their new numbers, and main if it's
+    main.
+13. No layout loses what an author sent: going back to the earlier one brings back the same index and
+    reports.
 
 ## Other rules
 - Names match whatever their capitals and spacing, but accents count. So "Go" and "go" are one
@@ -45,13 +56,28 @@ None.
   author wrote.
 - A merge or a move takes along subheadings, and the references to them. Its destination needn't
   exist, so a merge can rename. A move with an empty `under` goes to the top level.
-- A drop by itself moves no later pages, and a merge by itself leaves no "see" behind.
+- A drop moves later pages only if its chapter is in the layout. A merge by itself leaves no "see"
+  behind.
 - A heading that's only named by a reference can be merged, which mends a misspelled target.
 - Edits also apply, in order, to terms that are sent later. So a removed heading stays removed until
   that edit is undone. A dropped chapter takes no terms until its drop is undone.
 - A term that's sent under a name that was merged away follows that merge, even if a later edit has
   used the name again.
 - Dropped and removed terms count toward a book's limits.
+- A layout's chapters run from page 1, in its order. Each skips its `pages_before`, and then with
+  `start_on_odd`, an even page. It has its marked pages, less those cut, with new ones following each
+  `after` page, even one that's cut. A dropped chapter takes no pages and skips none.
+- A chapter that isn't in the layout takes no room, and its terms keep their pages as marked, even
+  where those are also a placed chapter's.
+- A term loses its pages that are cut or outside its chapter's `marked`. It runs from the new number
+  of its first remaining page to that of its last, even across added pages. Ranges are joined after
+  that.
+- The index, its spellings and its references treat a term with no pages left as a dropped one. Edits
+  and limits treat it as any other, so it can be merged or removed, and can make a move too deep.
+- A layout has to fit in 1,000,000 pages with no chapter dropped, so no undo can take it past that.
+  It may name a dropped chapter, and its chapters' `marked` pages may overlap.
+- The list of chapters, the report and "the book's first term" go by chapter number, whatever the
+  layout's order.
 - An author who has no chapter left in a book no longer sees it. A dropped chapter still counts.
 - A book keeps the editor that it was started with. Staff don't see a book unless they're on it.
 - All staff are trusted with every book, since they can get a token for any account.
