@@ -4,6 +4,7 @@
 import ./edits { DropChapter, Edit, Merge, Move, Remove }
 import ./headings { Path }
 import ./index { Entry }
+import ./layouts { Addition, Layout, Plan }
 import ./pages { Range }
 import ./report { Outcome }
 import ./terms { Mark, Term }
@@ -42,6 +43,30 @@ pub fn move(heading: Str, under: Str) -> Edit {
 pub fn remove(heading: Str) -> Edit { :remove(Remove { heading: path(heading) }) }
 
 pub fn drop_chapter(chapter: Int) -> Edit { :drop_chapter(DropChapter { chapter }) }
+
+// A chapter's number and marked pages, and then any changes, as in "3 41-60 skip 2 cut 50 add
+// 48+1".
+pub fn plan(line: Str) -> Plan {
+  words = line.words().list()
+  var pages_before = 0, cut = List<Range>(), added = List<Addition>()
+  for change in words[2..].chunks(2) {
+    match change {
+      ["skip", count] => pages_before = page(count)
+      ["cut", span] => cut.push(range(span))
+      ["add", addition] => {
+        (after, count) = addition.cut('+')
+        added.push(Addition { after: page(after), count: page(count else "1") })
+      }
+      else => panic("that isn't a change to a chapter")
+    }
+  }
+
+  Plan { number: page(words[0]), marked: range(words[1]), pages_before, cut, added }
+}
+
+pub fn layout(lines: [Str], start_on_odd: Bool = false) -> Layout {
+  Layout { start_on_odd, chapters: lines.map(line => plan(line)) }
+}
 
 // Returns the terms of chapters 1, 2 and so on.
 pub fn chapters(book: [[Str]]) -> List<Term> {

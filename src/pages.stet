@@ -8,6 +8,19 @@ pub type Page = Int where 1 <= it <= last_page
 // Both ends are included, so a single page is a range whose ends are equal.
 pub data Range is Json { first: Page, last: Page } where first <= last, "ends before it begins"
 
+pub fn Range.size(self) -> Int { @last - @first + 1 }
+pub fn Range.has(self, page: Int) -> Bool { @first <= page <= @last }
+pub fn Range.overlaps(self, other: Range) -> Bool { @first <= other.last and other.first <= @last }
+
+// No page is in two of the ranges, which may touch, and be in any order.
+pub fn are_disjoint(ranges: [Range]) -> Bool {
+  for at, range in ranges {
+    if ranges[..at].any(earlier => earlier.overlaps(range)) { return false }
+  }
+
+  true
+}
+
 pub spec fn covers(ranges: [Range], page: Int) -> Bool {
   any range in ranges { range.first <= page <= range.last }
 }

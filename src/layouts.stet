@@ -1,0 +1,83 @@
+// How the editor says that a book's pages run, and where that puts each chapter.
+import json { Json }
+import ./pages { Page, Range, last_page }
+
+const max_cuts_and_additions = 2_000
+
+// A layout as it's sent and stored.
+pub data Layout { start_on_odd: Bool = false, chapters: List<Plan> }
+pub Layout is Json { is_saved = true }
+
+// One chapter of a layout. `marked` is its pages on its author's proof, and `cut` and `added` use
+// those numbers.
+pub data Plan {
+  number: Int,
+  marked: Range,
+  pages_before: Int where 0 <= it <= last_page = 0,
+  cut: List<Range> where it.size <= max_cuts_and_additions = [],
+  added: List<Addition> where it.size <= max_cuts_and_additions = [],
+}
+  where cut.all(range => marked.has(range.first) and marked.has(range.last)),
+    "can only cut marked pages",
+    added.all(addition => marked.has(addition.after)), "can only add pages after a marked one",
+    pages.are_disjoint(cut), "can't have cuts that overlap",
+    are_distinct(added.map(addition => addition.after)), "can't add pages twice after one page",
+    cut.sum(range => range.size()) < marked.size(), "can't have all of its marked pages cut"
+
+pub data Addition { after: Page, count: Int where 1 <= it <= last_page }
+
+fn are_distinct(numbers: [Int]) -> Bool { Set.of(numbers).size == numbers.size }
+
+// What can be wrong with a layout whose chapters are each sound.
+pub table Flaw     | message: Str {
+  repeated_chapter | "a layout can't name a chapter twice"
+  too_many_changes | "a layout can't have more than 2000 cuts and additions"
+  too_long         | "a layout can't pass page 1000000"
+}
+
+pub fn Layout.flaw(self) -> Flaw? {
+  if not are_distinct(@chapters.map(plan => plan.number)) { return :repeated_chapter }
+  if @chapters.sum(plan => plan.cut.size + plan.added.size) > max_cuts_and_additions {
+    return :too_many_changes
+  }
+
+  var end = 0
+  for plan in @chapters { end = plan.start_after(end, @start_on_odd) + plan.size() - 1 }
+  if end > last_page { :too_long } else { none }
+}
+
+// The chapter's first page, if the one before it ends on page `end`.
+fn Plan.start_after(self, end: Int, start_on_odd: Bool) -> Int {
+  start = end + @pages_before + 1
+  if start_on_odd and start % 2 == 0 { start + 1 } else { start }
+}
+
+// How many pages the chapter has in the book.
+fn Plan.size(self) -> Int {
+  @marked.size() - @cut.sum(range => range.size()) + @added.sum(addition => addition.count)
+}
+
+// A chapter, and the pages that it has in the book.
+data Placed { plan: Plan, pages: Range }
+
+// Where a layout puts the chapters that haven't been dropped.
+pub type Pagination { placed: List<Placed> }
+
+// The layout mustn't have a flaw.
+pub fn Pagination.new(layout: Layout, dropped: Set<Int>) -> Pagination {
+  var placed = List<Placed>(), end = 0
+  for plan in layout.chapters {
+    if dropped.has(plan.number) { continue }
+
+    start = plan.start_after(end, layout.start_on_odd)
+    end = start + plan.size() - 1
+    placed.push(Placed { plan, pages: Range { first: start, last: end } })
+  }
+
+  Pagination { placed }
+}
+
+// Returns none for a chapter that's dropped, or isn't in the layout.
+pub fn Pagination.pages_of(self, chapter: Int) -> Range? {
+  @placed.first_where(placed => placed.plan.number == chapter)?.pages
+}
