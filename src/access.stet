@@ -201,6 +201,13 @@ Edits is tables.Shared {
   fixed = ["book_id"]
 }
 
+pub type Layouts {}
+
+Layouts is tables.Shared {
+  name = "layout"
+  fixed = ["book_id"]
+}
+
 data AccountId is Row { id: Int }
 
 pub fn has_account(edit tx: Tx, id: Int) -> Bool {
@@ -251,4 +258,12 @@ pub fn Reader.edits(self) -> sql.Rows<Edits> {
 
 pub fn Editor.edits(self) -> sql.Writable<Edits, sql.Everyone> {
   Edits.rows().restrict_to("book_id = {@reader.book_id}")
+}
+
+pub fn Reader.layouts(self) -> sql.Rows<Layouts> {
+  Layouts.rows().where("book_id = {@book_id}").read_only()
+}
+
+pub fn Editor.layouts(self) -> sql.Writable<Layouts, sql.Everyone> {
+  Layouts.rows().restrict_to("book_id = {@reader.book_id}")
 }

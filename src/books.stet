@@ -63,6 +63,13 @@ fn check_account(edit tx: Tx, field: Str, id: Int) {
   }
 }
 
+pub fn check_has_chapters(edit tx: Tx, editor: Editor, numbers: [Int]) {
+  found = Set.of(tx.all<Int>("select number from {editor.chapters()}"))
+  if not numbers.all(number => found.has(number)) {
+    fail error.conflict("the book has no such chapter", code: "no_such_chapter")
+  }
+}
+
 pub fn check_not_dropped(changes: [Change], chapter: Int) {
   if changes.has(:drop_chapter(chapter)) {
     fail error.conflict("chapter {chapter} has been dropped", code: "chapter_dropped")

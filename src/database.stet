@@ -88,5 +88,9 @@ pub Migrations is db.Schema {
     db.step("add_term_withdrawal", "alter table term add withdrawal text"),
     // The names of older terms all count as their authors', so no index changes.
     db.step("add_name_ranks", "alter table term add name_ranks integer[] not null default '\{}'"),
+    db.step(
+      "create_layout",
+      "create table layout (book_id bigint primary key references book, details jsonb not null)",
+    ),
   ]
 }

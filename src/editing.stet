@@ -55,11 +55,7 @@ fn add_edit(editor: Editor, edit tx: Tx, sent: Edit) -> Created<Added> {
   earlier = stored.load_changes(edit tx, editor.reader)
   quotas.check_edit_count(earlier.size + 1)
   if sent is :drop_chapter(dropped) {
-    if tx.one<Int>("select number from {editor.chapters()} where number = {dropped.chapter}")
-        is none {
-      fail error.conflict("the book has no such chapter", code: "no_such_chapter")
-    }
-
+    books.check_has_chapters(edit tx, editor, [dropped.chapter])
     books.check_not_dropped(earlier, dropped.chapter)
   }
 

@@ -29,7 +29,7 @@ pub data Addition { after: Page, count: Int where 1 <= it <= last_page }
 fn are_distinct(numbers: [Int]) -> Bool { Set.of(numbers).size == numbers.size }
 
 // What can be wrong with a layout whose chapters are each sound.
-pub table Flaw     | message: Str {
+pub table Flaw     | message: Literal {
   repeated_chapter | "a layout can't name a chapter twice"
   too_many_changes | "a layout can't have more than 2000 cuts and additions"
   too_long         | "a layout can't pass page 1000000"

@@ -15,6 +15,7 @@ import ./books
 import ./database
 import ./editing
 import ./stored
+import ./typesetting
 
 // These handlers each prove that they leave the saved terms where the saved edits put them, so a
 // new one has to do that before it's listed here.
@@ -31,6 +32,7 @@ claim never uses Db.write except [
   stored.add_edit,
   stored.delete_edit,
   stored.replace_chapter,
+  stored.replace_layout,
   stored.save_placements,
 ]
 
@@ -49,6 +51,7 @@ fn add_routes(edit router: http.Router<Account>) {
     group => {
       authoring.add_routes(edit group)
       editing.add_routes(edit group)
+      typesetting.add_routes(edit group)
     },
   )
 

@@ -13,8 +13,9 @@ import server/test_db
 import server/two_worlds
 import ./edits { Edit }
 import ./index { Entry }
+import ./layouts { Layout }
 import ./model { Action, Chapter, Draft }
-import ./notation { drop_chapter, merge, move, remove }
+import ./notation { drop_chapter, layout, merge, move, remove }
 import ./report { Outcome }
 
 with scenarios
@@ -75,6 +76,10 @@ fn Team.submit(self, author: Person, chapter: Int, lines: [Str]) -> Reply {
 fn Team.make(self, wanted: Edit) -> Reply { @eve.client.post("{@book}/edits", json.encode(wanted)) }
 
 fn Team.undo(self, id: Int) -> Reply { @eve.client.delete("{@book}/edits/{id}") }
+
+fn Team.lay_out(self, sent: Layout) -> Reply {
+  @eve.client.put("{@book}/layout", json.encode(sent))
+}
 
 fn Team.report(self, person: Person) -> List<Text> {
   outcomes = json.decode<List<Outcome>>(person.client.get("{@book}/report").json_at("terms"))
@@ -685,6 +690,51 @@ test "each author is told about their own terms, and the editor about everyone's
   })
 }
 
+test "only the editor replaces a layout, and authors read it back with its defaults" {
+  with_server(() => {
+    (team, other) = (new_team(), new_team("Networks"))
+    path = "{team.book}/layout"
+    empty = `{"start_on_odd":false,"chapters":[]}`
+    expect team.ann.client.get(path).body == empty
+
+    sent = `{"chapters":[{"number":2,"marked":{"first":5,"last":9}}]}`
+    expect team.bo.client.put(path, sent).status() == 403
+    expect other.eve.client.put(path, sent).status() == 404
+    expect team.eve.client.put(path, sent).status() == 204
+    expect team.ann.client.get(path).body
+      == `{"start_on_odd":false,"chapters":[{"number":2,`
+        + `"marked":{"first":5,"last":9},"pages_before":0,"cut":[],"added":[]}]}`
+    expect other.ann.client.get(path).status() == 404
+    expect other.ann.client.get("{other.book}/layout").body == empty
+
+    next = layout(["2 1-9 cut 7 cut 2-3 add 9+2 add 1", "1 1-9 skip 4"], start_on_odd: true)
+    expect team.lay_out(next).status() == 204
+    kill()
+    start([])
+    expect team.eve.client.get(path).body == json.encode(next)
+  })
+}
+
+test "a layout that's refused says why, and a flaw comes before a missing chapter" {
+  with_server(() => {
+    team = new_team()
+    before = all_rows()
+    twice = team.lay_out(layout(["9 1", "9 2"]))
+    expect twice.status() == 400 and twice.contains("can't name a chapter twice")
+
+    body = json.encode(layout(["1 1", "9 1-5 cut 2-5"])).replace(`"first":2`, `"first":1`)
+    emptied = team.eve.client.put("{team.book}/layout", body)
+    expect emptied.status() == 400 and emptied.contains("chapters[1]: can't have all of its")
+    expect team.eve.client.put("{team.book}/layout", "\{}").status() == 400
+
+    for number in [3, -1, 1000] {
+      expect team.lay_out(layout(["1 1", "{number} 1"])).text_at("code") == "no_such_chapter"
+    }
+
+    expect all_rows() == before
+  })
+}
+
 // `undo` counts from the oldest edit that stands.
 type Step = send(Chapter, Draft) | make(Action) | undo(u8)
 type Steps = List<Step> where it.size <= 8
@@ -911,13 +961,17 @@ fn set_up_book(name: Str) -> Customer {
 
   spare = add_person("spare {name}")
   _ = team.assign(3, spare.id)
+
+  // The test would take a small page number for one of the other book's ids.
+  _ = team.lay_out(layout(["2 690-710 skip 300 cut 695 add 705+200"], start_on_odd: true))
   (eve, ann) = (team.eve.client, team.ann.client)
   Customer {
     people: [eve, ann, team.bo.client],
-    refused: [(ann, "POST DELETE /books/:book/edits/*")],
+    refused: [(ann, "POST DELETE /books/:book/edits/*"), (ann, "PUT /books/:book/layout")],
     never_changes: [
       ([ann], "select * from edit"),
       ([ann], "select * from chapter"),
+      ([ann], "select * from layout"),
       (
         [ann],
         """
@@ -984,7 +1038,7 @@ fn Write.new(by: Person, method: Str, pattern: Str, path: Str, body: Str) -> Wri
   Write { route: "{method} {pattern}", by, call: by.client.new_request(method, path, body) }
 }
 
-const write_route_count = 7
+const write_route_count = 8
 
 // Returns a write for each route that has one, and fails if the server has any other.
 fn every_write() -> List<Write> {
@@ -1001,6 +1055,7 @@ fn every_write() -> List<Write> {
     Write(team.ann, "PUT", "{chapter}/terms", "{book}/chapters/1/terms", terms_body([])),
     Write(eve, "POST", "/books/:book/edits", "{book}/edits", json.encode(remove("b"))),
     Write(eve, "DELETE", "/books/:book/edits/:id", "{book}/edits/{made}", "\{  }"),
+    Write(eve, "PUT", "/books/:book/layout", "{book}/layout", json.encode(layout(["1 1-9"]))),
   ]
 
   served = served_routes().filter(((method, _)) => method != "GET")
@@ -1017,6 +1072,7 @@ fn all_rows() -> Text {
     "{test_db.rows("select * from chapter order by book_id, number")}",
     "{test_db.rows("select * from term order by book_id, chapter, position")}",
     "{test_db.rows("select * from edit order by id")}",
+    "{test_db.rows("select * from layout order by book_id")}",
   ].join("\n")
 }
 

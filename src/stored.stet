@@ -1,5 +1,5 @@
-// Loads and saves a book's terms and edits. A term's row has what its author wrote, and also where
-// the edits have put it, so that reading the index doesn't have to make them again.
+// Loads and saves a book's terms, edits and layout. A term's row has what its author wrote, and
+// also where the edits have put it, so that reading the index doesn't have to make them again.
 import json { Json }
 import sql { Row }
 import server/db { Tx }
@@ -7,6 +7,7 @@ import server/row
 import ./access { Author, Editor, Reader, Terms }
 import ./edits { Change, Edit }
 import ./headings { Heading, Path, Rank }
+import ./layouts { Layout }
 import ./pages { Page, Range }
 import ./terms { Mark, Term, Withdrawal }
 
@@ -122,4 +123,20 @@ pub fn delete_edit(edit tx: Tx, editor: Editor, id: Int) {
 
 pub fn load_changes(edit tx: Tx, reader: Reader) -> List<Change> {
   edits.changes_of(load_edits(edit tx, reader).map(saved => saved.details))
+}
+
+data LayoutRow is Row { details: json.AsText<Layout> }
+
+// A book has no row until its first layout is sent.
+pub fn load_layout(edit tx: Tx, reader: Reader) -> Layout {
+  found = tx.one<LayoutRow>("select details from {reader.layouts()}")
+  found?.details.value else Layout { chapters: [] }
+}
+
+pub fn replace_layout(edit tx: Tx, editor: Editor, layout: Layout) {
+  tx.execute("""
+    insert into {editor.layouts()} (book_id, details)
+    values ({editor.reader.book_id}, {json.AsText(layout)})
+    on conflict (book_id) do update set details = excluded.details
+    """)
 }

@@ -1,0 +1,27 @@
+// The routes for a book's layout.
+import error
+import server/db { Tx }
+import server/http
+import server/verbs { Verbs }
+import ./access { Account, Editor, Reader }
+import ./books
+import ./layouts { Layout }
+import ./stored
+
+pub fn add_routes(edit router: http.Router<Account>) {
+  // The largest layout is 200 KB, or a few times that if its JSON is indented.
+  router.with(http.Options { max_body: 2 << 20 }, group => {
+    group.change("PUT /books/:book/layout", set_layout)
+  })
+
+  router.query("GET /books/:book/layout", show_layout)
+}
+
+fn set_layout(editor: Editor, edit tx: Tx, sent: Layout) {
+  if sent.flaw() is some(flaw) { fail error.bad_request("{flaw.message}") }
+
+  books.check_has_chapters(edit tx, editor, sent.chapters.map(plan => plan.number))
+  stored.replace_layout(edit tx, editor, sent)
+}
+
+fn show_layout(reader: Reader, edit tx: Tx) -> Layout { stored.load_layout(edit tx, reader) }
