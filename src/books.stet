@@ -10,6 +10,8 @@ import server/row_ids { Id }
 import server/verbs { Verbs }
 import ./access { Account, Books, Editor, Reader, Staffer }
 import ./edits { Change }
+import ./pages { Range }
+import ./stored
 
 pub fn add_routes(edit router: http.Router<Account>) {
   router.change("POST /books", add_book)
@@ -39,7 +41,8 @@ fn list_books(user: SignedIn<Account>, paging: owned.Wanted<100>) -> Page<Book> 
 pub type ChapterNumber = Int where 0 <= it <= 999
 
 data NewChapter is Json { title: Title, author_id: Int }
-data Chapter is Json, Row { number: Int, title: Text, author_id: Int }
+data ChapterRow is Row { number: Int, title: Text, author_id: Int }
+data Chapter is Json { number: Int, title: Text, author_id: Int, pages: Range? = none }
 data Contents is Json { chapters: List<Chapter> }
 
 // Adds the chapter, or changes its title or its author.
@@ -54,7 +57,16 @@ fn set_chapter(editor: Editor, edit tx: Tx, number: ChapterNumber, new: NewChapt
 }
 
 fn list_chapters(reader: Reader, edit tx: Tx) -> Contents {
-  Contents { chapters: tx.all<Chapter>("select * from {reader.chapters()} order by number") }
+  pagination = stored.load_pagination(edit tx, reader)
+  rows = tx.all<ChapterRow>("select * from {reader.chapters()} order by number")
+  Contents {
+    chapters: rows.map(found => Chapter {
+      number: found.number,
+      title: found.title,
+      author_id: found.author_id,
+      pages: pagination.pages_of(found.number),
+    }),
+  }
 }
 
 fn check_account(edit tx: Tx, field: Str, id: Int) {

@@ -16,6 +16,7 @@ import ./index { Entry }
 import ./layouts { Layout }
 import ./model { Action, Chapter, Draft }
 import ./notation { drop_chapter, layout, merge, move, remove }
+import ./pages { Range }
 import ./report { Outcome }
 
 with scenarios
@@ -91,6 +92,14 @@ fn Team.entries(self) -> List<Entry> {
 }
 
 fn Team.index(self) -> List<Text> { notation.lines(@entries()) }
+
+data ListedChapter is json.Json { pages: Range? }
+
+// Returns each chapter's pages, with a dash for one that has none.
+fn Team.chapter_pages(self) -> List<Text> {
+  listed = json.decode<List<ListedChapter>>(@ann.client.get("{@book}/chapters").json_at("chapters"))
+  listed.map(chapter => chapter.pages.map(range => notation.span(range)) else "-")
+}
 
 fn Team.edit_count(self) -> Int { @eve.client.get("{@book}/edits").int_at("edits.size") }
 
@@ -732,6 +741,30 @@ test "a layout that's refused says why, and a flaw comes before a missing chapte
     }
 
     expect all_rows() == before
+  })
+}
+
+test "the list of chapters has the pages of those that are placed, and follows a drop" {
+  with_server(() => {
+    (team, other) = (new_team(), new_team("Networks"))
+    _ = team.assign(3, team.ann.id)
+    _ = team.lay_out(layout(["2 21-40", "1 1-19"]))
+    _ = other.make(drop_chapter(2))
+    expect team.chapter_pages() == ["21-39", "1-20", "-"] and other.chapter_pages() == ["-", "-"]
+    expect team.ann.client.get("{team.book}/chapters").json_at("chapters.2")
+      == json.object()
+        .int("number", 3)
+        .text("title", "Chapter 3")
+        .int("author_id", team.ann.id)
+        .finish()
+
+    dropped = team.make(drop_chapter(2)).int_at("id")
+    expect team.chapter_pages() == ["1-19", "-", "-"]
+
+    // A dropped chapter can be in a layout, and still has to fit.
+    expect team.lay_out(layout(["2 1-999990", "1 1-19"])).status() == 400
+    expect team.lay_out(layout(["2 1-5", "1 1-19"])).status() == 204
+    expect team.undo(dropped).status() == 204 and team.chapter_pages() == ["6-24", "1-5", "-"]
   })
 }
 

@@ -7,7 +7,7 @@ import server/row
 import ./access { Author, Editor, Reader, Terms }
 import ./edits { Change, Edit }
 import ./headings { Heading, Path, Rank }
-import ./layouts { Layout }
+import ./layouts { Layout, Pagination }
 import ./pages { Page, Range }
 import ./terms { Mark, Term, Withdrawal }
 
@@ -131,6 +131,16 @@ data LayoutRow is Row { details: json.AsText<Layout> }
 pub fn load_layout(edit tx: Tx, reader: Reader) -> Layout {
   found = tx.one<LayoutRow>("select details from {reader.layouts()}")
   found?.details.value else Layout { chapters: [] }
+}
+
+// Nothing about the book's page numbers is saved, so they follow a drop or an undo at once.
+pub fn load_pagination(edit tx: Tx, reader: Reader) -> Pagination {
+  Pagination(load_layout(edit tx, reader), load_dropped(edit tx, reader))
+}
+
+fn load_dropped(edit tx: Tx, reader: Reader) -> Set<Int> {
+  drops = reader.edits().where("details->>'action' = 'drop_chapter'")
+  Set.of(tx.all<Int>("select (details->>'chapter')::bigint from {drops}"))
 }
 
 pub fn replace_layout(edit tx: Tx, editor: Editor, layout: Layout) {
