@@ -63,13 +63,13 @@ data Report is Json { terms: List<Outcome> }
 
 fn show_report(reader: Reader, edit tx: Tx) -> Report {
   claim if succeeds {
-    last stored.load_terms returned saved
+    last stored.load_laid_out returned laid_out
       and last own_chapters returned chapters
-      and report.is_report_of(result.terms, saved, chapters)
+      and report.is_report_of(result.terms, laid_out, chapters)
   }
 
   chapters = own_chapters(edit tx, reader)
-  terms = stored.load_terms(edit tx, reader.terms())
+  terms = stored.load_laid_out(edit tx, reader)
   Report { terms: report.outcomes_of(terms, chapters, Index(terms)) }
 }
 

@@ -23,10 +23,10 @@ data Listing is Json { entries: List<Entry> }
 
 fn show_index(reader: Reader, edit tx: Tx) -> Listing {
   claim if succeeds {
-    last stored.load_terms returned saved and index.is_index_of(result.entries, saved)
+    last stored.load_laid_out returned terms and index.is_index_of(result.entries, terms)
   }
 
-  Listing { entries: Index(stored.load_terms(edit tx, reader.terms())).entries() }
+  Listing { entries: Index(stored.load_laid_out(edit tx, reader)).entries() }
 }
 
 data Added is Json { id: Int }

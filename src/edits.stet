@@ -177,6 +177,8 @@ spec fn is_same_mark(before: Term, after: Term) -> Bool {
   after.mark == before.mark
     and after.chapter == before.chapter
     and after.position == before.position
+    and after.pages == before.pages
+    and after.was_cut == before.was_cut
 }
 
 spec fn is_within(key: [Text], above: [Text]) -> Bool {

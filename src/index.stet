@@ -128,7 +128,7 @@ fn gather_pages(terms: [Term], only_main: Bool) -> Map<Key, List<Range>> {
     invariant only_main
       or every key: Key { gathered.has(key) == support.has_pages(terms[..at], key) }
 
-    if term.is_live() and term.mark.pages is some(range) and (term.mark.is_main or not only_main) {
+    if term.is_live() and term.pages is some(range) and (term.mark.is_main or not only_main) {
       gathered.get_or_insert(term.heading.key, []).push(range)
     }
   }

@@ -1,6 +1,7 @@
-// How the editor says that a book's pages run, and where that puts each chapter.
+// How the editor says that a book's pages run, and where that puts each chapter and term.
 import json { Json }
 import ./pages { Page, Range, last_page }
+import ./terms { Term }
 
 const max_cuts_and_additions = 2_000
 
@@ -53,12 +54,38 @@ fn Plan.start_after(self, end: Int, start_on_odd: Bool) -> Int {
 }
 
 // How many pages the chapter has in the book.
-fn Plan.size(self) -> Int {
-  @marked.size() - @cut.sum(range => range.size()) + @added.sum(addition => addition.count)
+fn Plan.size(self) -> Int { @pages_ahead_of(@marked.last + 1) }
+
+// How many of those come before this page of the proof, which mustn't be one that's cut.
+fn Plan.pages_ahead_of(self, page: Int) -> Int {
+  cut = @cut.sum(range => if range.last < page { range.size() } else { 0 })
+  added = @added.sum(addition => if addition.after < page { addition.count } else { 0 })
+  page - @marked.first - cut + added
 }
 
-// A chapter, and the pages that it has in the book.
-data Placed { plan: Plan, pages: Range }
+// A chapter, and the pages that it has in the book. `gaps` is its cuts, joined where they touch.
+data Placed { plan: Plan, pages: Range, gaps: List<Range> }
+
+// The first and the last of these marked pages that remain, if any do.
+fn Placed.remaining(self, range: Range) -> Range? {
+  var first: Int = max(range.first, @plan.marked.first)
+  var last: Int = min(range.last, @plan.marked.last)
+  if @gaps.first_where(gap => gap.has(first)) is some(gap) { first = gap.last + 1 }
+  if @gaps.first_where(gap => gap.has(last)) is some(gap) { last = gap.first - 1 }
+  if first <= last { Range { first, last } } else { none }
+}
+
+fn Placed.new_number(self, page: Page) -> Page { @pages.first + @plan.pages_ahead_of(page) }
+
+fn Placed.renumber(self, edit term: Term, marked: Range) {
+  kept = @remaining(marked) else {
+    term.withdrawal = :no_pages_left
+    return
+  }
+
+  term.pages = Range { first: @new_number(kept.first), last: @new_number(kept.last) }
+  term.was_cut = kept != marked or @gaps.any(gap => gap.overlaps(marked))
+}
 
 // Where a layout puts the chapters that haven't been dropped.
 pub type Pagination { placed: List<Placed> }
@@ -71,13 +98,30 @@ pub fn Pagination.new(layout: Layout, dropped: Set<Int>) -> Pagination {
 
     start = plan.start_after(end, layout.start_on_odd)
     end = start + plan.size() - 1
-    placed.push(Placed { plan, pages: Range { first: start, last: end } })
+    placed.push(Placed {
+      plan,
+      pages: Range { first: start, last: end },
+      gaps: pages.join(plan.cut),
+    })
   }
 
   Pagination { placed }
 }
 
 // Returns none for a chapter that's dropped, or isn't in the layout.
-pub fn Pagination.pages_of(self, chapter: Int) -> Range? {
-  @placed.first_where(placed => placed.plan.number == chapter)?.pages
+pub fn Pagination.pages_of(self, chapter: Int) -> Range? { @find(chapter)?.pages }
+
+fn Pagination.find(self, chapter: Int) -> read Placed? {
+  @placed.first_where(placed => placed.plan.number == chapter)
+}
+
+// Returns the terms as the index takes them: on their new pages, or withdrawn if they have none.
+pub fn Pagination.laid_out(self, take terms: List<Term>) -> List<Term> {
+  for edit term in terms {
+    if term.is_live() and term.mark.pages is some(marked) and @find(term.chapter) is some(placed) {
+      placed.renumber(edit term, marked)
+    }
+  }
+
+  terms
 }

@@ -105,7 +105,7 @@ fn Network.without_ends(links: Links, terms: [Term]) -> Network {
     invariant network.is_justified(terms)
     invariant network.holds_pages(terms[..at])
 
-    if term.is_live() and term.mark.pages is not none {
+    if term.is_live() and term.pages is not none {
       prove has_pages(terms, term.heading.key)
       network.destinations.add(term.heading.key)
       network.list(term.heading.key, terms)

@@ -9,10 +9,24 @@ import ./terms { Mark, Term }
 
 part proofs/report
 
-pub type Status = listed | chapter_dropped | removed | points_to_itself | leads_nowhere
+pub type Status =
+  | listed
+  | chapter_dropped
+  | removed
+  | no_pages_left
+  | points_to_itself
+  | leads_nowhere
 
 // How a listed term differs from what was written.
-pub type Alteration = merged | moved | pages_joined | redirected | became_see | became_see_also
+pub type Alteration =
+  | merged
+  | moved
+  | repaginated
+  | pages_cut
+  | pages_joined
+  | redirected
+  | became_see
+  | became_see_also
 
 // For a term that's listed, the fields after `status` say how the index has it.
 pub data Outcome is Json {
@@ -35,7 +49,7 @@ pub spec fn tells_of(outcome: Outcome, term: Term, terms: [Term]) -> Bool {
       support.is_supported(terms, term.heading.key)
         and outcome.heading is some(names)
         and spells(names, term.heading.key)
-        and if term.mark.pages is some(range) {
+        and if term.pages is some(range) {
           outcome.pages is some(joined) and is_range_around(joined, range, terms, term.heading.key)
         } else {
           tells_ends(outcome, term, terms)
@@ -51,6 +65,7 @@ pub spec fn tells_of(outcome: Outcome, term: Term, terms: [Term]) -> Bool {
 spec fn true_status(term: Term, terms: [Term]) -> Status {
   if term.withdrawal == :chapter_dropped { return :chapter_dropped }
   if term.withdrawal == :removed { return :removed }
+  if term.withdrawal == :no_pages_left { return :no_pages_left }
 
   target = term.target else return :listed
   if any end: Key { is_redirected_to(terms, term, end) } { return :listed }
@@ -109,7 +124,9 @@ fn outcome_of(term: Term, terms: [Term], index: Index) -> Outcome {
   outcome.heading = index.spellings.of(term.heading.key)
   if term.was_merged { outcome.changes.push(:merged) }
   if term.was_moved { outcome.changes.push(:moved) }
-  if term.mark.pages is some(range) {
+  if term.pages is some(range) {
+    if term.mark.pages != range { outcome.changes.push(:repaginated) }
+    if term.was_cut { outcome.changes.push(:pages_cut) }
     outcome.pages = index.range_around(term.heading.key, range, terms)
     if outcome.pages != range { outcome.changes.push(:pages_joined) }
   } else {
@@ -127,6 +144,7 @@ fn status_of(term: Term, terms: [Term], index: Index) -> Status {
   match term.withdrawal {
     some(:chapter_dropped) => return :chapter_dropped
     some(:removed) => return :removed
+    some(:no_pages_left) => return :no_pages_left
     none => {}
   }
 

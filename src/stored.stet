@@ -66,6 +66,7 @@ fn TermRow.term(self) -> Term {
     mark,
     heading: Heading(@placed_heading, @name_ranks),
     target: @placed_target.map(path => Heading(path)),
+    pages: @pages(),
     was_merged: @was_merged,
     was_moved: @was_moved,
     withdrawal: @withdrawal,
@@ -136,6 +137,11 @@ pub fn load_layout(edit tx: Tx, reader: Reader) -> Layout {
 // Nothing about the book's page numbers is saved, so they follow a drop or an undo at once.
 pub fn load_pagination(edit tx: Tx, reader: Reader) -> Pagination {
   Pagination(load_layout(edit tx, reader), load_dropped(edit tx, reader))
+}
+
+// Returns the book's terms, as its index takes them.
+pub fn load_laid_out(edit tx: Tx, reader: Reader) -> List<Term> {
+  load_pagination(edit tx, reader).laid_out(load_terms(edit tx, reader.terms()))
 }
 
 fn load_dropped(edit tx: Tx, reader: Reader) -> Set<Int> {

@@ -9,7 +9,7 @@ pub spec fn is_beneath(key: [Text], above: [Text]) -> Bool {
 
 pub spec fn has_pages(terms: [Term], key: Key) -> Bool {
   any term in terms {
-    term.withdrawal is none and term.mark.pages is not none and term.heading.key == key
+    term.withdrawal is none and term.pages is not none and term.heading.key == key
   }
 }
 

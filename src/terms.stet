@@ -33,8 +33,9 @@ pub fn Mark.target(self) -> Heading? {
   @see.map(path => Heading(path)) else @see_also.map(path => Heading(path))
 }
 
-// Why the editor has taken a term out of the index.
-pub type Withdrawal = chapter_dropped | removed
+// Why the editor has taken a term out of the index. The first two come from edits, and are saved.
+// The last comes from the layout, which is applied after them, so edits never meet it.
+pub type Withdrawal = chapter_dropped | removed | no_pages_left
 pub Withdrawal is Row
 
 // A mark, and where it stands in the index. `position` is its place in its chapter's list.
@@ -44,13 +45,22 @@ pub data Term {
   mark: Mark,
   heading: Heading,
   target: Heading?,  // what it refers to, if it's a cross-reference
+  pages: Range?,     // those that were marked, until a layout renumbers them
   was_merged: Bool = false,
   was_moved: Bool = false,
+  was_cut: Bool = false,
   withdrawal: Withdrawal? = none,
-} where (target is none) == (mark.pages is not none)
+} where (target is none) == (pages is not none), (pages is none) == (mark.pages is none)
 
 pub fn Term.new(chapter: Int, position: Int, mark: Mark) -> Term {
-  Term { chapter, position, mark, heading: Heading(mark.heading), target: mark.target() }
+  Term {
+    chapter,
+    position,
+    mark,
+    heading: Heading(mark.heading),
+    target: mark.target(),
+    pages: mark.pages,
+  }
 }
 
 // The term as it was before any edit.
@@ -62,7 +72,7 @@ pub fn Term.is_live(self) -> Bool { @withdrawal is none }
 pub spec fn Term.gives(self, page: Int, only_main: Bool) -> Bool {
   @withdrawal is none
     and (@mark.is_main or not only_main)
-    and @mark.pages is some(range)
+    and @pages is some(range)
     and range.first <= page <= range.last
 }
 

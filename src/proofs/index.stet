@@ -44,7 +44,7 @@ pub proof fn no_reference_is_a_dead_end(entries: [Entry], terms: [Term], entry: 
   prove support.is_supported(terms, end)
   prove if support.has_subheadings(terms, end) { has_entry_beneath(entries, end) }
   prove every term in terms {
-    if term.is_live() and term.heading.key == end and term.mark.pages is some(range) {
+    if term.is_live() and term.heading.key == end and term.pages is some(range) {
       is_given(terms, end, range.first, false)
     }
   }
