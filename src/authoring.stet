@@ -46,7 +46,8 @@ fn set_terms(author: Author, edit tx: Tx, sent: NewTerms) {
   terms = quotas.applied_within_depth(changes, written)
 
   before = stored.load_terms(edit tx, author.reader.terms())
-  quotas.check_terms(before, before.filter(term => term.chapter != author.chapter) + terms)
+  after = before.filter(term => term.chapter != author.chapter) + terms
+  quotas.check_terms(before, after, stored.load_layout(edit tx, author.reader))
   stored.replace_chapter(edit tx, author, terms)
 }
 

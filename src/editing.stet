@@ -64,7 +64,7 @@ fn add_edit(editor: Editor, edit tx: Tx, sent: Edit) -> Created<Added> {
   if change.refusal(before) is some(refusal) { fail error_for(refusal) }
 
   after = quotas.applied_within_depth([change], before)
-  quotas.check_terms(before, after)
+  quotas.check_terms(before, after, stored.load_layout(edit tx, editor.reader))
   stored.save_placements(edit tx, editor, before, after)
   Created(Added { id: stored.add_edit(edit tx, editor, sent) })
 }
@@ -100,6 +100,6 @@ fn undo_edit(editor: Editor, edit tx: Tx, id: Int) {
   before = stored.load_terms(edit tx, editor.reader.terms())
   written = before.map(term => term.as_written())
   after = quotas.applied_within_depth(changes, written)
-  quotas.check_terms(before, after)
+  quotas.check_terms(before, after, stored.load_layout(edit tx, editor.reader))
   stored.save_placements(edit tx, editor, before, after)
 }

@@ -115,6 +115,14 @@ fn Pagination.find(self, chapter: Int) -> read Placed? {
   @placed.first_where(placed => placed.plan.number == chapter)
 }
 
+// Whether the term would be in the index, but has no pages left.
+pub fn Pagination.leaves_out(self, term: Term) -> Bool {
+  term.is_live()
+    and term.mark.pages is some(marked)
+    and @find(term.chapter) is some(placed)
+    and placed.remaining(marked) is none
+}
+
 // Returns the terms as the index takes them: on their new pages, or withdrawn if they have none.
 pub fn Pagination.laid_out(self, take terms: List<Term>) -> List<Term> {
   for edit term in terms {

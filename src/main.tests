@@ -922,6 +922,70 @@ test "a term with no pages left can be removed, and can make a move too deep" {
   })
 }
 
+// Sends chapter 1, where "hub" refers to 250 headings on page 1. It may have page 9 itself.
+fn Team.send_hub(self, has_page: Bool) {
+  var hub = List.filled_by(250, i => "hub also t{i}") + List.filled_by(250, i => "t{i} 1")
+  if has_page { hub.push("hub 9") }
+  expect @submit(@ann, 1, hub.map(line => line[..])).status() == 204
+}
+
+// Sends chapter 2, with this many references to `target`.
+fn Team.send_spokes(self, count: Size, target: Str) -> Reply {
+  @submit(@bo, 2, List.filled_by(count, i => "s{i} see {target}").map(line => line[..]))
+}
+
+test "a layout that would make too many references is refused, and changes nothing" {
+  with_server(() => {
+    team = new_team()
+    team.send_hub(has_page: true)
+    _ = team.send_spokes(200, "hub")
+    before = all_rows()
+    refused = team.lay_out(layout(["1 1-9 cut 9"]))
+    expect refused.status() == 409 and refused.text_at("code") == "too_many_references"
+    expect all_rows() == before
+
+    _ = team.send_spokes(199, "hub")
+    expect team.lay_out(layout(["1 1-9 cut 9"])).status() == 204
+  })
+}
+
+test "terms, edits and undos count the references that a layout has redirected" {
+  with_server(() => {
+    team = new_team()
+    team.send_hub(has_page: true)
+    _ = team.lay_out(layout(["1 1-8"]))
+    expect team.send_spokes(200, "hub").text_at("code") == "too_many_references"
+    expect team.send_spokes(200, "rim").status() == 204
+    expect team.make(merge("rim", "hub")).text_at("code") == "too_many_references"
+
+    dropped = team.make(drop_chapter(1)).int_at("id")
+    expect team.make(merge("rim", "hub")).status() == 201
+    expect team.undo(dropped).text_at("code") == "too_many_references"
+  })
+}
+
+test "references to terms with no pages left still count, so a layout can always be emptied" {
+  with_server(() => {
+    team = new_team()
+    team.send_hub(has_page: false)
+    _ = team.lay_out(layout(["1 2-9"]))
+    expect team.send_spokes(200, "hub").text_at("code") == "too_many_references"
+    expect team.send_spokes(199, "hub").status() == 204 and team.index().is_empty()
+    expect team.lay_out(layout([])).status() == 204 and team.index().size == 450
+  })
+}
+
+test "a saved book with too many references can go back from a layout that hides them" {
+  with_server(() => {
+    team = new_team()
+    team.send_hub(has_page: false)
+    _ = team.send_spokes(201, "h~ub")
+    swap_in_look_alikes()
+    expect team.lay_out(layout(["1 2-9"])).status() == 204 and team.index().is_empty()
+    expect team.lay_out(layout([])).status() == 204 and team.index().size == 452
+  })
+}
+
 // `undo` counts from the oldest edit that stands.
 type Step = send(Chapter, Draft) | make(Action) | undo(u8)
 type Steps = List<Step> where it.size <= 8

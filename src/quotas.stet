@@ -2,6 +2,7 @@
 import error
 import ./edits { Change, TooDeep }
 import ./headings { max_levels }
+import ./layouts { Layout, Pagination }
 import ./references
 import ./terms { Term }
 
@@ -28,7 +29,7 @@ pub fn applied_within_depth(changes: [Change], terms: [Term]) -> List<Term> {
 }
 
 // Checks the terms that are to replace the `saved` ones.
-pub fn check_terms(saved: [Term], terms: [Term]) {
+pub fn check_terms(saved: [Term], terms: [Term], layout: Layout) {
   if terms.size > max_book_terms {
     fail error.conflict(
       "a book can't have more than {max_book_terms} terms",
@@ -36,15 +37,35 @@ pub fn check_terms(saved: [Term], terms: [Term]) {
     )
   }
 
-  if references.count(terms, max_references) <= max_references { return }
+  check_references(saved, layout, terms, layout)
+}
+
+// Checks the layout that's to replace the `saved` one.
+pub fn check_layout(saved: Layout, layout: Layout, terms: [Term]) {
+  check_references(terms, saved, terms, layout)
+}
+
+fn check_references(saved: [Term], saved_layout: Layout, terms: [Term], layout: Layout) {
+  if reference_count(terms, layout, max_references) <= max_references { return }
 
   // A book that was saved when fewer names matched can be over the limit already. It may keep what
   // it has, or it couldn't be mended a step at a time.
-  allowed = references.count(saved, Int.max_value())
-  if references.count(terms, allowed) > allowed {
+  allowed = reference_count(saved, saved_layout, Int.max_value())
+  if reference_count(terms, layout, allowed) > allowed {
     fail error.conflict(
       "the index would have more than {max_references} cross-references",
       code: "too_many_references",
     )
   }
+}
+
+// A heading that loses its pages passes its references on, which can make more of them, or fewer.
+// So a book is counted with its layout and without, and the layout can always be emptied.
+fn reference_count(terms: [Term], layout: Layout, limit: Int) -> Int {
+  as_marked = references.count(terms, limit)
+
+  // A drop moves pages, but doesn't change which terms have any left.
+  pagination = Pagination(layout, dropped: Set())
+  if not terms.any(term => pagination.leaves_out(term)) { return as_marked }
+  max(as_marked, references.count(pagination.laid_out(terms), limit))
 }
