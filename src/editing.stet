@@ -60,11 +60,12 @@ fn add_edit(editor: Editor, edit tx: Tx, sent: Edit) -> Created<Added> {
   }
 
   before = stored.load_terms(edit tx, editor.reader.terms())
+  layout = stored.load_layout(edit tx, editor.reader)
   change = sent.change(earlier.size + 1)
-  if change.refusal(before) is some(refusal) { fail error_for(refusal) }
+  if change.refusal(before, layout) is some(refusal) { fail error_for(refusal) }
 
   after = quotas.applied_within_depth([change], before)
-  quotas.check_terms(before, after, stored.load_layout(edit tx, editor.reader))
+  quotas.check_terms(before, after, layout)
   stored.save_placements(edit tx, editor, before, after)
   Created(Added { id: stored.add_edit(edit tx, editor, sent) })
 }

@@ -2,6 +2,7 @@
 import json { Json }
 import ./headings { Heading, Key, Name, Path, Rank, has_blank_name, max_levels }
 import ./index { Index }
+import ./layouts { Layout, Pagination }
 import ./spellings { Spellings }
 import ./terms { Term, Withdrawal }
 
@@ -68,15 +69,18 @@ pub fn changes_of(edits: [Edit]) -> List<Change> {
 pub type Refusal = no_such_heading | beneath_itself | already_there
 
 // Returns why the editor can't make this change to a book that has these terms, if they can't.
-pub fn Change.refusal(self, terms: [Term]) -> Refusal? {
+pub fn Change.refusal(self, terms: [Term], layout: Layout) -> Refusal? {
   match self {
     :merge(from, to, _) | :move(from, to, _) => {
       if not terms.any(term => term.is_live() and term.mentions(from)) { return :no_such_heading }
       if not to.is_within(from) { return none }
       if to.key != from.key { return :beneath_itself }
 
+      // The index shows another spelling if the layout leaves out the term that has this one.
       name = Spellings(terms).last_name(from.key) else from.last_name()
-      if self is :merge(_, _, _) and to.last_name() != name { none } else { :already_there }
+      shown = Spellings(Pagination(layout).laid_out(terms)).last_name(from.key) else name
+      respells = to.last_name() != name or to.last_name() != shown
+      if self is :merge(_, _, _) and respells { none } else { :already_there }
     }
     :remove(heading) => {
       has_terms = terms.any(term => term.is_live() and term.heading.is_within(heading))

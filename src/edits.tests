@@ -9,7 +9,7 @@ fn edited(book: [[Str]], edits: [Edit]) -> List<Text> {
 }
 
 fn refusal(lines: [Str], wanted: Edit) -> Refusal? {
-  wanted.change(1).refusal(notation.chapters([lines]))
+  wanted.change(1).refusal(notation.chapters([lines]), notation.layout([]))
 }
 
 test "a merge joins pages, combines matching subheadings and keeps what's main" {
@@ -172,7 +172,9 @@ test "an edit is refused just when a plain model refuses it" (
 
   // It's the route that refuses a second drop.
   if book.is_too_deep() or next is :drop(_) { return }
-  refused = next.as_edit().change(actions.size + 1).refusal(terms_after([draft], actions))
+  refused = next.as_edit()
+    .change(actions.size + 1)
+    .refusal(terms_after([draft], actions), notation.layout([]))
   expect refused.map(reason => copy reason.name) == book.refusal(next)
 }
 

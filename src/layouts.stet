@@ -90,8 +90,9 @@ fn Placed.renumber(self, edit term: Term, marked: Range) {
 // Where a layout puts the chapters that haven't been dropped.
 pub type Pagination { placed: List<Placed> }
 
-// The layout mustn't have a flaw.
-pub fn Pagination.new(layout: Layout, dropped: Set<Int>) -> Pagination {
+// The layout mustn't have a flaw. Drops only move pages, so they can be left out to learn which
+// terms have any left.
+pub fn Pagination.new(layout: Layout, dropped: Set<Int> = Set()) -> Pagination {
   var placed = List<Placed>(), end = 0
   for plan in layout.chapters {
     if dropped.has(plan.number) { continue }

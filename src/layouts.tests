@@ -76,7 +76,7 @@ test "a layout takes 2,000 cuts and additions in all" {
 
 fn terms_after(book: [[Str]], plans: [Str], made: [Edit] = []) -> List<Term> {
   edited = edits.applied(edits.changes_of(made), notation.chapters(book))
-  Pagination(layout(plans), Set()).laid_out(edited)
+  Pagination(layout(plans)).laid_out(edited)
 }
 
 fn listing(book: [[Str]], plans: [Str]) -> List<Text> {

@@ -922,6 +922,18 @@ test "a term with no pages left can be removed, and can make a move too deep" {
   })
 }
 
+test "a heading can be respelled as a term with no pages left spells it" {
+  with_server(() => {
+    team = new_team()
+    _ = team.submit(team.ann, 1, ["Cache 9", "cache 1"])
+    expect team.make(merge("cache", "Cache")).text_at("code") == "already_there"
+    _ = team.lay_out(layout(["1 1-5"]))
+    expect team.index() == ["cache 1"]
+    expect team.make(merge("cache", "Cache")).status() == 201 and team.index() == ["Cache 1"]
+    expect team.make(merge("cache", "Cache")).text_at("code") == "already_there"
+  })
+}
+
 // Sends chapter 1, where "hub" refers to 250 headings on page 1. It may have page 9 itself.
 fn Team.send_hub(self, has_page: Bool) {
   var hub = List.filled_by(250, i => "hub also t{i}") + List.filled_by(250, i => "t{i} 1")

@@ -63,9 +63,7 @@ fn check_references(saved: [Term], saved_layout: Layout, terms: [Term], layout: 
 // So a book is counted with its layout and without, and the layout can always be emptied.
 fn reference_count(terms: [Term], layout: Layout, limit: Int) -> Int {
   as_marked = references.count(terms, limit)
-
-  // A drop moves pages, but doesn't change which terms have any left.
-  pagination = Pagination(layout, dropped: Set())
+  pagination = Pagination(layout)
   if not terms.any(term => pagination.leaves_out(term)) { return as_marked }
   max(as_marked, references.count(pagination.laid_out(terms), limit))
 }
