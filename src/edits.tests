@@ -1,5 +1,5 @@
 import ./index { Entry, Index }
-import ./model { Action, Draft }
+import ./model { Action, Design, Draft }
 import ./report
 import ./notation { drop_chapter, merge, move, remove }
 
@@ -163,18 +163,36 @@ test "the index and the reports agree with a plain model" (
     == expected.reports[0] + expected.reports[1]
 }
 
+test "they agree with it under any layout too" (
+  one: Draft,
+  two: Draft,
+  actions: Actions,
+  design: Design,
+) {
+  book = model.Book { drafts: [one, two], actions, design }
+  if book.is_too_deep() { return }
+
+  dropped = Set.of([1, 2][..].filter(chapter => actions.has(:drop(chapter))))
+  terms = Pagination(design.as_layout(), dropped).laid_out(terms_after([one, two], actions))
+  (index, expected) = (Index(terms), book.view())
+  expect notation.lines(index.entries()) == expected.index
+  expect report.outcomes_of(terms, Set.of([1, 2]), index).map(told => notation.outcome(told))
+    == expected.reports[0] + expected.reports[1]
+}
+
 test "an edit is refused just when a plain model refuses it" (
   draft: Draft,
   actions: Actions,
   next: Action,
+  design: Design,
 ) {
-  book = model.Book { drafts: [draft, []], actions }
+  book = model.Book { drafts: [draft, []], actions, design }
 
   // It's the route that refuses a second drop.
   if book.is_too_deep() or next is :drop(_) { return }
   refused = next.as_edit()
     .change(actions.size + 1)
-    .refusal(terms_after([draft], actions), notation.layout([]))
+    .refusal(terms_after([draft], actions), design.as_layout())
   expect refused.map(reason => copy reason.name) == book.refusal(next)
 }
 

@@ -14,7 +14,7 @@ import server/two_worlds
 import ./edits { Edit }
 import ./index { Entry }
 import ./layouts { Layout }
-import ./model { Action, Chapter, Draft }
+import ./model { Action, Chapter, Design, Draft }
 import ./notation { drop_chapter, layout, merge, move, remove }
 import ./pages { Range }
 import ./report { Outcome }
@@ -999,7 +999,7 @@ test "a saved book with too many references can go back from a layout that hides
 }
 
 // `undo` counts from the oldest edit that stands.
-type Step = send(Chapter, Draft) | make(Action) | undo(u8)
+type Step = send(Chapter, Draft) | make(Action) | undo(u8) | lay_out(Design)
 type Steps = List<Step> where it.size <= 8
 
 fn Team.send(self, chapter: Chapter, draft: Draft) -> Reply {
@@ -1026,6 +1026,10 @@ fn Team.take_step(self, step: Step, edit book: model.Book, edit ids: List<Int>) 
       at = Int(count) % ids.size
       next.actions.remove(at)
       @undo(next_ids.remove(at))
+    }
+    :lay_out(design) => {
+      next.design = design
+      @lay_out(design.as_layout())
     }
   }
 
@@ -1058,7 +1062,7 @@ test "the server agrees with a plain model" (one: Draft, two: Draft, steps: Step
     for step in [Step.send(1, one), :send(2, two)] + steps {
       team.take_step(step, edit book, edit ids)
       expected = book.view()
-      expect team.index() == expected.index
+      expect team.index() == expected.index and team.chapter_pages() == book.chapter_pages()
       expect [team.report(team.ann), team.report(team.bo)] == expected.reports
       expect team.report(team.eve) == expected.reports[0] + expected.reports[1]
     }
@@ -1090,10 +1094,74 @@ test "a book whose edit was undone is the same as one that never had it" (
       if step is :make(action) and team.make(action.as_edit()).status() == 201 {
         if twin.make(action.as_edit()).status() != 201 { return }
       }
+
+      if step is :lay_out(design) {
+        for each_team in [team, twin] {
+          expect each_team.lay_out(design.as_layout()).status() == 204
+        }
+      }
     }
 
     expect team.undo(made.int_at("id")).status() == 204
     expect team.index() == twin.index() and team.report(team.eve) == twin.report(twin.eve)
+  })
+}
+
+test "going back to an earlier layout brings back the same index and reports" (
+  one: Draft,
+  two: Draft,
+  actions: Actions,
+  earlier: Design,
+  later: Design,
+) {
+  set_time_limit(120s)
+  with_server(() => {
+    team = new_team()
+    _ = team.send(1, one)
+    _ = team.send(2, two)
+    expect team.lay_out(earlier.as_layout()).status() == 204
+    for action in actions { _ = team.make(action.as_edit()) }
+    before = team.printed()
+
+    // What's sent again in between has to keep its marked pages too.
+    expect team.lay_out(later.as_layout()).status() == 204
+    _ = team.send(1, one)
+    expect team.lay_out(earlier.as_layout()).status() == 204
+    expect team.printed() == before
+  })
+}
+
+test "layouts that race with a drop and new terms leave one whole layout, and lose neither" {
+  with_server(() => {
+    team = new_proofs()
+    sent = [layout(plain_plans), layout(["3 41-60 cut 50", "2 21-40", "1 1-19"])]
+    statuses = simulate(only: [], () => tasks.map_index(4, i => match i {
+      0 | 1 => team.lay_out(sent[i]).status()
+      2 => team.make(drop_chapter(2)).status()
+      else => team.submit(team.ann, 3, ["disk 50-51"]).status()
+    }))
+
+    expect statuses == [204, 204, 201, 204]
+    saved = team.eve.client.get("{team.book}/layout").body
+    if saved == json.encode(sent[0]) {
+      expect team.index() == ["cache 18-19", "disk 29-30"]
+    } else {
+      expect saved == json.encode(sent[1]) and team.index() == ["cache 37-38", "disk 10"]
+    }
+  })
+}
+
+test "of a layout and terms that make too many references together, only one is taken" {
+  set_time_limit(120s)
+  with_server(() => {
+    team = new_team()
+    team.send_hub(has_page: true)
+    statuses = simulate(only: [], () => tasks.map_index(2, i => match i {
+      0 => team.lay_out(layout(["1 1-8"])).status()
+      else => team.send_spokes(200, "hub").status()
+    }))
+
+    expect statuses.sorted() == [204, 409]
   })
 }
 

@@ -2,6 +2,7 @@
 // none of the code that it checks. A heading is a text such as "a/b", and pages are kept one by
 // one.
 import ./edits { Edit }
+import ./layouts { Layout }
 import ./notation
 
 // There are few of each thing, so that generated terms and edits often meet.
@@ -25,6 +26,58 @@ pub type Written =
 
 pub type Action = merge(Place, Place) | move(Place, Word?) | remove(Place) | drop(Chapter)
 pub type Draft = List<Written> where it.size <= 12
+
+// What becomes of one marked page. A `cut_on` page is in the same cut as the page before, if any.
+pub type Trim = kept | cut | cut_on
+pub type Few = Int where 0 <= it <= 2
+pub data Leaf { trim: Trim, added: Few }
+pub type Leaves = List<Leaf> where it.size <= 3
+pub type EarlyPage = Int where 1 <= it <= 3
+
+// A chapter's marked pages run from `first`: those `ahead`, one that's kept, and those `behind`.
+pub data Galley { first: EarlyPage, ahead: Leaves, added: Few, behind: Leaves, pages_before: Few }
+
+fn Galley.leaves(self) -> List<Leaf> { @ahead + [Leaf { trim: :kept, added: @added }] + @behind }
+
+// A layout of chapters 1 and 2. `is_backward` reverses its chapters, its cuts and its additions.
+pub data Design {
+  one: Galley? = none,
+  two: Galley? = none,
+  start_on_odd: Bool = false,
+  is_backward: Bool = false,
+}
+
+fn Design.galleys(self) -> List<(Int, Galley)> {
+  var galleys = List<(Int, Galley)>()
+  if @one is some(galley) { galleys.push((1, galley)) }
+  if @two is some(galley) { galleys.push((2, galley)) }
+  if @is_backward { galleys.reversed() } else { galleys }
+}
+
+fn Galley.changes(self) -> List<Text> {
+  var changes: List<Text> = ["skip {@pages_before}"], cut_from: Int? = none
+  for at, leaf in @leaves() {
+    page = @first + at
+    if leaf.added > 0 { changes.push("add {page}+{leaf.added}") }
+    if leaf.trim == :kept { continue }
+
+    if cut_from is none { cut_from = page }
+    if @leaves().get(at + 1)?.trim != :cut_on {
+      changes.push("cut {cut_from.take() else page}-{page}")
+    }
+  }
+
+  changes
+}
+
+pub fn Design.as_layout(self) -> Layout {
+  lines = @galleys().map(((chapter, galley)) => {
+    changes = if @is_backward { galley.changes().reversed() } else { galley.changes() }
+    "{chapter} {galley.first}-{galley.first + galley.leaves().size - 1} {changes.join(" ")}"
+  })
+
+  notation.layout(lines.map(line => line[..]), @start_on_odd)
+}
 
 fn Word.text(self) -> Text {
   name = if @is_look_alike { @stem.look_alike } else { @stem.plain }
@@ -104,6 +157,8 @@ data Note {
   labels: List<Label>,
   pages: List<Int> = [],
   is_main: Bool = false,
+  is_repaginated: Bool = false,
+  lost_pages: Bool = false,
   target: Text? = none,
   written_target: Text? = none,
   says_also: Bool = false,
@@ -250,7 +305,7 @@ fn span(first: Int, last: Int) -> Text {
 
 fn spans(pages: [Int], suffix: Str) -> Text {
   var text = ""
-  for first in 1..=7 {
+  for first in 1..=(pages.max() else 0) {
     if pages.has(first) and not pages.has(first - 1) {
       text.add(span(first, run_around(pages, first).1) + suffix)
     }
@@ -271,6 +326,8 @@ fn Model.outcome(self, note: Note) -> Text {
   var place = "", changes = ""
   if note.was_merged { changes.add(" merged") }
   if note.was_moved { changes.add(" moved") }
+  if note.is_repaginated { changes.add(" repaginated") }
+  if note.lost_pages { changes.add(" pages_cut") }
   if note.target is some(target) {
     ends = @ends_of(note)
     if ends.is_empty() {
@@ -292,8 +349,12 @@ fn Model.outcome(self, note: Note) -> Text {
   "listed {@spelled(note.heading)}{place}{changes}"
 }
 
-// Chapters 1 and 2, and the edits that stand.
-pub data Book { drafts: List<Draft> = [[], []], actions: List<Action> = [] }
+// Chapters 1 and 2, the edits that stand, and the layout.
+pub data Book {
+  drafts: List<Draft> = [[], []],
+  actions: List<Action> = [],
+  design: Design = Design {},
+}
 
 fn Book.notes(self) -> List<Note> {
   var notes = List<Note>()
@@ -306,6 +367,58 @@ fn Book.notes(self) -> List<Note> {
   }
 
   notes
+}
+
+// A page of the printed book. One that's skipped has no chapter, and one that's added wasn't
+// marked.
+data Printed { chapter: Int? = none, marked: Int? = none }
+
+fn Book.printed(self) -> List<Printed> {
+  var printed = List<Printed>()
+  for (chapter, galley) in @design.galleys() {
+    if @actions.has(:drop(chapter)) { continue }
+
+    printed.grow_by(galley.pages_before, Printed {})
+    if @design.start_on_odd and printed.size % 2 == 1 { printed.push(Printed {}) }
+    for at, leaf in galley.leaves() {
+      if leaf.trim == :kept { printed.push(Printed { chapter, marked: galley.first + at }) }
+      printed.grow_by(leaf.added, Printed { chapter })
+    }
+  }
+
+  printed
+}
+
+fn Book.laid_out_notes(self) -> List<Note> {
+  var notes = @notes()
+  printed = @printed()
+  for edit note in notes {
+    is_placed = printed.any(page => page.chapter == note.chapter)
+    if not is_placed or not note.is_live() or note.pages.is_empty() { continue }
+
+    found = note.pages.filter_map(marked => printed.find(Printed { chapter: note.chapter, marked }))
+    if found.is_empty() {
+      note.fate = "no_pages_left"
+      continue
+    }
+
+    pages = List.filled_by(found[found.size - 1] - found[0] + 1, at => found[0] + at + 1)
+    note.is_repaginated = pages != note.pages
+    note.lost_pages = found.size < note.pages.size
+    note.pages = pages
+  }
+
+  notes
+}
+
+// Returns each chapter's pages, with a dash for one that has none.
+pub fn Book.chapter_pages(self) -> List<Text> {
+  printed = @printed()
+  List.filled_by(@drafts.size, at => {
+    first = printed.find_where(page => page.chapter == at + 1) else return "-"
+    last = printed.find_last_where(page => page.chapter == at + 1) else first
+    copy span(first + 1, last + 1).trim()
+  })
 }
 
 pub fn Book.is_too_deep(self) -> Bool { @notes().any(note => note.is_too_deep) }
@@ -328,14 +441,16 @@ pub fn Book.refusal(self, action: Action) -> Text? {
   if to != from { return none }
 
   name = last_name(live, from) else typed_from.split('/').list()[levels(from) - 1]
-  if action is :move(_, _) or "/{typed_to}".ends_with("/{name}") { "already_there" } else { none }
+  shown = last_name(@laid_out_notes(), from) else name
+  is_same = name == shown and "/{typed_to}".ends_with("/{name}")
+  if action is :move(_, _) or is_same { "already_there" } else { none }
 }
 
 // The index's lines, and for each chapter, what its author is told.
 pub data View { index: List<Text>, reports: List<List<Text>> }
 
 pub fn Book.view(self) -> View {
-  var model = Model { notes: @notes() }
+  var model = Model { notes: @laid_out_notes() }
 
   // Each round lists at least one more term's heading, until there's none left to list.
   loop {
