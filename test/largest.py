@@ -2,7 +2,8 @@
 """Sends the largest book that the limits allow through each route of the built server.
 
 It has 20,000 terms, each with five levels of the longest names, and half of them references.
-EDITS is how many edits it gets, nearly all of which move every term.
+EDITS is how many edits it gets, nearly all of which move every term. It then gets a layout of
+1,000 chapters and 2,000 cuts, and goes through the routes again.
 """
 import json
 import os
@@ -66,6 +67,40 @@ def chapter_terms(chapter):
     return {"terms": [term(chapter * TERMS + at) for at in range(TERMS)]}
 
 
+def largest_layout():
+    """The chapters with terms come last, and chapter 0 has all of its even pages cut."""
+    plans = [{"number": number, "marked": {"first": 1, "last": 900}} for number in range(999, 0, -1)]
+    cuts = [{"first": page, "last": page} for page in range(4000, 0, -2)]
+    plans.append({"number": 0, "marked": {"first": 1, "last": 4000}, "cut": cuts})
+    return {"start_on_odd": True, "chapters": plans}
+
+
+def check_layout(eve, account, book, top):
+    for chapter in range(CHAPTERS + 1, 1000):
+        call(eve, "PUT", f"{book}/chapters/{chapter}", {"title": "One", "author_id": account})
+
+    # This term has no pages left, so each write has to count the references twice.
+    sent = chapter_terms(0)
+    sent["terms"][0]["pages"] = {"first": 2, "last": 2}
+    call(eve, "PUT", f"{book}/layout", largest_layout())
+    timed("laid out: send terms", eve, "PUT", f"{book}/chapters/0/terms", sent)
+    timed("laid out: send layout", eve, "PUT", f"{book}/layout", largest_layout())
+    assert len(timed("laid out: read layout", eve, "GET", f"{book}/layout")["chapters"]) == 1000
+
+    # Chapter 9 is dropped.
+    pages = {"first": 998 * 900 + 1, "last": 998 * 900 + 2000}
+    assert timed("laid out: chapters", eve, "GET", f"{book}/chapters")["chapters"][0]["pages"] == pages
+    told = timed("laid out: report", eve, "GET", f"{book}/report")["terms"]
+    assert [each["status"] for each in told[:3]] == ["no_pages_left", "leads_nowhere", "listed"]
+    assert told[2]["pages"] == pages
+    entries = timed("laid out: index", eve, "GET", f"{book}/index")["entries"]
+    assert len(entries) == 1 + 4 * ((CHAPTERS - 1) * TERMS - 2)
+
+    respell = {"action": "merge", "heading": top, "into": [top[0].upper()]}
+    made = timed("laid out: respell", eve, "POST", f"{book}/edits", respell)["id"]
+    timed("laid out: undo", eve, "DELETE", f"{book}/edits/{made}")
+
+
 def check():
     account = call(ADMIN, "POST", "/accounts", {"name": "eve", "role": "member"})["id"]
     eve = call(ADMIN, "POST", f"/accounts/{account}/token", {})["token"]
@@ -99,6 +134,7 @@ def check():
     assert extra["code"] == "too_many_terms", "dropped terms still count"
     assert len(timed("list edits", eve, "GET", f"{book}/edits")["edits"]) == EDITS
     timed("undo", eve, "DELETE", f"{book}/edits/{merged}")
+    check_layout(eve, account, book, old)
 
 
 server = subprocess.Popen([os.environ["PROGRAM"]], env={**os.environ, "ADMIN_TOKEN": ADMIN})
