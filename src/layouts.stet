@@ -3,6 +3,8 @@ import json { Json }
 import ./pages { Page, Range, last_page }
 import ./terms { Term }
 
+part proofs/layouts
+
 const max_cuts_and_additions = 2_000
 
 // A layout as it's sent and stored.
@@ -58,16 +60,38 @@ fn Plan.size(self) -> Int { @pages_ahead_of(@marked.last + 1) }
 
 // How many of those come before this page of the proof, which mustn't be one that's cut.
 fn Plan.pages_ahead_of(self, page: Int) -> Int {
+  proved require @keeps(page) or page == @marked.last + 1
+  claim result == @counted_to(page)
+
+  proof counting_is_summing(self, page)
   cut = @cut.sum(range => if range.last < page { range.size() } else { 0 })
   added = @added.sum(addition => if addition.after < page { addition.count } else { 0 })
   page - @marked.first - cut + added
 }
 
 // A chapter, and the pages that it has in the book. `gaps` is its cuts, joined where they touch.
-data Placed { plan: Plan, pages: Range, gaps: List<Range> }
+type Placed { plan: Plan, pages: Range, gaps: List<Range> }
+  claim @pages.last - @pages.first + 1 == @plan.counted_to(@plan.marked.last + 1)
+  claim pages.are_apart(@gaps)
+  claim every page: Int { pages.covers(@gaps, page) == pages.covers(@plan.cut, page) }
 
 // The first and the last of these marked pages that remain, if any do.
 fn Placed.remaining(self, range: Range) -> Range? {
+  claim if result is some(kept) {
+    range.first <= kept.first
+      and kept.last <= range.last
+      and @plan.keeps(kept.first)
+      and @plan.keeps(kept.last)
+  }
+
+  claim every page in range.first..=range.last {
+    if @plan.keeps(page) { result is some(kept) and kept.first <= page <= kept.last }
+  }
+
+  prove every j in 0..@gaps.size {
+    every i in 0..j { @gaps[i].last + 1 < @gaps[j].first }
+  }
+
   var first: Int = max(range.first, @plan.marked.first)
   var last: Int = min(range.last, @plan.marked.last)
   if @gaps.first_where(gap => gap.has(first)) is some(gap) { first = gap.last + 1 }
@@ -75,7 +99,11 @@ fn Placed.remaining(self, range: Range) -> Range? {
   if first <= last { Range { first, last } } else { none }
 }
 
-fn Placed.new_number(self, page: Page) -> Page { @pages.first + @plan.pages_ahead_of(page) }
+fn Placed.new_number(self, page: Page) -> Page {
+  proved require @plan.keeps(page)
+
+  @pages.first + @plan.pages_ahead_of(page)
+}
 
 fn Placed.renumber(self, edit term: Term, marked: Range) {
   kept = @remaining(marked) else {
@@ -89,13 +117,21 @@ fn Placed.renumber(self, edit term: Term, marked: Range) {
 
 // Where a layout puts the chapters that haven't been dropped.
 pub type Pagination { placed: List<Placed> }
+  claim every j in 0..@placed.size {
+    every i in 0..j { @placed[i].pages.last < @placed[j].pages.first }
+  }
 
 // The layout mustn't have a flaw. Drops only move pages, so they can be left out to learn which
 // terms have any left.
 pub fn Pagination.new(layout: Layout, dropped: Set<Int> = Set()) -> Pagination {
+  claim result.is_made_from(layout, dropped)
+
+  plans = layout.chapters.filter(plan => not dropped.has(plan.number))
   var placed = List<Placed>(), end = 0
-  for plan in layout.chapters {
-    if dropped.has(plan.number) { continue }
+  for at, plan in plans {
+    invariant are_placed(placed, plans[..at], layout.start_on_odd)
+    invariant end == if at == 0 { 0 } else { placed[at - 1].pages.last }
+    invariant every earlier in placed { earlier.pages.last <= end }
 
     start = plan.start_after(end, layout.start_on_odd)
     end = start + plan.size() - 1

@@ -12,8 +12,18 @@ pub fn Range.size(self) -> Int { @last - @first + 1 }
 pub fn Range.has(self, page: Int) -> Bool { @first <= page <= @last }
 pub fn Range.overlaps(self, other: Range) -> Bool { @first <= other.last and other.first <= @last }
 
-// No page is in two of the ranges, which may touch, and be in any order.
+// The ranges may touch, and be in any order.
+pub spec fn share_no_page(ranges: [Range]) -> Bool {
+  every j in 0..ranges.size {
+    every i in 0..j {
+      ranges[i].last < ranges[j].first or ranges[j].last < ranges[i].first
+    }
+  }
+}
+
 pub fn are_disjoint(ranges: [Range]) -> Bool {
+  claim result == share_no_page(ranges)
+
   for at, range in ranges {
     if ranges[..at].any(earlier => earlier.overlaps(range)) { return false }
   }

@@ -1,0 +1,90 @@
+// What a layout has to do, said a page at a time, and why the sums in layouts.stet do that.
+part of layouts
+
+// This page of the author's proof is in the book.
+spec fn Plan.keeps(self, page: Int) -> Bool {
+  @marked.first <= page <= @marked.last and not pages.covers(@cut, page)
+}
+
+// Counts the chapter's pages in the book, up to this page of the proof and not including it.
+spec fn Plan.counted_to(self, page: Int) -> Int {
+  if page <= @marked.first { return 0 }
+  @counted_to(page - 1) + (if @keeps(page - 1) { 1 } else { 0 }) + added_after(@added, page - 1)
+}
+
+spec fn added_after(added: [Addition], page: Int) -> Int {
+  added.sum(addition => if addition.after == page { addition.count } else { 0 })
+}
+
+// The chapter has just these pages, if the one before it ends on page `end`.
+spec fn runs_on(plan: Plan, range: Range, end: Int, start_on_odd: Bool) -> Bool {
+  skipped = range.first - end - 1
+  (if start_on_odd {
+    range.first % 2 == 1 and plan.pages_before <= skipped <= plan.pages_before + 1
+  } else {
+    skipped == plan.pages_before
+  }) and range.last - range.first + 1 == plan.counted_to(plan.marked.last + 1)
+}
+
+spec fn are_placed(placed: [Placed], plans: [Plan], start_on_odd: Bool) -> Bool {
+  placed.size == plans.size and every i in 0..plans.size {
+    placed[i].plan == plans[i]
+      and runs_on(
+        plans[i],
+        placed[i].pages,
+        if i == 0 { 0 } else { placed[i - 1].pages.last },
+        start_on_odd,
+      )
+  }
+}
+
+// It has the layout's chapters that aren't dropped, in order, and each follows the one before.
+pub spec fn Pagination.is_made_from(self, layout: Layout, dropped: Set<Int>) -> Bool {
+  are_placed(
+    @placed,
+    layout.chapters.filter(plan => not dropped.has(plan.number)),
+    layout.start_on_odd,
+  )
+}
+
+spec fn cut_below(cut: [Range], page: Int) -> Int {
+  cut.sum(range => max(0, min(page, range.last + 1) - range.first))
+}
+
+spec fn added_below(added: [Addition], page: Int) -> Int {
+  added.sum(addition => if addition.after < page { addition.count } else { 0 })
+}
+
+proof fn cuts_add_up(cut: [Range], page: Int) {
+  require pages.share_no_page(cut)
+  claim cut_below(cut, page + 1)
+    == cut_below(cut, page) + if pages.covers(cut, page) { 1 } else { 0 }
+
+  if not cut.is_empty() { cuts_add_up(cut[..cut.size - 1], page) }
+}
+
+proof fn additions_add_up(added: [Addition], page: Int) {
+  claim added_below(added, page + 1) == added_below(added, page) + added_after(added, page)
+
+  if not added.is_empty() { additions_add_up(added[..added.size - 1], page) }
+}
+
+proof fn counting_is_summing(plan: Plan, page: Int) {
+  require plan.marked.first <= page <= plan.marked.last + 1
+  claim plan.counted_to(page)
+    == page - plan.marked.first - cut_below(plan.cut, page) + added_below(plan.added, page)
+
+  if page > plan.marked.first {
+    counting_is_summing(plan, page - 1)
+    cuts_add_up(plan.cut, page - 1)
+    additions_add_up(plan.added, page - 1)
+  }
+}
+
+// What must never happen to a reader: two chapters have the same page.
+pub proof fn chapters_share_no_page(pagination: Pagination, one: Int, other: Int) {
+  require one != other
+  claim if pagination.pages_of(one) is some(a) and pagination.pages_of(other) is some(b) {
+    a.last < b.first or b.last < a.first
+  }
+}
