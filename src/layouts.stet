@@ -106,9 +106,28 @@ fn Placed.new_number(self, page: Page) -> Page {
 }
 
 fn Placed.renumber(self, edit term: Term, marked: Range) {
+  claim @renumbers(old term, marked, term)
+
   kept = @remaining(marked) else {
     term.withdrawal = :no_pages_left
     return
+  }
+
+  proof pages_keep_their_order(@plan, @plan.marked.first, kept.first)
+  proof pages_keep_their_order(@plan, kept.last, @plan.marked.last + 1)
+  prove every page in kept.first..=kept.last {
+    @number_of(kept.first) <= @number_of(page) <= @number_of(kept.last)
+  } by {
+    pages_keep_their_order(@plan, kept.first, page)
+    pages_keep_their_order(@plan, page, kept.last)
+  }
+
+  prove if kept != marked {
+    not @plan.keeps(marked.first) or not @plan.keeps(marked.last)
+  }
+
+  prove every gap in @gaps {
+    if gap.overlaps(marked) { not @plan.keeps(max(gap.first, marked.first)) }
   }
 
   term.pages = Range { first: @new_number(kept.first), last: @new_number(kept.last) }
@@ -162,6 +181,8 @@ pub fn Pagination.leaves_out(self, term: Term) -> Bool {
 
 // Returns the terms as the index takes them: on their new pages, or withdrawn if they have none.
 pub fn Pagination.laid_out(self, take terms: List<Term>) -> List<Term> {
+  claim @lays_out(old terms, result)
+
   for edit term in terms {
     if term.is_live() and term.mark.pages is some(marked) and @find(term.chapter) is some(placed) {
       placed.renumber(edit term, marked)

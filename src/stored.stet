@@ -136,11 +136,23 @@ pub fn load_layout(edit tx: Tx, reader: Reader) -> Layout {
 
 // Nothing about the book's page numbers is saved, so they follow a drop or an undo at once.
 pub fn load_pagination(edit tx: Tx, reader: Reader) -> Pagination {
+  claim if succeeds {
+    last load_layout returned layout
+      and last load_dropped returned dropped
+      and result.is_made_from(layout, dropped)
+  }
+
   Pagination(load_layout(edit tx, reader), load_dropped(edit tx, reader))
 }
 
 // Returns the book's terms, as its index takes them.
 pub fn load_laid_out(edit tx: Tx, reader: Reader) -> List<Term> {
+  claim if succeeds {
+    last load_pagination returned pagination
+      and last load_terms returned saved
+      and pagination.lays_out(saved, result)
+  }
+
   load_pagination(edit tx, reader).laid_out(load_terms(edit tx, reader.terms()))
 }
 

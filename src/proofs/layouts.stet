@@ -1,6 +1,9 @@
 // What a layout has to do, said a page at a time, and why the sums in layouts.stet do that.
 part of layouts
 
+import ../headings { spells }
+import ../index { Entry }
+
 // This page of the author's proof is in the book.
 spec fn Plan.keeps(self, page: Int) -> Bool {
   @marked.first <= page <= @marked.last and not pages.covers(@cut, page)
@@ -86,5 +89,99 @@ pub proof fn chapters_share_no_page(pagination: Pagination, one: Int, other: Int
   require one != other
   claim if pagination.pages_of(one) is some(a) and pagination.pages_of(other) is some(b) {
     a.last < b.first or b.last < a.first
+  }
+}
+
+// The number in the book of a page that's kept.
+spec fn Placed.number_of(self, page: Int) -> Int { @pages.first + @plan.counted_to(page) }
+
+// What a chapter's layout has to do to a term that's marked on these pages.
+spec fn Placed.renumbers(self, before: Term, marked: Range, after: Term) -> Bool {
+  if not any page in marked.first..=marked.last { @plan.keeps(page) } {
+    return after == Term { ..before, withdrawal: :no_pages_left }
+  }
+
+  after.pages is some(now)
+    and after == Term { ..before, pages: now, was_cut: after.was_cut }
+    and @spans(marked, now)
+    and after.was_cut == any page in marked.first..=marked.last { not @plan.keeps(page) }
+}
+
+// `now` runs from the first of the marked pages that remain to the last, inside the chapter.
+spec fn Placed.spans(self, marked: Range, now: Range) -> Bool {
+  (every page in marked.first..=marked.last {
+    if @plan.keeps(page) { now.first <= @number_of(page) <= now.last }
+  })
+    and (any page in marked.first..=marked.last {
+      @plan.keeps(page) and @number_of(page) == now.first
+    })
+    and (any page in marked.first..=marked.last {
+      @plan.keeps(page) and @number_of(page) == now.last
+    })
+    and @pages.first <= now.first
+    and now.last <= @pages.last
+}
+
+spec fn Pagination.lays_out_term(self, before: Term, after: Term) -> Bool {
+  if before.withdrawal is none
+      and before.mark.pages is some(marked)
+      and @placed.find_where(placed => placed.plan.number == before.chapter) is some(at) {
+    @placed[at].renumbers(before, marked, after)
+  } else {
+    after == before
+  }
+}
+
+pub spec fn Pagination.lays_out(self, before: [Term], after: [Term]) -> Bool {
+  after.size == before.size and every i in 0..before.size { @lays_out_term(before[i], after[i]) }
+}
+
+proof fn pages_keep_their_order(plan: Plan, earlier: Int, later: Int) {
+  require earlier <= later
+  decreases later - earlier
+  claim plan.counted_to(earlier) <= plan.counted_to(later)
+  claim if earlier < later and plan.keeps(earlier) {
+    plan.counted_to(earlier) < plan.counted_to(later)
+  }
+
+  if earlier < later { pages_keep_their_order(plan, earlier, later - 1) }
+}
+
+// What must never happen to a reader: a term sends them outside its chapter.
+pub proof fn terms_stay_in_their_chapter(
+  pagination: Pagination,
+  saved: [Term],
+  terms: [Term],
+  at: Size,
+) {
+  require pagination.lays_out(saved, terms), at < terms.size
+  claim if terms[at].is_live()
+      and terms[at].pages is some(range)
+      and pagination.pages_of(terms[at].chapter) is some(own) {
+    own.first <= range.first and range.last <= own.last
+  }
+}
+
+// What must never happen to an author: a page that they marked is still in the book, but its new
+// number isn't under their term's heading, or is no longer main.
+pub proof fn no_remaining_page_is_lost(
+  pagination: Pagination,
+  saved: [Term],
+  terms: [Term],
+  entries: [Entry],
+  at: Size,
+  page: Int,
+) {
+  require pagination.lays_out(saved, terms), index.is_index_of(entries, terms), at < saved.size
+  claim if saved[at].is_live()
+      and saved[at].mark.pages is some(marked)
+      and marked.has(page)
+      and pagination.find(saved[at].chapter) is some(placed)
+      and placed.plan.keeps(page) {
+    any entry in entries {
+      spells(entry.heading, saved[at].heading.key)
+        and pages.covers(entry.pages, placed.number_of(page))
+        and (pages.covers(entry.main_pages, placed.number_of(page)) or not saved[at].mark.is_main)
+    }
   }
 }
