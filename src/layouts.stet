@@ -39,13 +39,23 @@ pub table Flaw     | message: Literal {
 }
 
 pub fn Layout.flaw(self) -> Flaw? {
+  // The limit is written out, so that a slip in `last_page` can't change the claim too.
+  claim if result is none | some(:too_long) {
+    (result is none) == (end_of(@chapters, @start_on_odd) <= 1_000_000)
+  }
+
   if not are_distinct(@chapters.map(plan => plan.number)) { return :repeated_chapter }
   if @chapters.sum(plan => plan.cut.size + plan.added.size) > max_cuts_and_additions {
     return :too_many_changes
   }
 
   var end = 0
-  for plan in @chapters { end = plan.start_after(end, @start_on_odd) + plan.size() - 1 }
+  for at, plan in @chapters {
+    invariant end == end_of(@chapters[..at], @start_on_odd)
+
+    end = plan.start_after(end, @start_on_odd) + plan.size() - 1
+  }
+
   if end > last_page { :too_long } else { none }
 }
 
@@ -144,12 +154,15 @@ pub type Pagination { placed: List<Placed> }
 // terms have any left.
 pub fn Pagination.new(layout: Layout, dropped: Set<Int> = Set()) -> Pagination {
   claim result.is_made_from(layout, dropped)
+  claim (result.placed.last()?.pages.last else 0)
+    == end_of(layout.chapters.filter(plan => not dropped.has(plan.number)), layout.start_on_odd)
 
   plans = layout.chapters.filter(plan => not dropped.has(plan.number))
   var placed = List<Placed>(), end = 0
   for at, plan in plans {
     invariant are_placed(placed, plans[..at], layout.start_on_odd)
     invariant end == if at == 0 { 0 } else { placed[at - 1].pages.last }
+    invariant end == end_of(plans[..at], layout.start_on_odd)
     invariant every earlier in placed { earlier.pages.last <= end }
 
     start = plan.start_after(end, layout.start_on_odd)

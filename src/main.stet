@@ -24,6 +24,9 @@ claim never uses stored.add_edit except [editing.add_edit]
 claim never uses stored.delete_edit except [editing.undo_edit]
 claim never uses stored.save_placements except [editing.add_edit, editing.undo_edit]
 
+// This one proves that what it saves has no flaw.
+claim never uses stored.replace_layout except [typesetting.set_layout]
+
 claim never uses Db.write except [
   accounts.add_account,
   accounts.replace_token,

@@ -19,6 +19,10 @@ pub fn add_routes(edit router: http.Router<Account>) {
 }
 
 fn set_layout(editor: Editor, edit tx: Tx, sent: Layout) {
+  claim before stored.replace_layout(_, _, saved) {
+    saved == sent and Layout.flaw(sent) returned none
+  }
+
   if sent.flaw() is some(flaw) { fail error.bad_request("{flaw.message}") }
 
   books.check_has_chapters(edit tx, editor, sent.chapters.map(plan => plan.number))

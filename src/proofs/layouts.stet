@@ -11,6 +11,8 @@ spec fn Plan.keeps(self, page: Int) -> Bool {
 
 // Counts the chapter's pages in the book, up to this page of the proof and not including it.
 spec fn Plan.counted_to(self, page: Int) -> Int {
+  claim result >= 0
+
   if page <= @marked.first { return 0 }
   @counted_to(page - 1) + (if @keeps(page - 1) { 1 } else { 0 }) + added_after(@added, page - 1)
 }
@@ -48,6 +50,25 @@ pub spec fn Pagination.is_made_from(self, layout: Layout, dropped: Set<Int>) -> 
     layout.chapters.filter(plan => not dropped.has(plan.number)),
     layout.start_on_odd,
   )
+}
+
+// The last page that these chapters take.
+spec fn end_of(plans: [Plan], start_on_odd: Bool) -> Int {
+  claim result >= 0
+
+  plan = plans.last() else return 0
+  ahead = end_of(plans[..plans.size - 1], start_on_odd) + plan.pages_before
+  ahead + (if start_on_odd { ahead % 2 } else { 0 }) + plan.counted_to(plan.marked.last + 1)
+}
+
+// No drop makes a book longer, so a layout that fits with none dropped always fits.
+pub proof fn dropping_never_lengthens(plans: [Plan], start_on_odd: Bool, dropped: Set<Int>) {
+  claim end_of(plans.filter(plan => not dropped.has(plan.number)), start_on_odd)
+    <= end_of(plans, start_on_odd)
+
+  if not plans.is_empty() {
+    dropping_never_lengthens(plans[..plans.size - 1], start_on_odd, dropped)
+  }
 }
 
 spec fn cut_below(cut: [Range], page: Int) -> Int {
