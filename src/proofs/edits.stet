@@ -137,3 +137,71 @@ pub proof fn dropping_keeps_other_entries(terms: [Term], chapter: Int, key: Key)
     support.support_grows(others, placed, key)
   }
 }
+
+// A merge or a move keeps exactly the pages that a layout shows, too.
+pub proof fn merging_keeps_laid_out_pages(
+  pagination: Pagination,
+  saved: [Term],
+  change: Change,
+  edited: [Term],
+  before: [Term],
+  after: [Term],
+  key: Key,
+  page: Int,
+  only_main: Bool,
+) {
+  require edited.size == saved.size,
+    every i in 0..saved.size { follows(change, saved[i], edited[i]) }
+  require pagination.lays_out(saved, before), pagination.lays_out(edited, after)
+  claim if change is :merge(from, to, _) | :move(from, to, _) {
+    index.is_given(after, key, page, only_main) == any term in before {
+      term.gives(page, only_main) and relocated(term.heading.key, from.key, to.key) == key
+    }
+  }
+
+  if change is :merge(from, to, _) | :move(from, to, _) {
+    prove every i in 0..saved.size {
+      after[i].gives(page, only_main) == before[i].gives(page, only_main)
+        and (not before[i].gives(page, only_main)
+          or after[i].heading.key == relocated(before[i].heading.key, from.key, to.key))
+    } by {
+      layouts.headings_are_ignored(pagination, saved[i], before[i], edited[i], after[i])
+    }
+  }
+}
+
+// Under a layout too, a drop leaves exactly the pages that the other chapters give, by their new
+// numbers, and every entry that those would list by themselves.
+pub proof fn dropping_keeps_laid_out_support(
+  pagination: Pagination,
+  saved: [Term],
+  chapter: Int,
+  edited: [Term],
+  before: [Term],
+  after: [Term],
+  key: Key,
+) {
+  require edited.size == saved.size,
+    every i in 0..saved.size { follows(:drop_chapter(chapter), saved[i], edited[i]) }
+  require pagination.lays_out(saved, before), pagination.lays_out(edited, after)
+
+  spec others = before.filter(term => term.chapter != chapter)
+  claim every page: Int, only_main: Bool {
+    index.is_given(after, key, page, only_main) == index.is_given(others, key, page, only_main)
+  }
+
+  claim if support.is_supported(others, key) { support.is_supported(after, key) }
+
+  prove every i in 0..saved.size {
+    if before[i].chapter == chapter { not after[i].is_live() } else { after[i] == before[i] }
+  }
+
+  prove every term in after {
+    if term.is_live() {
+      any other in others { other == term }
+    }
+  }
+
+  prove every other in others { after.has(other) }
+  if support.is_supported(others, key) { support.support_grows(others, after, key) }
+}

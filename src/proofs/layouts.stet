@@ -143,7 +143,7 @@ spec fn Placed.spans(self, marked: Range, now: Range) -> Bool {
     and now.last <= @pages.last
 }
 
-spec fn Pagination.lays_out_term(self, before: Term, after: Term) -> Bool {
+pub spec fn Pagination.lays_out_term(self, before: Term, after: Term) -> Bool {
   if before.withdrawal is none
       and before.mark.pages is some(marked)
       and @placed.find_where(placed => placed.plan.number == before.chapter) is some(at) {
@@ -155,6 +155,25 @@ spec fn Pagination.lays_out_term(self, before: Term, after: Term) -> Bool {
 
 pub spec fn Pagination.lays_out(self, before: [Term], after: [Term]) -> Bool {
   after.size == before.size and every i in 0..before.size { @lays_out_term(before[i], after[i]) }
+}
+
+// A layout leaves a term's heading alone, and numbers its pages the same under any heading.
+pub proof fn headings_are_ignored(
+  pagination: Pagination,
+  one: Term,
+  one_after: Term,
+  other: Term,
+  other_after: Term,
+) {
+  require pagination.lays_out_term(one, one_after), pagination.lays_out_term(other, other_after)
+  require one.chapter == other.chapter,
+    one.mark == other.mark,
+    one.pages == other.pages,
+    one.withdrawal == other.withdrawal
+  claim one_after.heading == one.heading and other_after.heading == other.heading
+  claim one_after.pages == other_after.pages
+    and one_after.withdrawal == other_after.withdrawal
+    and one_after.mark == other_after.mark
 }
 
 proof fn pages_keep_their_order(plan: Plan, earlier: Int, later: Int) {
