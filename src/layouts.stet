@@ -123,6 +123,7 @@ fn Placed.renumber(self, edit term: Term, marked: Range) {
     return
   }
 
+  // Pages keep their order, so the new range is inside the chapter, and has all that remain.
   proof pages_keep_their_order(@plan, @plan.marked.first, kept.first)
   proof pages_keep_their_order(@plan, kept.last, @plan.marked.last + 1)
   prove every page in kept.first..=kept.last {
@@ -130,10 +131,6 @@ fn Placed.renumber(self, edit term: Term, marked: Range) {
   } by {
     pages_keep_their_order(@plan, kept.first, page)
     pages_keep_their_order(@plan, page, kept.last)
-  }
-
-  prove if kept != marked {
-    not @plan.keeps(marked.first) or not @plan.keeps(marked.last)
   }
 
   prove every gap in @gaps {

@@ -164,8 +164,6 @@ pub proof fn merging_keeps_laid_out_pages(
       after[i].gives(page, only_main) == before[i].gives(page, only_main)
         and (not before[i].gives(page, only_main)
           or after[i].heading.key == relocated(before[i].heading.key, from.key, to.key))
-    } by {
-      layouts.headings_are_ignored(pagination, saved[i], before[i], edited[i], after[i])
     }
   }
 }
@@ -196,12 +194,5 @@ pub proof fn dropping_keeps_laid_out_support(
     if before[i].chapter == chapter { not after[i].is_live() } else { after[i] == before[i] }
   }
 
-  prove every term in after {
-    if term.is_live() {
-      any other in others { other == term }
-    }
-  }
-
-  prove every other in others { after.has(other) }
   if support.is_supported(others, key) { support.support_grows(others, after, key) }
 }

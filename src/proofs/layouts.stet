@@ -87,12 +87,6 @@ proof fn cuts_add_up(cut: [Range], page: Int) {
   if not cut.is_empty() { cuts_add_up(cut[..cut.size - 1], page) }
 }
 
-proof fn additions_add_up(added: [Addition], page: Int) {
-  claim added_below(added, page + 1) == added_below(added, page) + added_after(added, page)
-
-  if not added.is_empty() { additions_add_up(added[..added.size - 1], page) }
-}
-
 proof fn counting_is_summing(plan: Plan, page: Int) {
   require plan.marked.first <= page <= plan.marked.last + 1
   claim plan.counted_to(page)
@@ -101,7 +95,6 @@ proof fn counting_is_summing(plan: Plan, page: Int) {
   if page > plan.marked.first {
     counting_is_summing(plan, page - 1)
     cuts_add_up(plan.cut, page - 1)
-    additions_add_up(plan.added, page - 1)
   }
 }
 
@@ -143,7 +136,7 @@ spec fn Placed.spans(self, marked: Range, now: Range) -> Bool {
     and now.last <= @pages.last
 }
 
-pub spec fn Pagination.lays_out_term(self, before: Term, after: Term) -> Bool {
+spec fn Pagination.lays_out_term(self, before: Term, after: Term) -> Bool {
   if before.withdrawal is none
       and before.mark.pages is some(marked)
       and @placed.find_where(placed => placed.plan.number == before.chapter) is some(at) {
@@ -155,25 +148,6 @@ pub spec fn Pagination.lays_out_term(self, before: Term, after: Term) -> Bool {
 
 pub spec fn Pagination.lays_out(self, before: [Term], after: [Term]) -> Bool {
   after.size == before.size and every i in 0..before.size { @lays_out_term(before[i], after[i]) }
-}
-
-// A layout leaves a term's heading alone, and numbers its pages the same under any heading.
-pub proof fn headings_are_ignored(
-  pagination: Pagination,
-  one: Term,
-  one_after: Term,
-  other: Term,
-  other_after: Term,
-) {
-  require pagination.lays_out_term(one, one_after), pagination.lays_out_term(other, other_after)
-  require one.chapter == other.chapter,
-    one.mark == other.mark,
-    one.pages == other.pages,
-    one.withdrawal == other.withdrawal
-  claim one_after.heading == one.heading and other_after.heading == other.heading
-  claim one_after.pages == other_after.pages
-    and one_after.withdrawal == other_after.withdrawal
-    and one_after.mark == other_after.mark
 }
 
 proof fn pages_keep_their_order(plan: Plan, earlier: Int, later: Int) {
