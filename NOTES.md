@@ -26,8 +26,8 @@
     pages.
 12. A listed term's remaining pages are all under its heading at their new numbers, and main if it's
     main.
-13. No layout loses what an author sent: going back to the earlier one brings back the same index and
-    reports.
+13. No layout loses what an author sent: going back to the earlier one brings back the same index
+    and reports.
 
 ## Other rules
 - Names match whatever their capitals and spacing, but accents count. So "Go" and "go" are one
@@ -65,15 +65,16 @@
   used the name again.
 - Dropped and removed terms count toward a book's limits.
 - A layout's chapters run from page 1, in its order. Each skips its `pages_before`, and then with
-  `start_on_odd`, an even page. It has its marked pages, less those cut, with new ones following each
-  `after` page, even one that's cut. A dropped chapter takes no pages and skips none.
+  `start_on_odd`, an even page. It has its marked pages, less those cut, with new ones following
+  each `after` page, even one that's cut. A dropped chapter takes no pages and skips none.
 - A chapter that isn't in the layout takes no room, and its terms keep their pages as marked, even
   where those are also a placed chapter's.
 - A term loses its pages that are cut or outside its chapter's `marked`. It runs from the new number
   of its first remaining page to that of its last, even across added pages. Ranges are joined after
   that.
-- The index, its spellings and its references treat a term with no pages left as a dropped one. Edits
-  and limits treat it as any other, so it can be merged or removed, and can make a move too deep.
+- The index, its spellings and its references treat a term with no pages left as a dropped one.
+  Edits and limits treat it as any other, so it can be merged or removed, and can make a move too
+  deep.
 - A layout has to fit in 1,000,000 pages with no chapter dropped, so no undo can take it past that.
   It may name a dropped chapter, and its chapters' `marked` pages may overlap.
 - The list of chapters, the report and "the book's first term" go by chapter number, whatever the

@@ -1,8 +1,9 @@
 # Book index
 
 An HTTP service on Postgres that merges the index terms of a book's authors into one index. Authors
-send their chapters' terms. The editor merges, moves and removes headings, and drops chapters. The
-service joins page ranges, repairs cross-references, and tells each author what became of each term.
+send their chapters' terms. The editor merges, moves and removes headings, drops chapters, and says
+how the pages run. The service renumbers and joins page ranges, repairs cross-references, and tells
+each author what became of each term.
 
 ## Running it
 `stet build` writes the server to tmp/main. It needs Postgres 14 or later in `DATABASE_URL`, and a
@@ -38,11 +39,13 @@ The index now has "buffer, see cache", and "cache, 3-9" with 3-5 as its main dis
 | `POST /books` | staff | Starts a book, and names its editor |
 | `GET /books` | any account | Lists the books that they edit or write for, a page at a time |
 | `PUT /books/:book/chapters/:number` | editor | Adds a chapter, or changes its title or author |
-| `GET /books/:book/chapters` | editor, authors | Lists the chapters |
+| `GET /books/:book/chapters` | editor, authors | Lists the chapters, with the `pages` of each that's placed |
 | `PUT`, `GET /books/:book/chapters/:number/terms` | editor, its author | Replaces or reads the chapter's terms |
 | `POST /books/:book/edits` | editor | Makes an edit |
 | `DELETE /books/:book/edits/:id` | editor | Undoes one, as if it had never been made |
 | `GET /books/:book/edits` | editor, authors | Lists the edits |
+| `PUT /books/:book/layout` | editor | Replaces the layout |
+| `GET /books/:book/layout` | editor, authors | Reads it back, with its defaults filled in |
 | `GET /books/:book/index` | editor, authors | Returns the sorted index |
 | `GET /books/:book/report` | editor, authors | Says what became of the caller's terms. The editor gets everyone's |
 
@@ -59,13 +62,32 @@ one of these:
 quotes, made a hyphen an en dash or slipped in a soft hyphen. NOTES.md lists the characters. A name
 with nothing but spaces and Unicode format characters gets 400.
 
+**The layout** says how the book's pages run, so that authors can keep the numbers on their own
+proofs. A book starts with an empty one, which changes nothing.
+
+    {"start_on_odd": true, "chapters": [
+      {"number": 1, "marked": {"first": 1, "last": 19}},
+      {"number": 3, "marked": {"first": 41, "last": 60}, "pages_before": 2,
+       "cut": [{"first": 50, "last": 51}], "added": [{"after": 48, "count": 1}]}]}
+
+`marked` is the chapter's pages on its author's proof, and `cut` and `added` use those numbers. A
+chapter needs only its `number` and `marked`. Here chapter 1 is on pages 1-19 and chapter 3 on
+23-41, or on 3-21 while chapter 1 is dropped. The index and the report give the new pages, and terms
+still read back as they were sent. NOTES.md has the rules.
+
+A layout gets 400 if it names a chapter twice, if a cut or an `after` is outside `marked`, or if a
+chapter has cuts that overlap, the same `after` twice or all of its marked pages cut. So does a
+`count` below 1, a negative `pages_before`, or a layout that's over the limits below. Otherwise it
+can get 409, with `no_such_chapter` or `too_many_references`.
+
 **The index** is a list of `entries`, with each heading just ahead of its subheadings. An entry has
 its `heading`, all of its `pages`, the `main_pages` among those, `see` and `see_also`.
 
 **The report** gives each term a `status`: `listed`, `chapter_dropped`, `removed`,
-`points_to_itself` or `leads_nowhere`. A listed one also has its `heading` and its `pages`, `see` or
-`see_also` as they are now, and its `changes`: `merged`, `moved`, `pages_joined`, `redirected`,
-`became_see` or `became_see_also`.
+`no_pages_left`, `points_to_itself` or `leads_nowhere`. A listed one also has its `heading` and its
+`pages`, `see` or `see_also` as they are now, and its `changes`: `merged`, `moved`, `repaginated`
+(its own range isn't the one that was marked), `pages_cut` (it lost some marked pages),
+`pages_joined`, `redirected`, `became_see` or `became_see_also`.
 
 Bad input gets 400. A write that the book's state rules out gets 409 with a `code`, and changes
 nothing. A write that's repeated with the same `idempotency-key` header is made only once.
@@ -73,7 +95,9 @@ nothing. A write that's repeated with the same `idempotency-key` header is made 
 **Limits.** A name has up to 200 bytes, and a heading 5 levels. Chapters are numbered 0 to 999, and
 pages 1 to 1,000,000. A chapter has up to 2,000 terms. A book has up to 20,000 terms and 2,000
 edits, and 50,000 references, counting each heading that one is redirected to. Dropped and removed
-terms and references still count. With all of its names at their longest, such a book takes about
+terms and references still count, as do terms with no pages left, and the references have to fit
+both with the layout and without it. A layout has up to 2,000 cuts and additions, and ends by page
+1,000,000 with no chapter dropped. With all of its names at their longest, such a book takes about
 3 s and 1 GB to list, and up to 15 s for an undo. Names made of the costliest Unicode characters
 raise that to 20 s and 2 GB, and can take an undo past the limit of 60 s, so that it fails with 500.
 `/healthz` can answer 503 during such work, and each listing that runs at once needs its own memory.
@@ -86,33 +110,49 @@ their terms otherwise stay where their edits put them. These limits apply:
   write is refused. Undo the old edit first.
 - A blank name is still listed, but no new edit can give it. Send its chapter again without it.
 - Joining can take a book past 50,000 references. It's still listed, as far as a request's 60 s and
-  2 GB allow, and takes any write that doesn't raise the count.
+  2 GB allow, and takes any write that doesn't raise the count. With a layout, that's the larger of
+  its two counts.
 
 ## What's proved
-**The index that a caller is sent,** given the terms that were loaded. src/support.stet states the
-rules.
+**The index that a caller is sent,** given the terms that were loaded and then laid out.
+src/support.stet states the rules.
 - It has one entry for each heading that has pages, a reference that leads to some, or a subheading
   with either, and no other entries.
-- An entry has exactly the pages that its terms give it, leaving out those dropped or removed, and
-  exactly their main pages. Its ranges are in order, and neither overlap nor touch.
+- An entry has exactly the pages that its terms give it, leaving out those that are dropped or
+  removed or have no pages left, and exactly their main pages. Its ranges are in order, and neither
+  overlap nor touch.
 - An entry refers to every other heading where its terms' references end, and to no more. It says
   "see also" if it has pages or subheadings, and otherwise "see".
 - No cross-reference points to itself, and each leads to an entry with pages or subheadings.
 
 **Edits,** for any terms and any list of them.
-- A term stays in the index until its chapter is dropped or its heading removed. Until then, its
-  heading and its target follow every merge and move, and what its author wrote never changes.
+- No edit takes a term out of the index, except by dropping its chapter or removing its heading.
+  Until then, its heading and its target follow every merge and move, and what its author wrote
+  never changes.
 - A list of edits is too deep just when one of them takes such a term or its target past 5 levels.
 - A dropped or removed term's heading and target each follow a merge or a move too, if they fit.
 - After a merge or a move, a heading has exactly the pages and main pages of the headings that went
   there or stayed there.
 - After a drop, a heading has exactly the pages and main pages that the other chapters give it, and
   every heading that those would list by themselves is still listed.
+- Those last two also hold under any layout, by the pages' new numbers.
+
+**The layout,** given the one that was loaded and the chapters that are dropped.
+src/proofs/layouts.stet states the rules, by counting pages one at a time.
+- The chapters that aren't dropped run from page 1 in its order, each skipping just the pages that
+  it should, and each with its marked pages, less those cut and plus those added. No two share a
+  page.
+- A term of a placed chapter runs from the new number of its first remaining page to that of its
+  last, inside its chapter's pages. Unless it's dropped or removed, it has `no_pages_left` just when
+  none remain. Other chapters' terms keep their pages.
+- Each remaining page of a listed term is in its heading's entry at its new number, and main if the
+  term is.
+- A layout is only saved if it ends by page 1,000,000, and no drop makes it end later.
 
 **What's saved.** Sending terms and undoing an edit both save each term just as the loaded edits
 leave what its author wrote, capitals included. A new edit keeps that true, if it was true before.
 No other route writes terms or edits through src/stored.stet, and a new function that writes
-anything has to be listed in src/main.stet.
+anything has to be listed in src/main.stet. So sending a layout changes no term or edit.
 
 **A report** has one outcome for each loaded term of the caller's chapters, in order, with its true
 status. A term that's called listed has its heading in the index, and is told that heading, and the
@@ -131,7 +171,9 @@ request that fails or panics, so they don't show that a valid one is accepted.
 Generated books are compared with a plain model, in memory and through the server, for:
 - Which spelling a heading is shown with, look-alikes included, and a report's `changes`.
 - That valid terms, edits and undos are accepted, and the code that each other is refused with.
+- That valid layouts are accepted.
 - Reading an edit.
+- The `pages` in the list of chapters, and finding which chapters are dropped.
 - That the right rows are loaded and saved. A book whose edit was undone is also compared with a twin
   that never had it.
 
@@ -139,11 +181,13 @@ Other generated cases test:
 - That a name matches and sorts as its plain form. Each Unicode character is also tried by itself,
   to see that the plain form changes no others.
 - That a blank name is refused wherever a term or an edit gives it.
+- That going back to an earlier layout brings back the same chapters, index and report.
 - That an older book keeps exactly its pages and main pages as its look-alikes join.
 
 These have hand-written cases:
 - Which other names match, and how they sort.
 - The limits on terms, references and edits, and that a refused edit or undo changes nothing.
+- The other reasons to refuse a layout, and that a refused one changes nothing.
 - An older book that has a blank name, or too many references.
 - Writes and undos that race, retries, and the largest book (test/largest.py, and
   slow/most_edits.sh with the most edits).
@@ -153,7 +197,7 @@ These have hand-written cases:
 
 ## What's checked as it runs
 - Postgres refuses a term that isn't exactly one kind, has a backward range or has no chapter.
-- Each write of terms or edits checks that the book stays within its limits.
+- Each write of terms, edits or a layout checks that the book stays within its limits.
 - Nothing checks the saved places against the saved edits when they're read, so a change made
   straight to the database goes unnoticed until an undo places every term again. Terms that were
   saved before the migration `add_name_ranks` keep the capitals that they had until then, too.
