@@ -1,12 +1,12 @@
 # Notes
 
 ## Open questions
-- Do terms with no pages left count toward the 50,000 references? The ticket says that limits treat
-  them as any other, but also that a layout can make too many references, which it only does if they
-  count as dropped. For now a book is counted both ways, and has to be within the limit in each.
-- May the editor respell a heading as a term with no pages left spells it? If edits treated that
-  term just as any other, the merge would get `already_there`, though the index shows another
-  spelling. For now it's taken, so that a heading can always be respelled.
+- What should a reference say when fewer levels leave its target with no pages or subheadings? With
+  "a, see b" and "b / x, see c", the ticket's words give "a, see b" and "b, see c" at one level, which
+  breaks rule 1. For now it's redirected, to "a, see c". Likewise one that would come to point to
+  itself is left out, for rule 2.
+- Should a listing with fewer levels be refused if that redirecting takes it past 50,000 references?
+  The ticket gives no limit, so for now it's sent, as far as a request's time and memory allow.
 
 ## Rules that must always hold
 1. Every cross-reference leads to a heading with pages or subheadings.
@@ -28,6 +28,9 @@
     main.
 13. No layout loses what an author sent: going back to the earlier one brings back the same index
     and reports.
+14. In a listing with fewer levels, a heading has exactly its own pages and those of the deeper
+    headings that went to it, and exactly their main pages. Rules 1, 2 and 5 hold there too.
+15. With enough levels for every heading, that listing is the full index.
 
 ## Other rules
 - Names match whatever their capitals and spacing, but accents count. So "Go" and "go" are one
@@ -40,7 +43,7 @@
 - A report calls a match between two spellings neither a merge nor a redirection.
 - A heading is spelled as in the book's first term whose author wrote that name. If none did, it's as
   the editor first typed it in a merge or a move. Merging it into itself with another spelling
-  respells it.
+  respells it, even as a term with no pages left spells it.
 - Terms and edits read back as they were sent. Undoing an edit keeps the later ones, even those that
   no longer name any term, and is refused if the book would then be over a limit. README.md has the
   exception for an older book with too many references.
@@ -64,6 +67,7 @@
 - A term that's sent under a name that was merged away follows that merge, even if a later edit has
   used the name again.
 - Dropped and removed terms count toward a book's limits.
+- A book's references have to fit both with its layout and without it.
 - A layout's chapters run from page 1, in its order. Each skips its `pages_before`, and then with
   `start_on_odd`, an even page. It has its marked pages, less those cut, with new ones following
   each `after` page, even one that's cut. A dropped chapter takes no pages and skips none.
@@ -79,6 +83,12 @@
   It may name a dropped chapter, and its chapters' `marked` pages may overlap.
 - The list of chapters, the report and "the book's first term" go by chapter number, whatever the
   layout's order.
+- A listing with N levels is made from the full index, after the edits and the layout. It has that
+  index's headings of up to N levels, in the same order and spelling. A reference that the full index
+  leaves out stays out, even if its target's first N levels are listed.
+- A deeper heading's pages, main pages and references go to its first N levels, and a deeper target
+  is cut to its first N. Ranges are then joined, each target is given once, and "see" or "see also"
+  goes by what the heading has in that listing.
 - An author who has no chapter left in a book no longer sees it. A dropped chapter still counts.
 - A book keeps the editor that it was started with. Staff don't see a book unless they're on it.
 - All staff are trusted with every book, since they can get a token for any account.
