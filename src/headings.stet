@@ -83,6 +83,13 @@ pub fn Heading.new(path: [Text], ranks: [Rank] = []) -> Heading {
   }
 }
 
+// For names whose key is already known.
+pub fn Heading.with_key(take names: List<Text>, take key: Key) -> Heading {
+  proved require spells(names, key)
+
+  Heading { ranks: List.filled(names.size, 0), names, key }
+}
+
 pub fn Heading.last_name(self) -> Str { @names[@names.size - 1] }
 
 // For names that came from a Path, and so are known to be valid.
