@@ -46,7 +46,7 @@ The index now has "buffer, see cache", and "cache, 3-9" with 3-5 as its main dis
 | `GET /books/:book/edits` | editor, authors | Lists the edits |
 | `PUT /books/:book/layout` | editor | Replaces the layout |
 | `GET /books/:book/layout` | editor, authors | Reads it back, with its defaults filled in |
-| `GET /books/:book/index` | editor, authors | Returns the sorted index |
+| `GET /books/:book/index` | editor, authors | Returns the sorted index. `?levels=N` gives it at most N levels |
 | `GET /books/:book/report` | editor, authors | Says what became of the caller's terms. The editor gets everyone's |
 
 **A heading** is a list of names from the top level down, as in `["cache", "eviction"]`. **A term**
@@ -82,6 +82,16 @@ can get 409, with `no_such_chapter` or `too_many_references`.
 
 **The index** is a list of `entries`, with each heading just ahead of its subheadings. An entry has
 its `heading`, all of its `pages`, the `main_pages` among those, `see` and `see_also`.
+
+**Fewer levels** suit a house style that limits subheadings:
+
+    api "$EVE" GET '/books/1/index?levels=2'
+
+N is 1 to 5, and any other value gets 400. A deeper heading's pages and references go to its first N
+levels, and a deeper target is cut to its first N. So "cache / eviction / LRU, 6-7" becomes part of
+"cache / eviction". A reference that would then point to itself is left out, and one to a heading
+that's left with only references is redirected to where those end. Nothing is saved, and the report
+still speaks of the full index.
 
 **The report** gives each term a `status`: `listed`, `chapter_dropped`, `removed`,
 `no_pages_left`, `points_to_itself` or `leads_nowhere`. A listed one also has its `heading` and its

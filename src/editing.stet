@@ -8,6 +8,7 @@ import ./access { Account, Editor, Reader }
 import ./books
 import ./edits { Edit, Refusal, replayed }
 import ./index { Entry, Index }
+import ./levels { Levels }
 import ./quotas
 import ./stored { SavedEdit }
 import ./terms { Term }
@@ -19,14 +20,23 @@ pub fn add_routes(edit router: http.Router<Account>) {
   router.change("DELETE /books/:book/edits/:id", undo_edit)
 }
 
+data Depth { levels: Levels? }
+Depth is http.Query { null_is_none = false }  // so that `?levels=` gets 400
+
 data Listing is Json { entries: List<Entry> }
 
-fn show_index(reader: Reader, edit tx: Tx) -> Listing {
-  claim if succeeds {
+fn show_index(reader: Reader, edit tx: Tx, wanted: Depth) -> Listing {
+  claim if succeeds and wanted.levels is none {
     last stored.load_laid_out returned terms and index.is_index_of(result.entries, terms)
   }
 
-  Listing { entries: Index(stored.load_laid_out(edit tx, reader)).entries() }
+  loaded = stored.load_laid_out(edit tx, reader)
+  Listing {
+    entries: match wanted.levels {
+      some(count) => levels.entries(loaded, count)
+      none => Index(loaded).entries()
+    },
+  }
 }
 
 data Added is Json { id: Int }

@@ -93,6 +93,11 @@ fn Team.entries(self) -> List<Entry> {
 
 fn Team.index(self) -> List<Text> { notation.lines(@entries()) }
 
+fn Team.index_to(self, levels: Int) -> List<Text> {
+  reply = @eve.client.get("{@book}/index?levels={levels}")
+  notation.lines(json.decode<List<Entry>>(reply.json_at("entries")))
+}
+
 data ListedChapter is json.Json { pages: Range? }
 
 // Returns each chapter's pages, with a dash for one that has none.
@@ -998,6 +1003,121 @@ test "a saved book with too many references can go back from a layout that hides
   })
 }
 
+// A book whose headings have up to three levels.
+fn new_deep_book() -> Team {
+  team = new_team()
+  _ = team.submit(team.ann, 1, [
+    "cache 3",
+    "cache/eviction 4-5",
+    "cache/eviction/LRU 6-7*",
+    "cache/eviction/LRU also paging/clock",
+    "aging see cache/eviction/LRU",
+    "aging see cache/eviction/FIFO",
+  ])
+  _ = team.submit(team.bo, 2, [
+    "cache/eviction/FIFO 21",
+    "paging/clock 24-25*",
+    "paging/clock/hands 25-27",
+  ])
+  team
+}
+
+const two_level_index: List<Text> = [
+  "aging see cache/eviction",
+  "cache 3",
+  "cache/eviction 4-7 21 6-7* also paging/clock",
+  "paging",
+  "paging/clock 24-27 24-25*",
+]
+
+test "the index is listed with fewer levels, and nothing is saved" {
+  with_server(() => {
+    team = new_deep_book()
+    before = (team.printed(), all_rows())
+    expect team.index_to(2) == two_level_index
+    expect team.index_to(1)
+      == ["aging see cache", "cache 3-7 21 6-7* also paging", "paging 24-27 24-25*"]
+    expect (team.printed(), all_rows()) == before and team.edit_count() == 0
+  })
+}
+
+test "with enough levels, the listing is the full index" {
+  with_server(() => {
+    team = new_deep_book()
+    full = team.eve.client.get("{team.book}/index")
+    expect full.int_at("entries.size") == 8
+    for levels in 3..=5 {
+      expect team.eve.client.get("{team.book}/index?levels={levels}").body == full.body
+    }
+  })
+}
+
+test "fewer levels list just what the full index supports, as it spells and sorts that" {
+  with_server(() => {
+    team = new_deep_book()
+    _ = team.assign(3, team.ann.id)
+    _ = team.submit(team.ann, 3, [
+      "Memory/virtual see paging/clock",
+      "disk see cache/eviction/random",
+      "ring/slot/size 50*",
+    ])
+    expect team.index_to(1) == [
+      "aging see cache",
+      "cache 3-7 21 6-7* also paging",
+      "Memory see paging",
+      "paging 24-27 24-25*",
+      "ring 50 50*",
+    ]
+  })
+}
+
+test "fewer levels follow a drop and its undo" {
+  with_server(() => {
+    team = new_deep_book()
+    dropped = team.make(drop_chapter(2)).int_at("id")
+    expect team.index_to(2) == ["aging see cache/eviction", "cache 3", "cache/eviction 4-7 6-7*"]
+    expect team.undo(dropped).status() == 204 and team.index_to(2) == two_level_index
+  })
+}
+
+test "fewer levels follow a layout" {
+  with_server(() => {
+    team = new_deep_book()
+    expect team.lay_out(layout(["1 1-7", "2 21-30"])).status() == 204
+    expect team.index_to(2) == [
+      "aging see cache/eviction",
+      "cache 3",
+      "cache/eviction 4-8 6-7* also paging/clock",
+      "paging",
+      "paging/clock 11-14 11-12*",
+    ]
+  })
+}
+
+test "levels run from 1 to 5, and are listed only for the book's people" {
+  with_server(() => {
+    team = new_deep_book()
+    for bad in ["0", "6", "two", "", "-1", "1.5", "1,2", "1&levels=2", "99999999999999999999"] {
+      expect team.eve.client.get("{team.book}/index?levels={bad}").status() == 400
+    }
+
+    path = "{team.book}/index?levels=2"
+    expect team.ann.client.get(path).body == team.eve.client.get(path).body
+    expect add_person("cy").client.get(path).status() == 404
+    expect anonymous().get(path).status() == 401
+  })
+}
+
+test "the index ignores the rest of its query" {
+  with_server(() => {
+    team = new_deep_book()
+    full = team.eve.client.get("{team.book}/index").body
+    for query in ["", "depth=1", "x", "x=1&x=2", "x=%ff", "%ff=1", "x=%", "&&="] {
+      expect team.eve.client.get("{team.book}/index?{query}").body == full
+    }
+  })
+}
+
 // `undo` counts from the oldest edit that stands.
 type Step = send(Chapter, Draft) | make(Action) | undo(u8) | lay_out(Design)
 type Steps = List<Step> where it.size <= 8
@@ -1295,6 +1415,7 @@ fn set_up_book(name: Str) -> Customer {
 
   // The test would take a small page number for one of the other book's ids.
   _ = team.lay_out(layout(["2 690-710 skip 300 cut 695 add 705+200"], start_on_odd: true))
+  _ = team.eve.client.get("{team.book}/index?levels=1")
   (eve, ann) = (team.eve.client, team.ann.client)
   Customer {
     people: [eve, ann, team.bo.client],
