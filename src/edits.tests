@@ -1,4 +1,5 @@
 import ./index { Entry, Index }
+import ./levels
 import ./model { Action, Design, Draft }
 import ./report
 import ./notation { drop_chapter, merge, move, remove }
@@ -178,6 +179,9 @@ test "they agree with it under any layout too" (
   expect notation.lines(index.entries()) == expected.index
   expect report.outcomes_of(terms, Set.of([1, 2]), index).map(told => notation.outcome(told))
     == expected.reports[0] + expected.reports[1]
+  for depth in 1..=5 {
+    expect notation.lines(levels.entries(terms, depth)) == book.index_to(depth)
+  }
 }
 
 test "an edit is refused just when a plain model refuses it" (

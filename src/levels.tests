@@ -50,3 +50,48 @@ test "a reference to a heading that's left with only references is redirected" {
   expect listing(["a also a/x/y", "a/x/y/z see c", "b see a", "c 1"], 2)
     == ["a also c", "a/x see c", "b see a", "c 1"]
 }
+
+// The model's books have pages nearly everywhere. These have few, so that a heading is often left
+// with only references.
+type Letter = a | b | c | d
+type Spot = List<Letter> where 1 <= it.size <= 3
+type Links = List<(Spot, Spot)> where it.size <= 16
+
+fn written(spot: [Letter]) -> Text { spot.map(letter => copy letter.name).join("/") }
+
+fn tangle(with_page: Spot, links: Links) -> List<Term> {
+  var lines: List<Text> = ["{written(with_page)} 1"], latest = copy with_page
+  for (source, target) in links {
+    lines.push("{written(source)} see {written(target)}")
+
+    // Most targets lead nowhere, so each source also refers to a heading that's listed.
+    lines.push("{written(source)} see {written(latest.first_items(target.size))}")
+    latest = source
+  }
+
+  notation.chapters([lines.map(line => line[..])])
+}
+
+test "no heading is lost or left empty, and no reference is a dead end" (spot: Spot, links: Links) {
+  terms = tangle(spot, links)
+  levels = each(1..=2)
+  listed = entries(terms, levels)
+  expect listed.map(entry => entry.heading)
+    == Index(terms).entries().map(entry => entry.heading).filter(names => names.size <= levels)
+
+  with_content = listed.filter(entry => not entry.pages.is_empty()).map(entry => entry.heading)
+    + listed.map(entry => copy entry.heading[..entry.heading.size - 1])
+  for entry in listed {
+    expect with_content.has(entry.heading) == entry.see.is_empty()
+    expect entry.see.is_empty() or entry.see_also.is_empty()
+    for target in entry.see + entry.see_also {
+      expect target != entry.heading and with_content.has(target)
+    }
+  }
+}
+
+test "terms that needn't be cut short make the same index again" (spot: Spot, links: Links) {
+  terms = tangle(spot, links)
+  full = Index(terms)
+  expect Index(shortened(terms, full, 3)).entries() == full.entries()
+}

@@ -1187,6 +1187,7 @@ test "the server agrees with a plain model" (one: Draft, two: Draft, steps: Step
       expect team.report(team.eve) == expected.reports[0] + expected.reports[1]
     }
 
+    for levels in 1..=3 { expect team.index_to(levels) == book.index_to(levels) }
     team.expect_rows_follow_from_edits()
   })
 }

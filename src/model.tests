@@ -449,7 +449,7 @@ pub fn Book.refusal(self, action: Action) -> Text? {
 // The index's lines, and for each chapter, what its author is told.
 pub data View { index: List<Text>, reports: List<List<Text>> }
 
-pub fn Book.view(self) -> View {
+fn Book.model(self) -> Model {
   var model = Model { notes: @laid_out_notes() }
 
   // Each round lists at least one more term's heading, until there's none left to list.
@@ -463,13 +463,60 @@ pub fn Book.view(self) -> View {
       for level in 0..levels(heading) { model.listed.add(down_to(heading, level)) }
     }
 
-    if model.listed.size == count { break }
+    if model.listed.size == count { return model }
   }
+}
 
+pub fn Book.view(self) -> View {
+  model = @model()
   View {
     index: model.listed.keys().sorted().map(heading => model.entry(heading)),
     reports: List.filled_by(@drafts.size, at => {
       model.notes.filter(note => note.chapter == at + 1).map(note => model.outcome(note))
     }),
   }
+}
+
+// The full index, as a listing with no more than `depth` levels shows it.
+type Abridged { full: Model, depth: Int }
+
+fn Abridged.cut(self, heading: Str) -> Text { down_to(heading, min(levels(heading), @depth) - 1) }
+
+fn Abridged.pages_of(self, heading: Str, only_main: Bool) -> List<Int> {
+  origins = @full.listed.keys().filter(origin => @cut(origin) == heading)
+  origins.flat_map(origin => @full.pages_of(origin, only_main))
+}
+
+fn Abridged.has_content(self, heading: Str) -> Bool {
+  not @pages_of(heading, false).is_empty()
+    or @full.listed.any(other => is_beneath(@cut(other), heading))
+}
+
+// Where a reader ends up who follows this heading's references until there's content.
+fn Abridged.ends_of(self, heading: Str) -> List<Text> {
+  var reached: List<Text> = [heading], next = 0
+  while next < reached.size {
+    at = copy reached[next]
+    next += 1
+    if at != heading and @has_content(at) { continue }
+
+    for note in @full.notes.filter(note => @cut(note.heading) == at) {
+      for end in @full.ends_of(note) { reached.push_unique(@cut(end)) }
+    }
+  }
+
+  reached[1..].filter(end => @has_content(end)).sorted()
+}
+
+fn Abridged.entry(self, heading: Str) -> Text {
+  pages = spans(@pages_of(heading, false), "") + spans(@pages_of(heading, true), "*")
+  word = if @has_content(heading) { "also" } else { "see" }
+  targets = @ends_of(heading).map(end => " {word} {@full.spelled(end)}")
+  @full.spelled(heading) + pages + targets.join("")
+}
+
+pub fn Book.index_to(self, depth: Int) -> List<Text> {
+  abridged = Abridged { full: @model(), depth }
+  headings = abridged.full.listed.keys().filter(heading => levels(heading) <= depth)
+  headings.sorted().map(heading => abridged.entry(heading))
 }
