@@ -137,10 +137,15 @@ def check():
     check_layout(eve, account, book, old)
 
 
-server = subprocess.Popen([os.environ["PROGRAM"]], env={**os.environ, "ADMIN_TOKEN": ADMIN})
-try:
-    wait_until_up()
-    check()
-finally:
-    server.terminate()
-    server.wait()
+def with_server(scene):
+    server = subprocess.Popen([os.environ["PROGRAM"]], env={**os.environ, "ADMIN_TOKEN": ADMIN})
+    try:
+        wait_until_up()
+        scene()
+    finally:
+        server.terminate()
+        server.wait()
+
+
+if __name__ == "__main__":
+    with_server(check)

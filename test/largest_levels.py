@@ -1,0 +1,58 @@
+#!/usr/bin/env python3
+"""Lists the largest books with fewer levels, through the built server."""
+import sys
+
+sys.dont_write_bytecode = True
+from largest import ADMIN, TERMS, call, heading, timed, with_server
+
+PAGES = {"first": 1, "last": 1_000_000}
+
+
+def new_book(terms):
+    """Returns the editor's token, and the path of the book's index."""
+    account = call(ADMIN, "POST", "/accounts", {"name": "eve", "role": "member"})["id"]
+    eve = call(ADMIN, "POST", f"/accounts/{account}/token", {})["token"]
+    book = "/books/%d" % call(ADMIN, "POST", "/books", {"title": "Big", "editor_id": account})["id"]
+    for number, start in enumerate(range(0, len(terms), TERMS)):
+        chapter = f"{book}/chapters/{number}"
+        call(eve, "PUT", chapter, {"title": "One", "author_id": account})
+        call(eve, "PUT", f"{chapter}/terms", {"terms": terms[start : start + TERMS]})
+    return eve, f"{book}/index"
+
+
+def count_references(entries):
+    return sum(len(entry["see"]) + len(entry["see_also"]) for entry in entries)
+
+
+def check_most_terms():
+    """It has 20,000 terms and 49,988 references, with five levels of the longest names."""
+    eve, index = new_book(
+        [{"heading": heading(n), "pages": PAGES, "is_main": True} for n in range(7_500)]
+        + [{"heading": heading("hub"), "see": heading(n)} for n in range(4)]
+        + [{"heading": heading(n), "see": heading("hub")} for n in range(7_500, 19_996)]
+    )
+    for levels in (5, 4):
+        entries = timed(f"{levels} levels", eve, "GET", f"{index}?levels={levels}")["entries"]
+        assert len(entries) == 1 + (levels - 1) * 19_997 and count_references(entries) == 49_988
+
+    root = {"heading": heading(0)[:1], "pages": [PAGES], "main_pages": [PAGES], "see": [], "see_also": []}
+    assert timed("1 level", eve, "GET", f"{index}?levels=1")["entries"] == [root]
+
+
+def check_redirects():
+    """At one level "hub" has only references, so each one to it is redirected to all of those."""
+    eve, index = new_book(
+        [{"heading": [f"t{n}"], "pages": PAGES} for n in range(1_000)]
+        + [{"heading": ["hub", f"x{n}"], "see": [f"t{n}"]} for n in range(1_000)]
+        + [{"heading": [f"s{n}"], "see": ["hub"]} for n in range(999)]
+    )
+    entries = timed("redirected", eve, "GET", f"{index}?levels=1")["entries"]
+    assert count_references(entries) == 1_000_000
+
+
+def check():
+    check_most_terms()
+    check_redirects()
+
+
+with_server(check)
