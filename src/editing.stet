@@ -30,6 +30,10 @@ fn show_index(reader: Reader, edit tx: Tx, wanted: Depth) -> Listing {
     last stored.load_laid_out returned terms and index.is_index_of(result.entries, terms)
   }
 
+  claim if succeeds and wanted.levels is some(count) {
+    last stored.load_laid_out returned terms and levels.is_listing_of(result.entries, terms, count)
+  }
+
   loaded = stored.load_laid_out(edit tx, reader)
   Listing {
     entries: match wanted.levels {
