@@ -2,9 +2,13 @@
 // and those make an index as any others do. So ranges are joined again, and a reference is repaired
 // if it would now point to itself, or to a heading that only refers onward.
 import ./headings { Heading, Key, max_levels, spells }
-import ./index { Entry, Index, is_given, is_index_of }
+import ./index { Entry, Index, is_given, is_index_of, names_heading }
 import ./pages
-import ./support
+import ./references
+import ./support {
+  Steps, ends_at, ends_in, has_content, has_link, has_own_support, has_pages, is_beneath,
+  is_supported, leads_in, leads_to_page,
+}
 import ./terms { Term }
 
 part proofs/levels

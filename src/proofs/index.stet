@@ -50,7 +50,7 @@ pub proof fn no_reference_is_a_dead_end(entries: [Entry], terms: [Term], entry: 
   }
 }
 
-spec fn has_entry_beneath(entries: [Entry], key: Key) -> Bool {
+pub spec fn has_entry_beneath(entries: [Entry], key: Key) -> Bool {
   any own: Key {
     support.is_beneath(own, key) and any entry in entries { spells(entry.heading, own) }
   }

@@ -62,7 +62,7 @@ pub proof fn links_lead(terms: [Term], source: Key, target: Key, is_live: Bool, 
   }
 }
 
-proof fn support_leads(terms: [Term], own: Key) {
+pub proof fn support_leads(terms: [Term], own: Key) {
   require has_own_support(terms, own)
   claim every key: Key {
     if own == key or is_beneath(own, key) { leads_to_page(terms, key) }
