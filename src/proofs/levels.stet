@@ -176,7 +176,6 @@ proof fn link_is_support(terms: [Term], term: Term, levels: Levels, source: Key,
   claim has_own_support(terms, term.heading.key) and goes_to(term.heading.key, source, levels)
 
   aim = term.target else return
-  prove has_link(terms, term.heading.key, aim.key, true)
   prove every end: Key, steps: Steps {
     if ends_in(terms, aim.key, end, steps.count) { leads_to_page(terms, aim.key) }
   } by {
@@ -188,17 +187,7 @@ proof fn ends_lead(terms: [Term], key: Key, end: Key, steps: Int) {
   require ends_in(terms, key, end, steps)
   claim leads_to_page(terms, key)
 
-  if has_content(terms, key) {
-    prove every own: Key {
-      if has_own_support(terms, own) and (own == key or is_beneath(own, key)) {
-        leads_to_page(terms, key)
-      }
-    } by {
-      references.support_leads(terms, own)
-    }
-
-    return
-  }
+  if has_content(terms, key) { return }
 
   prove every target: Key, is_live: Bool {
     if steps > 0
@@ -237,8 +226,6 @@ proof fn loses_no_heading(short: [Term], terms: [Term], levels: Levels, key: Key
     if has_own_support(terms, own) and (own == key or is_beneath(own, key)) {
       is_supported(short, key)
     }
-  } by {
-    support_goes_up(short, levels, own, key)
   }
 }
 
@@ -261,12 +248,9 @@ proof fn link_keeps_source(short: [Term], terms: [Term], levels: Levels, source:
     if from != to {
       prove every term in terms {
         if support.refers(term, source, target, true) { gives_link(terms, term, levels, from, to) }
-      } by {
-        prove support.is_redirected_to(terms, term, end)
       }
 
       prove has_term(short, from, to)
-      prove has_link(short, from, to, true)
       prove every own: Key {
         if has_own_support(short, own) and (own == to or is_beneath(own, to)) {
           leads_to_page(short, to)
@@ -304,8 +288,6 @@ proof fn leads_end_well(short: [Term], terms: [Term], levels: Levels, key: Key, 
     }
   } by {
     leads_end_well(short, terms, levels, target, steps - 1)
-    prove leads_in(terms, target, Steps { count: steps - 1 }.count)
-    prove leads_to_page(terms, target)
     if not has_content(terms, key) {
       prove source == key
       prove every end: Key {
@@ -317,7 +299,6 @@ proof fn leads_end_well(short: [Term], terms: [Term], levels: Levels, key: Key, 
       link_keeps_source(short, terms, levels, source, target)
       support_goes_up(short, levels, source, key)
     } else {
-      prove not support.has_terms_beneath(terms, key)
       prove not support.has_subheadings(terms, key)
     }
   }
