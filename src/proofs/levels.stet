@@ -34,10 +34,14 @@ spec fn has_links(short: [Term], links: Set<(Key, Key)>) -> Bool {
   }
 }
 
-spec fn has_pages_of(short: [Term], terms: [Term], levels: Int) -> Bool {
-  (every term in short { term.withdrawal is none }) and every key: Key, page: Int, only_main: Bool {
+spec fn gathers(short: [Term], terms: [Term], levels: Int) -> Bool {
+  every key: Key, page: Int, only_main: Bool {
     is_given(short, key, page, only_main) == is_gathered(terms, levels, key, page, only_main)
   }
+}
+
+spec fn has_pages_of(short: [Term], terms: [Term], levels: Int) -> Bool {
+  gathers(short, terms, levels) and every term in short { term.withdrawal is none }
 }
 
 // `short` has the full index's pages and references, cut to these levels, and nothing else.
@@ -66,12 +70,50 @@ pub spec fn is_listing_of(entries: [Entry], terms: [Term], levels: Int) -> Bool 
 pub proof fn listing_keeps_pages(entries: [Entry], terms: [Term], levels: Levels, key: Key) {
   require is_listing_of(entries, terms, levels)
   claim every entry in entries {
-    if spells(entry.heading, key) {
-      pages.are_apart(entry.pages) and pages.are_apart(entry.main_pages) and every page: Int {
-        pages.covers(entry.pages, page) == is_gathered(terms, levels, key, page, false)
-          and pages.covers(entry.main_pages, page) == is_gathered(terms, levels, key, page, true)
+    if spells(entry.heading, key) { has_gathered_pages(entry, terms, levels, key) }
+  }
+
+  if has_enough_levels(terms, levels) {
+    nothing_is_gathered(terms, levels)
+    index_has_pages(entries, terms, terms, levels, key)
+    return
+  }
+
+  prove every short: [Term] {
+    if is_shortened(short, terms, levels) and is_index_of(entries, short) {
+      every entry in entries {
+        if spells(entry.heading, key) { has_gathered_pages(entry, terms, levels, key) }
       }
     }
+  } by {
+    index_has_pages(entries, short, terms, levels, key)
+  }
+}
+
+spec fn has_gathered_pages(entry: Entry, terms: [Term], levels: Int, key: Key) -> Bool {
+  opaque
+
+  pages.are_apart(entry.pages) and pages.are_apart(entry.main_pages) and every page: Int {
+    pages.covers(entry.pages, page) == is_gathered(terms, levels, key, page, false)
+      and pages.covers(entry.main_pages, page) == is_gathered(terms, levels, key, page, true)
+  }
+}
+
+proof fn nothing_is_gathered(terms: [Term], levels: Levels) {
+  require has_enough_levels(terms, levels)
+  claim gathers(terms, terms, levels)
+
+  prove every term in terms {
+    if term.is_live() and term.pages is not none {
+      is_supported(terms, term.heading.key) and term.heading.key.size <= levels
+    }
+  }
+}
+
+proof fn index_has_pages(entries: [Entry], short: [Term], terms: [Term], levels: Levels, key: Key) {
+  require is_index_of(entries, short), gathers(short, terms, levels)
+  claim every entry in entries {
+    if spells(entry.heading, key) { has_gathered_pages(entry, terms, levels, key) }
   }
 }
 
@@ -234,6 +276,7 @@ proof fn support_goes_up(short: [Term], levels: Levels, own: Key, key: Key) {
   claim is_supported(short, cut(key, levels))
 }
 
+// The reference is either kept, or has both ends cut to a heading that's listed anyway.
 proof fn link_keeps_source(short: [Term], terms: [Term], levels: Levels, source: Key, target: Key) {
   require is_shortened(short, terms, levels), has_link(terms, source, target, true)
   require ends_well(short, terms, levels, target)
@@ -262,6 +305,7 @@ proof fn link_keeps_source(short: [Term], terms: [Term], levels: Levels, source:
   }
 }
 
+// Follows the way to a page back from its end. Each heading on it goes to one that's still listed.
 proof fn leads_end_well(short: [Term], terms: [Term], levels: Levels, key: Key, steps: Int) {
   require is_shortened(short, terms, levels), leads_in(terms, key, steps)
   claim ends_well(short, terms, levels, key)
