@@ -34,7 +34,6 @@ fn shortened(terms: [Term], full: Index, levels: Levels) -> List<Term> {
   var short = List<Term>(), links = Set<(Key, Key)>()
   for at, term in terms {
     invariant has_pages_of(short, terms[..at], levels)
-    invariant has_links(short, links)
     invariant every from: Key, to: Key {
       links.has((from, to)) == any done in terms[..at] { gives_link(terms, done, levels, from, to) }
     }

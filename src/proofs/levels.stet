@@ -74,7 +74,6 @@ pub proof fn listing_keeps_pages(entries: [Entry], terms: [Term], levels: Levels
   }
 
   if has_enough_levels(terms, levels) {
-    nothing_is_gathered(terms, levels)
     index_has_pages(entries, terms, terms, levels, key)
     return
   }
@@ -96,17 +95,6 @@ spec fn has_gathered_pages(entry: Entry, terms: [Term], levels: Int, key: Key) -
   pages.are_apart(entry.pages) and pages.are_apart(entry.main_pages) and every page: Int {
     pages.covers(entry.pages, page) == is_gathered(terms, levels, key, page, false)
       and pages.covers(entry.main_pages, page) == is_gathered(terms, levels, key, page, true)
-  }
-}
-
-proof fn nothing_is_gathered(terms: [Term], levels: Levels) {
-  require has_enough_levels(terms, levels)
-  claim gathers(terms, terms, levels)
-
-  prove every term in terms {
-    if term.is_live() and term.pages is not none {
-      is_supported(terms, term.heading.key) and term.heading.key.size <= levels
-    }
   }
 }
 
