@@ -2,9 +2,9 @@
 
 ## Open questions
 - What should a reference say when fewer levels leave its target with no pages or subheadings? With
-  "a, see b" and "b / x, see c", the ticket's words give "a, see b" and "b, see c" at one level, which
-  breaks rule 1. For now it's redirected, to "a, see c". Likewise one that would come to point to
-  itself is left out, for rule 2.
+  "a, see b" and "b / x, see c", the ticket's words give "a, see b" and "b, see c" at one level,
+  which breaks rule 1. For now it's redirected, to "a, see c". Likewise one that would come to point
+  to itself is left out, for rule 2.
 - Should a listing with fewer levels be refused if that redirecting takes it past 50,000 references?
   The ticket gives no limit, so for now it's sent, as far as a request's time and memory allow.
 
@@ -84,8 +84,8 @@
 - The list of chapters, the report and "the book's first term" go by chapter number, whatever the
   layout's order.
 - A listing with N levels is made from the full index, after the edits and the layout. It has that
-  index's headings of up to N levels, in the same order and spelling. A reference that the full index
-  leaves out stays out, even if its target's first N levels are listed.
+  index's headings of up to N levels, in the same order and spelling. A reference that the full
+  index leaves out stays out, even if its target's first N levels are listed.
 - A deeper heading's pages, main pages and references go to its first N levels, and a deeper target
   is cut to its first N. Ranges are then joined, each target is given once, and "see" or "see also"
   goes by what the heading has in that listing.

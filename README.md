@@ -112,6 +112,10 @@ both with the layout and without it. A layout has up to 2,000 cuts and additions
 raise that to 20 s and 2 GB, and can take an undo past the limit of 60 s, so that it fails with 500.
 `/healthz` can answer 503 during such work, and each listing that runs at once needs its own memory.
 
+A listing with fewer levels takes about as long, and up to 1.4 GB with the longest names. But its
+redirected references aren't held to 50,000: if 1,000 headings refer to one that's left with 1,000
+references, it has a million. With short names 4 million take 4 s, and 50 million fail with 507.
+
 **Books that were saved before look-alike names matched** have those headings joined at once, and
 their terms otherwise stay where their edits put them. These limits apply:
 - When an old edit is applied again, to terms that are sent or after any undo, it matches names by
@@ -134,6 +138,15 @@ src/support.stet states the rules.
 - An entry refers to every other heading where its terms' references end, and to no more. It says
   "see also" if it has pages or subheadings, and otherwise "see".
 - No cross-reference points to itself, and each leads to an entry with pages or subheadings.
+
+**A listing with fewer levels,** given the same terms. src/proofs/levels.stet states the rules.
+- It has the full index's headings of up to that many levels, once each, and no others.
+- A heading has exactly its own pages and those of the deeper headings that went to it, and exactly
+  their main pages. Its ranges are in order, and neither overlap nor touch.
+- Its references are the full index's with both ends cut short, and then repaired and called "see"
+  or "see also" as above. None points to itself, and each leads to an entry with pages or
+  subheadings.
+- With enough levels for every heading, it's the full index.
 
 **Edits,** for any terms and any list of them.
 - No edit takes a term out of the index, except by dropping its chapter or removing its heading.
@@ -180,6 +193,7 @@ request that fails or panics, so they don't show that a valid one is accepted.
 ## What's only tested
 Generated books are compared with a plain model, in memory and through the server, for:
 - Which spelling a heading is shown with, look-alikes included, and a report's `changes`.
+- That a listing with fewer levels keeps the full index's spellings and order.
 - That valid terms, edits and undos are accepted, and the code that each other is refused with.
 - That valid layouts are accepted.
 - Reading an edit.
@@ -198,9 +212,10 @@ These have hand-written cases:
 - Which other names match, and how they sort.
 - The limits on terms, references and edits, and that a refused edit or undo changes nothing.
 - The other reasons to refuse a layout, and that a refused one changes nothing.
+- Which values of `levels` are refused.
 - An older book that has a blank name, or too many references.
-- Writes and undos that race, retries, and the largest book (test/largest.py, and
-  slow/most_edits.sh with the most edits).
+- Writes and undos that race, retries, and the largest book (test/largest.py,
+  test/largest_levels.py, and slow/most_edits.sh with the most edits).
 - That nothing is saved with a token once its replacement has been answered, on each route.
 - Who may do what. Generated requests also try to cross between books on each of a book's routes,
   and to learn a book's terms from outside it. They don't try every kind of edit or term.
