@@ -128,54 +128,58 @@ their terms otherwise stay where their edits put them. These limits apply:
   its two counts.
 
 ## What's proved
-**The index that a caller is sent,** given the terms that were loaded and then laid out.
-src/support.stet states the rules.
+**The index that a caller is sent,** after the edits and the layout. src/support.stet states the
+rules.
 - It has one entry for each heading that has pages, a reference that leads to some, or a subheading
   with either, and no other entries.
 - An entry has exactly the pages that its terms give it, leaving out those that are dropped or
   removed or have no pages left, and exactly their main pages. Its ranges are in order, and neither
   overlap nor touch.
-- An entry refers to every other heading where its terms' references end, and to no more. It says
-  "see also" if it has pages or subheadings, and otherwise "see".
+- A reference to a heading that only refers onward is redirected to wherever those references end.
+  An entry has all of its terms' references, redirected in that way, and no others. It says "see
+  also" if it has pages or subheadings, and otherwise "see".
 - No cross-reference points to itself, and each leads to an entry with pages or subheadings.
 
-**A listing with fewer levels,** given the same terms. src/proofs/levels.stet states the rules.
+**A listing with fewer levels.** src/proofs/levels.stet states the rules.
 - It has the full index's headings of up to that many levels, once each, and no others.
 - A heading has exactly its own pages and those of the deeper headings that went to it, and exactly
   their main pages. Its ranges are in order, and neither overlap nor touch.
-- Its references are the full index's with both ends cut short, and then repaired and called "see"
-  or "see also" as above. None points to itself, and each leads to an entry with pages or
-  subheadings.
+- Its references are the full index's, with each heading and target cut to that many levels. They're
+  then redirected, and called "see" or "see also", as above. None points to itself, and each leads
+  to an entry with pages or subheadings.
 - With enough levels for every heading, it's the full index.
 
 **Edits,** for any terms and any list of them.
-- No edit takes a term out of the index, except by dropping its chapter or removing its heading.
-  Until then, its heading and its target follow every merge and move, and what its author wrote
-  never changes.
-- A list of edits is too deep just when one of them takes such a term or its target past 5 levels.
-- A dropped or removed term's heading and target each follow a merge or a move too, if they fit.
+- No edit takes a term with pages out of the index, except by dropping its chapter or removing its
+  heading. A reference can also go because an edit leaves it pointing to itself or leading nowhere.
+- A term's heading and its target follow every merge and move. Once it's dropped or removed, each
+  still follows if it fits in 5 levels. What its author wrote never changes.
+- Edits are too deep just when one of them takes a heading or a target past 5 levels, not counting
+  terms that are dropped or removed by then.
 - After a merge or a move, a heading has exactly the pages and main pages of the headings that went
   there or stayed there.
 - After a drop, a heading has exactly the pages and main pages that the other chapters give it, and
   every heading that those would list by themselves is still listed.
 - Those last two also hold under any layout, by the pages' new numbers.
 
-**The layout,** given the one that was loaded and the chapters that are dropped.
+**The layout.** A chapter is *placed* if it's in the layout and isn't dropped.
 src/proofs/layouts.stet states the rules, by counting pages one at a time.
-- The chapters that aren't dropped run from page 1 in its order, each skipping just the pages that
-  it should, and each with its marked pages, less those cut and plus those added. No two share a
-  page.
+- Placed chapters run from page 1 in the layout's order, and no two share a page. Each skips its
+  `pages_before`, and then with `start_on_odd`, an even page. It has its marked pages, less those
+  cut and plus those added.
 - A term of a placed chapter runs from the new number of its first remaining page to that of its
   last, inside its chapter's pages. Unless it's dropped or removed, it has `no_pages_left` just when
-  none remain. Other chapters' terms keep their pages.
+  none remain.
+- The terms of a chapter that isn't in the layout keep their pages, even where those are also a
+  placed chapter's.
 - Each remaining page of a listed term is in its heading's entry at its new number, and main if the
   term is.
 - A layout is only saved if it ends by page 1,000,000, and no drop makes it end later.
 
-**What's saved.** Sending terms and undoing an edit both save each term just as the loaded edits
-leave what its author wrote, capitals included. A new edit keeps that true, if it was true before.
-No other route writes terms or edits through src/stored.stet, and a new function that writes
-anything has to be listed in src/main.stet. So sending a layout changes no term or edit.
+**What's saved.** Sending terms or undoing an edit saves each term where the book's edits put it,
+starting from what its author wrote. If the terms were in those places before a new edit, they still
+are after it. No other route calls the code that saves terms or edits, so sending a layout changes
+neither.
 
 **A report** has one outcome for each loaded term of the caller's chapters, in order, with its true
 status. A term that's called listed has its heading in the index, and is told that heading, and the
@@ -183,20 +187,21 @@ whole range that its pages are in or all the headings that it refers to.
 
 **Access.** An editor or an author who writes to a book is looked up again after taking its lock.
 Every write comes after the call that checks the caller's token again, in the same transaction. That
-the check works is only tested.
+these checks let in just the right people is only tested.
 
 **Where the proofs stop.** They begin with the rows that were loaded and end with the records that
-are saved or sent, so they don't cover SQL or JSON. They take two names to be the same if they
-have the same key in src/headings.stet, and that look-alikes do is only tested. They say nothing of a
-request that fails or panics, so they don't show that a valid one is accepted.
+are saved or sent, so they don't cover SQL or JSON. They say nothing of a request that fails or
+panics, so they don't show that a valid one is accepted. Which names match, how a heading is
+spelled and how headings sort are only tested, along with the rest of the next section.
 
 ## What's only tested
 Generated books are compared with a plain model, in memory and through the server, for:
 - Which spelling a heading is shown with, look-alikes included, and a report's `changes`.
 - That a listing with fewer levels keeps the full index's spellings and order.
+- That an entry gives each target once, in order.
 - That valid terms, edits and undos are accepted, and the code that each other is refused with.
 - That valid layouts are accepted.
-- Reading an edit.
+- Which heading an edit takes, and where it sends it.
 - The `pages` in the list of chapters, and finding which chapters are dropped.
 - That the right rows are loaded and saved. A book whose edit was undone is also compared with a twin
   that never had it.
