@@ -1,12 +1,7 @@
 # Notes
 
 ## Open questions
-- What should a reference say when fewer levels leave its target with no pages or subheadings? With
-  "a, see b" and "b / x, see c", the ticket's words give "a, see b" and "b, see c" at one level,
-  which breaks rule 1. For now it's redirected, to "a, see c". Likewise one that would come to point
-  to itself is left out, for rule 2.
-- Should a listing with fewer levels be refused if that redirecting takes it past 50,000 references?
-  The ticket gives no limit, so for now it's sent, as far as a request's time and memory allow.
+None.
 
 ## Rules that must always hold
 1. Every cross-reference leads to a heading with pages or subheadings.
@@ -37,7 +32,8 @@
   heading, as are "Maße" and "Masse".
 - A name matches and sorts as its plain form does, at every level of a heading, a target or an edit.
   In that form ‘ and ’ are ', and “ and ” are ". U+2010, U+2011, U+2013 and U+2212 are each one -.
-  U+00AD, U+200B, U+2060 and U+FEFF are left out.
+  U+00AD, U+200B, U+2060 and U+FEFF are left out. No other character has a plain form, so U+02BC
+  isn't an apostrophe, and a direction mark such as U+200E makes another name.
 - A name with nothing but spaces and format characters (category Cf) gets 400, wherever a term or an
   edit gives it.
 - A report calls a match between two spellings neither a merge nor a redirection.
@@ -47,32 +43,39 @@
 - Terms and edits read back as they were sent. Undoing an edit keeps the later ones, even those that
   no longer name any term, and is refused if the book would then be over a limit. README.md has the
   exception for an older book with too many references.
+- In an older book, an old removal also takes its heading's look-alikes once it's applied again. That
+  write gets no warning, and only the report shows it.
 - Headings sort word by word, ignoring capitals and accents: symbols, then numbers by value, then
   letters. So Ł sorts as L, Æ as AE and ℝ as R. Other alphabets come after Z.
+- A hyphen sorts as a symbol, and not as a space, so "real world" comes before "real-time".
+- A point parts two numbers, so "0.5" comes before "0.25". A power's digits sort as any others, so
+  "2²" sorts as 22.
 - A subheading's headings are listed even if nobody marked them.
 - A reference to a heading that only refers onward is redirected to everywhere that those
   references end. One that ends nowhere is left out, and comes back if its target does.
 - That also follows references that were dropped or removed. So "a, see b" stays "a, see c" when the
   chapter with "b, see c" is dropped. But any term that's still beneath a heading, listed or not,
-  stops that heading's dropped or removed references from being followed.
+  stops that heading's dropped or removed references from being followed. Another reference of its
+  own doesn't, so if "b, see d" remains, "a" sees both c and d.
 - A heading with pages or subheadings says "see also", and any other says "see", whichever its
   author wrote.
 - A merge or a move takes along subheadings, and the references to them. Its destination needn't
   exist, so a merge can rename. A move with an empty `under` goes to the top level.
-- A drop moves later pages only if its chapter is in the layout. A merge by itself leaves no "see"
-  behind.
+- A drop moves later pages only if its chapter is in the layout.
+- A merge leaves no "see" behind. One from the old name to the new follows the merge, even if it's
+  sent afterwards, and so points to itself.
 - A heading that's only named by a reference can be merged, which mends a misspelled target.
 - Edits also apply, in order, to terms that are sent later. So a removed heading stays removed until
   that edit is undone. A dropped chapter takes no terms until its drop is undone.
 - A term that's sent under a name that was merged away follows that merge, even if a later edit has
-  used the name again.
+  used the name again. Likewise one that's sent under a removed name is removed.
 - Dropped and removed terms count toward a book's limits.
 - A book's references have to fit both with its layout and without it.
 - A layout's chapters run from page 1, in its order. Each skips its `pages_before`, and then with
   `start_on_odd`, an even page. It has its marked pages, less those cut, with new ones following
   each `after` page, even one that's cut. A dropped chapter takes no pages and skips none.
 - A chapter that isn't in the layout takes no room, and its terms keep their pages as marked, even
-  where those are also a placed chapter's.
+  where those are also a placed chapter's. The report doesn't flag them.
 - A term loses its pages that are cut or outside its chapter's `marked`. It runs from the new number
   of its first remaining page to that of its last, even across added pages. Ranges are joined after
   that.
@@ -89,6 +92,8 @@
 - A deeper heading's pages, main pages and references go to its first N levels, and a deeper target
   is cut to its first N. Ranges are then joined, each target is given once, and "see" or "see also"
   goes by what the heading has in that listing.
+- There too, a reference to a heading that only refers onward is redirected, and one to itself is left
+  out. That redirecting isn't held to 50,000 references.
 - An author who has no chapter left in a book no longer sees it. A dropped chapter still counts.
 - A book keeps the editor that it was started with. Staff don't see a book unless they're on it.
 - All staff are trusted with every book, since they can get a token for any account.
