@@ -132,6 +132,56 @@ test "a token that's replaced while its request arrives can't get itself a new o
   })
 }
 
+const new_staff: Str = `{"name":"late","role":"staff"}`
+
+test "nobody gets a token for the admin, since that's a setting" {
+  with_server(() => {
+    (sam, ann) = (add_person("sam", role: "staff"), add_person("ann"))
+    before = all_rows()
+    for staff in [admin(), sam.client] {
+      refused = staff.post("/accounts/1/token", "")
+      expect refused.status() == 409 and refused.text_at("code") == "admin_token_is_a_setting"
+    }
+
+    expect ann.client.post("/accounts/1/token", "").status() == 403 and all_rows() == before
+    expect admin().post("/accounts", new_staff).status() == 201
+    expect admin().post("/accounts/{sam.id}/token", "").status() == 201
+    expect sam.client.get("/books").status() == 401
+  })
+}
+
+// Leaves the row that an older build saved when it handed out a token for the admin.
+fn with_stored_admin_token() -> TestClient {
+  spare = add_person("spare")
+  run_sql("""
+    with gone as (delete from account where id = {spare.id} returning token_hash)
+    update account set token_hash = (select token_hash from gone) where id = 1
+    """)
+  spare.client
+}
+
+fn restart_with_admin_token(token: Str) {
+  kill()
+  Keys.put("ADMIN_TOKEN", token.bytes)
+  start([])
+}
+
+test "only the current ADMIN_TOKEN signs in as the admin" {
+  with_server(() => {
+    (ann, handed_out) = (add_person("ann"), with_stored_admin_token())
+    before = all_rows()
+    expect handed_out.get("/books").status() == 401
+    expect handed_out.post("/accounts", new_staff).status() == 401 and all_rows() == before
+    expect ann.client.get("/books").status() == 200
+
+    restart_with_admin_token("another token for the admin")
+    for stale in [admin(), handed_out] { expect stale.post("/accounts", new_staff).status() == 401 }
+    expect all_rows() == before
+    current = with_token("admin", "another token for the admin")
+    expect current.post("/accounts", new_staff).status() == 201
+  })
+}
+
 test "only staff start a book, and its editor has to have an account" {
   with_server(() => {
     eve = add_person("eve")
