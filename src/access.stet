@@ -25,6 +25,8 @@ const admin_id = 1
 
 // Who signed in, and with which token. The admin's isn't stored, so it has no hash.
 pub type Account { id: Int, token_hash: [u8; 32]? }
+  // No account has both kinds of token, or replacing one would leave the other.
+  claim (@token_hash is none) == (@id == admin_id)
 
 fn Account.id_text(self) -> Text { "{@id}" }
 

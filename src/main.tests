@@ -182,6 +182,40 @@ test "only the current ADMIN_TOKEN signs in as the admin" {
   })
 }
 
+// There are three accounts, all of them staff. `by` and `whose` count from the first.
+type Seat = Int where 0 <= it <= 2
+type Renewal = route(by: Seat, whose: Seat) | restart
+type Renewals = List<Renewal> where it.size <= 5
+
+test "however tokens are replaced, just each account's newest one works" (renewals: Renewals) {
+  set_time_limit(120s)
+  with_server(() => {
+    var newest: List<TestClient> = [admin()], replaced = List<TestClient>()
+    for name in ["sam", "sue"] { newest.push(add_person(name, role: "staff").client) }
+    for at, renewal in renewals {
+      (whose, token) = match renewal {
+        :route(by, seat) => {
+          reply = newest[by].post("/accounts/{seat + 1}/token", "")
+          if reply.status() == 409 { continue }
+          (seat, reply.text_at("token"))
+        }
+        :restart => {
+          setting = "the admin's token, version {at}"
+          restart_with_admin_token(setting)
+          (0, setting)
+        }
+      }
+
+      replaced.push(replace(edit newest[whose], with_token("renewal {at}", token)))
+    }
+
+    before = all_rows()
+    for client in replaced { expect client.post("/accounts", new_staff).status() == 401 }
+    expect all_rows() == before
+    for client in newest { expect client.post("/accounts", new_staff).status() == 201 }
+  })
+}
+
 test "only staff start a book, and its editor has to have an account" {
   with_server(() => {
     eve = add_person("eve")
