@@ -13,7 +13,8 @@ None.
 6. An author is told what became of every one of their terms.
 7. Only a book's editor reshapes its index, an author changes only their own chapters, and nobody
    else sees the book.
-8. Once a token's replacement has been answered, nothing more is saved with that token.
+8. Once a token has been replaced, by the route or by a restart with another setting, nothing more is
+   saved with it, for any account.
 9. Two names with the same plain form are never listed as two headings in the same place.
 10. Joining them keeps exactly their pages and main pages, and leaves no reference that points to
     itself.
@@ -98,5 +99,7 @@ None.
 - A book keeps the editor that it was started with. Staff don't see a book unless they're on it.
 - All staff are trusted with every book, since they can get a token for any account.
 - Edits' ids may come from one sequence, so their gaps can show how many edits other books had.
+- Each copy of the server goes by its own `ADMIN_TOKEN`, so that's replaced when the last copy with
+  the old one has stopped.
 - Replacing a token waits for a write that's being made with it, and any that haven't begun get 401.
   A read that's under way still finishes. An account's writes take turns, even in different books.

@@ -32,6 +32,10 @@ Once it's up, add an editor and an author, who get ids 2 and 3, and a book:
 
 The index now has "buffer, see cache", and "cache, 3-9" with 3-5 as its main discussion.
 
+**To replace the admin's token,** restart every copy of the server with another `ADMIN_TOKEN`. Only
+that setting signs in as account 1, and `POST /accounts/1/token` gets 409 `admin_token_is_a_setting`.
+Other accounts keep their tokens, so after a leak, also replace any that it may have been used to get.
+
 ## Routes
 | Route | Who | What it does |
 |-|-|-|
@@ -186,8 +190,9 @@ status. A term that's called listed has its heading in the index, and is told th
 whole range that its pages are in or all the headings that it refers to.
 
 **Access.** An editor or an author who writes to a book is looked up again after taking its lock.
-Every write comes after the call that checks the caller's token again, in the same transaction. That
-these checks let in just the right people is only tested.
+Every write comes after the call that checks the caller's token again, in the same transaction. No
+stored token signs in as account 1. That these checks otherwise let in just the right people is only
+tested.
 
 **Where the proofs stop.** They begin with the rows that were loaded and end with the records that
 are saved or sent, so they don't cover SQL or JSON. They say nothing of a request that fails or
@@ -212,6 +217,7 @@ Other generated cases test:
 - That a blank name is refused wherever a term or an edit gives it.
 - That going back to an earlier layout brings back the same chapters, index and report.
 - That an older book keeps exactly its pages and main pages as its look-alikes join.
+- That after any replacements, by the route or by a restart, just each account's newest token works.
 
 These have hand-written cases:
 - Which other names match, and how they sort.

@@ -21,7 +21,7 @@ pub Role is Json
 pub Role is Row
 
 // The first migration adds this account, which is staff.
-const admin_id = 1
+pub const admin_id = 1
 
 // Who signed in, and with which token. The admin's isn't stored, so it has no hash.
 pub type Account { id: Int, token_hash: [u8; 32]? }
@@ -48,6 +48,9 @@ pub fn sign_in(request: http.SignInRequest, admin_token: keys.Key) -> auth.SignI
 
 fn token_owner(take hash: [u8; 32]) -> auth.LookupResult<Account> {
   owner = Accounts.whole().find_by_token<TokenOwner>("token_hash", hash) else return :unknown
+
+  // An older build may have stored one for the admin.
+  if owner.id == admin_id { return :unknown }
   :found(Account { id: owner.id, token_hash: hash }, Int(owner.role))
 }
 

@@ -1,4 +1,5 @@
 // Staff add accounts, and hand out their tokens.
+import error
 import json { Json }
 import sql { Row }
 import server/auth
@@ -30,6 +31,13 @@ fn add_account(staff: Staffer, edit tx: Tx, new: NewAccount) -> Created<Added> {
 // The account's last token stops working, once any write that holds it has ended. `must_change`
 // fails with 404 if no row matches.
 fn replace_token(staff: Staffer, edit tx: Tx, id: Int) -> http.Response {
+  if id == access.admin_id {
+    fail error.conflict(
+      "to replace the admin's token, restart the server with another ADMIN_TOKEN",
+      code: "admin_token_is_a_setting",
+    )
+  }
+
   access.lock_account(edit tx, id)
   token = auth.new_token()
   tx.must_change(
