@@ -57,6 +57,29 @@ test "the editor's capitals only show where no author or earlier edit has spelle
   expect edited([["x 1"], ["Cache 2"]], [merge("x", "cachE"), drop_chapter(2)]) == ["cachE 1"]
 }
 
+test "a respelling outlasts a move, but not a rename" {
+  book: [[Str]] = [["lru 1"], ["cache/lru 5"]]
+  made: List<Edit> = [merge("cache/lru", "cache/LRU"), move("lru", "cache")]
+  expect edited(book, made) == ["cache", "cache/LRU 1 5"]
+  expect edited(book, made + [merge("cache/LRU", "cache/eviction")])
+    == ["cache", "cache/eviction 1 5"]
+}
+
+test "where two respellings meet, the later wins" {
+  book: [[Str]] = [["caching/lru 1"], ["cache/lru 5"]]
+  (one, other) = (merge("caching/lru", "caching/Lru"), merge("cache/lru", "cache/LRU"))
+  expect edited(book, [one, other, merge("caching", "cache")]) == ["cache", "cache/LRU 1 5"]
+  expect edited(book, [other, one, merge("caching", "cache")]) == ["cache", "cache/Lru 1 5"]
+}
+
+test "a subheading that's moved up into a heading of the same name brings its respelling" {
+  book: [[Str]] = [["lru 1", "lru/lru 2"]]
+  (above, beneath) = (merge("lru", "Lru"), merge("lru/lru", "lru/LRU"))
+  expect edited(book, [beneath, move("lru/lru", "")]) == ["LRU 1-2"]
+  expect edited(book, [above, beneath, move("lru/lru", "")]) == ["LRU 1-2"]
+  expect edited([["lru/lru 2"]], [beneath, above, move("lru/lru", "")]) == ["Lru 2"]
+}
+
 test "a heading can't go where it is, beneath itself or too deep" {
   expect refusal(["a/b 1"], merge("b", "a")) == :no_such_heading
   expect refusal(["a/b 1"], each(merge("a", "a/b"), move("a", "A"), move("a", "a/b")))

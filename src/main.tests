@@ -445,6 +445,25 @@ test "a heading keeps its capitals through an edit, unless it's merged into itse
   })
 }
 
+test "a respelling outlasts a merge, for as long as a term that it respelled is there" {
+  with_server(() => {
+    team = new_team()
+    _ = team.submit(team.ann, 1, ["caching/lru 1"])
+    _ = team.submit(team.bo, 2, ["cache/lru 5"])
+    respelled = team.make(merge("cache/lru", "cache/LRU")).int_at("id")
+    _ = team.make(merge("caching", "cache"))
+    expect team.index() == ["cache", "cache/LRU 1 5"]
+    expect team.submit(team.ann, 1, ["caching/lru 1"]).status() == 204
+    expect team.submit(team.bo, 2, ["cache/lru 5"]).status() == 204
+    expect team.index() == ["cache", "cache/LRU 1 5"]
+
+    dropped = team.make(drop_chapter(2)).int_at("id")
+    expect team.index() == ["cache", "cache/lru 1"]
+    expect team.undo(dropped).status() == 204 and team.index() == ["cache", "cache/LRU 1 5"]
+    expect team.undo(respelled).status() == 204 and team.index() == ["cache", "cache/lru 1 5"]
+  })
+}
+
 test "names that look alike are one heading, which can be respelled and removed" {
   with_server(() => {
     team = new_team()
