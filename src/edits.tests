@@ -269,3 +269,57 @@ test "a merge or a move doesn't respell the headings that it puts terms under" (
     }
   }
 }
+
+// Each merge and each move from one of these headings to another, or to the top level.
+fn edits_among(paths: [Path]) -> List<Edit> {
+  var made = List<Edit>()
+  for heading in paths {
+    made.push(:move(Move { heading, under: [] }))
+    for other in paths {
+      made.push(:merge(Merge { heading, into: other }))
+      if Parent.of(other) is some(under) { made.push(:move(Move { heading, under })) }
+    }
+  }
+
+  made
+}
+
+// This doesn't use the model's answers, so it holds even where the model shares a mistake.
+test "the latest respelling shows after any merge or move that doesn't name its terms anew" (
+  draft: Draft,
+  actions: Actions,
+  pick: u8,
+) {
+  before = terms_after([draft], actions) catch TooDeep(_) { return }
+  var paths = List<Path>()
+  for term in before.filter(term => term.is_live()) {
+    for depth in 1..=term.heading.names.size {
+      paths.push_unique(headings.path_of(term.heading.names[..depth]))
+    }
+  }
+
+  if paths.is_empty() { return }
+  path = paths[Int(pick) % paths.size]
+
+  // No author and no other edit has this spelling.
+  name = "{path[path.size - 1]}\u{200b}"
+  into = headings.path_of(path[..path.size - 1] + [name])
+  respelling = Edit.merge(Merge { heading: path, into }).change(actions.size + 1)
+  (respelled, heading) = (applied([respelling], before), Heading(path))
+  for next in edits_among(paths) {
+    change = next.change(actions.size + 2)
+    :merge(from, to, _) | :move(from, to, _) = change else continue
+    if next is :merge(_) and from.key == heading.key { continue }
+
+    // An edit from beneath the heading may take all of its terms away.
+    is_taken = heading.is_within(from)
+    has_others = respelled.any(term => {
+      term.is_live() and term.heading.is_within(heading) and not term.heading.is_within(from)
+    })
+
+    if not (is_taken or has_others or to.is_within(heading)) { continue }
+    after = applied([change], respelled) catch TooDeep(_) { continue }
+    key = if is_taken { to.key + heading.key[from.key.size..] } else { heading.key }
+    expect Spellings(after).last_name(key) == name
+  }
+}

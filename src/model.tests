@@ -138,11 +138,15 @@ pub fn Action.route(self) -> (Text, Text)? {
   }
 }
 
-// `edit_number` says which edit gave a note this name. It's 0 for an author's name or a respelling.
-data Label { name: Text, edit_number: Int }
+// `edit_number` says which edit gave a note this name. It's 0 for an author's name.
+data Label { name: Text, edit_number: Int, is_respelling: Bool }
 
-fn labels_of(heading: Str, edit_number: Int) -> List<Label> {
-  heading.split('/').map(name => Label { name, edit_number })
+fn labels_of(heading: Str, edit_number: Int, is_respelling: Bool = false) -> List<Label> {
+  heading.split('/').map(name => Label { name, edit_number, is_respelling })
+}
+
+fn latest_respelling(labels: [Label]) -> Label? {
+  labels.filter(label => label.is_respelling).sorted_by(label => -label.edit_number).first()
 }
 
 fn levels(heading: Str) -> Int { heading.count("/") + 1 }
@@ -218,13 +222,15 @@ fn Note.rename(edit self, from: Str, to: Str) {
 // For a note that's at `from` or beneath it.
 fn Note.relabel(edit self, from: Str, typed: Str, number: Int, is_move: Bool) {
   to = plain(typed)
-  var labels = labels_of(typed, if to == from { 0 } else { number })
-  if is_move { labels[labels.size - 1] = @labels[levels(from) - 1] }
+  var labels = labels_of(typed, number, is_respelling: to == from)
+  (own, last) = (copy @labels[levels(from) - 1], labels.size - 1)
+  if is_move { labels[last] = own }
   for level in 0..labels.size {
     stays_under = is_beneath(from, down_to(to, level))
     if stays_under { labels[level] = @labels[level] }
   }
 
+  if is_move { labels[last] = latest_respelling([labels[last], own]) else labels[last] }
   @labels = labels + @labels[levels(from)..]
 }
 
@@ -250,7 +256,7 @@ type Model { notes: List<Note>, listed: Set<Text> = Set() }
 fn last_name(notes: [Note], heading: Str) -> Text? {
   here = notes.filter(note => note.is_live() and is_within(note.heading, heading))
   labels = here.map(note => note.labels[levels(heading) - 1])
-  labels.sorted_by(label => label.edit_number).first()?.name
+  latest_respelling(labels)?.name else labels.sorted_by(label => label.edit_number).first()?.name
 }
 
 fn Model.spelled(self, heading: Str) -> Text {
