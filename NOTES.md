@@ -27,6 +27,8 @@ None.
 14. In a listing with fewer levels, a heading has exactly its own pages and those of the deeper
     headings that went to it, and exactly their main pages. Rules 1, 2 and 5 hold there too.
 15. With enough levels for every heading, that listing is the full index.
+16. No merge or move changes a respelled name by bringing other terms to it, unless they carry a later
+    respelling.
 
 ## Other rules
 - Names match whatever their capitals and spacing, but accents count. So "Go" and "go" are one
@@ -41,6 +43,11 @@ None.
 - A heading is spelled as in the book's first term whose author wrote that name. If none did, it's as
   the editor first typed it in a merge or a move. Merging it into itself with another spelling
   respells it, even as a term with no pages left spells it.
+- A respelling beats those spellings, and any earlier respelling, while a term that it respelled is
+  at or beneath the heading and isn't dropped or removed. A move takes it along. A merge of that very
+  heading into another gives its terms a name anew, and so ends it.
+- A respelling that an older build saved counts as an author's spelling until it's applied again, to
+  terms that are sent or after any undo.
 - Terms and edits read back as they were sent. Undoing an edit keeps the later ones, even those that
   no longer name any term, and is refused if the book would then be over a limit. README.md has the
   exception for an older book with too many references.

@@ -214,6 +214,7 @@ Generated books are compared with a plain model, in memory and through the serve
 Other generated cases test:
 - That a name matches and sorts as its plain form. Each Unicode character is also tried by itself,
   to see that the plain form changes no others.
+- That the latest respelling outlasts each merge and move that doesn't give its terms a name anew.
 - That a blank name is refused wherever a term or an edit gives it.
 - That going back to an earlier layout brings back the same chapters, index and report.
 - That an older book keeps exactly its pages and main pages as its look-alikes join.

@@ -42,12 +42,12 @@ pub type Change =
   | drop_chapter(Int)
 
 // `number` is the edit's place among the book's edits, counting from 1.
-pub fn Edit.change(self, number: Rank) -> Change {
+pub fn Edit.change(self, number: Size) -> Change {
   match self {
     :merge(merge) => {
-      // Merging a heading into itself respells it, which counts as much as an author's spelling.
+      // Merging a heading into itself respells it.
       (from, to) = (Heading(merge.heading), Heading(merge.into))
-      :merge(from, to, if from.key == to.key { 0 } else { number })
+      :merge(from, to, if from.key == to.key { -number } else { number })
     }
     :move(move) => {
       name = move.heading[move.heading.size - 1]

@@ -25,8 +25,9 @@ pub fn has_blank_name(names: [Text]) -> Bool {
 pub type Key = List<Text>
 
 // Where terms spell a level differently, the index shows the name with the lowest rank. An author's
-// name has rank 0, and one that the editor typed has the number of that edit, counting from 1.
-pub type Rank = Size
+// name has rank 0, and one that the editor typed has the number of that edit, counting from 1. A
+// respelling has that number's negative, so it beats all of those, and any earlier respelling.
+pub type Rank = Int
 
 pub type Heading {
   pub readonly names: List<Text>,
@@ -113,7 +114,13 @@ pub fn Heading.rebase(edit self, from: Heading, to: Heading, rank: Rank, keeps_n
   depth = from.key.size
   if to.key.size + @key.size - depth > max_levels { return false }
 
-  start = shared_levels(from.key[..depth - 1], to.key)
+  var start = shared_levels(from.key[..depth - 1], to.key)
+
+  // "a / A" can move up into "a", and then has two names for it. Its own only wins as a respelling.
+  if keeps_name and start == to.key.size and @ranks[depth - 1] < min(@ranks[start - 1], 0) {
+    start -= 1
+  }
+
   kept = if keeps_name and start < to.key.size { 1 } else { 0 }
   typed = to.names[start..to.key.size - kept]
   splice(edit @names, start, depth - kept, typed)

@@ -230,7 +230,10 @@ fn Note.relabel(edit self, from: Str, typed: Str, number: Int, is_move: Bool) {
     if stays_under { labels[level] = @labels[level] }
   }
 
-  if is_move { labels[last] = latest_respelling([labels[last], own]) else labels[last] }
+  if is_move {
+    labels[last] = latest_respelling([labels[last], own]) else labels[last]
+  }
+
   @labels = labels + @labels[levels(from)..]
 }
 
