@@ -52,3 +52,23 @@ test "a heading says see if it has nothing of its own, and otherwise see also" {
   expect listing(["a also c", "b 1", "b see c", "b also c", "c 2", "d/x 3", "d see c"])
     == ["a see c", "b 1 also c", "c 2", "d also c", "d/x 3"]
 }
+
+test "a qualified or inverted heading comes straight after the bare word" {
+  names: List<Text> = [
+    "cache",
+    "cache/size",
+    "cache (CPU)",
+    "cache, L1",
+    "cache, L2",
+    "cache line",
+    "cache-aside",
+    "caches",
+    "Smith, John",
+    "Smith Barney",
+  ]
+
+  sent = names.reversed().map(name => "{name.replace(" ", "_")} 1")
+    + ["buffer see cache_line", "buffer see cache,_L1"]
+  expect listing(sent.map(line => line[..]))
+    == ["buffer see cache, L1 see cache line"] + names.map(name => "{name} 1")
+}
