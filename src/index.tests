@@ -72,3 +72,47 @@ test "a qualified or inverted heading comes straight after the bare word" {
   expect listing(sent.map(line => line[..]))
     == ["buffer see cache, L1 see cache line"] + names.map(name => "{name} 1")
 }
+
+type Depth = Int where 0 <= it <= 4
+
+// These names, sent in reverse, are listed in this order beneath `depth` levels, and as targets.
+fn expect_order(names: [Text], depth: Depth) {
+  paths = names.map(name => "up/".repeat(depth) + name)
+  sent = paths.reversed().map(path => path.replace(" ", "_"))
+  lines = sent.map(path => "{path} 1") + sent.map(path => "zzz see {path}")
+  expect listing(lines.map(line => line[..]))[depth..]
+    == paths.map(path => "{path} 1") + ["zzz see {paths.join(" see ")}"]
+}
+
+table Syllable | text: Str {
+  letter       | "e"
+  digit        | "7"
+  word         | " e"
+  bracket      | " (e)"
+  inversion    | ", e"
+  comma        | ",e"
+  hyphen       | "-"
+}
+
+type Syllables = List<Syllable> where it.size <= 3
+
+// The ways that a name can go on, in order.
+const turns: [Str] = [" (", ", ", " !", " 1", " e", "!", "(", ",e", "-", ".", "e"]
+
+test "names that begin alike sort by how they go on, whatever follows that" (
+  beginning: Syllables,
+  endings: [Syllables; 11],
+  depth: Depth,
+) {
+  shared = beginning.map(syllable => syllable.text).join("")
+  longer = List.filled_by(turns.size, at => {
+    initial = ["e", "E", "é"][at % 3]
+    "{initial}{shared}{turns[at]}x{endings[at].map(syllable => syllable.text).join("")}"
+  })
+
+  expect_order(["É{shared}"] + longer, depth)
+}
+
+test "a name that begins with a comma sorts among the other symbols" {
+  expect_order(["! (not)", "+ (plus)", ",", ", (comma)", "- (minus)"], 0)
+}
