@@ -55,6 +55,9 @@ None.
   write gets no warning, and only the report shows it.
 - Headings sort word by word, ignoring capitals and accents: symbols, then numbers by value, then
   letters. So Ł sorts as L, Æ as AE and ℝ as R. Other alphabets come after Z.
+- Among names that begin alike, the one that ends there comes first, then one that goes on with " (",
+  then one that goes on with ", ", and then the rest. A comma at either end of a name is just a
+  symbol, so "a, b", "a b" and "a," come in that order. An entry's targets sort as headings do.
 - A hyphen sorts as a symbol, and not as a space, so "real world" comes before "real-time".
 - A point parts two numbers, so "0.5" comes before "0.25". A power's digits sort as any others, so
   "2²" sorts as 22.

@@ -169,11 +169,20 @@ fn collated(name: Str) -> Text {
       continue
     }
 
-    for c in run {
-      text.push(if unicode.is_letter(c) { '2' } else { '0' })
+    for at, c in run {
+      // A name that begins with a comma isn't an inversion of anything.
+      text.push(sort_class(c, if text.is_empty() { none } else { run.get(at + 1) }))
       text.push_char(c)
     }
   }
 
   text
+}
+
+// Symbols have '0', numbers '1' and letters '2'. A qualifier, as in "cache (CPU)", and then an
+// inversion, as in "cache, L1", come before all of those.
+fn sort_class(c: Char, next: Char?) -> u8 {
+  if c == ' ' and next == '(' { return '-' }
+  if c == ',' and next == ' ' { return '.' }
+  if unicode.is_letter(c) { '2' } else { '0' }
 }
