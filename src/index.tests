@@ -116,3 +116,21 @@ test "names that begin alike sort by how they go on, whatever follows that" (
 test "a name that begins with a comma sorts among the other symbols" {
   expect_order(["! (not)", "+ (plus)", ",", ", (comma)", "- (minus)"], 0)
 }
+
+test "a number with thousands commas sorts by its value" {
+  names: List<Text> = [
+    "1,0000 ways",
+    "1,2-diol",
+    "80-20 rule",
+    "802.3",
+    "802.11",
+    "999 calls",
+    "1,000 cuts",
+    "1000 cuts",
+    "1001 nights",
+    "10,000-hour rule",
+    "1,000,000 rows",
+  ]
+
+  expect_order(names, each(0, 1))
+}
