@@ -134,3 +134,33 @@ test "a number with thousands commas sorts by its value" {
 
   expect_order(names, each(0, 1))
 }
+
+type Amount = Int where 0 <= it <= 1_000_000_000_000
+type Amounts = List<(Amount, Bool)> where 1 <= it.size <= 8
+
+test "numbers sort by value, whichever of them have thousands commas" (
+  amounts: Amounts,
+  beginning: Syllables,
+  depth: Depth,
+) {
+  shared = beginning.map(syllable => syllable.text).join("")
+  var ascending = amounts.sorted()
+  ascending.dedup_by(amount => amount.0)
+  names = ascending.map(((value, has_commas)) => {
+    "e{shared} {if has_commas { value.with_commas() } else { "{value}" }}, e"
+  })
+
+  expect_order(names, depth)
+}
+
+test "any other comma, and any point, parts two numbers" {
+  (head, tail) = ("1".repeat(each(1..=5)), "2".repeat(each(1..=6)))
+  mark = each(",", ".", ", ", " ,", ",,")
+  (name, next) = ("{head}{mark}{tail}", "{head[1..]}2")
+  is_one_number = mark == "," and head.size <= 3 and tail.size == 3
+  expect_order(if is_one_number { [head, next, name] } else { [head, name, next] }, 0)
+}
+
+test "a number may begin or end at a comma that isn't a thousands comma" {
+  expect_order(["0.5", "0.25", "1,3", "1,2,000", "1,999", "2,000,1", "2,000,0002", "2001"], 0)
+}
