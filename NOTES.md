@@ -59,8 +59,7 @@ None.
   then one that goes on with ", ", and then the rest. A comma at either end of a name is just a
   symbol, so "a, b", "a b" and "a," come in that order. An entry's targets sort as headings do.
 - A hyphen sorts as a symbol, and not as a space, so "real world" comes before "real-time".
-- A point parts two numbers, so "0.5" comes before "0.25". A power's digits sort as any others, so
-  "2²" sorts as 22.
+- A power's digits sort as any others, so "2²" sorts as 22.
 - A subheading's headings are listed even if nobody marked them.
 - A reference to a heading that only refers onward is redirected to everywhere that those
   references end. One that ends nowhere is left out, and comes back if its target does.

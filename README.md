@@ -87,7 +87,10 @@ can get 409, with `no_such_chapter` or `too_many_references`.
 **The index** is a list of `entries`, with each heading just ahead of its subheadings. An entry has
 its `heading`, all of its `pages`, the `main_pages` among those, `see` and `see_also`. At each
 level, and among an entry's targets, names sort word by word, as in "cache", "cache (CPU)",
-"cache, L1" and "cache line".
+"cache, L1" and "cache line". Numbers sort by value. One to three digits, followed by groups of a
+comma and exactly three digits, are one number, so "999" comes before "1,000". Other commas and all
+points part numbers, so decimals don't sort by value: "0.5" comes before "0.25", as "802.3" does
+before "802.11".
 
 **Fewer levels** suit a house style that limits subheadings:
 
@@ -216,7 +219,7 @@ Generated books are compared with a plain model, in memory and through the serve
 Other generated cases test:
 - That a name matches and sorts as its plain form. Each Unicode character is also tried by itself,
   to see that the plain form changes no others.
-- That names that begin alike sort by how they go on.
+- That names that begin alike sort by how they go on, and numbers by value.
 - That the latest respelling outlasts each merge and move that doesn't give its terms a name anew.
 - That a blank name is refused wherever a term or an edit gives it.
 - That going back to an earlier layout brings back the same chapters, index and report.

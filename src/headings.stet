@@ -159,7 +159,9 @@ pub fn order(key: [Text]) -> List<(Text, Text)> { key.map(name => (collated(name
 // accents, and with symbols first, then numbers by their value, and then letters.
 fn collated(name: Str) -> Text {
   plain = text_search.fold(unicode.nfkd(name))
-  chars = plain.chars.filter(c => unicode.category(c) != :nonspacing_mark)
+  var chars = plain.chars.filter(c => unicode.category(c) != :nonspacing_mark)
+  if plain.has(',') { chars = without_thousands_commas(chars) }
+
   var text = ""
   for run in chars.chunks_by(c => c.is_digit()) {
     if run[0].is_digit() {
@@ -177,6 +179,19 @@ fn collated(name: Str) -> Text {
   }
 
   text
+}
+
+// Leaves out each comma that has a run of one to three digits before it, and of just three after.
+fn without_thousands_commas(chars: [Char]) -> List<Char> {
+  runs = chars.chunks_by(c => c.is_digit()).list()
+  var kept = List<Char>()
+  for at, run in runs {
+    is_between_digits = run == [','] and 0 < at < runs.size - 1
+    if is_between_digits and runs[at - 1].size <= 3 and runs[at + 1].size == 3 { continue }
+    kept.extend(run)
+  }
+
+  kept
 }
 
 // Symbols have '0', numbers '1' and letters '2'. A qualifier, as in "cache (CPU)", and then an
