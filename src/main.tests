@@ -676,6 +676,49 @@ test "a saved edit that's applied again matches look-alikes, and may name a blan
   })
 }
 
+const deep_look_alikes: [Str] = ["O'Neil/a/b/c/d 1", "O’Neil 2", "x-y/a/b/c/d 3", "x–y 4"]
+
+// A saved book with two moves, each of which is too deep if it's applied again. Returns their ids.
+fn Team.save_deep_moves(self) -> List<Int> {
+  _ = @submit(@ann, 1, deep_look_alikes.map(line => with_stand_ins(line)).map(line => line[..]))
+  ids = [move("O^Neil", "O'Neil"), move("x=y", "x-y")][..].map(made => @make(made).int_at("id"))
+  swap_in_look_alikes()
+  ids
+}
+
+fn Team.index_with_pages(self) -> List<Text> {
+  notation.lines(@entries().filter(entry => not entry.pages.is_empty()))
+}
+
+test "two old moves that no longer fit can be undone in either order" {
+  first = each(0, 1)
+  with_server(() => {
+    team = new_team()
+    ids = team.save_deep_moves()
+    expect team.undo(ids[first]).status() == 204
+    if first == 0 {
+      expect team.index_with_pages()
+        == ["O'Neil 2", "O'Neil/a/b/c/d 1", "x-y/a/b/c/d 3", "x-y/x–y 4"]
+      expect team.report(team.ann)[2..] == ["listed x-y/a/b/c/d 3", "listed x-y/x–y 4 moved"]
+    }
+
+    expect team.submit(team.ann, 1, deep_look_alikes).text_at("code") == "too_deep"
+    expect team.undo(ids[1 - first]).status() == 204
+    expect team.index_with_pages() == ["O'Neil 2", "O'Neil/a/b/c/d 1", "x-y 4", "x-y/a/b/c/d 3"]
+    expect team.submit(team.ann, 1, deep_look_alikes).status() == 204
+  })
+}
+
+test "old moves that no longer fit don't keep a new edit from being undone" {
+  with_server(() => {
+    team = new_team()
+    _ = team.save_deep_moves()
+    expect team.undo(team.make(drop_chapter(1)).int_at("id")).status() == 204
+    expect team.index_with_pages()
+      == ["O'Neil/a/b/c/d 1", "O'Neil/O’Neil 2", "x-y/a/b/c/d 3", "x-y/x–y 4"]
+  })
+}
+
 // Each page of each heading, and whether that's a main page of it, however the heading is spelled.
 fn pages_in(entries: [Entry]) -> Set<(Text, Int, Bool)> {
   var found = Set<(Text, Int, Bool)>()
