@@ -14,7 +14,7 @@ import server/two_worlds
 import ./edits { Edit }
 import ./index { Entry }
 import ./layouts { Layout }
-import ./model { Action, Chapter, Design, Draft }
+import ./model { Action, Chapter, Design, Draft, Stem, Word }
 import ./notation { drop_chapter, layout, merge, move, remove }
 import ./pages { Range }
 import ./report { Outcome }
@@ -736,6 +736,28 @@ fn pages_in(entries: [Entry]) -> Set<(Text, Int, Bool)> {
 
 type Actions = List<Action> where it.size <= 4
 
+// Saves a book with stand-ins. Returns its model, and the ids of the edits that were taken.
+fn Team.save_with_stand_ins(
+  self,
+  drafts: List<Draft>,
+  actions: [Action],
+) -> (model.Book, List<Int>) {
+  for at, draft in drafts {
+    lines = draft.map(written => with_stand_ins(written.line()))
+    expect @submit(@eve, at + 1, lines.map(line => line[..])).status() == 204
+  }
+
+  var book = model.Book { drafts }, ids = List<Int>()
+  for action in actions {
+    made = @eve.client.post("{@book}/edits", with_stand_ins(json.encode(action.as_edit())))
+    if made.status() != 201 { continue }
+    book.actions.push(action)
+    ids.push(made.int_at("id"))
+  }
+
+  (book, ids)
+}
+
 test "any saved book keeps exactly its pages as its look-alikes join, and can be undone" (
   draft: Draft,
   actions: Actions,
@@ -743,17 +765,7 @@ test "any saved book keeps exactly its pages as its look-alikes join, and can be
   set_time_limit(120s)
   with_server(() => {
     team = new_team()
-    lines = draft.map(written => with_stand_ins(written.line()))
-    expect team.submit(team.ann, 1, lines.map(line => line[..])).status() == 204
-    var book = model.Book { drafts: [draft, []] }, ids = List<Int>()
-    for action in actions {
-      body = with_stand_ins(json.encode(action.as_edit()))
-      made = team.eve.client.post("{team.book}/edits", body)
-      if made.status() != 201 { continue }
-      book.actions.push(action)
-      ids.push(made.int_at("id"))
-    }
-
+    (book, ids) = team.save_with_stand_ins([draft, []], actions)
     var listed = team.eve.client.get("{team.book}/index").json_at("entries")
     for at, c in look_alikes.char_list() { listed = listed.replace(stand_ins[at..at + 1], "{c}") }
     swap_in_look_alikes()
@@ -765,9 +777,9 @@ test "any saved book keeps exactly its pages as its look-alikes join, and can be
 
     // After an undo it's like any other book.
     if ids.is_empty() { return }
-    book.actions.remove(0)
-    expect team.undo(ids[0]).status() == if book.is_too_deep() { 409 } else { 204 }
-    if not book.is_too_deep() { expect team.index() == book.view().index }
+    expect team.undo(ids[0]).status() == if book.refuses_undo(0) { 409 } else { 204 }
+    if book.refuses_undo(0) { return }
+    expect team.index() == model.Book { ..book, actions: book.actions[1..] }.view().index
   })
 }
 
@@ -1279,18 +1291,21 @@ fn Team.take_step(self, step: Step, edit book: model.Book, edit ids: List<Int>) 
   reply = match step {
     :send(chapter, draft) => {
       next.drafts[chapter - 1] = draft
+      if book.refuses_terms(chapter, draft) { refusal = "too_deep" }
       if book.actions.has(:drop(chapter)) { refusal = "chapter_dropped" }
       @send(chapter, draft)
     }
     :make(action) => {
       next.actions.push(action)
       refusal = book.refusal(action)
+      if refusal is none and book.refuses_edit(action) { refusal = "too_deep" }
       @make(action.as_edit())
     }
     :undo(count) => {
       if ids.is_empty() { return }
       at = Int(count) % ids.size
       next.actions.remove(at)
+      if book.refuses_undo(at) { refusal = "too_deep" }
       @undo(next_ids.remove(at))
     }
     :lay_out(design) => {
@@ -1299,7 +1314,6 @@ fn Team.take_step(self, step: Step, edit book: model.Book, edit ids: List<Int>) 
     }
   }
 
-  if refusal is none and next.is_too_deep() { refusal = "too_deep" }
   if refusal is some(code) {
     expect reply.status() == 409 and reply.text_at("code") == code
     return
@@ -1335,6 +1349,57 @@ test "the server agrees with a plain model" (one: Draft, two: Draft, steps: Step
 
     for levels in 1..=3 { expect team.index_to(levels) == book.index_to(levels) }
     team.expect_rows_follow_from_edits()
+  })
+}
+
+// A trap is a deep term and two moves, which only fit while its name's look-alike is another name.
+type OldEdit = trap(Stem, under: Word, is_target: Bool) | plain(Action)
+type OldEdits = List<OldEdit> where 3 <= it.size <= 4
+
+fn Team.save_traps(self, draft: Draft, made: OldEdits) -> (model.Book, List<Int>) {
+  var trapped = List<model.Written>(), actions = List<Action>()
+  for one in made {
+    match one {
+      :trap(stem, under, is_target) => {
+        word = Word { stem, is_capital: false, is_look_alike: false }
+        look_alike = model.Place.top(Word { ..word, is_look_alike: true })
+        trapped.extend([:deep(word, is_target), :pages(look_alike, 1, 1, false)])
+        actions.extend([:move(look_alike, word), :move(:top(word), under)])
+      }
+      :plain(action) => actions.push(action)
+    }
+  }
+
+  saved = @save_with_stand_ins([draft, trapped], actions)
+  swap_in_look_alikes()
+  saved
+}
+
+test "a saved book whose edits no longer fit agrees with the model, and can be wholly undone" (
+  draft: Draft,
+  made: OldEdits,
+  first: u8,
+  steps: Steps,
+) {
+  set_time_limit(120s)
+  with_server(() => {
+    team = new_team()
+    saved = team.save_traps(draft, made)
+    var book = copy saved.0, ids = copy saved.1
+
+    // Its terms stay where the older build put them until an undo is taken.
+    team.take_step(:undo(first), edit book, edit ids)
+    if ids != saved.1 {
+      for step in steps { team.take_step(step, edit book, edit ids) }
+      expected = book.view()
+      expect team.index() == expected.index
+      expect [team.report(team.ann), team.report(team.bo)] == expected.reports
+      team.expect_rows_follow_from_edits()
+    }
+
+    // Whatever the model says, the latest edit can always be undone.
+    for id in reverse ids { expect team.undo(id).status() == 204 }
+    expect team.index() == model.Book { ..book, actions: [] }.view().index
   })
 }
 

@@ -169,7 +169,7 @@ data Note {
   was_merged: Bool = false,
   was_moved: Bool = false,
   fate: Text? = none,  // why it's no longer live
-  is_too_deep: Bool = false,
+  skips: Int = 0,      // how many edits would have taken it too deep while it was live
 }
 
 fn Note.new(chapter: Int, written: Written) -> Note {
@@ -210,11 +210,11 @@ fn renamed(heading: Str, from: Str, to: Str) -> Text {
 
 fn fits(heading: Str) -> Bool { levels(heading) <= 5 }
 
-// A note that isn't live leaves behind whatever doesn't fit.
+// A note leaves behind whatever doesn't fit.
 fn Note.rename(edit self, from: Str, to: Str) {
   (heading, target) = (renamed(@heading, from, to), @target.map(aim => renamed(aim, from, to)))
   target_fits = fits(target else "")
-  if @is_live() and not (fits(heading) and target_fits) { @is_too_deep = true }
+  if @is_live() and not (fits(heading) and target_fits) { @skips += 1 }
   if fits(heading) { @heading = heading }
   if target_fits { @target = target }
 }
@@ -240,10 +240,10 @@ fn Note.relabel(edit self, from: Str, typed: Str, number: Int, is_move: Bool) {
 fn Note.undergo(edit self, action: Action, number: Int) {
   if action.route() is some((typed_from, typed_to)) {
     (from, to) = (plain(typed_from), plain(typed_to))
-    if is_within(@heading, from) {
+    if is_within(@heading, from) and fits(renamed(@heading, from, to)) {
       is_move = action is :move(_, _)
       if is_move { @was_moved = true } else { @was_merged = true }
-      if fits(renamed(@heading, from, to)) { @relabel(from, typed_to, number, is_move) }
+      @relabel(from, typed_to, number, is_move)
     }
 
     @rename(from, to)
@@ -430,7 +430,24 @@ pub fn Book.chapter_pages(self) -> List<Text> {
   })
 }
 
-pub fn Book.is_too_deep(self) -> Bool { @notes().any(note => note.is_too_deep) }
+pub fn Book.is_too_deep(self) -> Bool { @notes().any(note => note.skips > 0) }
+
+// Each of these says whether a write is refused for its depth.
+pub fn Book.refuses_terms(self, chapter: Chapter, draft: Draft) -> Bool {
+  var alone = Book { actions: @actions }
+  alone.drafts[chapter - 1] = draft
+  alone.is_too_deep()
+}
+
+pub fn Book.refuses_edit(self, action: Action) -> Bool {
+  next = Book { ..self, actions: @actions + [action] }
+  next.notes().sum(note => note.skips) > @notes().sum(note => note.skips)
+}
+
+pub fn Book.refuses_undo(self, at: Size) -> Bool {
+  (now, next) = (@notes(), Book { ..self, actions: @actions[..at] + @actions[at + 1..] }.notes())
+  List.filled_by(now.size, i => now[i].skips == 0 and next[i].skips > 0).has(true)
+}
 
 // Returns the code that this edit is refused with, for any reason but depth.
 pub fn Book.refusal(self, action: Action) -> Text? {
