@@ -29,6 +29,7 @@ None.
 15. With enough levels for every heading, that listing is the full index.
 16. No merge or move changes a respelled name by bringing other terms to it, unless they carry a later
     respelling.
+17. Undoing a book's latest edit never gets `too_deep`.
 
 ## Other rules
 - Names match whatever their capitals and spacing, but accents count. So "Go" and "go" are one
@@ -50,7 +51,9 @@ None.
   terms that are sent or after any undo.
 - Terms and edits read back as they were sent. Undoing an edit keeps the later ones, even those that
   no longer name any term, and is refused if the book would then be over a limit. README.md has the
-  exception for an older book with too many references.
+  exceptions for an older book with too many references or levels.
+- When a term skips an edit that's too deep, its heading and its target each go along if they fit.
+  The report only calls it `merged` or `moved` if its heading went.
 - In an older book, an old removal also takes its heading's look-alikes once it's applied again. That
   write gets no warning, and only the report shows it.
 - Headings sort word by word, ignoring capitals and accents: symbols, then numbers by value, then

@@ -131,6 +131,10 @@ their terms otherwise stay where their edits put them. These limits apply:
   the new rule. So an old removal of "Moore’s law" then takes "Moore's law" too, and an old move of
   "O’Neil" under "O'Neil" takes both spellings down a level. If that puts the book over a limit, the
   write is refused. Undo the old edit first.
+- An undo gets `too_deep` only for a term that would fit if all the edits, that one included, were
+  applied again. So undoing the latest edit never does. A term that fits neither way skips each edit
+  that would take it past 5 levels. Sending that term again is still refused, until those edits are
+  undone. An undo that finds many such terms takes up to twice as long.
 - A blank name is still listed, but no new edit can give it. Send its chapter again without it.
 - Joining can take a book past 50,000 references. It's still listed, as far as a request's 60 s and
   2 GB allow, and takes any write that doesn't raise the count. With a layout, that's the larger of
@@ -161,10 +165,13 @@ rules.
 **Edits,** for any terms and any list of them.
 - No edit takes a term with pages out of the index, except by dropping its chapter or removing its
   heading. A reference can also go because an edit leaves it pointing to itself or leading nowhere.
-- A term's heading and its target follow every merge and move. Once it's dropped or removed, each
-  still follows if it fits in 5 levels. What its author wrote never changes.
+- A term's heading and its target each follow every merge and move that leaves it within 5 levels,
+  and skip any other. That goes for a dropped or removed term too. What its author wrote never
+  changes.
 - Edits are too deep just when one of them takes a heading or a target past 5 levels, not counting
   terms that are dropped or removed by then.
+- An undo is too deep just when some term fits all of the edits, but not those that are kept. That's
+  never so for the latest edit. That the route passes in those two lists is only tested.
 - After a merge or a move, a heading has exactly the pages and main pages of the headings that went
   there or stayed there.
 - After a drop, a heading has exactly the pages and main pages that the other chapters give it, and
@@ -213,6 +220,7 @@ Generated books are compared with a plain model, in memory and through the serve
 - That valid layouts are accepted.
 - Which heading an edit takes, and where it sends it.
 - The `pages` in the list of chapters, and finding which chapters are dropped.
+- Older books whose edits no longer fit, which are also undone to the start, latest edit first.
 - That the right rows are loaded and saved. A book whose edit was undone is also compared with a twin
   that never had it.
 

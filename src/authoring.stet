@@ -35,7 +35,8 @@ fn set_terms(author: Author, edit tx: Tx, sent: NewTerms) {
       and last stored.replace_chapter(_, _, saved) returned _
       and saved.size == sent.terms.size
       and every i in 0..saved.size {
-        edits.replayed(changes, Term(author.chapter, i, sent.terms[i])) == some(saved[i])
+        original = Term(author.chapter, i, sent.terms[i])
+        edits.fits(changes, original) and saved[i] == edits.replayed(changes, original)
       }
   }
 

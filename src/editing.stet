@@ -6,7 +6,7 @@ import server/http { Created }
 import server/verbs { Verbs }
 import ./access { Account, Editor, Reader }
 import ./books
-import ./edits { Edit, Refusal, replayed }
+import ./edits { Edit, Refusal, fits, replayed }
 import ./index { Entry, Index }
 import ./levels { Levels }
 import ./quotas
@@ -57,8 +57,10 @@ fn add_edit(editor: Editor, edit tx: Tx, sent: Edit) -> Created<Added> {
       and after.size == before.size
       and every i in 0..before.size {
         every written: Term {
-          if replayed(earlier, written) == some(before[i]) {
-            replayed(earlier + [sent.change(earlier.size + 1)], written) == some(after[i])
+          if before[i] == replayed(earlier, written) {
+            changes = earlier + [sent.change(earlier.size + 1)]
+            after[i] == replayed(changes, written)
+              and fits(changes, written) == fits(earlier, written)
           }
         }
       }
@@ -100,21 +102,23 @@ fn list_edits(reader: Reader, edit tx: Tx) -> History {
 
 // Places every term again, as if this edit had never been made.
 fn undo_edit(editor: Editor, edit tx: Tx, id: Int) {
-  claim before stored.load_changes(_, _) { stored.delete_edit(_, _, id) returned _ }
+  claim if succeeds { stored.delete_edit(_, _, id) returned _ }
+  claim after stored.delete_edit(_, _, _) returned _ { stored.load_changes called }
   claim if succeeds {
     last stored.load_changes returned changes
       and last stored.load_terms returned before
       and last stored.save_placements(_, _, replaced, after) returned _
       and replaced == before
       and after.size == before.size
-      and every i in 0..before.size { replayed(changes, before[i].as_written()) == some(after[i]) }
+      and every i in 0..before.size { after[i] == replayed(changes, before[i].as_written()) }
   }
 
+  all = stored.load_changes(edit tx, editor.reader)
   stored.delete_edit(edit tx, editor, id)
-  changes = stored.load_changes(edit tx, editor.reader)
+  kept = stored.load_changes(edit tx, editor.reader)
   before = stored.load_terms(edit tx, editor.reader.terms())
   written = before.map(term => term.as_written())
-  after = quotas.applied_within_depth(changes, written)
+  after = quotas.reapplied_within_depth(kept, all, written)
   quotas.check_terms(before, after, stored.load_layout(edit tx, editor.reader))
   stored.save_placements(edit tx, editor, before, after)
 }

@@ -93,22 +93,17 @@ pub fn Change.refusal(self, terms: [Term], layout: Layout) -> Refusal? {
 // This term, or what it refers to, would have too many levels.
 pub data TooDeep { chapter: Int, position: Int }
 
-// Returns the term after this change, or none if that puts a live term too deep. One that's been
-// withdrawn leaves behind what doesn't fit instead, so that it's never in the editor's way.
-fn Change.applied_to(self, take term: Term) -> Term? {
-  claim (result is none) == ((old term).is_live() and is_too_deep(self, old term))
-  claim if result is some(after) { follows(self, old term, after) }
+// Returns the term after this change, which leaves behind its heading or its target if that would
+// be too deep. Also returns whether it fit. A withdrawn term always does, so that it's never in the
+// editor's way.
+fn Change.applied_to(self, take term: Term) -> (Term, Bool) {
+  claim follows_where_it_fits(self, old term, result.0)
+  claim result.1 == not is_too_deep(self, old term)
 
-  var fits = true
+  var has_fit = true
   match self {
-    :merge(from, to, rank) => {
-      if term.heading.is_within(from) { term.was_merged = true }
-      fits = relocate(edit term, from, to, rank, keeps_name: false)
-    }
-    :move(from, to, rank) => {
-      if term.heading.is_within(from) { term.was_moved = true }
-      fits = relocate(edit term, from, to, rank, keeps_name: true)
-    }
+    :merge(from, to, rank) => has_fit = relocate(edit term, from, to, rank, is_move: false)
+    :move(from, to, rank) => has_fit = relocate(edit term, from, to, rank, is_move: true)
     :remove(heading) => if term.is_live() and term.heading.is_within(heading) {
       term.withdrawal = :removed
     }
@@ -117,26 +112,31 @@ fn Change.applied_to(self, take term: Term) -> Term? {
     }
   }
 
-  if fits or not term.is_live() { term } else { none }
+  if not term.is_live() { has_fit = true }
+  (term, has_fit)
 }
 
 // Returns false if the term's heading or its target would have too many levels.
-fn relocate(edit term: Term, from: Heading, to: Heading, rank: Rank, keeps_name: Bool) -> Bool {
-  heading_fits = not term.heading.is_within(from) or term.heading.rebase(from, to, rank, keeps_name)
+fn relocate(edit term: Term, from: Heading, to: Heading, rank: Rank, is_move: Bool) -> Bool {
+  is_taken = term.heading.is_within(from)
+  heading_fits = not is_taken or term.heading.rebase(from, to, rank, keeps_name: is_move)
+  if is_taken and heading_fits {
+    if is_move { term.was_moved = true } else { term.was_merged = true }
+  }
 
   // The index never shows a target's own names, so they need no ranks.
   edit target = term.target else return heading_fits
-  target_fits = not target.is_within(from) or target.rebase(from, to, 0, keeps_name)
+  target_fits = not target.is_within(from) or target.rebase(from, to, 0, keeps_name: is_move)
   heading_fits and target_fits
 }
 
 // Makes the changes in order. Terms that arrive after an edit go through it too, so an author's
 // revision doesn't undo the editor's work.
 pub fn applied(changes: [Change], terms: [Term]) -> List<Term> {
-  claim fails == any term in terms { replayed(changes, term) is none }
+  claim fails == any term in terms { not fits(changes, term) }
   claim if succeeds { result.size == terms.size }
   claim if succeeds {
-    every i in 0..terms.size { replayed(changes, terms[i]) == some(result[i]) }
+    every i in 0..terms.size { result[i] == replayed(changes, terms[i]) }
   }
 
   claim if succeeds and changes.size == 1 {
@@ -147,35 +147,76 @@ pub fn applied(changes: [Change], terms: [Term]) -> List<Term> {
   for at, term in terms {
     invariant placed.size == at
 
-    too_deep = TooDeep { chapter: term.chapter, position: term.position }
-    placed.push(after_all(changes, term) else fail too_deep)
+    (after, has_fit) = after_all(changes, term)
+    if not has_fit {
+      fail TooDeep { chapter: term.chapter, position: term.position }
+    }
+
+    placed.push(after)
   }
 
   placed
 }
 
-fn after_all(changes: [Change], term: Term) -> Term? {
-  claim result == replayed(changes, term)
-  claim if changes.size == 1 and result is some(after) { follows(changes[0], term, after) }
-
-  var current = copy term
-  for at, change in changes {
-    invariant replayed(changes[..at], term) == some(current)
-
-    proof changes_add_up(changes[..at + 1], changes[at + 1..], term)
-    current = try change.applied_to(current)
+// Makes the changes that are `kept` after one of `all` is undone. In a book that was saved when
+// fewer names matched, a term may not fit either way, and that isn't held against the undo.
+pub fn reapplied(kept: [Change], all: [Change], terms: [Term]) -> List<Term> {
+  claim fails == any term in terms { fits(all, term) and not fits(kept, term) }
+  claim if succeeds { result.size == terms.size }
+  claim if succeeds {
+    every i in 0..terms.size { result[i] == replayed(kept, terms[i]) }
   }
 
-  current
+  var placed = List<Term>()
+  for at, term in terms {
+    invariant placed.size == at
+
+    (after, has_fit) = after_all(kept, term)
+    if not has_fit and after_all(all, term).1 {
+      fail TooDeep { chapter: term.chapter, position: term.position }
+    }
+
+    placed.push(after)
+  }
+
+  placed
 }
 
-// The term after each of the changes in turn, or none if one of them puts it too deep.
-pub spec fn replayed(changes: [Change], term: Term) -> Term? {
-  claim if result is some(after) { is_same_mark(term, after) }
+fn after_all(changes: [Change], term: Term) -> (Term, Bool) {
+  claim result.0 == replayed(changes, term) and result.1 == fits(changes, term)
+  claim if changes.size == 1 and result.1 { follows(changes[0], term, result.0) }
+
+  var current = copy term, all_fit = true
+  for at, change in changes {
+    invariant current == replayed(changes[..at], term) and all_fit == fits(changes[..at], term)
+
+    (next, has_fit) = change.applied_to(current)
+    current = next
+    if not has_fit { all_fit = false }
+  }
+
+  (current, all_fit)
+}
+
+// The term after each of the changes in turn.
+pub spec fn replayed(changes: [Change], term: Term) -> Term {
+  claim is_same_mark(term, result)
 
   last = changes.last() else return term
-  last.applied_to(try replayed(changes[..changes.size - 1], term))
+  before = replayed(changes[..changes.size - 1], term)
+  last.result_for(before) else before
 }
+
+// None of the changes is too deep for the term, as the earlier ones leave it.
+pub spec fn fits(changes: [Change], term: Term) -> Bool {
+  last = changes.last() else return true
+  earlier = changes[..changes.size - 1]
+  before = replayed(earlier, term)
+  fits(earlier, term) and not is_too_deep(last, before) and last.result_for(before) is not none
+}
+
+// This is optional so that a claim can call it without showing that it returns.
+fn Change.result_for(self, term: Term) -> Term? { @applied_to(term).0 }
 
 spec fn is_same_mark(before: Term, after: Term) -> Bool {
   after.mark == before.mark
@@ -195,7 +236,8 @@ spec fn relocated(key: [Text], from: [Text], to: [Text]) -> [Text] {
 }
 
 spec fn is_too_deep(change: Change, term: Term) -> Bool {
-  change is :merge(from, to, _) | :move(from, to, _)
+  term.is_live()
+    and change is :merge(from, to, _) | :move(from, to, _)
     and (sinks(term.heading, from, to) or (term.target is some(target) and sinks(target, from, to)))
 }
 
@@ -204,15 +246,18 @@ spec fn sinks(heading: Heading, from: Heading, to: Heading) -> Bool {
   is_within(heading.key, from.key) and relocated(heading.key, from.key, to.key).size > 5
 }
 
-// What a change has to do to a term.
 spec fn follows(change: Change, before: Term, after: Term) -> Bool {
+  not is_too_deep(change, before) and follows_where_it_fits(change, before, after)
+}
+
+// What a change has to do to a term.
+spec fn follows_where_it_fits(change: Change, before: Term, after: Term) -> Bool {
   is_same_mark(before, after) and match change {
     :merge(from, to, _) | :move(from, to, _) => {
-      is_taken = is_within(before.heading.key, from.key)
+      is_taken = is_within(before.heading.key, from.key) and not sinks(before.heading, from, to)
       after.withdrawal == before.withdrawal
         and after.was_merged == (before.was_merged or (is_taken and change is :merge(_, _, _)))
         and after.was_moved == (before.was_moved or (is_taken and change is :move(_, _, _)))
-        and not (before.is_live() and is_too_deep(change, before))
         and is_relocated(before, after, from, to)
     }
     :remove(heading) =>

@@ -150,6 +150,18 @@ test "a reference follows a move, even through dropped terms that are too deep t
   expect edited(book, [drop_chapter(2), move("c", "y")]) == ["a see y/c/z", "y", "y/c", "y/c/z 1"]
 }
 
+test "a term that fits neither way skips just what's too deep, and doesn't hold up an undo" {
+  terms = notation.chapters([["a/b/c/d/e 1", "a/x see a/b/c/d/e", "a/y 2"]])
+  made: List<Edit> = [move("a", "z"), merge("a/b", "b"), merge("z", "top"), remove("top/a/y")]
+  placed = reapplied(changes_of(made[..3]), changes_of(made), terms)
+  expect report.outcomes_of(placed, Set.of([1]), Index(placed)).map(told => notation.outcome(told))
+    == [
+      "listed b/c/d/e 1 merged",
+      "listed top/a/x see b/c/d/e merged moved redirected",
+      "listed top/a/y 2 merged moved",
+    ]
+}
+
 type Actions = List<Action> where it.size <= 5
 
 fn terms_after(drafts: [Draft], actions: [Action]) -> List<Term> {

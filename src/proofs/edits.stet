@@ -6,12 +6,19 @@ import ../support
 // Making some changes and then more is the same as making them all at once. So what's proved of one
 // change holds at each step of a list, whether its terms were saved before that step or sent after.
 pub proof fn changes_add_up(earlier: [Change], later: [Change], term: Term) {
-  claim replayed(earlier + later, term) == match replayed(earlier, term) {
-    some(between) => replayed(later, between)
-    none => none
-  }
+  spec between = replayed(earlier, term)
+  claim replayed(earlier + later, term) == replayed(later, between)
+  claim fits(earlier + later, term) == (fits(earlier, term) and fits(later, between))
 
   if not later.is_empty() { changes_add_up(earlier, later[..later.size - 1], term) }
+}
+
+// So an editor can always get back to the start, an edit at a time.
+pub proof fn undoing_the_latest_is_never_too_deep(edits: [Edit], terms: [Term]) {
+  require not edits.is_empty()
+  claim if changes_of(edits) returns all and changes_of(edits[..edits.size - 1]) returns kept {
+    not (reapplied(kept, all, terms) fails _)
+  }
 }
 
 // Where a heading is once each of these changes has been made.
@@ -35,10 +42,11 @@ spec fn withdraw(changes: [Change], term: Term) -> Bool {
   }
 }
 
-// A term stays in the index until an edit withdraws it, and both its heading and its target follow
-// every merge and move.
+// A term that fits stays in the index until an edit withdraws it, and both its heading and its
+// target follow every merge and move.
 pub proof fn terms_follow_every_change(changes: [Change], term: Term) {
-  claim if replayed(changes, term) is some(placed) {
+  claim if fits(changes, term) {
+    placed = replayed(changes, term)
     placed.is_live() == (term.is_live() and not withdraw(changes, term))
       and if placed.is_live() {
         placed.heading.key == destination(changes, term.heading.key)
