@@ -168,9 +168,7 @@ pub fn reapplied(kept: [Change], all: [Change], terms: [Term]) -> List<Term> {
   }
 
   var placed = List<Term>()
-  for at, term in terms {
-    invariant placed.size == at
-
+  for term in terms {
     (after, has_fit) = after_all(kept, term)
     if not has_fit and after_all(all, term).1 {
       fail TooDeep { chapter: term.chapter, position: term.position }
