@@ -47,6 +47,8 @@ pub fn sign_in(request: http.SignInRequest, admin_token: keys.Key) -> auth.SignI
 }
 
 fn token_owner(take hash: [u8; 32]) -> auth.LookupResult<Account> {
+  claim if succeeds and result is :found(account, _) { account.id != admin_id }
+
   owner = Accounts.whole().find_by_token<TokenOwner>("token_hash", hash) else return :unknown
 
   // An older build may have stored one for the admin.
