@@ -13,8 +13,8 @@ None.
 6. An author is told what became of every one of their terms.
 7. Only a book's editor reshapes its index, an author changes only their own chapters, and nobody
    else sees the book.
-8. Once a token has been replaced, by the route or by a restart with another setting, nothing more is
-   saved with it, for any account.
+8. Once a token has been replaced, by the route or by a restart with another setting, nothing more
+   is saved with it, for any account.
 9. Two names with the same plain form are never listed as two headings in the same place.
 10. Joining them keeps exactly their pages and main pages, and leaves no reference that points to
     itself.
@@ -27,8 +27,8 @@ None.
 14. In a listing with fewer levels, a heading has exactly its own pages and those of the deeper
     headings that went to it, and exactly their main pages. Rules 1, 2 and 5 hold there too.
 15. With enough levels for every heading, that listing is the full index.
-16. No merge or move changes a respelled name by bringing other terms to it, unless they carry a later
-    respelling.
+16. No merge or move changes a respelled name by bringing other terms to it, unless they carry a
+    later respelling.
 17. Undoing a book's latest edit never gets `too_deep`.
 
 ## Other rules
@@ -41,12 +41,12 @@ None.
 - A name with nothing but spaces and format characters (category Cf) gets 400, wherever a term or an
   edit gives it.
 - A report calls a match between two spellings neither a merge nor a redirection.
-- A heading is spelled as in the book's first term whose author wrote that name. If none did, it's as
-  the editor first typed it in a merge or a move. Merging it into itself with another spelling
+- A heading is spelled as in the book's first term whose author wrote that name. If none did, it's
+  as the editor first typed it in a merge or a move. Merging it into itself with another spelling
   respells it, even as a term with no pages left spells it.
 - A respelling beats those spellings, and any earlier respelling, while a term that it respelled is
-  at or beneath the heading and isn't dropped or removed. A move takes it along. A merge of that very
-  heading into another gives its terms a name anew, and so ends it.
+  at or beneath the heading and isn't dropped or removed. A move takes it along. A merge of that
+  very heading into another gives its terms a name anew, and so ends it.
 - A respelling that an older build saved counts as an author's spelling until it's applied again, to
   terms that are sent or after any undo.
 - Terms and edits read back as they were sent. Undoing an edit keeps the later ones, even those that
@@ -54,15 +54,15 @@ None.
   exceptions for an older book with too many references or levels.
 - When a term skips an edit that's too deep, its heading and its target each go along if they fit.
   The report only calls it `merged` or `moved` if its heading went.
-- In an older book, an old removal also takes its heading's look-alikes once it's applied again. That
-  write gets no warning, and only the report shows it.
+- In an older book, an old removal also takes its heading's look-alikes once it's applied again.
+  That write gets no warning, and only the report shows it.
 - Headings sort word by word, ignoring capitals and accents: symbols, then numbers by value, then
   letters. So Ł sorts as L, Æ as AE and ℝ as R. Other alphabets come after Z.
-- Among names that begin alike, the one that ends there comes first, then one that goes on with " (",
-  then one that goes on with ", ", and then the rest. A comma at either end of a name is just a
-  symbol, so "a, b", "a b" and "a," come in that order. An entry's targets sort as headings do.
+- Among names that begin alike, the one that ends there comes first, then one that goes on with
+  " (", then one that goes on with ", ", and then the rest. A comma at either end of a name is just
+  a symbol, so "a, b", "a b" and "a," come in that order. An entry's targets sort as headings do.
 - A hyphen sorts as a symbol, and not as a space, so "real world" comes before "real-time".
-- A power's digits sort as any others, so "2²" sorts as 22.
+- Decimals and powers don't sort by value: a point parts two numbers, and "2²" sorts as 22.
 - A subheading's headings are listed even if nobody marked them.
 - A reference to a heading that only refers onward is redirected to everywhere that those
   references end. One that ends nowhere is left out, and comes back if its target does.
@@ -105,8 +105,8 @@ None.
 - A deeper heading's pages, main pages and references go to its first N levels, and a deeper target
   is cut to its first N. Ranges are then joined, each target is given once, and "see" or "see also"
   goes by what the heading has in that listing.
-- There too, a reference to a heading that only refers onward is redirected, and one to itself is left
-  out. That redirecting isn't held to 50,000 references.
+- There too, a reference to a heading that only refers onward is redirected, and one to itself is
+  left out. That redirecting isn't held to 50,000 references.
 - An author who has no chapter left in a book no longer sees it. A dropped chapter still counts.
 - A book keeps the editor that it was started with. Staff don't see a book unless they're on it.
 - All staff are trusted with every book, since they can get a token for any account.

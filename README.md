@@ -33,8 +33,9 @@ Once it's up, add an editor and an author, who get ids 2 and 3, and a book:
 The index now has "buffer, see cache", and "cache, 3-9" with 3-5 as its main discussion.
 
 **To replace the admin's token,** restart every copy of the server with another `ADMIN_TOKEN`. Only
-that setting signs in as account 1, and `POST /accounts/1/token` gets 409 `admin_token_is_a_setting`.
-Other accounts keep their tokens, so after a leak, also replace any that it may have been used to get.
+that setting signs in as account 1, and `POST /accounts/1/token` gets 409
+`admin_token_is_a_setting`. Other accounts keep their tokens, so after a leak, also replace any that
+it may have been used to get.
 
 ## Routes
 | Route | Who | What it does |
@@ -221,8 +222,8 @@ Generated books are compared with a plain model, in memory and through the serve
 - Which heading an edit takes, and where it sends it.
 - The `pages` in the list of chapters, and finding which chapters are dropped.
 - Older books whose edits no longer fit, which are also undone to the start, latest edit first.
-- That the right rows are loaded and saved. A book whose edit was undone is also compared with a twin
-  that never had it.
+- That the right rows are loaded and saved. A book whose edit was undone is also compared with a
+  twin that never had it.
 
 Other generated cases test:
 - That a name matches and sorts as its plain form. Each Unicode character is also tried by itself,
@@ -235,7 +236,7 @@ Other generated cases test:
 - That after any replacements, by the route or by a restart, just each account's newest token works.
 
 These have hand-written cases:
-- Which other names match, and how they sort.
+- Which other names match, and the rest of how they sort.
 - The limits on terms, references and edits, and that a refused edit or undo changes nothing.
 - The other reasons to refuse a layout, and that a refused one changes nothing.
 - Which values of `levels` are refused.
