@@ -4,17 +4,17 @@ import ./model { Action, Design, Draft }
 import ./report
 import ./notation { drop_chapter, merge, move, remove }
 
-fn edited(book: [[Str]], edits: [Edit]) -> List<Text> {
+fn edited(book: [[Text]], edits: [Edit]) -> List<Text> {
   terms = applied(changes_of(edits), notation.chapters(book))
   notation.lines(Index(terms).entries())
 }
 
-fn refusal(lines: [Str], wanted: Edit) -> Refusal? {
+fn refusal(lines: [Text], wanted: Edit) -> Refusal? {
   wanted.change(1).refusal(notation.chapters([lines]), notation.layout([]))
 }
 
 test "a merge joins pages, combines matching subheadings and keeps what's main" {
-  book: [[Str]] = [
+  book: [[Text]] = [
     ["car 3-5*", "car/Engine 7", "car/tire 9", "cart 1"],
     ["auto 5-8", "auto/engine 8*"],
   ]
@@ -41,7 +41,7 @@ test "a subheading can be merged into its own heading" {
 }
 
 test "a move takes along subheadings and references, and can go back to the top" {
-  book: [[Str]] = [["LRU 4", "LRU/cost 5", "cache/lru 3*", "aging see LRU"]]
+  book: [[Text]] = [["LRU 4", "LRU/cost 5", "cache/lru 3*", "aging see LRU"]]
   expect edited(book, [move("LRU", "cache")])
     == ["aging see cache/LRU", "cache", "cache/LRU 3-4 3*", "cache/LRU/cost 5"]
   expect edited(book, [move("LRU", "cache"), move("cache/LRU", "")])
@@ -58,7 +58,7 @@ test "the editor's capitals only show where no author or earlier edit has spelle
 }
 
 test "a respelling outlasts a move, but not a rename" {
-  book: [[Str]] = [["lru 1"], ["cache/lru 5"]]
+  book: [[Text]] = [["lru 1"], ["cache/lru 5"]]
   made: List<Edit> = [merge("cache/lru", "cache/LRU"), move("lru", "cache")]
   expect edited(book, made) == ["cache", "cache/LRU 1 5"]
   expect edited(book, made + [merge("cache/LRU", "cache/eviction")])
@@ -66,14 +66,14 @@ test "a respelling outlasts a move, but not a rename" {
 }
 
 test "where two respellings meet, the later wins" {
-  book: [[Str]] = [["caching/lru 1"], ["cache/lru 5"]]
+  book: [[Text]] = [["caching/lru 1"], ["cache/lru 5"]]
   (one, other) = (merge("caching/lru", "caching/Lru"), merge("cache/lru", "cache/LRU"))
   expect edited(book, [one, other, merge("caching", "cache")]) == ["cache", "cache/LRU 1 5"]
   expect edited(book, [other, one, merge("caching", "cache")]) == ["cache", "cache/Lru 1 5"]
 }
 
 test "a subheading that's moved up into a heading of the same name brings its respelling" {
-  book: [[Str]] = [["lru 1", "lru/lru 2"]]
+  book: [[Text]] = [["lru 1", "lru/lru 2"]]
   (above, beneath) = (merge("lru", "Lru"), merge("lru/lru", "lru/LRU"))
   expect edited(book, [beneath, move("lru/lru", "")]) == ["LRU 1-2"]
   expect edited(book, [above, beneath, move("lru/lru", "")]) == ["LRU 1-2"]
@@ -95,7 +95,7 @@ test "a heading can't go where it is, beneath itself or too deep" {
 }
 
 test "dropping a chapter keeps what another chapter supports, even on the same pages" {
-  book: [[Str]] = [
+  book: [[Text]] = [
     ["Cache 1-6*", "cache/size 2", "bus 3", "disk/seek 4", "RAM see cache"],
     ["cache 5-9", "disk/cost 8", "wire see bus", "storage see disk", "cache also disk/seek"],
   ]
@@ -104,14 +104,14 @@ test "dropping a chapter keeps what another chapter supports, even on the same p
 }
 
 test "a reference that went through a dropped chapter still gets where it went" {
-  book: [[Str]] = [["a see b"], ["b see c"], ["c 9"]]
+  book: [[Text]] = [["a see b"], ["b see c"], ["c 9"]]
   expect edited(book, [drop_chapter(2)]) == ["a see c", "c 9"]
   expect edited(book, [drop_chapter(2), merge("c", "d")]) == ["a see d", "d 9"]
   expect edited(book, [drop_chapter(3)]).is_empty()
 }
 
 test "a reference to a heading that's gone goes where that heading pointed" {
-  book: [[Str]] = [["a see b", "c 9"], ["b 5", "b also c"]]
+  book: [[Text]] = [["a see b", "c 9"], ["b 5", "b also c"]]
   expect edited(book, [each(drop_chapter(2), remove("b"))]) == ["a see c", "c 9"]
 }
 
@@ -124,18 +124,18 @@ test "a dropped reference doesn't hold up a circle" {
 }
 
 test "a dropped reference isn't followed if its heading has a term beneath it, even an unlisted one" {
-  book: [[Str]] = [["a see b", "b/x see nothing", "c 1"], ["b see c"]]
+  book: [[Text]] = [["a see b", "b/x see nothing", "c 1"], ["b see c"]]
   expect edited(book, [drop_chapter(2)]) == ["c 1"]
 }
 
 test "a term under a name that was merged away follows that merge, though the name is used again" {
-  book: [[Str]] = [["memory 1", "cache 2"], ["memory/cache 3"]]
+  book: [[Text]] = [["memory 1", "cache 2"], ["memory/cache 3"]]
   expect edited(book, [merge("memory", "RAM"), move("cache", "memory")])
     == ["memory", "memory/cache 2", "RAM 1", "RAM/cache 3"]
 }
 
 test "removing a heading removes what's beneath it, and the references to those" {
-  book: [[Str]] = [["a 1", "a/b 2", "a/b/c 3", "x see a/b/c", "y see a"]]
+  book: [[Text]] = [["a 1", "a/b 2", "a/b/c 3", "x see a/b/c", "y see a"]]
   expect edited(book, [remove("A/b")]) == ["a 1", "y see a"]
   expect refusal(["x see a"], remove("a")) == :no_such_heading
 }
@@ -145,7 +145,7 @@ test "a dropped term never makes a move too deep" {
 }
 
 test "a reference follows a move, even through dropped terms that are too deep to move" {
-  book: [[Str]] = [["a see b", "c/z 1"], ["b see c/d/e/f/g", "c/d/e/f/g see c/z"]]
+  book: [[Text]] = [["a see b", "c/z 1"], ["b see c/d/e/f/g", "c/d/e/f/g see c/z"]]
   expect edited(book, [drop_chapter(2)]) == ["a see c/z", "c", "c/z 1"]
   expect edited(book, [drop_chapter(2), move("c", "y")]) == ["a see y/c/z", "y", "y/c", "y/c/z 1"]
 }

@@ -1,6 +1,6 @@
 import ./notation
 
-fn listing(lines: [Str]) -> List<Text> {
+fn listing(lines: [Text]) -> List<Text> {
   notation.lines(Index(notation.chapters([lines])).entries())
 }
 
@@ -69,8 +69,7 @@ test "a qualified or inverted heading comes straight after the bare word" {
 
   sent = names.reversed().map(name => "{name.replace(" ", "_")} 1")
     + ["buffer see cache_line", "buffer see cache,_L1"]
-  expect listing(sent.map(line => line[..]))
-    == ["buffer see cache, L1 see cache line"] + names.map(name => "{name} 1")
+  expect listing(sent) == ["buffer see cache, L1 see cache line"] + names.map(name => "{name} 1")
 }
 
 type Depth = Int where 0 <= it <= 4
@@ -80,7 +79,7 @@ fn expect_order(names: [Text], depth: Depth) {
   paths = names.map(name => "up/".repeat(depth) + name)
   sent = paths.reversed().map(path => path.replace(" ", "_"))
   lines = sent.map(path => "{path} 1") + sent.map(path => "zzz see {path}")
-  expect listing(lines.map(line => line[..]))[depth..]
+  expect listing(lines)[depth..]
     == paths.map(path => "{path} 1") + ["zzz see {paths.join(" see ")}"]
 }
 

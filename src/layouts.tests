@@ -74,23 +74,23 @@ test "a layout takes 2,000 cuts and additions in all" {
   expect layout([cuts, additions, "3 1 add 1"]).flaw() == :too_many_changes
 }
 
-fn terms_after(book: [[Str]], plans: [Str], made: [Edit] = []) -> List<Term> {
+fn terms_after(book: [[Text]], plans: [Text], made: [Edit] = []) -> List<Term> {
   edited = edits.applied(edits.changes_of(made), notation.chapters(book))
   Pagination(layout(plans)).laid_out(edited)
 }
 
-fn listing(book: [[Str]], plans: [Str]) -> List<Text> {
+fn listing(book: [[Text]], plans: [Text]) -> List<Text> {
   notation.lines(Index(terms_after(book, plans)).entries())
 }
 
 // Returns the outcomes of chapter 1's terms, if it's the only one.
-fn told(lines: [Str], plan: Str, made: [Edit] = []) -> List<Text> {
+fn told(lines: [Text], plan: Str, made: [Edit] = []) -> List<Text> {
   terms = terms_after([lines], [plan], made)
   report.outcomes_of(terms, Set.of([1]), Index(terms)).map(outcome => notation.outcome(outcome))
 }
 
 test "a term runs from its first remaining page to its last, across cuts that touch" {
-  lines = ["a 1-99", "b 14-17", "c 12-16", "d 14-16", "e 10", "f 21", "g 13-17"]
+  lines: List<Text> = ["a 1-99", "b 14-17", "c 12-16", "d 14-16", "e 10", "f 21", "g 13-17"]
   expect told(lines, "1 11-20 cut 16 cut 14-15") == [
     "listed a 1-7 repaginated pages_cut",
     "listed b 4 repaginated pages_cut",
@@ -120,7 +120,7 @@ test "ranges are joined by their new numbers, and main pages stay main" {
 }
 
 test "the index and its references treat a term with no pages left as dropped" {
-  book: [[Str]] = [["Cache 9", "b 9", "b also cache", "d/x 9"], ["a see b", "cache 3", "e see d"]]
+  book: [[Text]] = [["Cache 9", "b 9", "b also cache", "d/x 9"], ["a see b", "cache 3", "e see d"]]
   expect listing(book, ["1 1-5"]) == ["a see cache", "b see cache", "cache 3"]
 }
 

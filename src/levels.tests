@@ -1,11 +1,11 @@
 import ./notation
 
-fn listing(lines: [Str], levels: Levels) -> List<Text> {
+fn listing(lines: [Text], levels: Levels) -> List<Text> {
   notation.lines(entries(notation.chapters([lines]), levels))
 }
 
 test "deeper headings' pages are joined with their heading's, and only the main ones are main" {
-  lines = ["a 1", "a/x 2-3*", "a/x/y 4*", "a/x/y/z/z 9", "a/w 3-5", "b/x/y 7"]
+  lines: List<Text> = ["a 1", "a/x 2-3*", "a/x/y 4*", "a/x/y/z/z 9", "a/w 3-5", "b/x/y 7"]
   expect listing(lines, 1) == ["a 1-5 9 2-4*", "b 7"]
   expect listing(lines, 2) == ["a 1", "a/w 3-5", "a/x 2-4 9 2-4*", "b", "b/x 7"]
   expect listing(lines, 4).has("a/x/y/z 9")
@@ -18,7 +18,7 @@ test "targets are cut short, and given once each, in order" {
 }
 
 test "see and see also go by what a heading has in this listing" {
-  lines = ["a also c", "a/x see c", "b/x 1", "b/y see c", "c 2"]
+  lines: List<Text> = ["a also c", "a/x see c", "b/x 1", "b/y see c", "c 2"]
   expect listing(lines, 1) == ["a see c", "b 1 also c", "c 2"]
 }
 
@@ -69,7 +69,7 @@ fn tangle(with_page: Spot, links: Links) -> List<Term> {
     latest = source
   }
 
-  notation.chapters([lines.map(line => line[..])])
+  notation.chapters([lines])
 }
 
 test "no heading is lost or left empty, and no reference is a dead end" (spot: Spot, links: Links) {

@@ -66,11 +66,11 @@ fn Team.assign(self, number: Int, author_id: Int) -> Reply {
   @eve.client.put("{@book}/chapters/{number}", new_chapter(number, author_id))
 }
 
-fn terms_body(lines: [Str]) -> Text {
+fn terms_body(lines: [Text]) -> Text {
   json.object().put("terms", lines.map(line => notation.mark(line))).finish()
 }
 
-fn Team.submit(self, author: Person, chapter: Int, lines: [Str]) -> Reply {
+fn Team.submit(self, author: Person, chapter: Int, lines: [Text]) -> Reply {
   author.client.put("{@book}/chapters/{chapter}/terms", terms_body(lines))
 }
 
@@ -254,7 +254,7 @@ test "an author sees a book for as long as they have a chapter in it" {
 test "an author's terms replace their last ones, and outlast a restart" {
   with_server(() => {
     team = new_team()
-    lines = [
+    lines: List<Text> = [
       "cache 3-5*",
       "cache/NULL,\{\"x\"} 7",
       "buffer see cache",
@@ -383,12 +383,8 @@ test "the index combines the chapters of one book" {
 test "terms are refused if redirecting them would make too many references" {
   with_server(() => {
     team = new_team()
-    hub = List.filled_by(250, i => "hub see t{i}") + List.filled_by(250, i => "t{i} 1")
-    expect team.submit(team.ann, 1, hub.map(line => line[..])).status() == 204
-
-    spokes = List.filled_by(200, i => "s{i} see hub")
-    expect team.submit(team.bo, 2, spokes.map(line => line[..])).text_at("code")
-      == "too_many_references"
+    team.send_hub(has_page: false)
+    expect team.send_spokes(200, "hub").text_at("code") == "too_many_references"
     expect team.index().size == 251
   })
 }
@@ -505,7 +501,7 @@ test "a dash matches a hyphen and a soft hyphen matches nothing, but other marks
     expect team.index()
       == ["client\u{2013}server", "client\u{2013}server/latency 11-12", "database 4-5"]
 
-    apart = [
+    apart: List<Text> = [
       "re-sign 1", "resign 2", "write_back 3", "write-back 4", "-f 5", "--f 6", "f' 7", "f′ 8",
     ]
     _ = other.submit(other.ann, 1, apart)
@@ -583,10 +579,8 @@ test "an undo that would put a term too deep is refused, and changes nothing" {
 test "an edit or an undo that would make too many references is refused, and changes nothing" {
   with_server(() => {
     team = new_team()
-    hub = List.filled_by(250, i => "hub see t{i}") + List.filled_by(250, i => "t{i} 1")
-    spokes = List.filled_by(200, i => "s{i} see rim")
-    _ = team.submit(team.ann, 1, hub.map(line => line[..]))
-    _ = team.submit(team.bo, 2, spokes.map(line => line[..]))
+    team.send_hub(has_page: false)
+    _ = team.send_spokes(200, "rim")
     expect team.make(merge("rim", "hub")).text_at("code") == "too_many_references"
     expect team.index().size == 251 and team.edit_count() == 0
 
@@ -676,11 +670,11 @@ test "a saved edit that's applied again matches look-alikes, and may name a blan
   })
 }
 
-const deep_look_alikes: [Str] = ["O'Neil/a/b/c/d 1", "O’Neil 2", "x-y/a/b/c/d 3", "x–y 4"]
+const deep_look_alikes: [Text] = ["O'Neil/a/b/c/d 1", "O’Neil 2", "x-y/a/b/c/d 3", "x–y 4"]
 
 // A saved book with two moves, each of which is too deep if it's applied again. Returns their ids.
 fn Team.save_deep_moves(self) -> List<Int> {
-  _ = @submit(@ann, 1, deep_look_alikes.map(line => with_stand_ins(line)).map(line => line[..]))
+  _ = @submit(@ann, 1, deep_look_alikes.map(line => with_stand_ins(line)))
   ids = [move("O^Neil", "O'Neil"), move("x=y", "x-y")][..].map(made => @make(made).int_at("id"))
   swap_in_look_alikes()
   ids
@@ -744,7 +738,7 @@ fn Team.save_with_stand_ins(
 ) -> (model.Book, List<Int>) {
   for at, draft in drafts {
     lines = draft.map(written => with_stand_ins(written.line()))
-    expect @submit(@eve, at + 1, lines.map(line => line[..])).status() == 204
+    expect @submit(@eve, at + 1, lines).status() == 204
   }
 
   var book = model.Book { drafts }, ids = List<Int>()
@@ -786,22 +780,19 @@ test "any saved book keeps exactly its pages as its look-alikes join, and can be
 test "a saved book with too many references is listed, and takes any write that adds none" {
   with_server(() => {
     team = new_team()
-    hub = List.filled_by(250, i => "hub see t{i}") + List.filled_by(250, i => "t{i} 1")
-    spokes = List.filled_by(201, i => "s{i} see hub")
-    _ = team.submit(team.ann, 1, hub.map(line => line[..]))
-    _ = team.submit(team.bo, 2, List.filled_by(201, i => "s{i} see h~ub").map(line => line[..]))
+    team.send_hub(has_page: false)
+    _ = team.send_spokes(201, "h~ub")
     renamed = team.make(merge("t0", "u")).int_at("id")
     swap_in_look_alikes()
     expect team.index().size == 452 and team.report(team.bo).size == 201
     expect team.undo(renamed).status() == 204
 
-    expect team.submit(team.bo, 2, spokes[..200].map(line => line[..])).status() == 204
-    expect team.submit(team.bo, 2, spokes.map(line => line[..])).text_at("code")
-      == "too_many_references"
+    expect team.send_spokes(200, "hub").status() == 204
+    expect team.send_spokes(201, "hub").text_at("code") == "too_many_references"
 
     // Once it's been mended, it can grow to the limit. With the hub's own, these make 50,000.
     expect team.submit(team.bo, 2, []).status() == 204
-    expect team.submit(team.bo, 2, spokes[..199].map(line => line[..])).status() == 204
+    expect team.send_spokes(199, "hub").status() == 204
   })
 }
 
@@ -931,8 +922,8 @@ test "the list of chapters has the pages of those that are placed, and follows a
   })
 }
 
-const plain_plans: [Str] = ["1 1-19", "2 21-40", "3 41-60"]
-const third_chapter: [Str] = ["cache 41-43*", "paging 50", "TLB 48-52"]
+const plain_plans: [Text] = ["1 1-19", "2 21-40", "3 41-60"]
+const third_chapter: [Text] = ["cache 41-43*", "paging 50", "TLB 48-52"]
 
 const plain_index: List<Text> = [
   "buffer see paging",
@@ -942,7 +933,7 @@ const plain_index: List<Text> = [
 ]
 
 // A book whose third chapter is ann's too. It has no layout yet.
-fn new_proofs() -> Team {
+fn new_three_chapter_book() -> Team {
   team = new_team()
   _ = team.assign(3, team.ann.id)
   _ = team.submit(team.ann, 1, ["cache 18-19", "buffer see paging"])
@@ -958,7 +949,7 @@ fn Team.printed(self) -> List<Text> {
 
 test "the index follows a layout, a drop closes the gap, and undoing that reopens it" {
   with_server(() => {
-    team = new_proofs()
+    team = new_three_chapter_book()
     expect team.lay_out(layout(plain_plans)).status() == 204
     expect team.chapter_pages() == ["1-19", "20-39", "40-59"] and team.index() == plain_index
     expect team.report(team.eve) == [
@@ -986,7 +977,7 @@ test "the index follows a layout, a drop closes the gap, and undoing that reopen
 
 test "chapters can be reordered and start on odd pages, and a dropped one skips none" {
   with_server(() => {
-    team = new_proofs()
+    team = new_three_chapter_book()
     _ = team.lay_out(layout(["3 41-60 skip 3", "1 1-19", "2 21-40"], start_on_odd: true))
     expect team.chapter_pages() == ["25-43", "45-64", "5-24"]
     expect team.index()[1] == "cache 5-7 42-43 49 5-7*"
@@ -999,7 +990,7 @@ test "chapters can be reordered and start on odd pages, and a dropped one skips 
 
 test "a term whose page is cut leaves the index, follows a merge, and returns with its page" {
   with_server(() => {
-    team = new_proofs()
+    team = new_three_chapter_book()
     _ = team.lay_out(layout(["1 1-19", "2 21-40", "3 41-60 cut 50 add 48+2"]))
     expect team.chapter_pages()[2] == "40-60"
     expect team.index() == ["cache 18-19 24 40-42 40-42*", "TLB 47-52"]
@@ -1022,7 +1013,7 @@ test "a term whose page is cut leaves the index, follows a merge, and returns wi
 
 test "terms that are sent after a layout lose their pages outside the chapter" {
   with_server(() => {
-    team = new_proofs()
+    team = new_three_chapter_book()
     _ = team.lay_out(layout(plain_plans))
     expect team.submit(team.bo, 2, ["disk 39-44", "tape 412", "tape also disk"]).status() == 204
     expect team.index().has("disk 38-39") and team.index().has("tape see disk")
@@ -1036,7 +1027,7 @@ test "terms that are sent after a layout lose their pages outside the chapter" {
 
 test "chapters outside a layout keep their pages, and an empty one changes nothing" {
   with_server(() => {
-    team = new_proofs()
+    team = new_three_chapter_book()
     before = team.printed()
     _ = team.lay_out(layout(["3 41-60 skip 100"]))
     expect team.chapter_pages() == ["-", "-", "101-120"]
@@ -1048,7 +1039,7 @@ test "chapters outside a layout keep their pages, and an empty one changes nothi
 
 test "a layout that's refused changes nothing, and one may end on page 1,000,000" {
   with_server(() => {
-    team = new_proofs()
+    team = new_three_chapter_book()
     path = "{team.book}/layout"
     _ = team.lay_out(layout(plain_plans))
     expect team.lay_out(layout(["1 1-19", "1 1-19"])).status() == 400
@@ -1099,14 +1090,15 @@ test "a heading can be respelled as a term with no pages left spells it" {
 
 // Sends chapter 1, where "hub" refers to 250 headings on page 1. It may have page 9 itself.
 fn Team.send_hub(self, has_page: Bool) {
-  var hub = List.filled_by(250, i => "hub also t{i}") + List.filled_by(250, i => "t{i} 1")
+  words = if has_page { "also" } else { "see" }
+  var hub = List.filled_by(250, i => "hub {words} t{i}") + List.filled_by(250, i => "t{i} 1")
   if has_page { hub.push("hub 9") }
-  expect @submit(@ann, 1, hub.map(line => line[..])).status() == 204
+  expect @submit(@ann, 1, hub).status() == 204
 }
 
 // Sends chapter 2, with this many references to `target`.
 fn Team.send_spokes(self, count: Size, target: Str) -> Reply {
-  @submit(@bo, 2, List.filled_by(count, i => "s{i} see {target}").map(line => line[..]))
+  @submit(@bo, 2, List.filled_by(count, i => "s{i} see {target}"))
 }
 
 test "a layout that would make too many references is refused, and changes nothing" {
@@ -1282,7 +1274,7 @@ type Steps = List<Step> where it.size <= 8
 
 fn Team.send(self, chapter: Chapter, draft: Draft) -> Reply {
   lines = draft.map(written => written.line())
-  @submit(if chapter == 1 { @ann } else { @bo }, chapter, lines.map(line => line[..]))
+  @submit(if chapter == 1 { @ann } else { @bo }, chapter, lines)
 }
 
 // Takes the step on the server and in the model. `ids` are those of the edits that stand.
@@ -1465,7 +1457,7 @@ test "going back to an earlier layout brings back the same index and reports" (
 
 test "layouts that race with a drop and new terms leave one whole layout, and lose neither" {
   with_server(() => {
-    team = new_proofs()
+    team = new_three_chapter_book()
     sent = [layout(plain_plans), layout(["3 41-60 cut 50", "2 21-40", "1 1-19"])]
     statuses = simulate(only: [], () => tasks.map_index(4, i => match i {
       0 | 1 => team.lay_out(sent[i]).status()

@@ -76,7 +76,7 @@ pub fn Design.as_layout(self) -> Layout {
     "{chapter} {galley.first}-{galley.first + galley.leaves().size - 1} {changes.join(" ")}"
   })
 
-  notation.layout(lines.map(line => line[..]), @start_on_odd)
+  notation.layout(lines, @start_on_odd)
 }
 
 fn Word.text(self) -> Text {

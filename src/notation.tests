@@ -64,12 +64,12 @@ pub fn plan(line: Str) -> Plan {
   Plan { number: page(words[0]), marked: range(words[1]), pages_before, cut, added }
 }
 
-pub fn layout(lines: [Str], start_on_odd: Bool = false) -> Layout {
+pub fn layout(lines: [Text], start_on_odd: Bool = false) -> Layout {
   Layout { start_on_odd, chapters: lines.map(line => plan(line)) }
 }
 
 // Returns the terms of chapters 1, 2 and so on.
-pub fn chapters(book: [[Str]]) -> List<Term> {
+pub fn chapters(book: [[Text]]) -> List<Term> {
   var terms = List<Term>()
   for at, chapter in book {
     for position, line in chapter { terms.push(Term(at + 1, position, mark(line))) }
