@@ -1,7 +1,5 @@
-// These tests run the real server beside an empty database, on a simulated network and clock.
 import json
 import keys { FakeKeys }
-import sql
 import tasks
 import unicode
 import server/access_test { Customer }
@@ -11,102 +9,16 @@ import server/scenarios {
 }
 import server/test_db
 import server/two_worlds
-import ./edits { Edit }
 import ./index { Entry }
-import ./layouts { Layout }
 import ./model { Action, Chapter, Design, Draft, Stem, Word }
 import ./notation { drop_chapter, layout, merge, move, remove }
-import ./pages { Range }
-import ./report { Outcome }
-
-with scenarios
-
-const admin_token: Str = "the admin's token for tests"
-
-// The test database accepts any client, so its password is empty.
-with Keys, KeyChecks =
-  FakeKeys.with_keys([("DATABASE_URL", "".bytes), ("ADMIN_TOKEN", admin_token.bytes)])
-
-fn with_server(scene: fn()) { test_db.run(main, database.Migrations.steps, scene) }
-
-fn with_token(name: Str, token: Str) -> TestClient {
-  as_user(name).with_header("authorization", "Bearer {token}")
+import ./scenes/helpers {
+  Person, Team, add_idle_edits, add_person, admin, all_rows, new_book, new_chapter, new_team,
+  run_sql, stand_ins, stood_in_for, swap_in_look_alikes, terms_body, with_server, with_stand_ins,
+  with_token,
 }
 
-fn admin() -> TestClient { with_token("admin", admin_token) }
-
-data Person { id: Int, client: TestClient }
-
-fn add_person(name: Str, role: Str = "member") -> Person {
-  body = json.object().text("name", name).text("role", role).finish()
-  id = admin().post("/accounts", body).int_at("id")
-  Person { id, client: with_token(name, admin().post("/accounts/{id}/token", "").text_at("token")) }
-}
-
-fn new_book(title: Str, editor_id: Int) -> Text {
-  json.object().text("title", title).int("editor_id", editor_id).finish()
-}
-
-// A book that eve edits, where ann writes chapter 1 and bo writes chapter 2.
-data Team { book: Text, eve: Person, ann: Person, bo: Person }
-
-fn new_team(name: Str = "Systems") -> Team {
-  (eve, ann, bo) = (add_person("eve {name}"), add_person("ann {name}"), add_person("bo {name}"))
-  book = "/books/{admin().post("/books", new_book(name, eve.id)).int_at("id")}"
-  team = Team { book, eve, ann, bo }
-  expect team.assign(1, team.ann.id).status() == 204 and team.assign(2, team.bo.id).status() == 204
-  team
-}
-
-fn new_chapter(number: Int, author_id: Int) -> Text {
-  json.object().text("title", "Chapter {number}").int("author_id", author_id).finish()
-}
-
-fn Team.assign(self, number: Int, author_id: Int) -> Reply {
-  @eve.client.put("{@book}/chapters/{number}", new_chapter(number, author_id))
-}
-
-fn terms_body(lines: [Text]) -> Text {
-  json.object().put("terms", lines.map(line => notation.mark(line))).finish()
-}
-
-fn Team.submit(self, author: Person, chapter: Int, lines: [Text]) -> Reply {
-  author.client.put("{@book}/chapters/{chapter}/terms", terms_body(lines))
-}
-
-fn Team.make(self, wanted: Edit) -> Reply { @eve.client.post("{@book}/edits", json.encode(wanted)) }
-
-fn Team.undo(self, id: Int) -> Reply { @eve.client.delete("{@book}/edits/{id}") }
-
-fn Team.lay_out(self, sent: Layout) -> Reply {
-  @eve.client.put("{@book}/layout", json.encode(sent))
-}
-
-fn Team.report(self, person: Person) -> List<Text> {
-  outcomes = json.decode<List<Outcome>>(person.client.get("{@book}/report").json_at("terms"))
-  outcomes.map(outcome => notation.outcome(outcome))
-}
-
-fn Team.entries(self) -> List<Entry> {
-  json.decode<List<Entry>>(@eve.client.get("{@book}/index").json_at("entries"))
-}
-
-fn Team.index(self) -> List<Text> { notation.lines(@entries()) }
-
-fn Team.index_to(self, levels: Int) -> List<Text> {
-  reply = @eve.client.get("{@book}/index?levels={levels}")
-  notation.lines(json.decode<List<Entry>>(reply.json_at("entries")))
-}
-
-data ListedChapter is json.Json { pages: Range? }
-
-// Returns each chapter's pages, with a dash for one that has none.
-fn Team.chapter_pages(self) -> List<Text> {
-  listed = json.decode<List<ListedChapter>>(@ann.client.get("{@book}/chapters").json_at("chapters"))
-  listed.map(chapter => chapter.pages.map(range => notation.span(range)) else "-")
-}
-
-fn Team.edit_count(self) -> Int { @eve.client.get("{@book}/edits").int_at("edits.size") }
+with scenarios, Keys, KeyChecks = helpers.secrets()
 
 test "only staff hand out tokens, and a new token ends the last one" {
   with_server(() => {
@@ -592,11 +504,6 @@ test "an edit or an undo that would make too many references is refused, and cha
   })
 }
 
-// Writes to the database behind the server's back.
-fn run_sql(statement: sql.Statement) {
-  with db.Pool = db.new_pool(), Db = test_db.of_scene() { _ = db.execute(statement) }
-}
-
 test "terms that were saved before names had ranks keep their spelling, and can be edited" {
   with_server(() => {
     team = new_team()
@@ -609,29 +516,6 @@ test "terms that were saved before names had ranks keep their spelling, and can 
     expect team.undo(respelled).status() == 204
     expect team.index() == ["Cache", "Cache/lru 1", "Cache/x", "Cache/x/y 2"]
   })
-}
-
-// A book from before look-alikes matched is made with stand-ins for them, which match nothing else
-// and aren't blank. `swap_in_look_alikes` then leaves the rows that were saved in those days.
-const stand_ins: Str = "^=~%"
-const look_alikes: Str = "\u{2019}\u{2013}\u{ad}\u{200b}"
-
-fn with_stand_ins(text: Str) -> Text {
-  var changed = copy text
-  for at, c in look_alikes.char_list() { changed = changed.replace("{c}", stand_ins[at..at + 1]) }
-  changed
-}
-
-fn swap_in_look_alikes() {
-  run_sql("""
-    update term set
-      heading = translate(heading::text, {stand_ins}, {look_alikes})::text[],
-      see = translate(see::text, {stand_ins}, {look_alikes})::text[],
-      see_also = translate(see_also::text, {stand_ins}, {look_alikes})::text[],
-      placed_heading = translate(placed_heading::text, {stand_ins}, {look_alikes})::text[],
-      placed_target = translate(placed_target::text, {stand_ins}, {look_alikes})::text[]
-    """)
-  run_sql("update edit set details = translate(details::text, {stand_ins}, {look_alikes})::jsonb")
 }
 
 test "a saved book's look-alikes join at once, and its blank name and its edits are kept" {
@@ -730,28 +614,6 @@ fn pages_in(entries: [Entry]) -> Set<(Text, Int, Bool)> {
 
 type Actions = List<Action> where it.size <= 4
 
-// Saves a book with stand-ins. Returns its model, and the ids of the edits that were taken.
-fn Team.save_with_stand_ins(
-  self,
-  drafts: List<Draft>,
-  actions: [Action],
-) -> (model.Book, List<Int>) {
-  for at, draft in drafts {
-    lines = draft.map(written => with_stand_ins(written.line()))
-    expect @submit(@eve, at + 1, lines).status() == 204
-  }
-
-  var book = model.Book { drafts }, ids = List<Int>()
-  for action in actions {
-    made = @eve.client.post("{@book}/edits", with_stand_ins(json.encode(action.as_edit())))
-    if made.status() != 201 { continue }
-    book.actions.push(action)
-    ids.push(made.int_at("id"))
-  }
-
-  (book, ids)
-}
-
 test "any saved book keeps exactly its pages as its look-alikes join, and can be undone" (
   draft: Draft,
   actions: Actions,
@@ -761,7 +623,7 @@ test "any saved book keeps exactly its pages as its look-alikes join, and can be
     team = new_team()
     (book, ids) = team.save_with_stand_ins([draft, []], actions)
     var listed = team.eve.client.get("{team.book}/index").json_at("entries")
-    for at, c in look_alikes.char_list() { listed = listed.replace(stand_ins[at..at + 1], "{c}") }
+    for at, c in stood_in_for.char_list() { listed = listed.replace(stand_ins[at..at + 1], "{c}") }
     swap_in_look_alikes()
     entries = team.entries()
     expect pages_in(entries) == pages_in(json.decode<List<Entry>>(listed))
@@ -809,14 +671,6 @@ test "the database refuses a term that's malformed, whoever writes it" {
     run_sql("update term set last_page = 4 where position = 0")
     expect team.index() == ["a 3-4 3-4*", "b see a"]
   })
-}
-
-// Gives each book this many more edits, which name a heading that no test uses.
-fn add_idle_edits(count: Int) {
-  run_sql("""
-    insert into edit (book_id, details)
-    select id, {json.AsText(remove("unused"))} from book, generate_series(1, {count}::bigint)
-    """)
 }
 
 test "a book takes 2,000 edits and no more, until one is undone" {
@@ -940,11 +794,6 @@ fn new_three_chapter_book() -> Team {
   _ = team.submit(team.bo, 2, ["cache 25"])
   _ = team.submit(team.ann, 3, third_chapter)
   team
-}
-
-// Everything that a layout can change, as it's sent.
-fn Team.printed(self) -> List<Text> {
-  ["chapters", "index", "report"][..].map(route => @eve.client.get("{@book}/{route}").body)
 }
 
 test "the index follows a layout, a drop closes the gap, and undoing that reopens it" {
@@ -1086,19 +935,6 @@ test "a heading can be respelled as a term with no pages left spells it" {
     expect team.make(merge("cache", "Cache")).status() == 201 and team.index() == ["Cache 1"]
     expect team.make(merge("cache", "Cache")).text_at("code") == "already_there"
   })
-}
-
-// Sends chapter 1, where "hub" refers to 250 headings on page 1. It may have page 9 itself.
-fn Team.send_hub(self, has_page: Bool) {
-  words = if has_page { "also" } else { "see" }
-  var hub = List.filled_by(250, i => "hub {words} t{i}") + List.filled_by(250, i => "t{i} 1")
-  if has_page { hub.push("hub 9") }
-  expect @submit(@ann, 1, hub).status() == 204
-}
-
-// Sends chapter 2, with this many references to `target`.
-fn Team.send_spokes(self, count: Size, target: Str) -> Reply {
-  @submit(@bo, 2, List.filled_by(count, i => "s{i} see {target}"))
 }
 
 test "a layout that would make too many references is refused, and changes nothing" {
@@ -1719,17 +1555,6 @@ fn every_write() -> List<Write> {
   expect writes.map(write => copy write.route).sorted()
     == served.map(((method, pattern)) => "{method} {pattern}").sorted()
   writes
-}
-
-fn all_rows() -> Text {
-  [
-    "{test_db.rows("select id, role, token_hash::text from account order by id")}",
-    "{test_db.rows("select * from book order by id")}",
-    "{test_db.rows("select * from chapter order by book_id, number")}",
-    "{test_db.rows("select * from term order by book_id, chapter, position")}",
-    "{test_db.rows("select * from edit order by id")}",
-    "{test_db.rows("select * from layout order by book_id")}",
-  ].join("\n")
 }
 
 // Sends the write, and replaces its sender's token after `delay`. Nothing may change once that has
