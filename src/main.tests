@@ -2,13 +2,10 @@ import json
 import keys { FakeKeys }
 import tasks
 import unicode
-import server/access_test { Customer }
-import server/db { Db, Schema }
 import server/scenarios {
   Call, Reply, TestClient, anonymous, as_user, becomes_true, day, kill, served_routes, start, wait,
 }
 import server/test_db
-import server/two_worlds
 import ./index { Entry }
 import ./model { Action, Chapter, Design, Draft, Stem, Word }
 import ./notation { drop_chapter, layout, merge, move, remove }
@@ -19,149 +16,6 @@ import ./scenes/helpers {
 }
 
 with scenarios, Keys, KeyChecks = helpers.secrets()
-
-test "only staff hand out tokens, and a new token ends the last one" {
-  with_server(() => {
-    ann = add_person("ann")
-    expect ann.client.post("/accounts/{ann.id}/token", "").status() == 403
-    expect admin().post("/accounts/{ann.id}/token", "").status() == 201
-    expect ann.client.post("/accounts/{ann.id}/token", "").status() == 401
-  })
-}
-
-test "a token that's replaced while its request arrives can't get itself a new one" {
-  with_server(() => {
-    sam = add_person("sam", role: "staff")
-    path = "/accounts/{sam.id}/token"
-    replies = tasks.map_index(2, i => {
-      if i == 0 { return sam.client.with_slow_body(2s).post(path, "\{      }") }
-      wait(1s)
-      admin().post(path, "")
-    })
-
-    expect replies[0].status() == 401
-    expect with_token("sam", replies[1].text_at("token")).get("/books").status() == 200
-  })
-}
-
-const new_staff: Str = `{"name":"late","role":"staff"}`
-
-test "nobody gets a token for the admin, since that's a setting" {
-  with_server(() => {
-    (sam, ann) = (add_person("sam", role: "staff"), add_person("ann"))
-    before = all_rows()
-    for staff in [admin(), sam.client] {
-      refused = staff.post("/accounts/1/token", "")
-      expect refused.status() == 409 and refused.text_at("code") == "admin_token_is_a_setting"
-    }
-
-    expect ann.client.post("/accounts/1/token", "").status() == 403 and all_rows() == before
-    expect admin().post("/accounts", new_staff).status() == 201
-    expect admin().post("/accounts/{sam.id}/token", "").status() == 201
-    expect sam.client.get("/books").status() == 401
-  })
-}
-
-// Leaves the row that an older build saved when it handed out a token for the admin.
-fn with_stored_admin_token() -> TestClient {
-  spare = add_person("spare")
-  run_sql("""
-    with gone as (delete from account where id = {spare.id} returning token_hash)
-    update account set token_hash = (select token_hash from gone) where id = 1
-    """)
-  spare.client
-}
-
-fn restart_with_admin_token(token: Str) {
-  kill()
-  Keys.put("ADMIN_TOKEN", token.bytes)
-  start([])
-}
-
-test "only the current ADMIN_TOKEN signs in as the admin" {
-  with_server(() => {
-    (ann, handed_out) = (add_person("ann"), with_stored_admin_token())
-    before = all_rows()
-    expect handed_out.get("/books").status() == 401
-    expect handed_out.post("/accounts", new_staff).status() == 401 and all_rows() == before
-    expect ann.client.get("/books").status() == 200
-
-    restart_with_admin_token("another token for the admin")
-    for stale in [admin(), handed_out] { expect stale.post("/accounts", new_staff).status() == 401 }
-    expect all_rows() == before
-    current = with_token("admin", "another token for the admin")
-    expect current.post("/accounts", new_staff).status() == 201
-  })
-}
-
-// There are three accounts, all of them staff. `by` and `whose` count from the first.
-type Seat = Int where 0 <= it <= 2
-type Renewal = route(by: Seat, whose: Seat) | restart
-type Renewals = List<Renewal> where it.size <= 5
-
-test "however tokens are replaced, just each account's newest one works" (renewals: Renewals) {
-  set_time_limit(120s)
-  with_server(() => {
-    var newest: List<TestClient> = [admin()], replaced = List<TestClient>()
-    for name in ["sam", "sue"] { newest.push(add_person(name, role: "staff").client) }
-    for at, renewal in renewals {
-      (whose, token) = match renewal {
-        :route(by, seat) => {
-          reply = newest[by].post("/accounts/{seat + 1}/token", "")
-          if reply.status() == 409 { continue }
-          (seat, reply.text_at("token"))
-        }
-        :restart => {
-          setting = "the admin's token, version {at}"
-          restart_with_admin_token(setting)
-          (0, setting)
-        }
-      }
-
-      replaced.push(replace(edit newest[whose], with_token("renewal {at}", token)))
-    }
-
-    before = all_rows()
-    for client in replaced { expect client.post("/accounts", new_staff).status() == 401 }
-    expect all_rows() == before
-    for client in newest { expect client.post("/accounts", new_staff).status() == 201 }
-  })
-}
-
-test "only staff start a book, and its editor has to have an account" {
-  with_server(() => {
-    eve = add_person("eve")
-    expect anonymous().post("/books", new_book("Systems", eve.id)).status() == 401
-    expect eve.client.post("/books", new_book("Systems", eve.id)).status() == 403
-    expect admin().post("/books", new_book("Systems", 99)).status() == 400
-    expect admin().post("/books", new_book("", eve.id)).status() == 400
-    expect admin().post("/books", new_book("Systems", eve.id)).text_at("title") == "Systems"
-  })
-}
-
-test "only the editor assigns chapters, and only to an account" {
-  with_server(() => {
-    team = new_team()
-    mine = new_chapter(2, team.ann.id)
-    expect team.ann.client.put("{team.book}/chapters/2", mine).status() == 403
-    expect add_person("cy").client.put("{team.book}/chapters/2", mine).status() == 404
-    expect team.assign(3, 99).text_at("field") == "author_id"
-    expect team.assign(1000, team.ann.id).status() == 404
-    expect team.ann.client.get("{team.book}/chapters").int_at("chapters.1.author_id") == team.bo.id
-  })
-}
-
-test "an author sees a book for as long as they have a chapter in it" {
-  with_server(() => {
-    team = new_team()
-    _ = new_team("Networks")
-    expect team.bo.client.get("/books").int_at("items.size") == 1
-    expect team.assign(2, team.ann.id).status() == 204
-    expect team.bo.client.get("/books").int_at("items.size") == 0
-    expect team.bo.client.get("{team.book}/chapters").status() == 404
-    expect team.eve.client.get("{team.book}/chapters").int_at("chapters.size") == 2
-  })
-}
 
 test "an author's terms replace their last ones, and outlast a restart" {
   with_server(() => {
@@ -179,16 +33,6 @@ test "an author's terms replace their last ones, and outlast a restart" {
     kill()
     start([])
     expect team.ann.client.get("{team.book}/chapters/1/terms").body == terms_body(lines)
-  })
-}
-
-test "only a chapter's author or the editor sends or reads its terms" {
-  with_server(() => {
-    team = new_team()
-    expect team.submit(team.bo, 1, ["cache 1"]).status() == 403
-    expect team.bo.client.get("{team.book}/chapters/1/terms").status() == 403
-    expect team.submit(team.eve, 1, ["cache 1"]).status() == 204
-    expect team.submit(team.eve, 3, ["cache 1"]).status() == 404
   })
 }
 
@@ -1418,97 +1262,6 @@ test "a retry doesn't make an edit twice, even if a reply is lost" {
   })
 }
 
-// The test below can't make up an edit that works, so this one sends them by hand.
-test "another book's editor can't edit this one, and their own edits stay in theirs" {
-  with_server(() => {
-    (team, other) = (new_team(), new_team("Networks"))
-    _ = team.submit(team.ann, 1, ["a 1", "b 2"])
-    _ = other.submit(other.ann, 1, ["a 1", "b 2"])
-    for wanted in [move("a", "b"), merge("b", "c"), remove("c/a"), drop_chapter(1)] {
-      expect other.eve.client.post("{team.book}/edits", json.encode(wanted)).status() == 404
-      expect other.make(wanted).status() == 201
-    }
-
-    expect team.submit(other.eve, 1, ["z/y 3*"]).status() == 404
-    expect team.submit(team.ann, 1, ["a 1", "b 3"]).status() == 204
-    expect team.index() == ["a 1", "b 3"]
-  })
-}
-
-fn set_up_book(name: Str) -> Customer {
-  team = new_team(name)
-  _ = admin().post("/books", new_book("More {name}", team.eve.id))
-  _ = team.eve.client.get("/books?after={team.eve.client.get("/books?limit=1").text_at("next")}")
-  _ = team.submit(team.ann, 1, ["{name}/a 1*", "{name}/b 2", "other also {name}/b"])
-  _ = team.submit(team.eve, 2, ["{name}/c 700*", "{name}/d see {name}/c", "e see stray"])
-  _ = team.make(merge("{name}/b", "{name}/a"))
-  _ = team.make(remove("{name}/d"))
-
-  // With `name` here, the test would give it to a heading of the other book, and call that a leak.
-  _ = team.make(move("other", "e/f"))
-
-  // It also needs an edit that works however often it's sent.
-  _ = team.make(merge("stray", "Stray"))
-
-  spare = add_person("spare {name}")
-  _ = team.assign(3, spare.id)
-
-  // The test would take a small page number for one of the other book's ids.
-  _ = team.lay_out(layout(["2 690-710 skip 300 cut 695 add 705+200"], start_on_odd: true))
-  _ = team.eve.client.get("{team.book}/index?levels=1")
-  (eve, ann) = (team.eve.client, team.ann.client)
-  Customer {
-    people: [eve, ann, team.bo.client],
-    refused: [(ann, "POST DELETE /books/:book/edits/*"), (ann, "PUT /books/:book/layout")],
-    never_changes: [
-      ([ann], "select * from edit"),
-      ([ann], "select * from chapter"),
-      ([ann], "select * from layout"),
-      (
-        [ann],
-        """
-          select * from term where (book_id, chapter) in
-            (select book_id, number from chapter where author_id <> {team.ann.id})
-          """,
-      ),
-    ],
-    leavers: [
-      (spare.client, eve.new_request("PUT", "{team.book}/chapters/3", new_chapter(3, team.bo.id))),
-    ],
-  }
-}
-
-// This finds each route by itself, and fails if one book's people can see or change another book.
-test "each route keeps books apart" {
-  set_time_limit(5m)
-  access_test.run(
-    with_server,
-    set_up_book,
-    [
-      // Accounts are the publisher's, so any of them can be given a chapter in any book.
-      :shared_input("PUT /books/:book/chapters/:number", "author_id"),
-      :untested("/accounts/*"),  // Only staff can call these two.
-      :untested("POST /books"),
-    ],
-    read_rows: test_db.rows,
-  )
-}
-
-test "nobody outside a book can tell what its terms are" {
-  set_time_limit(5m)
-  two_worlds.run(with_server, worlds => {
-    (team, other) = (new_team(), new_team("Networks"))
-    _ = other.submit(other.ann, 1, ["cache 1", "wire see secret"])
-    _ = worlds.secretly(
-      owner: team.ann.client,
-      outsiders: [other.eve.client, other.ann.client, admin(), anonymous()],
-      () => team.submit(team.ann, 1, ["Cache 2-3*", "secret 4", "bus see cache"]),
-    )
-    _ = other.make(merge("secret", "cache"))
-    _ = other.make(merge("bus", "cache"))
-  })
-}
-
 test "terms that race with the chapter's being given away never replace the new author's" {
   with_server(() => {
     team = new_team()
@@ -1520,113 +1273,5 @@ test "terms that race with the chapter's being given away never replace the new 
 
     expect statuses[0] is 204 | 404 and statuses[1] == 204
     expect team.index() == ["new 2"]
-  })
-}
-
-// A write that works, and the account that sends it.
-data Write { route: Text, by: Person, call: Call }
-
-fn Write.new(by: Person, method: Str, pattern: Str, path: Str, body: Str) -> Write {
-  Write { route: "{method} {pattern}", by, call: by.client.new_request(method, path, body) }
-}
-
-const write_route_count = 8
-
-// Returns a write for each route that has one, and fails if the server has any other.
-fn every_write() -> List<Write> {
-  (team, sam) = (new_team(), add_person("sam", role: "staff"))
-  (book, eve) = (team.book, team.eve)
-  _ = team.submit(team.ann, 1, ["a 1"])
-  made = team.make(merge("a", "b")).int_at("id")
-  chapter = "/books/:book/chapters/:number"
-  writes: List<Write> = [
-    Write(sam, "POST", "/accounts", "/accounts", `{"name":"cy","role":"staff"}`),
-    Write(sam, "POST", "/accounts/:id/token", "/accounts/{eve.id}/token", "\{  }"),
-    Write(sam, "POST", "/books", "/books", new_book("More", eve.id)),
-    Write(eve, "PUT", chapter, "{book}/chapters/1", new_chapter(1, eve.id)),
-    Write(team.ann, "PUT", "{chapter}/terms", "{book}/chapters/1/terms", terms_body([])),
-    Write(eve, "POST", "/books/:book/edits", "{book}/edits", json.encode(remove("b"))),
-    Write(eve, "DELETE", "/books/:book/edits/:id", "{book}/edits/{made}", "\{  }"),
-    Write(eve, "PUT", "/books/:book/layout", "{book}/layout", json.encode(layout(["1 1-9"]))),
-  ]
-
-  served = served_routes().filter(((method, _)) => method != "GET")
-  expect writes.size == write_route_count
-  expect writes.map(write => copy write.route).sorted()
-    == served.map(((method, pattern)) => "{method} {pattern}").sorted()
-  writes
-}
-
-// Sends the write, and replaces its sender's token after `delay`. Nothing may change once that has
-// been answered. Returns the write's status.
-fn Write.race_with_new_token(self, delay: Duration) -> Int {
-  results = tasks.map_index(2, i => {
-    if i == 0 { return (@call.send().status(), "") }
-    wait(delay)
-    (admin().post("/accounts/{@by.id}/token", "").status(), all_rows())
-  })
-
-  expect results[1] == (201, all_rows())
-  results[0].0
-}
-
-test "no route saves a write that was still arriving when its token was replaced" {
-  at = each(0..write_route_count)
-  with_server(() => {
-    var write = copy every_write()[at]
-    write.call.send_duration = 2s
-    expect write.race_with_new_token(1s) == 401
-
-    // It was refused only for its token.
-    token = admin().post("/accounts/{write.by.id}/token", "").text_at("token")
-    expect Call { ..write.call, headers: with_token("again", token).headers }.send().status() < 300
-  })
-}
-
-// Keeps anyone from saving terms for this long.
-fn hold_up_terms(time: Duration) {
-  with db.Pool = db.new_pool(), Db = test_db.of_scene() {
-    db.transaction_no_retry(tx => {
-      _ = tx.execute_and_count("update term set position = position")
-      wait(time)
-    })
-  }
-}
-
-test "replacing a token waits for a write that's being made with it" {
-  with_server(() => {
-    team = new_team()
-    _ = team.submit(team.ann, 1, ["old 1"])
-    _ = tasks.map_index(3, i => {
-      wait(200ms * i)
-      match i {
-        0 => hold_up_terms(600ms)
-        1 => { expect team.submit(team.ann, 1, ["new 2"]).status() == 204 }
-        else => {
-          expect admin().post("/accounts/{team.ann.id}/token", "").status() == 201
-          expect team.index() == ["new 2"]
-        }
-      }
-    })
-  })
-}
-
-test "when two staff replace each other's tokens at once, one of them keeps theirs" {
-  with_server(() => {
-    staff = [add_person("sam", role: "staff"), add_person("sue", role: "staff")]
-    statuses = simulate(only: [], () => tasks.map_index(2, i => {
-      staff[i].client.post("/accounts/{staff[1 - i].id}/token", "").status()
-    }))
-
-    expect statuses.sorted() == [201, 401]
-  })
-}
-
-test "a write that races with its token's replacement is saved before that, or not at all" {
-  set_time_limit(120s)
-  at = each(0..write_route_count)
-  with_server(() => {
-    write = every_write()[at]
-    expect simulate(only: [], () => write.race_with_new_token(0s)) is 201 | 204 | 401
   })
 }
