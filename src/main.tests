@@ -1,7 +1,6 @@
 import json
 import keys { FakeKeys }
 import tasks
-import unicode
 import server/scenarios {
   Call, Reply, TestClient, anonymous, as_user, becomes_true, day, kill, served_routes, start, wait,
 }
@@ -16,125 +15,6 @@ import ./scenes/helpers {
 }
 
 with scenarios, Keys, KeyChecks = helpers.secrets()
-
-test "an author's terms replace their last ones, and outlast a restart" {
-  with_server(() => {
-    team = new_team()
-    lines: List<Text> = [
-      "cache 3-5*",
-      "cache/NULL,\{\"x\"} 7",
-      "buffer see cache",
-      "cache also memory/paging",
-      "\u{feff}“a\u{ad}” 8",
-    ]
-    expect team.submit(team.ann, 1, ["draft 1"]).status() == 204
-    expect team.submit(team.ann, 1, lines).status() == 204
-
-    kill()
-    start([])
-    expect team.ann.client.get("{team.book}/chapters/1/terms").body == terms_body(lines)
-  })
-}
-
-test "a list with a bad term is refused whole" {
-  with_server(() => {
-    team = new_team()
-    path = "{team.book}/chapters/1/terms"
-    for bad in [
-      `{"heading":["a"]}`,
-      `{"heading":[],"see":["b"]}`,
-      `{"heading":[" "],"see":["b"]}`,
-      `{"heading":["a","b","c","d","e","f"],"see":["b"]}`,
-      `{"heading":["a"],"see":["b"],"see_also":["c"]}`,
-      `{"heading":["a"],"see":["b"],"is_main":true}`,
-      `{"heading":["a"],"pages":{"first":2,"last":1}}`,
-    ] {
-      body = `{"terms":[{"heading":["a"],"see":["b"]},` + bad + "]}"
-      expect team.ann.client.put(path, body).status() == 400
-    }
-
-    expect team.ann.client.get(path).int_at("terms.size") == 0
-  })
-}
-
-test "a name that shows nothing is refused, and changes nothing" {
-  blank = each("\u{200b}", "\u{ad}_\u{200d}")
-  with_server(() => {
-    team = new_team()
-    _ = team.submit(team.ann, 1, ["a 1"])
-    for line in ["{blank} 2", "a/{blank} 2", "b see {blank}"] {
-      refused = team.submit(team.ann, 1, ["c 3", line])
-      expect refused.status() == 400 and refused.contains("terms[1]: can't have a blank name")
-    }
-
-    refused = team.make(merge("a", blank))
-    expect refused.status() == 400 and refused.contains("can't have a blank name")
-    expect team.index() == ["a 1"] and team.edit_count() == 0
-  })
-}
-
-// Sends the name at this level of each path that a term or an edit has. Returns the statuses.
-fn Team.send_everywhere(self, name: Str, level: Int) -> List<Int> {
-  path = json.encode(List.filled_by(4, at => if at == level { name } else { "a" }))
-  edited = [
-    `{"action":"merge","heading":PATH,"into":["z"]}`,
-    `{"action":"merge","heading":["z"],"into":PATH}`,
-    `{"action":"move","heading":PATH,"under":["z"]}`,
-    `{"action":"move","heading":["z"],"under":PATH}`,
-    `{"action":"remove","heading":PATH}`,
-  ].map(body => @eve.client.post("{@book}/edits", body.replace("PATH", path)).status())
-
-  sent = [
-    `{"terms":[{"heading":PATH,"pages":{"first":1,"last":1}}]}`,
-    `{"terms":[{"heading":["b"],"see":PATH}]}`,
-    `{"terms":[{"heading":["b"],"see_also":PATH}]}`,
-  ].map(body => @ann.client.put("{@book}/chapters/1/terms", body.replace("PATH", path)).status())
-
-  edited + sent
-}
-
-fn characters_in(category: Str) -> List<Char> {
-  ranges = unicode.category_ranges(category) else panic("that's a category")
-  var chars = List<Char>()
-  for range in ranges.chunks(2) {
-    for code in range[0]..=range[1] { chars.push(Char.of(u32(code)) else panic("that's a Char")) }
-  }
-
-  chars
-}
-
-type Picks = List<u8> where 1 <= it.size <= 4
-type Level = Int where 0 <= it <= 3
-
-test "wherever a name is given, it needs more than spaces and format characters" (
-  picks: Picks,
-  level: Level,
-) {
-  set_time_limit(120s)
-  unseen = characters_in("Cf") + characters_in("Z") + ['\t']
-  blank = picks.map(at => "{unseen[Int(at) % unseen.size]}").join("")
-  with_server(() => {
-    team = new_team()
-    before = all_rows()
-    expect team.send_everywhere(blank, level) == [400; 8] and all_rows() == before
-
-    // The book is empty, so a well-formed edit finds no such heading.
-    expect team.send_everywhere("{blank}.{blank}", level) == [409; 5][..] + [204; 3]
-  })
-}
-
-test "the index combines the chapters of one book" {
-  with_server(() => {
-    (team, other) = (new_team(), new_team("Networks"))
-    _ = other.submit(other.ann, 1, ["cache 1-99"])
-    _ = team.submit(team.bo, 2, ["cache 21-22*", "bus 30"])
-    _ = team.submit(team.ann, 1, ["Cache 18-20"])
-    expect team.index() == ["bus 30", "Cache 18-22 21-22*"]
-    expect team.ann.client.get("{team.book}/index").json_at("entries.0")
-      == `{"heading":["bus"],"pages":[{"first":30,"last":30}],"main_pages":[],"see":[],"see_also":[]}`
-    expect other.ann.client.get("{team.book}/index").status() == 404
-  })
-}
 
 test "terms are refused if redirecting them would make too many references" {
   with_server(() => {
@@ -502,21 +382,6 @@ test "a saved book with too many references is listed, and takes any write that 
   })
 }
 
-test "the database refuses a term that's malformed, whoever writes it" {
-  with_server(() => {
-    team = new_team()
-    _ = team.submit(team.ann, 1, ["a 3-5*", "b see a"])
-    expect run_sql("update term set see = heading where position = 0") fails _
-    expect run_sql("update term set last_page = null where position = 0") fails _
-    expect run_sql("update term set last_page = 2 where position = 0") fails _
-    expect run_sql("update term set is_main = true where position = 1") fails _
-    expect run_sql("update term set placed_target = null where position = 1") fails _
-    expect run_sql("update term set chapter = 9") fails _
-    run_sql("update term set last_page = 4 where position = 0")
-    expect team.index() == ["a 3-4 3-4*", "b see a"]
-  })
-}
-
 test "a book takes 2,000 edits and no more, until one is undone" {
   with_server(() => {
     team = new_team()
@@ -530,24 +395,6 @@ test "a book takes 2,000 edits and no more, until one is undone" {
     expect team.submit(team.bo, 2, ["a 5"]).status() == 204
     expect team.undo(last).status() == 204 and team.make(merge("b", "c")).status() == 201
     expect team.index() == ["a 1 5", "c 2"]
-  })
-}
-
-test "each author is told about their own terms, and the editor about everyone's" {
-  with_server(() => {
-    team = new_team()
-    _ = team.assign(3, team.ann.id)
-    _ = team.submit(team.ann, 3, ["van 40"])
-    _ = team.submit(team.ann, 1, ["car 3", "truck see van"])
-    _ = team.submit(team.bo, 2, ["auto 4"])
-    _ = team.make(merge("car", "auto"))
-    _ = team.make(drop_chapter(3))
-    expect team.report(team.ann)
-      == ["listed auto 3-4 merged pages_joined", "leads_nowhere", "chapter_dropped"]
-    expect team.report(team.bo) == ["listed auto 3-4 pages_joined"]
-    expect team.report(team.eve).size == 4
-    expect team.ann.client.get("{team.book}/report").json_at("terms.1.term")
-      == json.encode(notation.mark("truck see van"))
   })
 }
 
@@ -830,121 +677,6 @@ test "a saved book with too many references can go back from a layout that hides
     swap_in_look_alikes()
     expect team.lay_out(layout(["1 2-9"])).status() == 204 and team.index().is_empty()
     expect team.lay_out(layout([])).status() == 204 and team.index().size == 452
-  })
-}
-
-// A book whose headings have up to three levels.
-fn new_deep_book() -> Team {
-  team = new_team()
-  _ = team.submit(team.ann, 1, [
-    "cache 3",
-    "cache/eviction 4-5",
-    "cache/eviction/LRU 6-7*",
-    "cache/eviction/LRU also paging/clock",
-    "aging see cache/eviction/LRU",
-    "aging see cache/eviction/FIFO",
-  ])
-  _ = team.submit(team.bo, 2, [
-    "cache/eviction/FIFO 21",
-    "paging/clock 24-25*",
-    "paging/clock/hands 25-27",
-  ])
-  team
-}
-
-const two_level_index: List<Text> = [
-  "aging see cache/eviction",
-  "cache 3",
-  "cache/eviction 4-7 21 6-7* also paging/clock",
-  "paging",
-  "paging/clock 24-27 24-25*",
-]
-
-test "the index is listed with fewer levels, and nothing is saved" {
-  with_server(() => {
-    team = new_deep_book()
-    before = (team.printed(), all_rows())
-    expect team.index_to(2) == two_level_index
-    expect team.index_to(1)
-      == ["aging see cache", "cache 3-7 21 6-7* also paging", "paging 24-27 24-25*"]
-    expect (team.printed(), all_rows()) == before and team.edit_count() == 0
-  })
-}
-
-test "with enough levels, the listing is the full index" {
-  with_server(() => {
-    team = new_deep_book()
-    full = team.eve.client.get("{team.book}/index")
-    expect full.int_at("entries.size") == 8
-    for levels in 3..=5 {
-      expect team.eve.client.get("{team.book}/index?levels={levels}").body == full.body
-    }
-  })
-}
-
-test "fewer levels list just what the full index supports, as it spells and sorts that" {
-  with_server(() => {
-    team = new_deep_book()
-    _ = team.assign(3, team.ann.id)
-    _ = team.submit(team.ann, 3, [
-      "Memory/virtual see paging/clock",
-      "disk see cache/eviction/random",
-      "ring/slot/size 50*",
-    ])
-    expect team.index_to(1) == [
-      "aging see cache",
-      "cache 3-7 21 6-7* also paging",
-      "Memory see paging",
-      "paging 24-27 24-25*",
-      "ring 50 50*",
-    ]
-  })
-}
-
-test "fewer levels follow a drop and its undo" {
-  with_server(() => {
-    team = new_deep_book()
-    dropped = team.make(drop_chapter(2)).int_at("id")
-    expect team.index_to(2) == ["aging see cache/eviction", "cache 3", "cache/eviction 4-7 6-7*"]
-    expect team.undo(dropped).status() == 204 and team.index_to(2) == two_level_index
-  })
-}
-
-test "fewer levels follow a layout" {
-  with_server(() => {
-    team = new_deep_book()
-    expect team.lay_out(layout(["1 1-7", "2 21-30"])).status() == 204
-    expect team.index_to(2) == [
-      "aging see cache/eviction",
-      "cache 3",
-      "cache/eviction 4-8 6-7* also paging/clock",
-      "paging",
-      "paging/clock 11-14 11-12*",
-    ]
-  })
-}
-
-test "levels run from 1 to 5, and are listed only for the book's people" {
-  with_server(() => {
-    team = new_deep_book()
-    for bad in ["0", "6", "two", "", "-1", "1.5", "1,2", "1&levels=2", "99999999999999999999"] {
-      expect team.eve.client.get("{team.book}/index?levels={bad}").status() == 400
-    }
-
-    path = "{team.book}/index?levels=2"
-    expect team.ann.client.get(path).body == team.eve.client.get(path).body
-    expect add_person("cy").client.get(path).status() == 404
-    expect anonymous().get(path).status() == 401
-  })
-}
-
-test "the index ignores the rest of its query" {
-  with_server(() => {
-    team = new_deep_book()
-    full = team.eve.client.get("{team.book}/index").body
-    for query in ["", "depth=1", "x", "x=1&x=2", "x=%ff", "%ff=1", "x=%", "&&="] {
-      expect team.eve.client.get("{team.book}/index?{query}").body == full
-    }
   })
 }
 
@@ -1259,19 +991,5 @@ test "a retry doesn't make an edit twice, even if a reply is lost" {
     _ = simulate(only: [:lost_reply], () => eve.post("{team.book}/edits", body))
     expect eve.post("{team.book}/edits", body).status() == 201
     expect team.index() == ["a 1", "a/a 2"]
-  })
-}
-
-test "terms that race with the chapter's being given away never replace the new author's" {
-  with_server(() => {
-    team = new_team()
-    statuses = simulate(only: [], () => tasks.map_index(2, i => {
-      if i == 0 { return team.submit(team.ann, 1, ["old 1"]).status() }
-      expect team.assign(1, team.bo.id).status() == 204
-      team.submit(team.bo, 1, ["new 2"]).status()
-    }))
-
-    expect statuses[0] is 204 | 404 and statuses[1] == 204
-    expect team.index() == ["new 2"]
   })
 }

@@ -1,6 +1,6 @@
 // Who may see and change a book.
 import json
-import keys
+import keys { KeyChecks }
 import server/access_test { Customer }
 import server/scenarios { anonymous }
 import server/test_db
@@ -8,7 +8,7 @@ import server/two_worlds
 import ../notation { drop_chapter, layout, merge, move, remove }
 import ./helpers { add_person, admin, new_book, new_chapter, new_team, with_server }
 
-with scenarios, Keys, keys.KeyChecks = helpers.secrets()
+with scenarios, Keys, KeyChecks = helpers.secrets()
 
 // ## Within a book
 

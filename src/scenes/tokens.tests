@@ -1,6 +1,6 @@
 // Handing out and replacing tokens.
 import json
-import keys
+import keys { KeyChecks }
 import tasks
 import server/db { Db }
 import server/scenarios { Call, TestClient, kill, served_routes, start, wait }
@@ -11,7 +11,7 @@ import ./helpers {
   with_server, with_token,
 }
 
-with scenarios, Keys, keys.KeyChecks = helpers.secrets()
+with scenarios, Keys, KeyChecks = helpers.secrets()
 
 const new_staff: Str = `{"name":"late","role":"staff"}`
 
