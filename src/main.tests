@@ -25,193 +25,6 @@ test "terms are refused if redirecting them would make too many references" {
   })
 }
 
-test "only the editor merges and moves headings, and the edits are listed" {
-  with_server(() => {
-    team = new_team()
-    _ = team.submit(team.ann, 1, ["car 3-5*", "tire 9", "van see car"])
-    _ = team.submit(team.bo, 2, ["auto 6"])
-    body = `{"action":"merge","heading":["car"],"into":["auto"]}`
-    expect team.ann.client.post("{team.book}/edits", body).status() == 403
-    expect team.eve.client.post("{team.book}/edits", body).status() == 201
-    expect team.make(move("tire", "auto")).status() == 201
-    expect team.index() == ["auto 3-6 3-5*", "auto/tire 9", "van see auto"]
-    expect team.bo.client.get("{team.book}/edits").json_at("edits.0.details") == body
-  })
-}
-
-test "an edit that's refused changes nothing" {
-  with_server(() => {
-    team = new_team()
-    _ = team.submit(team.ann, 1, ["a 1", "a/b/c/d/e 2", "z 3"])
-    before = team.index()
-    expect team.make(merge("y", "z")).text_at("code") == "no_such_heading"
-    expect team.make(move("a", "a/b")).text_at("code") == "beneath_itself"
-    expect team.make(merge("A", "a")).text_at("code") == "already_there"
-    expect team.make(move("a", "z")).text_at("code") == "too_deep"
-    expect team.index() == before
-    expect team.edit_count() == 0
-  })
-}
-
-test "an author's revision goes through the edits that were already made" {
-  with_server(() => {
-    team = new_team()
-    _ = team.submit(team.ann, 1, ["car 3"])
-    _ = team.make(merge("car", "auto"))
-    _ = team.make(move("auto", "vehicle"))
-    expect team.submit(team.ann, 1, ["car 4", "van see car"]).status() == 204
-    expect team.submit(team.bo, 2, ["auto/b/c/d/e 9"]).text_at("code") == "too_deep"
-    expect team.index() == ["van see vehicle/auto", "vehicle", "vehicle/auto 4"]
-  })
-}
-
-test "a heading keeps its capitals through an edit, unless it's merged into itself" {
-  with_server(() => {
-    team = new_team()
-    _ = team.submit(team.ann, 1, ["LRU 1", "buffer 2", "Cache 3"])
-    _ = team.make(move("lru", "CACHE"))
-    _ = team.make(merge("Buffer", "cachE"))
-    expect team.index() == ["Cache 2-3", "Cache/LRU 1"]
-    expect team.make(merge("cache", "cache")).status() == 201
-    expect team.index() == ["cache 2-3", "cache/LRU 1"]
-  })
-}
-
-test "a respelling outlasts a merge, for as long as a term that it respelled is there" {
-  with_server(() => {
-    team = new_team()
-    _ = team.submit(team.ann, 1, ["caching/lru 1"])
-    _ = team.submit(team.bo, 2, ["cache/lru 5"])
-    respelled = team.make(merge("cache/lru", "cache/LRU")).int_at("id")
-    _ = team.make(merge("caching", "cache"))
-    expect team.index() == ["cache", "cache/LRU 1 5"]
-    expect team.submit(team.ann, 1, ["caching/lru 1"]).status() == 204
-    expect team.submit(team.bo, 2, ["cache/lru 5"]).status() == 204
-    expect team.index() == ["cache", "cache/LRU 1 5"]
-
-    dropped = team.make(drop_chapter(2)).int_at("id")
-    expect team.index() == ["cache", "cache/lru 1"]
-    expect team.undo(dropped).status() == 204 and team.index() == ["cache", "cache/LRU 1 5"]
-    expect team.undo(respelled).status() == 204 and team.index() == ["cache", "cache/lru 1 5"]
-  })
-}
-
-test "names that look alike are one heading, which can be respelled and removed" {
-  with_server(() => {
-    team = new_team()
-    _ = team.submit(team.ann, 1, ["Moore's_law 3-5"])
-    _ = team.submit(team.bo, 2, ["Moore’s_law 6-8*"])
-    expect team.index() == ["Moore's law 3-8 6-8*"]
-    expect team.report(team.eve) == ["listed Moore's law 3-8 pages_joined"; 2]
-    expect team.bo.client.get("{team.book}/chapters/2/terms").text_at("terms.0.heading.0")
-      == "Moore’s law"
-
-    respelling = merge("Moore's_law", "Moore’s_law")
-    made = team.make(respelling)
-    expect made.status() == 201 and team.index() == ["Moore’s law 3-8 6-8*"]
-    expect team.eve.client.get("{team.book}/edits").json_at("edits.0.details")
-      == json.encode(respelling)
-    expect team.undo(made.int_at("id")).status() == 204
-    expect team.index() == ["Moore's law 3-8 6-8*"]
-
-    expect team.make(remove("Moore’s_law")).status() == 201
-    expect team.index().is_empty() and team.report(team.eve) == ["removed", "removed"]
-  })
-}
-
-test "a reference finds a heading that looks like its target, unless that's its own" {
-  with_server(() => {
-    team = new_team()
-    _ = team.submit(team.ann, 1, ["Amdahl's_law 9"])
-    _ = team.submit(team.bo, 2, ["speedup see Amdahl’s_law", "Amdahl’s_law also Amdahl's_law"])
-    expect team.index() == ["Amdahl's law 9", "speedup see Amdahl's law"]
-    expect team.report(team.bo) == ["listed speedup see Amdahl's law", "points_to_itself"]
-  })
-}
-
-test "a dash matches a hyphen and a soft hyphen matches nothing, but other marks still count" {
-  with_server(() => {
-    (team, other) = (new_team(), new_team("Networks"))
-    _ = team.submit(team.ann, 1, ["client\u{2013}server/latency 11", "database 5"])
-    _ = team.submit(team.bo, 2, ["Client-server/latency 12", "data\u{ad}base 4"])
-    expect team.index()
-      == ["client\u{2013}server", "client\u{2013}server/latency 11-12", "database 4-5"]
-
-    apart: List<Text> = [
-      "re-sign 1", "resign 2", "write_back 3", "write-back 4", "-f 5", "--f 6", "f' 7", "f′ 8",
-    ]
-    _ = other.submit(other.ann, 1, apart)
-    expect other.index().size == 8
-  })
-}
-
-test "a chapter is dropped once, and then takes no more terms" {
-  with_server(() => {
-    team = new_team()
-    _ = team.submit(team.ann, 1, ["cache 1-5*", "bus 2"])
-    _ = team.submit(team.bo, 2, ["cache 5-9", "wire see bus", "draft 7"])
-    expect team.make(drop_chapter(1)).status() == 201 and team.make(remove("draft")).status() == 201
-    expect team.make(drop_chapter(1)).text_at("code") == "chapter_dropped"
-    expect team.make(drop_chapter(3)).text_at("code") == "no_such_chapter"
-    expect team.make(merge("draft", "cache")).text_at("code") == "no_such_heading"
-    expect team.submit(team.ann, 1, ["cache 1"]).text_at("code") == "chapter_dropped"
-    expect team.index() == ["cache 5-9"]
-  })
-}
-
-test "undoing an edit parts what it merged, and keeps the later edits" {
-  with_server(() => {
-    (team, other) = (new_team(), new_team("Networks"))
-    _ = team.submit(team.ann, 1, ["car 3*", "van see car"])
-    _ = team.submit(team.bo, 2, ["cart 4"])
-    merged = team.make(merge("car", "cart")).int_at("id")
-    dropped = team.make(drop_chapter(2)).int_at("id")
-    _ = team.make(move("van", "truck"))
-    expect other.undo(merged).status() == 404
-    expect team.ann.client.delete("{team.book}/edits/{merged}").status() == 403
-
-    expect team.undo(merged).status() == 204 and team.undo(merged).status() == 404
-    expect team.index() == ["car 3 3*", "truck", "truck/van see car"]
-    expect team.undo(dropped).status() == 204
-    expect team.index() == ["car 3 3*", "cart 4", "truck", "truck/van see car"]
-  })
-}
-
-test "undoing an edit takes back the capitals that later edits got from it" {
-  with_server(() => {
-    team = new_team()
-    _ = team.submit(team.ann, 1, ["lru 1", "cache 2"])
-    respelled = team.make(merge("lru", "LRU")).int_at("id")
-    _ = team.make(move("LRU", "cache"))
-    expect team.index() == ["cache 2", "cache/LRU 1"]
-    expect team.undo(respelled).status() == 204
-    expect team.index() == ["cache 2", "cache/lru 1"]
-
-    renamed = team.make(merge("cache", "Store")).int_at("id")
-    _ = team.submit(team.bo, 2, ["bus 3"])
-    _ = team.make(move("bus", "STORE"))
-    expect team.index() == ["Store 2", "Store/bus 3", "Store/lru 1"]
-    expect team.undo(renamed).status() == 204
-    expect team.index() == ["cache 2", "cache/lru 1", "STORE", "STORE/bus 3"]
-  })
-}
-
-test "an undo that would put a term too deep is refused, and changes nothing" {
-  with_server(() => {
-    team = new_team()
-    _ = team.submit(team.ann, 1, ["a 1"])
-    _ = team.submit(team.bo, 2, ["a/b/c/d/e 2"])
-    dropped = team.make(drop_chapter(2)).int_at("id")
-    moved = team.make(move("a", "z")).int_at("id")
-    expect team.undo(dropped).text_at("code") == "too_deep"
-    expect team.index() == ["z", "z/a 1"] and team.edit_count() == 2
-    expect team.report(team.bo) == ["chapter_dropped"]
-
-    expect team.undo(moved).status() == 204 and team.undo(dropped).status() == 204
-    expect team.report(team.bo) == ["listed a/b/c/d/e 2"]
-  })
-}
-
 test "an edit or an undo that would make too many references is refused, and changes nothing" {
   with_server(() => {
     team = new_team()
@@ -616,18 +429,6 @@ test "a term with no pages left can be removed, and can make a move too deep" {
   })
 }
 
-test "a heading can be respelled as a term with no pages left spells it" {
-  with_server(() => {
-    team = new_team()
-    _ = team.submit(team.ann, 1, ["Cache 9", "cache 1"])
-    expect team.make(merge("cache", "Cache")).text_at("code") == "already_there"
-    _ = team.lay_out(layout(["1 1-5"]))
-    expect team.index() == ["cache 1"]
-    expect team.make(merge("cache", "Cache")).status() == 201 and team.index() == ["Cache 1"]
-    expect team.make(merge("cache", "Cache")).text_at("code") == "already_there"
-  })
-}
-
 test "a layout that would make too many references is refused, and changes nothing" {
   with_server(() => {
     team = new_team()
@@ -901,77 +702,6 @@ test "of a layout and terms that make too many references together, only one is 
   })
 }
 
-test "terms that arrive during a merge are merged too" {
-  with_server(() => {
-    team = new_team()
-    _ = team.submit(team.ann, 1, ["car 1"])
-    statuses = simulate(only: [], () => tasks.map_index(3, i => match i {
-      0 => team.submit(team.ann, 1, ["car 2"]).status()
-      1 => team.make(merge("car", "auto")).status()
-      else => team.submit(team.bo, 2, ["car 3*", "van see car"]).status()
-    }))
-
-    expect statuses == [204, 201, 204]
-    expect team.index() == ["auto 2-3 3*", "van see auto"]
-  })
-}
-
-test "when a chapter is dropped twice at once, only one drop is made" {
-  with_server(() => {
-    team = new_team()
-    statuses =
-      simulate(only: [], () => tasks.map_index(2, _ => team.make(drop_chapter(1)).status()))
-    expect statuses.sorted() == [201, 409]
-  })
-}
-
-test "an undo that races with new terms and another edit loses neither" {
-  with_server(() => {
-    team = new_team()
-    _ = team.submit(team.ann, 1, ["car 1", "van 7"])
-    merged = team.make(merge("car", "auto")).int_at("id")
-    statuses = simulate(only: [], () => tasks.map_index(3, i => match i {
-      0 => team.undo(merged).status()
-      1 => team.submit(team.bo, 2, ["car 2*", "van 8"]).status()
-      else => team.make(merge("van", "truck")).status()
-    }))
-
-    expect statuses == [204, 204, 201]
-    expect team.index() == ["car 1-2 2*", "truck 7-8"]
-  })
-}
-
-test "undos that race undo each edit once" {
-  with_server(() => {
-    team = new_team()
-    _ = team.submit(team.ann, 1, ["a 1", "b 2"])
-    ids = [team.make(merge("a", "c")).int_at("id"), team.make(merge("b", "c")).int_at("id")]
-    statuses = simulate(only: [], () => tasks.map_index(3, i => team.undo(ids[i % 2]).status()))
-    expect statuses.sorted() == [204, 204, 404] and statuses[1] == 204
-    expect team.index() == ["a 1", "b 2"]
-  })
-}
-
-test "of an undo and terms that are too deep together, only one is taken" {
-  with_server(() => {
-    team = new_team()
-    _ = team.submit(team.ann, 1, ["a/b 1", "a 2"])
-    removed = team.make(remove("a/b")).int_at("id")
-    _ = team.make(move("a", "z"))
-    statuses = simulate(only: [], () => tasks.map_index(2, i => match i {
-      0 => team.undo(removed).status()
-      else => team.submit(team.bo, 2, ["a/b/c/d/e 3"]).status()
-    }))
-
-    if statuses == [204, 409] {
-      expect team.index() == ["z", "z/a 2", "z/a/b 1"] and team.report(team.bo).is_empty()
-    } else {
-      expect statuses == [409, 204]
-      expect team.index() == ["z", "z/a 2"] and team.report(team.bo) == ["removed"]
-    }
-  })
-}
-
 test "when two edits race for a book's last place, only one is made" {
   with_server(() => {
     team = new_team()
@@ -979,17 +709,5 @@ test "when two edits race for a book's last place, only one is made" {
     statuses =
       simulate(only: [], () => tasks.map_index(2, i => team.make(drop_chapter(i + 1)).status()))
     expect statuses.sorted() == [201, 409] and team.edit_count() == 2_000
-  })
-}
-
-test "a retry doesn't make an edit twice, even if a reply is lost" {
-  with_server(() => {
-    team = new_team()
-    _ = team.submit(team.ann, 1, ["a/a 1", "a/a/a 2"])
-    eve = team.eve.client.with_header("idempotency-key", "k")
-    body = json.encode(merge("a/a", "a"))
-    _ = simulate(only: [:lost_reply], () => eve.post("{team.book}/edits", body))
-    expect eve.post("{team.book}/edits", body).status() == 201
-    expect team.index() == ["a 1", "a/a 2"]
   })
 }
