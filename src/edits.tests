@@ -1,6 +1,6 @@
 import ./index { Entry, Index }
 import ./levels
-import ./model { Action, Design, Draft }
+import ./model { Action, Actions, Design, Draft }
 import ./report
 import ./notation { drop_chapter, merge, move, remove }
 
@@ -161,8 +161,6 @@ test "a term that fits neither way skips just what's too deep, and doesn't hold 
       "listed top/a/y 2 merged moved",
     ]
 }
-
-type Actions = List<Action> where it.size <= 5
 
 fn terms_after(drafts: [Draft], actions: [Action]) -> List<Term> {
   var terms = List<Term>()

@@ -25,6 +25,7 @@ pub type Written =
   | deep(Word, is_target: Bool)
 
 pub type Action = merge(Place, Place) | move(Place, Word?) | remove(Place) | drop(Chapter)
+pub type Actions = List<Action> where it.size <= 5
 pub type Draft = List<Written> where it.size <= 12
 
 // What becomes of one marked page. A `cut_on` page is in the same cut as the page before, if any.

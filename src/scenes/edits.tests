@@ -3,8 +3,9 @@ import json
 import keys { KeyChecks }
 import tasks
 import server/scenarios
+import ../model { Action, Draft }
 import ../notation { drop_chapter, merge, move, remove }
-import ./helpers { new_team, with_server }
+import ./helpers { Steps, new_team, with_server }
 
 with scenarios, Keys, KeyChecks = helpers.secrets()
 
@@ -97,6 +98,42 @@ test "an undo that would put a term too deep is refused, and changes nothing" {
 
     expect team.undo(moved).status() == 204 and team.undo(dropped).status() == 204
     expect team.report(team.bo) == ["listed a/b/c/d/e 2"]
+  })
+}
+
+// This doesn't use the model's answers, so it holds even where the model shares a mistake.
+test "a book whose edit was undone is the same as one that never had it" (
+  draft: Draft,
+  undone: Action,
+  later: Steps,
+) {
+  set_time_limit(120s)
+  with_server(() => {
+    (team, twin) = (new_team(), new_team("Twin"))
+    _ = team.send(1, draft)
+    _ = twin.send(1, draft)
+    made = team.make(undone.as_edit())
+    if made.status() != 201 { return }
+
+    // The twin gets what the first book took. If it refuses that, the two can't be compared.
+    for step in later {
+      if step is :send(chapter, terms) and team.send(chapter, terms).status() == 204 {
+        if twin.send(chapter, terms).status() != 204 { return }
+      }
+
+      if step is :make(action) and team.make(action.as_edit()).status() == 201 {
+        if twin.make(action.as_edit()).status() != 201 { return }
+      }
+
+      if step is :lay_out(design) {
+        for each_team in [team, twin] {
+          expect each_team.lay_out(design.as_layout()).status() == 204
+        }
+      }
+    }
+
+    expect team.undo(made.int_at("id")).status() == 204
+    expect team.index() == twin.index() and team.report(team.eve) == twin.report(twin.eve)
   })
 }
 

@@ -11,7 +11,7 @@ import ../edits { Edit }
 import ../index { Entry }
 import ../layouts { Layout }
 import ../main
-import ../model { Action, Draft }
+import ../model { Action, Chapter, Design, Draft }
 import ../notation { remove }
 import ../pages { Range }
 import ../report { Outcome }
@@ -154,6 +154,67 @@ pub fn add_idle_edits(count: Int) {
     insert into edit (book_id, details)
     select id, {json.AsText(remove("unused"))} from book, generate_series(1, {count}::bigint)
     """)
+}
+
+// ## Steps that are taken on the server and in the model
+
+// `undo` counts from the oldest edit that stands.
+pub type Step = send(Chapter, Draft) | make(Action) | undo(u8) | lay_out(Design)
+
+pub type Steps = List<Step> where it.size <= 8
+
+pub fn Team.send(self, chapter: Chapter, draft: Draft) -> Reply {
+  lines = draft.map(written => written.line())
+  @submit(if chapter == 1 { @ann } else { @bo }, chapter, lines)
+}
+
+// Takes the step on the server and in the model. `ids` are those of the edits that stand.
+pub fn Team.take_step(self, step: Step, edit book: model.Book, edit ids: List<Int>) {
+  var next = copy book, next_ids = copy ids, refusal: Text? = none
+  reply = match step {
+    :send(chapter, draft) => {
+      next.drafts[chapter - 1] = draft
+      if book.refuses_terms(chapter, draft) { refusal = "too_deep" }
+      if book.actions.has(:drop(chapter)) { refusal = "chapter_dropped" }
+      @send(chapter, draft)
+    }
+    :make(action) => {
+      next.actions.push(action)
+      refusal = book.refusal(action)
+      if refusal is none and book.refuses_edit(action) { refusal = "too_deep" }
+      @make(action.as_edit())
+    }
+    :undo(count) => {
+      if ids.is_empty() { return }
+      at = Int(count) % ids.size
+      next.actions.remove(at)
+      if book.refuses_undo(at) { refusal = "too_deep" }
+      @undo(next_ids.remove(at))
+    }
+    :lay_out(design) => {
+      next.design = design
+      @lay_out(design.as_layout())
+    }
+  }
+
+  if refusal is some(code) {
+    expect reply.status() == 409 and reply.text_at("code") == code
+    return
+  }
+
+  expect reply.status() == if step is :make(_) { 201 } else { 204 }
+  if step is :make(_) { next_ids.push(reply.int_at("id")) }
+  book = next
+  ids = next_ids
+}
+
+// An undo places every term from scratch, so undoing an idle edit has to leave each row as it is.
+pub fn Team.expect_rows_follow_from_edits(self) {
+  before = test_db.rows("select * from term order by chapter, position")
+  add_idle_edits(1)
+  id = @eve.client.get("{@book}/edits").int_at("edits.{@edit_count() - 1}.id")
+  expect @undo(id).status() == 204
+  expect test_db.rows("select * from term order by chapter, position") == before
 }
 
 // ## Books that an older build saved

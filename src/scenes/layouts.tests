@@ -3,6 +3,7 @@ import json
 import keys { KeyChecks }
 import tasks
 import server/scenarios { kill, start }
+import ../model { Actions, Design, Draft }
 import ../notation { drop_chapter, layout, merge, move, remove }
 import ./helpers { Team, all_rows, new_team, terms_body, with_server }
 
@@ -247,5 +248,29 @@ test "a term with no pages left can be removed, and can make a move too deep" {
     expect team.make(remove("a/b")).status() == 201
     _ = team.lay_out(layout([]))
     expect team.report(team.ann) == ["listed a 1", "removed"]
+  })
+}
+
+test "going back to an earlier layout brings back the same index and reports" (
+  one: Draft,
+  two: Draft,
+  actions: Actions,
+  earlier: Design,
+  later: Design,
+) {
+  set_time_limit(120s)
+  with_server(() => {
+    team = new_team()
+    _ = team.send(1, one)
+    _ = team.send(2, two)
+    expect team.lay_out(earlier.as_layout()).status() == 204
+    for action in actions { _ = team.make(action.as_edit()) }
+    before = team.printed()
+
+    // What's sent again in between has to keep its marked pages too.
+    expect team.lay_out(later.as_layout()).status() == 204
+    _ = team.send(1, one)
+    expect team.lay_out(earlier.as_layout()).status() == 204
+    expect team.printed() == before
   })
 }
