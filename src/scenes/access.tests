@@ -47,6 +47,18 @@ test "an author sees a book for as long as they have a chapter in it" {
   })
 }
 
+test "an author whose only chapter is dropped still sees the book, and staff don't" {
+  with_server(() => {
+    team = new_team()
+    _ = team.submit(team.ann, 1, ["cache 1"])
+    _ = team.make(drop_chapter(1))
+    expect team.ann.client.get("/books").int_at("items.size") == 1
+    expect team.report(team.ann) == ["chapter_dropped"]
+    expect team.ann.client.get("{team.book}/index").int_at("entries.size") == 0
+    expect admin().get("{team.book}/index").status() == 404
+  })
+}
+
 test "only a chapter's author or the editor sends or reads its terms" {
   with_server(() => {
     team = new_team()

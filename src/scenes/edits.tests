@@ -65,6 +65,16 @@ test "a chapter is dropped once, and then takes no more terms" {
   })
 }
 
+test "a reference through a dropped one is followed, even if that heading has another" {
+  with_server(() => {
+    team = new_team()
+    _ = team.submit(team.ann, 1, ["a see b", "b see d", "c 1", "d 2"])
+    _ = team.submit(team.bo, 2, ["b see c"])
+    expect team.make(drop_chapter(2)).status() == 201
+    expect team.index() == ["a see c see d", "b see d", "c 1", "d 2"]
+  })
+}
+
 // ## Undoing one
 
 test "undoing an edit parts what it merged, and keeps the later edits" {
@@ -82,6 +92,31 @@ test "undoing an edit parts what it merged, and keeps the later edits" {
     expect team.index() == ["car 3 3*", "truck", "truck/van see car"]
     expect team.undo(dropped).status() == 204
     expect team.index() == ["car 3 3*", "cart 4", "truck", "truck/van see car"]
+  })
+}
+
+test "a term that's sent under a removed name is removed until that's undone, though it's in use" {
+  with_server(() => {
+    team = new_team()
+    _ = team.submit(team.ann, 1, ["misc 1", "other 2"])
+    removed = team.make(remove("misc")).int_at("id")
+    _ = team.make(merge("other", "misc"))
+    expect team.submit(team.bo, 2, ["misc 7"]).status() == 204
+    expect team.report(team.bo) == ["removed"] and team.index() == ["misc 2"]
+    expect team.undo(removed).status() == 204 and team.index() == ["misc 1-2 7"]
+  })
+}
+
+test "a reference from a merged name to its new one points to itself, until that's undone" {
+  with_server(() => {
+    team = new_team()
+    _ = team.submit(team.ann, 1, ["cache 1", "caching 2"])
+    merged = team.make(merge("caching", "cache")).int_at("id")
+    _ = team.submit(team.bo, 2, ["caching see cache"])
+    expect team.report(team.bo) == ["points_to_itself"] and team.index() == ["cache 1-2"]
+    expect team.undo(merged).status() == 204
+    expect team.index() == ["cache 1", "caching 2 also cache"]
+    expect team.report(team.bo) == ["listed caching also cache became_see_also"]
   })
 }
 

@@ -190,6 +190,23 @@ test "chapters can be reordered and start on odd pages, and a dropped one skips 
   })
 }
 
+test "spellings and the report go by chapter number, whatever the layout's order" {
+  with_server(() => {
+    team = new_team()
+    _ = team.assign(3, team.ann.id)
+    _ = team.submit(team.ann, 1, ["Cache 1"])
+    _ = team.submit(team.bo, 2, ["cache 21"])
+    _ = team.submit(team.ann, 3, ["cache 2"])
+    _ = team.lay_out(layout(["2 21-30", "1 1-10"]))
+    expect team.index() == ["Cache 1-2 11"]
+    expect team.report(team.eve) == [
+      "listed Cache 11 repaginated",
+      "listed Cache 1-2 repaginated pages_joined",
+      "listed Cache 1-2 pages_joined",
+    ]
+  })
+}
+
 test "a term whose page is cut leaves the index, follows a merge, and returns with its page" {
   with_server(() => {
     team = new_three_chapter_book()

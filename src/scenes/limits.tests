@@ -2,10 +2,36 @@
 import keys { KeyChecks }
 import tasks
 import server/scenarios
-import ../notation { drop_chapter, layout, merge }
+import ../notation { drop_chapter, layout, merge, move }
 import ./helpers { add_idle_edits, all_rows, new_team, with_server }
 
 with scenarios, Keys, KeyChecks = helpers.secrets()
+
+// ## Terms and levels
+
+test "a chapter takes 2,000 terms and no more" {
+  with_server(() => {
+    team = new_team()
+    lines = List.filled_by(2_000, i => "t{i} 1")
+    expect team.submit(team.ann, 1, lines).status() == 204
+    refused = team.submit(team.ann, 1, List.filled_by(2_001, i => "u{i} 1"))
+    expect refused.status() == 400
+    expect refused.text_at("error") == "terms: can't have more than 2000 terms"
+    expect team.index() == lines
+  })
+}
+
+test "a heading can be moved under four levels, and no more" {
+  with_server(() => {
+    team = new_team()
+    _ = team.submit(team.ann, 1, List.filled_by(2_000, i => "t{i} 1"))
+    body = `{"action":"move","heading":["t1"],"under":["a","b","c","d","e"]}`
+    refused = team.eve.client.post("{team.book}/edits", body)
+    expect refused.status() == 400
+    expect refused.text_at("error") == "under: can't have more than 4 levels"
+    expect team.make(move("t1", "a/b/c/d")).status() == 201
+  })
+}
 
 // ## Edits
 

@@ -22,6 +22,19 @@ test "the index combines the chapters of one book" {
   })
 }
 
+test "powers, commas, hyphens and other alphabets have their places in the index" {
+  listed: List<Text> = [
+    "21 days", "2² trees", "23 rules", "a, b", "a b", "a,", "real time", "real world", "real-time",
+    "zero", "αβ pruning",
+  ]
+
+  with_server(() => {
+    team = new_team()
+    _ = team.submit(team.ann, 1, listed.reversed().map(name => "{name.replace(" ", "_")} 1"))
+    expect team.index() == listed.map(name => "{name} 1")
+  })
+}
+
 test "each author is told about their own terms, and the editor about everyone's" {
   with_server(() => {
     team = new_team()

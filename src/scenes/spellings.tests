@@ -91,6 +91,21 @@ test "a respelling outlasts a merge, for as long as a term that it respelled is 
   })
 }
 
+test "a respelling goes along with a move, and only shows while its term has pages left" {
+  with_server(() => {
+    team = new_team()
+    _ = team.submit(team.ann, 1, ["caching/lru 1"])
+    _ = team.submit(team.bo, 2, ["cache/lru 5"])
+    _ = team.make(merge("cache/lru", "cache/LRU"))
+    _ = team.make(merge("caching", "cache"))
+    _ = team.make(move("cache/lru", ""))
+    expect team.index() == ["LRU 1 5"]
+    expect team.lay_out(layout(["1 1-3", "2 4-6 cut 5"])).status() == 204
+    expect team.index() == ["lru 1"]
+    expect team.lay_out(layout([])).status() == 204 and team.index() == ["LRU 1 5"]
+  })
+}
+
 test "undoing an edit takes back the capitals that later edits got from it" {
   with_server(() => {
     team = new_team()

@@ -26,6 +26,12 @@ test "only staff hand out tokens, and a new token ends the last one" {
   })
 }
 
+test "an account that doesn't exist gets no token" {
+  with_server(() => {
+    expect admin().post("/accounts/99/token", "").status() == 404
+  })
+}
+
 test "nobody gets a token for the admin, since that's a setting" {
   with_server(() => {
     (sam, ann) = (add_person("sam", role: "staff"), add_person("ann"))
