@@ -5,7 +5,7 @@ import tasks
 import server/scenarios
 import ../model { Action, Draft }
 import ../notation { drop_chapter, merge, move, remove }
-import ./helpers { Steps, new_team, with_server }
+import ./helpers { Steps, new_team, refusal, with_server }
 
 with scenarios, Keys, KeyChecks = helpers.secrets()
 
@@ -36,6 +36,24 @@ test "an edit that's refused changes nothing" {
     expect team.make(move("a", "z")).text_at("code") == "too_deep"
     expect team.index() == before
     expect team.edit_count() == 0
+  })
+}
+
+test "an edit that's refused says why" {
+  with_server(() => {
+    team = new_team()
+    _ = team.submit(team.ann, 1, ["z 3", "a/b/c/d/e 2"])
+    _ = team.make(drop_chapter(2))
+    expect refusal(team.make(remove("\u{200b}"))) == "400: an edit can't have a blank name"
+    expect refusal(team.make(drop_chapter(3)))
+      == "409 no_such_chapter: the book has no such chapter"
+    expect refusal(team.make(drop_chapter(2))) == "409 chapter_dropped: chapter 2 has been dropped"
+    expect refusal(team.make(remove("y"))) == "409 no_such_heading: no term names that heading"
+    expect refusal(team.make(move("a", "a/b")))
+      == "409 beneath_itself: a heading can't go beneath itself"
+    expect refusal(team.make(move("a", ""))) == "409 already_there: the heading is already there"
+    expect refusal(team.make(move("a", "z")))
+      == "409 too_deep: terms[1] of chapter 1 would have more than 5 levels"
   })
 }
 

@@ -84,6 +84,12 @@ pub fn Team.lay_out(self, sent: Layout) -> Reply {
   @eve.client.put("{@book}/layout", json.encode(sent))
 }
 
+// Returns the status, the code if there is one, and the message.
+pub fn refusal(reply: Reply) -> Text {
+  code = json.parse(reply.body).at("code").opt_text().map(text => " {text}") else ""
+  "{reply.status()}{code}: {reply.text_at("error")}"
+}
+
 pub fn Team.report(self, person: Person) -> List<Text> {
   outcomes = json.decode<List<Outcome>>(person.client.get("{@book}/report").json_at("terms"))
   outcomes.map(outcome => notation.outcome(outcome))
@@ -170,25 +176,25 @@ pub fn Team.send(self, chapter: Chapter, draft: Draft) -> Reply {
 
 // Takes the step on the server and in the model. `ids` are those of the edits that stand.
 pub fn Team.take_step(self, step: Step, edit book: model.Book, edit ids: List<Int>) {
-  var next = copy book, next_ids = copy ids, refusal: Text? = none
+  var next = copy book, next_ids = copy ids, refused_as: Text? = none
   reply = match step {
     :send(chapter, draft) => {
       next.drafts[chapter - 1] = draft
-      if book.refuses_terms(chapter, draft) { refusal = "too_deep" }
-      if book.actions.has(:drop(chapter)) { refusal = "chapter_dropped" }
+      if book.refuses_terms(chapter, draft) { refused_as = "too_deep" }
+      if book.actions.has(:drop(chapter)) { refused_as = "chapter_dropped" }
       @send(chapter, draft)
     }
     :make(action) => {
       next.actions.push(action)
-      refusal = book.refusal(action)
-      if refusal is none and book.refuses_edit(action) { refusal = "too_deep" }
+      refused_as = book.refusal(action)
+      if refused_as is none and book.refuses_edit(action) { refused_as = "too_deep" }
       @make(action.as_edit())
     }
     :undo(count) => {
       if ids.is_empty() { return }
       at = Int(count) % ids.size
       next.actions.remove(at)
-      if book.refuses_undo(at) { refusal = "too_deep" }
+      if book.refuses_undo(at) { refused_as = "too_deep" }
       @undo(next_ids.remove(at))
     }
     :lay_out(design) => {
@@ -197,7 +203,7 @@ pub fn Team.take_step(self, step: Step, edit book: model.Book, edit ids: List<In
     }
   }
 
-  if refusal is some(code) {
+  if refused_as is some(code) {
     expect reply.status() == 409 and reply.text_at("code") == code
     return
   }

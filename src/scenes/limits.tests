@@ -3,7 +3,7 @@ import keys { KeyChecks }
 import tasks
 import server/scenarios
 import ../notation { drop_chapter, layout, merge, move }
-import ./helpers { add_idle_edits, all_rows, new_team, with_server }
+import ./helpers { add_idle_edits, all_rows, new_team, refusal, with_server }
 
 with scenarios, Keys, KeyChecks = helpers.secrets()
 
@@ -14,9 +14,8 @@ test "a chapter takes 2,000 terms and no more" {
     team = new_team()
     lines = List.filled_by(2_000, i => "t{i} 1")
     expect team.submit(team.ann, 1, lines).status() == 204
-    refused = team.submit(team.ann, 1, List.filled_by(2_001, i => "u{i} 1"))
-    expect refused.status() == 400
-    expect refused.text_at("error") == "terms: can't have more than 2000 terms"
+    expect refusal(team.submit(team.ann, 1, List.filled_by(2_001, i => "u{i} 1")))
+      == "400: terms: can't have more than 2000 terms"
     expect team.index() == lines
   })
 }
@@ -26,9 +25,8 @@ test "a heading can be moved under four levels, and no more" {
     team = new_team()
     _ = team.submit(team.ann, 1, List.filled_by(2_000, i => "t{i} 1"))
     body = `{"action":"move","heading":["t1"],"under":["a","b","c","d","e"]}`
-    refused = team.eve.client.post("{team.book}/edits", body)
-    expect refused.status() == 400
-    expect refused.text_at("error") == "under: can't have more than 4 levels"
+    expect refusal(team.eve.client.post("{team.book}/edits", body))
+      == "400: under: can't have more than 4 levels"
     expect team.make(move("t1", "a/b/c/d")).status() == 201
   })
 }
@@ -51,6 +49,18 @@ test "a book takes 2,000 edits and no more, until one is undone" {
   })
 }
 
+test "a book with no room for an edit says so, after a blank name and ahead of any other fault" {
+  with_server(() => {
+    team = new_team()
+    add_idle_edits(2_000)
+    expect team.make(merge("a", "\u{200b}")).status() == 400
+    for wanted in [drop_chapter(3), merge("a", "b")] {
+      expect refusal(team.make(wanted))
+        == "409 too_many_edits: a book can't have more than 2000 edits"
+    }
+  })
+}
+
 test "when two edits race for a book's last place, only one is made" {
   with_server(() => {
     team = new_team()
@@ -58,6 +68,19 @@ test "when two edits race for a book's last place, only one is made" {
     statuses =
       simulate(only: [], () => tasks.map_index(2, i => team.make(drop_chapter(i + 1)).status()))
     expect statuses.sorted() == [201, 409] and team.edit_count() == 2_000
+  })
+}
+
+// ## Layouts
+
+test "a layout that's over a limit is told which" {
+  with_server(() => {
+    team = new_team()
+    cuts = "1 1-5000" + List.filled_by(2_000, at => " cut {at + 1}").join("")
+    expect refusal(team.lay_out(layout([cuts, "2 1 add 1"])))
+      == "400: a layout can't have more than 2000 cuts and additions"
+    expect refusal(team.lay_out(layout(["1 1-1000000", "2 1"])))
+      == "400: a layout can't pass page 1000000"
   })
 }
 
