@@ -1,83 +1,78 @@
 import ./index { Entry, Index }
 import ./levels
 import ./model { Action, Actions, Design, Draft }
-import ./report
 import ./notation { drop_chapter, merge, move, remove }
-
-fn edited(book: [[Text]], edits: [Edit]) -> List<Text> {
-  terms = applied(changes_of(edits), notation.chapters(book))
-  notation.lines(Index(terms).entries())
-}
+import ./samples { listing, outcomes }
 
 fn refusal(lines: [Text], wanted: Edit) -> Refusal? {
   wanted.change(1).refusal(notation.chapters([lines]), notation.layout([]))
 }
 
 test "a merge joins pages, combines matching subheadings and keeps what's main" {
-  book: [[Text]] = [
+  book: [List<Text>] = [
     ["car 3-5*", "car/Engine 7", "car/tire 9", "cart 1"],
     ["auto 5-8", "auto/engine 8*"],
   ]
-  expect edited(book, [merge("car", "auto")])
+  expect listing(book, [merge("car", "auto")])
     == ["auto 3-8 3-5*", "auto/Engine 7-8 8*", "auto/tire 9", "cart 1"]
 }
 
 test "references follow a merged heading and its subheadings" {
-  expect edited([["car/tire 9", "van see car", "wheel see car/tire"]], [merge("car", "auto")])
+  expect listing([["car/tire 9", "van see car", "wheel see car/tire"]], [merge("car", "auto")])
     == ["auto", "auto/tire 9", "van see auto", "wheel see auto/tire"]
 }
 
 test "references between two merged headings are gone" {
-  expect edited([["car 1", "car also auto", "auto see car"]], [merge("car", "auto")]) == ["auto 1"]
+  expect listing([["car 1", "car also auto", "auto see car"]], [merge("car", "auto")]) == ["auto 1"]
 }
 
 test "a merge can mend a reference whose target is misspelled" {
   expect refusal(["van see crr", "car 1"], merge("crr", "car")) is none
-  expect edited([["van see crr", "car 1"]], [merge("crr", "car")]) == ["car 1", "van see car"]
+  expect listing([["van see crr", "car 1"]], [merge("crr", "car")]) == ["car 1", "van see car"]
 }
 
 test "a subheading can be merged into its own heading" {
-  expect edited([["a 1", "a/a 2", "a/a/a 3"]], [merge("a/a", "a")]) == ["a 1-2", "a/a 3"]
+  expect listing([["a 1", "a/a 2", "a/a/a 3"]], [merge("a/a", "a")]) == ["a 1-2", "a/a 3"]
 }
 
 test "a move takes along subheadings and references, and can go back to the top" {
-  book: [[Text]] = [["LRU 4", "LRU/cost 5", "cache/lru 3*", "aging see LRU"]]
-  expect edited(book, [move("LRU", "cache")])
+  book: [List<Text>] = [["LRU 4", "LRU/cost 5", "cache/lru 3*", "aging see LRU"]]
+  expect listing(book, [move("LRU", "cache")])
     == ["aging see cache/LRU", "cache", "cache/LRU 3-4 3*", "cache/LRU/cost 5"]
-  expect edited(book, [move("LRU", "cache"), move("cache/LRU", "")])
+  expect listing(book, [move("LRU", "cache"), move("cache/LRU", "")])
     == ["aging see LRU", "LRU 3-4 3*", "LRU/cost 5"]
 }
 
 test "the editor's capitals only show where no author or earlier edit has spelled the heading" {
-  expect edited([["x 1", "Cache 2"]], [merge("x", "cachE")]) == ["Cache 1-2"]
-  expect edited([["x 1", "y 2"]], [move("y", "New"), move("X", "new")])
+  expect listing([["x 1", "Cache 2"]], [merge("x", "cachE")]) == ["Cache 1-2"]
+  expect listing([["x 1", "y 2"]], [move("y", "New"), move("X", "new")])
     == ["New", "New/x 1", "New/y 2"]
-  expect edited([["Top/x 1"]], [merge("top/x", "TOP/Y")]) == ["Top", "Top/Y 1"]
-  expect edited([["Top/x 1"]], [merge("top/x", "TOP/X")]) == ["Top", "Top/X 1"]
-  expect edited([["x 1"], ["Cache 2"]], [merge("x", "cachE"), drop_chapter(2)]) == ["cachE 1"]
+  expect listing([["Top/x 1"]], [merge("top/x", "TOP/Y")]) == ["Top", "Top/Y 1"]
+  expect listing([["Top/x 1"]], [merge("top/x", "TOP/X")]) == ["Top", "Top/X 1"]
+  expect listing([["x 1"], ["Cache 2"]], [merge("x", "cachE"), drop_chapter(2)]) == ["cachE 1"]
 }
 
 test "a respelling outlasts a move, but not a rename" {
-  book: [[Text]] = [["lru 1"], ["cache/lru 5"]]
+  book: [List<Text>] = [["lru 1"], ["cache/lru 5"]]
   made: List<Edit> = [merge("cache/lru", "cache/LRU"), move("lru", "cache")]
-  expect edited(book, made) == ["cache", "cache/LRU 1 5"]
-  expect edited(book, made + [merge("cache/LRU", "cache/eviction")])
+  expect listing(book, made) == ["cache", "cache/LRU 1 5"]
+  expect listing(book, made + [merge("cache/LRU", "cache/eviction")])
     == ["cache", "cache/eviction 1 5"]
 }
 
 test "where two respellings meet, the later wins" {
-  book: [[Text]] = [["caching/lru 1"], ["cache/lru 5"]]
+  book: [List<Text>] = [["caching/lru 1"], ["cache/lru 5"]]
   (one, other) = (merge("caching/lru", "caching/Lru"), merge("cache/lru", "cache/LRU"))
-  expect edited(book, [one, other, merge("caching", "cache")]) == ["cache", "cache/LRU 1 5"]
-  expect edited(book, [other, one, merge("caching", "cache")]) == ["cache", "cache/Lru 1 5"]
+  expect listing(book, [one, other, merge("caching", "cache")]) == ["cache", "cache/LRU 1 5"]
+  expect listing(book, [other, one, merge("caching", "cache")]) == ["cache", "cache/Lru 1 5"]
 }
 
 test "a subheading that's moved up into a heading of the same name brings its respelling" {
-  book: [[Text]] = [["lru 1", "lru/lru 2"]]
+  book: [List<Text>] = [["lru 1", "lru/lru 2"]]
   (above, beneath) = (merge("lru", "Lru"), merge("lru/lru", "lru/LRU"))
-  expect edited(book, [beneath, move("lru/lru", "")]) == ["LRU 1-2"]
-  expect edited(book, [above, beneath, move("lru/lru", "")]) == ["LRU 1-2"]
-  expect edited([["lru/lru 2"]], [beneath, above, move("lru/lru", "")]) == ["Lru 2"]
+  expect listing(book, [beneath, move("lru/lru", "")]) == ["LRU 1-2"]
+  expect listing(book, [above, beneath, move("lru/lru", "")]) == ["LRU 1-2"]
+  expect listing([["lru/lru 2"]], [beneath, above, move("lru/lru", "")]) == ["Lru 2"]
 }
 
 test "a heading can't go where it is, beneath itself or too deep" {
@@ -86,134 +81,112 @@ test "a heading can't go where it is, beneath itself or too deep" {
     == :beneath_itself
   expect refusal(["a/b 1"], each(merge("a", "a"), move("a/b", "A"), move("a", "")))
     == :already_there
-  expect edited([["z 1", "a/b/c/d/e 1"]], [move("a", "z")]) fails TooDeep {
+  expect listing([["z 1", "a/b/c/d/e 1"]], [move("a", "z")]) fails TooDeep {
     chapter: 1,
     position: 1,
   }
 
-  expect edited([["z see a/b/c/d/e"]], [move("a", "z")]) fails TooDeep { chapter: 1, position: 0 }
+  expect listing([["z see a/b/c/d/e"]], [move("a", "z")]) fails TooDeep { chapter: 1, position: 0 }
 }
 
 test "dropping a chapter keeps what another chapter supports, even on the same pages" {
-  book: [[Text]] = [
+  book: [List<Text>] = [
     ["Cache 1-6*", "cache/size 2", "bus 3", "disk/seek 4", "RAM see cache"],
     ["cache 5-9", "disk/cost 8", "wire see bus", "storage see disk", "cache also disk/seek"],
   ]
 
-  expect edited(book, [drop_chapter(1)]) == ["cache 5-9", "disk", "disk/cost 8", "storage see disk"]
+  expect listing(book, [drop_chapter(1)])
+    == ["cache 5-9", "disk", "disk/cost 8", "storage see disk"]
 }
 
 test "a reference that went through a dropped chapter still gets where it went" {
-  book: [[Text]] = [["a see b"], ["b see c"], ["c 9"]]
-  expect edited(book, [drop_chapter(2)]) == ["a see c", "c 9"]
-  expect edited(book, [drop_chapter(2), merge("c", "d")]) == ["a see d", "d 9"]
-  expect edited(book, [drop_chapter(3)]).is_empty()
+  book: [List<Text>] = [["a see b"], ["b see c"], ["c 9"]]
+  expect listing(book, [drop_chapter(2)]) == ["a see c", "c 9"]
+  expect listing(book, [drop_chapter(2), merge("c", "d")]) == ["a see d", "d 9"]
+  expect listing(book, [drop_chapter(3)]).is_empty()
 }
 
 test "a reference to a heading that's gone goes where that heading pointed" {
-  book: [[Text]] = [["a see b", "c 9"], ["b 5", "b also c"]]
-  expect edited(book, [each(drop_chapter(2), remove("b"))]) == ["a see c", "c 9"]
+  book: [List<Text>] = [["a see b", "c 9"], ["b 5", "b also c"]]
+  expect listing(book, [each(drop_chapter(2), remove("b"))]) == ["a see c", "c 9"]
 }
 
 test "a heading that loses its pages turns its see also into a see" {
-  expect edited([["a also b", "b 1"], ["a 5"]], [drop_chapter(2)]) == ["a see b", "b 1"]
+  expect listing([["a also b", "b 1"], ["a 5"]], [drop_chapter(2)]) == ["a see b", "b 1"]
 }
 
 test "a dropped reference doesn't hold up a circle" {
-  expect edited([["a/x see a", "c 1"], ["a see c"]], [drop_chapter(2)]) == ["c 1"]
+  expect listing([["a/x see a", "c 1"], ["a see c"]], [drop_chapter(2)]) == ["c 1"]
 }
 
 test "a dropped reference isn't followed if its heading has a term beneath it, even an unlisted one" {
-  book: [[Text]] = [["a see b", "b/x see nothing", "c 1"], ["b see c"]]
-  expect edited(book, [drop_chapter(2)]) == ["c 1"]
+  book: [List<Text>] = [["a see b", "b/x see nothing", "c 1"], ["b see c"]]
+  expect listing(book, [drop_chapter(2)]) == ["c 1"]
 }
 
 test "a term under a name that was merged away follows that merge, though the name is used again" {
-  book: [[Text]] = [["memory 1", "cache 2"], ["memory/cache 3"]]
-  expect edited(book, [merge("memory", "RAM"), move("cache", "memory")])
+  book: [List<Text>] = [["memory 1", "cache 2"], ["memory/cache 3"]]
+  expect listing(book, [merge("memory", "RAM"), move("cache", "memory")])
     == ["memory", "memory/cache 2", "RAM 1", "RAM/cache 3"]
 }
 
 test "removing a heading removes what's beneath it, and the references to those" {
-  book: [[Text]] = [["a 1", "a/b 2", "a/b/c 3", "x see a/b/c", "y see a"]]
-  expect edited(book, [remove("A/b")]) == ["a 1", "y see a"]
+  book: [List<Text>] = [["a 1", "a/b 2", "a/b/c 3", "x see a/b/c", "y see a"]]
+  expect listing(book, [remove("A/b")]) == ["a 1", "y see a"]
   expect refusal(["x see a"], remove("a")) == :no_such_heading
 }
 
 test "a dropped term never makes a move too deep" {
-  expect edited([["a 1"], ["a/b/c/d/e 2"]], [drop_chapter(2), move("a", "z")]) == ["z", "z/a 1"]
+  expect listing([["a 1"], ["a/b/c/d/e 2"]], [drop_chapter(2), move("a", "z")]) == ["z", "z/a 1"]
 }
 
 test "a reference follows a move, even through dropped terms that are too deep to move" {
-  book: [[Text]] = [["a see b", "c/z 1"], ["b see c/d/e/f/g", "c/d/e/f/g see c/z"]]
-  expect edited(book, [drop_chapter(2)]) == ["a see c/z", "c", "c/z 1"]
-  expect edited(book, [drop_chapter(2), move("c", "y")]) == ["a see y/c/z", "y", "y/c", "y/c/z 1"]
+  book: [List<Text>] = [["a see b", "c/z 1"], ["b see c/d/e/f/g", "c/d/e/f/g see c/z"]]
+  expect listing(book, [drop_chapter(2)]) == ["a see c/z", "c", "c/z 1"]
+  expect listing(book, [drop_chapter(2), move("c", "y")]) == ["a see y/c/z", "y", "y/c", "y/c/z 1"]
 }
 
 test "a term that fits neither way skips just what's too deep, and doesn't hold up an undo" {
   terms = notation.chapters([["a/b/c/d/e 1", "a/x see a/b/c/d/e", "a/y 2"]])
   made: List<Edit> = [move("a", "z"), merge("a/b", "b"), merge("z", "top"), remove("top/a/y")]
   placed = reapplied(changes_of(made[..3]), changes_of(made), terms)
-  expect report.outcomes_of(placed, Set.of([1]), Index(placed)).map(told => notation.outcome(told))
-    == [
-      "listed b/c/d/e 1 merged",
-      "listed top/a/x see b/c/d/e merged moved redirected",
-      "listed top/a/y 2 merged moved",
-    ]
+  expect outcomes(placed, [1]) == [
+    "listed b/c/d/e 1 merged",
+    "listed top/a/x see b/c/d/e merged moved redirected",
+    "listed top/a/y 2 merged moved",
+  ]
 }
 
-fn terms_after(drafts: [Draft], actions: [Action]) -> List<Term> {
-  var terms = List<Term>()
-  for at, draft in drafts {
-    for position, written in draft {
-      terms.push(Term(at + 1, position, notation.mark(written.line())))
-    }
-  }
-
-  applied(changes_of(actions.map(action => action.as_edit())), terms)
+fn generated_terms(drafts: [Draft], actions: [Action], design: Design = Design {}) -> List<Term> {
+  book = drafts.map(draft => draft.map(written => written.line()))
+  samples.terms_after(book, actions.map(action => action.as_edit()), design.as_layout())
 }
 
-fn entries_after(drafts: [Draft], actions: [Action]) -> List<Entry> {
-  Index(terms_after(drafts, actions)).entries()
+fn generated_entries(drafts: [Draft], actions: [Action]) -> List<Entry> {
+  Index(generated_terms(drafts, actions)).entries()
 }
 
 fn plain(heading: [Text]) -> Text { model.plain(heading.join("/")) }
 
-test "the index and the reports agree with a plain model" (
+test "the index and the reports agree with a plain model, with no layout and under any" (
   one: Draft,
   two: Draft,
   actions: Actions,
+  drawn: Design,
 ) {
-  book = model.Book { drafts: [one, two], actions }
-  if book.is_too_deep() {
-    expect terms_after([one, two], actions) fails TooDeep { .. }
-    return
-  }
+  for design in [Design {}, drawn] {
+    book = model.Book { drafts: [one, two], actions, design }
+    if book.is_too_deep() {
+      expect generated_terms([one, two], actions) fails TooDeep { .. }
+      return
+    }
 
-  (terms, expected) = (terms_after([one, two], actions), book.view())
-  index = Index(terms)
-  expect notation.lines(index.entries()) == expected.index
-  expect report.outcomes_of(terms, Set.of([1, 2]), index).map(told => notation.outcome(told))
-    == expected.reports[0] + expected.reports[1]
-}
-
-test "they agree with it under any layout too" (
-  one: Draft,
-  two: Draft,
-  actions: Actions,
-  design: Design,
-) {
-  book = model.Book { drafts: [one, two], actions, design }
-  if book.is_too_deep() { return }
-
-  dropped = Set.of([1, 2][..].filter(chapter => actions.has(:drop(chapter))))
-  terms = Pagination(design.as_layout(), dropped).laid_out(terms_after([one, two], actions))
-  (index, expected) = (Index(terms), book.view())
-  expect notation.lines(index.entries()) == expected.index
-  expect report.outcomes_of(terms, Set.of([1, 2]), index).map(told => notation.outcome(told))
-    == expected.reports[0] + expected.reports[1]
-  for depth in 1..=5 {
-    expect notation.lines(levels.entries(terms, depth)) == book.index_to(depth)
+    (terms, expected) = (generated_terms([one, two], actions, design), book.view())
+    expect notation.lines(Index(terms).entries()) == expected.index
+    expect outcomes(terms, [1, 2]) == expected.reports[0] + expected.reports[1]
+    for depth in 1..=5 {
+      expect notation.lines(levels.entries(terms, depth)) == book.index_to(depth)
+    }
   }
 }
 
@@ -229,12 +202,12 @@ test "an edit is refused just when a plain model refuses it" (
   if book.is_too_deep() or next is :drop(_) { return }
   refused = next.as_edit()
     .change(actions.size + 1)
-    .refusal(terms_after([draft], actions), design.as_layout())
+    .refusal(generated_terms([draft], actions), design.as_layout())
   expect refused.map(reason => copy reason.name) == book.refusal(next)
 }
 
 test "a reader can get from every entry to some page" (one: Draft, two: Draft, actions: Actions) {
-  entries = entries_after([one, two], actions) catch TooDeep(_) { return }
+  entries = generated_entries([one, two], actions) catch TooDeep(_) { return }
   var useful = entries.filter(entry => not entry.pages.is_empty()).map(entry => entry.heading)
   for _ in entries {
     for entry in entries {
@@ -253,9 +226,9 @@ test "a drop keeps every entry that the other chapter supports alone, and adds n
   one: Draft,
   two: Draft,
 ) {
-  before = entries_after([one, two], []).map(entry => plain(entry.heading))
-  after = entries_after([one, two], [:drop(2)]).map(entry => plain(entry.heading))
-  expect entries_after([one], []).all(entry => after.has(plain(entry.heading)))
+  before = generated_entries([one, two], []).map(entry => plain(entry.heading))
+  after = generated_entries([one, two], [:drop(2)]).map(entry => plain(entry.heading))
+  expect generated_entries([one], []).all(entry => after.has(plain(entry.heading)))
   expect after.all(heading => before.has(heading))
 }
 
@@ -265,8 +238,8 @@ test "a merge or a move doesn't respell the headings that it puts terms under" (
   next: Action,
 ) {
   (from, to) = next.route() else return
-  before = terms_after([draft], actions) catch TooDeep(_) { return }
-  after = terms_after([draft], actions + [next]) catch TooDeep(_) { return }
+  before = generated_terms([draft], actions) catch TooDeep(_) { return }
+  after = generated_terms([draft], actions + [next]) catch TooDeep(_) { return }
   (source, destination) = (Heading(notation.path(from)), Heading(notation.path(to)))
   for depth in 1..=destination.key.size {
     key = destination.key[..depth]
@@ -300,7 +273,7 @@ test "the latest respelling shows after any merge or move that doesn't name its 
   actions: Actions,
   pick: u8,
 ) {
-  before = terms_after([draft], actions) catch TooDeep(_) { return }
+  before = generated_terms([draft], actions) catch TooDeep(_) { return }
   var paths = List<Path>()
   for term in before.filter(term => term.is_live()) {
     for depth in 1..=term.heading.names.size {

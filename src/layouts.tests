@@ -1,7 +1,5 @@
-import ./edits { Edit }
-import ./index { Index }
 import ./notation { layout, remove }
-import ./report
+import ./samples { listing, told }
 
 // Returns the pages of chapters 1, 2 and 3, with a dash for one that has none.
 fn placed(sent: Layout, dropped: [Int] = []) -> List<Text> {
@@ -74,24 +72,9 @@ test "a layout takes 2,000 cuts and additions in all" {
   expect layout([cuts, additions, "3 1 add 1"]).flaw() == :too_many_changes
 }
 
-fn terms_after(book: [[Text]], plans: [Text], made: [Edit] = []) -> List<Term> {
-  edited = edits.applied(edits.changes_of(made), notation.chapters(book))
-  Pagination(layout(plans)).laid_out(edited)
-}
-
-fn listing(book: [[Text]], plans: [Text]) -> List<Text> {
-  notation.lines(Index(terms_after(book, plans)).entries())
-}
-
-// Returns the outcomes of chapter 1's terms, if it's the only one.
-fn told(lines: [Text], plan: Str, made: [Edit] = []) -> List<Text> {
-  terms = terms_after([lines], [plan], made)
-  report.outcomes_of(terms, Set.of([1]), Index(terms)).map(outcome => notation.outcome(outcome))
-}
-
 test "a term runs from its first remaining page to its last, across cuts that touch" {
   lines: List<Text> = ["a 1-99", "b 14-17", "c 12-16", "d 14-16", "e 10", "f 21", "g 13-17"]
-  expect told(lines, "1 11-20 cut 16 cut 14-15") == [
+  expect told([lines], under: layout(["1 11-20 cut 16 cut 14-15"])) == [
     "listed a 1-7 repaginated pages_cut",
     "listed b 4 repaginated pages_cut",
     "listed c 2-3 repaginated pages_cut",
@@ -103,7 +86,8 @@ test "a term runs from its first remaining page to its last, across cuts that to
 }
 
 test "a term takes in the pages that are added inside it, and no others" {
-  expect told(["a 2-3", "b 2", "c 3", "d 4-5", "e 5-6"], "1 1-9 add 2+2 cut 5 add 5+3") == [
+  lines: List<Text> = ["a 2-3", "b 2", "c 3", "d 4-5", "e 5-6"]
+  expect told([lines], under: layout(["1 1-9 add 2+2 cut 5 add 5+3"])) == [
     "listed a 2-5 repaginated",
     "listed b 2",
     "listed c 5 repaginated",
@@ -111,19 +95,23 @@ test "a term takes in the pages that are added inside it, and no others" {
     "listed e 10 repaginated pages_cut",
   ]
 
-  expect told(["a 1-3"], "1 1-9 cut 2 add 2") == ["listed a 1-3 pages_cut"]
+  expect told([["a 1-3"]], under: layout(["1 1-9 cut 2 add 2"])) == ["listed a 1-3 pages_cut"]
 }
 
 test "ranges are joined by their new numbers, and main pages stay main" {
-  expect listing([["a 1-2*", "a 4", "b 5*", "b 6*"]], ["1 1-9 cut 3 add 5"])
+  expect listing([["a 1-2*", "a 4", "b 5*", "b 6*"]], under: layout(["1 1-9 cut 3 add 5"]))
     == ["a 1-3 1-2*", "b 4 6 4* 6*"]
 }
 
 test "the index and its references treat a term with no pages left as dropped" {
-  book: [[Text]] = [["Cache 9", "b 9", "b also cache", "d/x 9"], ["a see b", "cache 3", "e see d"]]
-  expect listing(book, ["1 1-5"]) == ["a see cache", "b see cache", "cache 3"]
+  book: [List<Text>] = [
+    ["Cache 9", "b 9", "b also cache", "d/x 9"],
+    ["a see b", "cache 3", "e see d"],
+  ]
+  expect listing(book, under: layout(["1 1-5"])) == ["a see cache", "b see cache", "cache 3"]
 }
 
 test "a term that's removed is told so, whether or not it has pages left" {
-  expect told(["a 9", "b 1"], "1 1-5", [remove("a"), remove("b")]) == ["removed", "removed"]
+  expect told([["a 9", "b 1"]], [remove("a"), remove("b")], under: layout(["1 1-5"]))
+    == ["removed", "removed"]
 }

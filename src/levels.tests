@@ -1,53 +1,51 @@
 import ./notation
-
-fn listing(lines: [Text], levels: Levels) -> List<Text> {
-  notation.lines(entries(notation.chapters([lines]), levels))
-}
+import ./samples { listing }
 
 test "deeper headings' pages are joined with their heading's, and only the main ones are main" {
   lines: List<Text> = ["a 1", "a/x 2-3*", "a/x/y 4*", "a/x/y/z/z 9", "a/w 3-5", "b/x/y 7"]
-  expect listing(lines, 1) == ["a 1-5 9 2-4*", "b 7"]
-  expect listing(lines, 2) == ["a 1", "a/w 3-5", "a/x 2-4 9 2-4*", "b", "b/x 7"]
-  expect listing(lines, 4).has("a/x/y/z 9")
-  expect listing([], 1).is_empty()
+  expect listing([lines], depth: 1) == ["a 1-5 9 2-4*", "b 7"]
+  expect listing([lines], depth: 2) == ["a 1", "a/w 3-5", "a/x 2-4 9 2-4*", "b", "b/x 7"]
+  expect listing([lines], depth: 4).has("a/x/y/z 9")
+  expect listing([[]], depth: 1).is_empty()
 }
 
 test "targets are cut short, and given once each, in order" {
-  expect listing(["a/x see c/y", "a/y see b/x", "a see c/x", "b/x 1", "c/x 2", "c/y 3"], 1)
+  expect listing([["a/x see c/y", "a/y see b/x", "a see c/x", "b/x 1", "c/x 2", "c/y 3"]], depth: 1)
     == ["a see b see c", "b 1", "c 2-3"]
 }
 
 test "see and see also go by what a heading has in this listing" {
   lines: List<Text> = ["a also c", "a/x see c", "b/x 1", "b/y see c", "c 2"]
-  expect listing(lines, 1) == ["a see c", "b 1 also c", "c 2"]
+  expect listing([lines], depth: 1) == ["a see c", "b 1 also c", "c 2"]
 }
 
 test "a reference that the full index leaves out stays out" {
-  expect listing(["a see b/missing", "b/x 1", "c 2", "c also a", "c/y see c/y"], 1)
+  expect listing([["a see b/missing", "b/x 1", "c 2", "c also a", "c/y see c/y"]], depth: 1)
     == ["b 1", "c 2"]
 }
 
 test "a reference is cut short where it ends, and not where it was sent" {
-  expect listing(["a see b/x", "b 1", "b/x see c/y", "c/y 2"], 1)
+  expect listing([["a see b/x", "b 1", "b/x see c/y", "c/y 2"]], depth: 1)
     == ["a see c", "b 1 also c", "c 2"]
 }
 
 test "headings keep their spelling, even if it's from a term that isn't listed" {
-  expect listing(["CACHE/x see nothing", "cache 1", "Bus/x see Cache", "bus 2", "d see BUS"], 1)
-    == ["Bus 2 also CACHE", "CACHE 1", "d see Bus"]
+  lines: List<Text> = ["CACHE/x see nothing", "cache 1", "Bus/x see Cache", "bus 2", "d see BUS"]
+  expect listing([lines], depth: 1) == ["Bus 2 also CACHE", "CACHE 1", "d see Bus"]
 }
 
 test "a reference that would point to itself is left out" {
-  expect listing(["a/x 1", "a also a/x", "a/y see a/x", "a/z see a"], 1) == ["a 1"]
-  expect listing(["a/x/y see c", "a/w see a/x", "c 1"], 1) == ["a see c", "c 1"]
-  expect listing(["a 1", "a also b", "b/x see a"], 1) == ["a 1", "b see a"]
+  expect listing([["a/x 1", "a also a/x", "a/y see a/x", "a/z see a"]], depth: 1) == ["a 1"]
+  expect listing([["a/x/y see c", "a/w see a/x", "c 1"]], depth: 1) == ["a see c", "c 1"]
+  expect listing([["a 1", "a also b", "b/x see a"]], depth: 1) == ["a 1", "b see a"]
 }
 
 test "a reference to a heading that's left with only references is redirected" {
-  expect listing(["a see b", "b/x see c", "b/y see d/x", "c 1", "d/x 2"], 1)
+  expect listing([["a see b", "b/x see c", "b/y see d/x", "c 1", "d/x 2"]], depth: 1)
     == ["a see c see d", "b see c see d", "c 1", "d 2"]
-  expect listing(["a/x see b", "b/x see a", "b/y see c", "c 1"], 1) == ["a see c", "b see c", "c 1"]
-  expect listing(["a also a/x/y", "a/x/y/z see c", "b see a", "c 1"], 2)
+  expect listing([["a/x see b", "b/x see a", "b/y see c", "c 1"]], depth: 1)
+    == ["a see c", "b see c", "c 1"]
+  expect listing([["a also a/x/y", "a/x/y/z see c", "b see a", "c 1"]], depth: 2)
     == ["a also c", "a/x see c", "b see a", "c 1"]
 }
 

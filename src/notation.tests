@@ -69,7 +69,7 @@ pub fn layout(lines: [Text], start_on_odd: Bool = false) -> Layout {
 }
 
 // Returns the terms of chapters 1, 2 and so on.
-pub fn chapters(book: [[Text]]) -> List<Term> {
+pub fn chapters(book: [List<Text>]) -> List<Term> {
   var terms = List<Term>()
   for at, chapter in book {
     for position, line in chapter { terms.push(Term(at + 1, position, mark(line))) }

@@ -1,14 +1,8 @@
-import ./edits { Edit }
 import ./notation { drop_chapter, merge, move, remove }
-
-// Returns the outcomes of chapter 1's terms.
-fn told(book: [[Text]], made: [Edit] = []) -> List<Text> {
-  terms = edits.applied(edits.changes_of(made), notation.chapters(book))
-  outcomes_of(terms, Set.of([1]), Index(terms)).map(outcome => notation.outcome(outcome))
-}
+import ./samples { told }
 
 test "a term with pages is told its heading, and the range that it's now part of" {
-  book: [[Text]] = [["bus 1", "car 3-4", "car/tire 9", "car 20"], ["Auto 5-7"]]
+  book: [List<Text>] = [["bus 1", "car 3-4", "car/tire 9", "car 20"], ["Auto 5-7"]]
   expect told(book, [merge("car", "Auto"), move("auto/tire", "bus")]) == [
     "listed bus 1",
     "listed Auto 3-7 merged pages_joined",
@@ -18,7 +12,7 @@ test "a term with pages is told its heading, and the range that it's now part of
 }
 
 test "a reference is told where it now leads, and in which words" {
-  book: [[Text]] = [["a see C", "b also a", "c see d", "e see old"], ["c 1", "d 2", "old 3"]]
+  book: [List<Text>] = [["a see C", "b also a", "c see d", "e see old"], ["c 1", "d 2", "old 3"]]
   expect told(book, [merge("old", "d")]) == [
     "listed a see c",
     "listed b see c redirected became_see",
@@ -28,7 +22,7 @@ test "a reference is told where it now leads, and in which words" {
 }
 
 test "a term that's left out is told why" {
-  book: [[Text]] = [
+  book: [List<Text>] = [
     ["a see a", "b also c", "d see e", "f see g", "h 1"],
     ["b 1", "c see b", "g see f"],
   ]
