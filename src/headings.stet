@@ -1,5 +1,4 @@
-// Headings: when two are the same, and the order that they're listed in.
-import text_search
+// Headings, and when two are the same.
 import unicode
 
 pub const max_levels = 5
@@ -149,55 +148,4 @@ fn shared_levels(one: [Text], other: [Text]) -> Size {
   var count = 0
   while count < min(one.size, other.size) and one[count] == other[count] { count += 1 }
   count
-}
-
-// Sorting by this puts each heading just ahead of its subheadings. A name's key breaks ties, so
-// that the subheadings of "resume" and "résumé" aren't mixed.
-pub fn order(key: [Text]) -> List<(Text, Text)> { key.map(name => (collated(name), copy name)) }
-
-// Returns a text whose bytes sort as the name should: word by word, without regard to capitals or
-// accents, and with symbols first, then numbers by their value, and then letters.
-fn collated(name: Str) -> Text {
-  plain = text_search.fold(unicode.nfkd(name))
-  var chars = plain.chars.filter(c => unicode.category(c) != :nonspacing_mark)
-  if plain.has(',') { chars = without_thousands_commas(chars) }
-
-  var text = ""
-  for run in chars.chunks_by(c => c.is_digit()) {
-    if run[0].is_digit() {
-      digits = run[(run.find_where(c => c != '0') else run.size)..]
-      text.add("1{digits.size.zero_pad(3)}")
-      for digit in digits { text.push_char(digit) }
-      continue
-    }
-
-    for at, c in run {
-      // A name that begins with a comma isn't an inversion of anything.
-      text.push(sort_class(c, if text.is_empty() { none } else { run.get(at + 1) }))
-      text.push_char(c)
-    }
-  }
-
-  text
-}
-
-// Leaves out each comma that has a run of one to three digits before it, and of just three after.
-fn without_thousands_commas(chars: [Char]) -> List<Char> {
-  runs = chars.chunks_by(c => c.is_digit()).list()
-  var kept = List<Char>()
-  for at, run in runs {
-    is_between_digits = run == [','] and 0 < at < runs.size - 1
-    if is_between_digits and runs[at - 1].size <= 3 and runs[at + 1].size == 3 { continue }
-    kept.extend(run)
-  }
-
-  kept
-}
-
-// Symbols have '0', numbers '1' and letters '2'. A qualifier, as in "cache (CPU)", and then an
-// inversion, as in "cache, L1", come before all of those.
-fn sort_class(c: Char, next: Char?) -> u8 {
-  if c == ' ' and next == '(' { return '-' }
-  if c == ',' and next == ' ' { return '.' }
-  if unicode.is_letter(c) { '2' } else { '0' }
 }

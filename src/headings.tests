@@ -1,3 +1,5 @@
+import ./sorting { order }
+
 test "capitals, spacing and the way that an accent is typed don't make a new heading" {
   expect Heading([" Hash\u{a0} Table\n"]).names == ["Hash Table"]
   expect Heading([" Hash  Table", "CAFÉ"]).key == Heading(["hash table", "cafe\u{301}"]).key
@@ -57,50 +59,4 @@ test "a name can't be blank, too long or hold a control character" {
 test "a name is blank if it has only spaces and format characters" {
   expect has_blank_name(["a", each("\u{200d}", "\u{ad} \u{202e}", "\u{600}", "\u{e0001}\u{3000}")])
   expect not has_blank_name(["a", each("\u{200d}a", "\u{2019}", "\u{301}", "\u{fe0f}")])
-}
-
-test "headings are listed word by word, with symbols, then numbers, then letters" {
-  listed: List<List<Text>> = [
-    ["~/.profile"],
-    ["8-bit"],
-    ["016-bit"],
-    ["64-bit"],
-    ["C"],
-    ["C", "arrays"],
-    ["C++"],
-    ["data"],
-    ["data", "Zones"],
-    ["data types"],
-    ["database"],
-    ["Éclair"],
-    ["edge"],
-    ["IPv4"],
-    ["IPv10"],
-    ["resume"],
-    ["resume", "z"],
-    ["résumé"],
-    ["résumé", "a"],
-  ]
-
-  expect listed.reversed().sorted_by(path => order(Heading(path).key)) == listed
-}
-
-test "a letter sorts as a plain one, even with a stroke, in a ligature or in a mathematical style" {
-  listed: List<Text> = [
-    "Adder",
-    "Æther",
-    "algebra",
-    "Đoković",
-    "JavaScript",
-    "Java™",
-    "lambda",
-    "Łukasiewicz logic",
-    "Ørsted",
-    "queue",
-    "ℝ",
-    "ring",
-    "zero",
-  ]
-
-  expect listed.reversed().sorted_by(name => order(Heading([name]).key)) == listed
 }

@@ -3,6 +3,7 @@ import json { Json }
 import ./headings { Key, spells }
 import ./pages { Range }
 import ./references { Network, has_end }
+import ./sorting
 import ./spellings { Spellings }
 import ./support
 import ./terms { Term }
@@ -193,10 +194,10 @@ pub fn Index.entries(self) -> List<Entry> {
 fn in_order(keys: [Key]) -> List<Key> {
   claim is_permutation(result, keys)
   claim every i in 1..result.size {
-    not (headings.order(result[i]) < headings.order(result[i - 1]))
+    not (sorting.order(result[i]) < sorting.order(result[i - 1]))
   }
 
-  keys.sorted_by(key => headings.order(key))
+  keys.sorted_by(key => sorting.order(key))
 }
 
 // The entry has all that the index holds for this heading, and nothing else.
