@@ -1,8 +1,9 @@
 // What the editor does to the index, and what that does to each term.
 import json { Json }
-import ./headings { Heading, Key, Name, Path, Rank, has_blank_name, max_levels }
+import ./headings { Heading, Key, Path, Rank, max_levels }
 import ./index { Index }
 import ./layouts { Layout, Pagination }
+import ./names { Name, has_blank_name }
 import ./spellings { Spellings }
 import ./terms { Term, Withdrawal }
 

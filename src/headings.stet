@@ -1,24 +1,10 @@
-// Headings, and when two are the same.
-import unicode
+// A heading, and how an edit puts it somewhere else.
+import ./names { Name, key_of, name_key, single_spaced }
 
 pub const max_levels = 5
 
-pub type Name = Text
-  where it.size <= 200 and is_readable(it), "must have 1 to 200 bytes, and no control characters"
-
 // A heading as a caller writes it, from the top level down, as in ["cache", "eviction"].
 pub type Path = List<Name> where 1 <= it.size <= max_levels, "must have 1 to 5 levels"
-
-fn is_readable(name: Str) -> Bool {
-  not unicode.trim(name).is_empty()
-    and name.chars.all(c => c.is_space() or unicode.category(c) != :control)
-}
-
-// Whether some name has nothing but spaces and format characters. A saved book may have such a
-// name, so a Name allows it, and it's refused where terms and edits come in.
-pub fn has_blank_name(names: [Text]) -> Bool {
-  names.any(name => name.chars.all(c => c.is_space() or unicode.category(c) == :format))
-}
 
 // Two headings are the same if their keys are equal, however they're spelled.
 pub type Key = List<Text>
@@ -41,35 +27,6 @@ pub spec fn spells(names: [Text], key: [Text]) -> Bool {
 
   names.size == key.size and every level in 0..key.size { key_of(names[level]) == key[level] }
 }
-
-// This is optional so that a claim can call it without showing that it returns.
-pub fn key_of(name: Str) -> Text? { name_key(name) }
-
-// The key of a single-spaced name is that of its plain form.
-fn name_key(name: Str) -> Text {
-  if name.chars.all(c => plain_form(c) is none) { return unicode.name_key(name) }
-
-  var plain = ""
-  for c in name.chars {
-    if plain_form(c) is some(text) { plain.add(text) } else { plain.push_char(c) }
-  }
-
-  // What was left out may have stood between two spaces.
-  unicode.name_key(single_spaced(plain))
-}
-
-// What stands for each character that some authors' tools put in, and others' don't.
-table plain_form(c: Char) -> Str? {
-  '\u{2018}' or '\u{2019}'               => "'"
-  '\u{201c}' or '\u{201d}'               => "\""
-  '\u{2010}' or '\u{2011}'               => "-"  // hyphens
-  '\u{2013}' or '\u{2212}'               => "-"  // en dash and minus sign
-  '\u{ad}'                               => ""   // soft hyphen
-  '\u{200b}' or '\u{2060}' or '\u{feff}' => ""   // these have no width
-  else                                   => none
-}
-
-fn single_spaced(name: Str) -> Text { unicode.words(name).join(" ") }
 
 // A level that's given no rank has 0.
 pub fn Heading.new(path: [Text], ranks: [Rank] = []) -> Heading {

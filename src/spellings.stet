@@ -2,15 +2,14 @@
 // with the lowest rank, and of those the first. Nothing about this is kept in an edit, or undoing
 // an earlier one would leave its spelling behind.
 import ./headings { Key, Rank, spells }
+import ./names { key_of }
 import ./terms { Term }
 
 data Choice { name: Text, rank: Rank }
 
 // Each heading's last level.
 pub type Spellings { choices: Map<Key, Choice> }
-  claim every key, choice in @choices {
-    key.size > 0 and headings.key_of(choice.name) == key[key.size - 1]
-  }
+  claim every key, choice in @choices { key.size > 0 and key_of(choice.name) == key[key.size - 1] }
 
 pub fn Spellings.new(terms: [Term]) -> Spellings {
   var choices = Map<Key, Choice>()

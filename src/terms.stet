@@ -1,7 +1,8 @@
 // The terms that authors mark in their chapters.
 import json { Json }
 import sql { Row }
-import ./headings { Heading, Path, has_blank_name }
+import ./headings { Heading, Path }
+import ./names { has_blank_name }
 import ./pages { Range }
 
 // A term as its author wrote it. `is_main` marks its pages as a main discussion.

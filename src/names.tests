@@ -1,3 +1,4 @@
+import ./headings { Heading }
 import ./sorting { order }
 
 test "capitals, spacing and the way that an accent is typed don't make a new heading" {
