@@ -1,10 +1,10 @@
 // What the editor does to the index, and what that does to each term.
 import json { Json }
-import ./headings { Heading, Key, Path, Rank, max_levels }
+import ./headings { Heading, Key, Path, max_levels }
 import ./index { Index }
-import ./layouts { Layout, Pagination }
+import ./layouts { Layout }
 import ./names { Name, has_blank_name }
-import ./spellings { Spellings }
+import ./spellings { Naming }
 import ./terms { Term, Withdrawal }
 
 part proofs/edits
@@ -35,10 +35,10 @@ pub fn Edit.has_blank_name(self) -> Bool {
   }
 }
 
-// An edit with its headings ready to be compared. `rank` is for the names that it gives to terms.
+// An edit with its headings ready to be compared.
 pub type Change =
-  | merge(from: Heading, to: Heading, rank: Rank)
-  | move(from: Heading, to: Heading, rank: Rank)
+  | merge(from: Heading, to: Heading, naming: Naming)
+  | move(from: Heading, to: Heading, naming: Naming)
   | remove(Heading)
   | drop_chapter(Int)
 
@@ -46,13 +46,12 @@ pub type Change =
 pub fn Edit.change(self, number: Size) -> Change {
   match self {
     :merge(merge) => {
-      // Merging a heading into itself respells it.
       (from, to) = (Heading(merge.heading), Heading(merge.into))
-      :merge(from, to, if from.key == to.key { -number } else { number })
+      :merge(from, to, Naming.of_merge(from, to, number))
     }
     :move(move) => {
       name = move.heading[move.heading.size - 1]
-      :move(Heading(move.heading), Heading(move.under + [name]), number)
+      :move(Heading(move.heading), Heading(move.under + [name]), Naming.of_move(number))
     }
     :remove(remove) => :remove(Heading(remove.heading))
     :drop_chapter(dropped) => :drop_chapter(dropped.chapter)
@@ -77,11 +76,9 @@ pub fn Change.refusal(self, terms: [Term], layout: Layout) -> Refusal? {
       if not to.is_within(from) { return none }
       if to.key != from.key { return :beneath_itself }
 
-      // The index shows another spelling if the layout leaves out the term that has this one.
-      name = Spellings(terms).last_name(from.key) else from.last_name()
-      shown = Spellings(Pagination(layout).laid_out(terms)).last_name(from.key) else name
-      respells = to.last_name() != name or to.last_name() != shown
-      if self is :merge(_, _, _) and respells { none } else { :already_there }
+      respells =
+        self is :merge(_, _, _) and spellings.is_new_spelling(to.last_name(), from, terms, layout)
+      if respells { none } else { :already_there }
     }
     :remove(heading) => {
       has_terms = terms.any(term => term.is_live() and term.heading.is_within(heading))
@@ -103,8 +100,17 @@ fn Change.applied_to(self, take term: Term) -> (Term, Bool) {
 
   var has_fit = true
   match self {
-    :merge(from, to, rank) => has_fit = relocate(edit term, from, to, rank, is_move: false)
-    :move(from, to, rank) => has_fit = relocate(edit term, from, to, rank, is_move: true)
+    :merge(from, to, naming) | :move(from, to, naming) => {
+      heading = relocate(edit term.heading, from, to, naming)
+      if heading == :taken {
+        if self is :move(_, _, _) { term.was_moved = true } else { term.was_merged = true }
+      }
+
+      has_fit = heading != :too_deep
+      if edit term.target is some(target) {
+        if relocate(edit target, from, to, naming.for_target()) == :too_deep { has_fit = false }
+      }
+    }
     :remove(heading) => if term.is_live() and term.heading.is_within(heading) {
       term.withdrawal = :removed
     }
@@ -117,18 +123,11 @@ fn Change.applied_to(self, take term: Term) -> (Term, Bool) {
   (term, has_fit)
 }
 
-// Returns false if the term's heading or its target would have too many levels.
-fn relocate(edit term: Term, from: Heading, to: Heading, rank: Rank, is_move: Bool) -> Bool {
-  is_taken = term.heading.is_within(from)
-  heading_fits = not is_taken or term.heading.rebase(from, to, rank, keeps_name: is_move)
-  if is_taken and heading_fits {
-    if is_move { term.was_moved = true } else { term.was_merged = true }
-  }
+type Relocation = untouched | taken | too_deep
 
-  // The index never shows a target's own names, so they need no ranks.
-  edit target = term.target else return heading_fits
-  target_fits = not target.is_within(from) or target.rebase(from, to, 0, keeps_name: is_move)
-  heading_fits and target_fits
+fn relocate(edit heading: Heading, from: Heading, to: Heading, naming: Naming) -> Relocation {
+  if not heading.is_within(from) { return :untouched }
+  if heading.rebase(from, to, naming) { :taken } else { :too_deep }
 }
 
 // Makes the changes in order. Terms that arrive after an edit go through it too, so an author's

@@ -1,5 +1,6 @@
 // A heading, and how an edit puts it somewhere else.
 import ./names { Name, key_of, name_key, single_spaced }
+import ./spellings { Naming, Rank, authors_rank }
 
 pub const max_levels = 5
 
@@ -9,11 +10,7 @@ pub type Path = List<Name> where 1 <= it.size <= max_levels, "must have 1 to 5 l
 // Two headings are the same if their keys are equal, however they're spelled.
 pub type Key = List<Text>
 
-// Where terms spell a level differently, the index shows the name with the lowest rank. An author's
-// name has rank 0, and one that the editor typed has the number of that edit, counting from 1. A
-// respelling has that number's negative, so it beats all of those, and any earlier respelling.
-pub type Rank = Int
-
+// Each level has its name as one term spells it, and a rank that says where that came from.
 pub type Heading {
   pub readonly names: List<Text>,
   pub readonly ranks: List<Rank>,
@@ -28,14 +25,14 @@ pub spec fn spells(names: [Text], key: [Text]) -> Bool {
   names.size == key.size and every level in 0..key.size { key_of(names[level]) == key[level] }
 }
 
-// A level that's given no rank has 0.
+// A level that's given no rank has its author's name.
 pub fn Heading.new(path: [Text], ranks: [Rank] = []) -> Heading {
   require not path.is_empty()
 
   names = path.map(name => single_spaced(name))
   Heading {
     key: names.map(name => name_key(name)),
-    ranks: List.filled_by(names.size, level => ranks.get(level) else 0),
+    ranks: List.filled_by(names.size, level => ranks.get(level) else authors_rank),
     names,
   }
 }
@@ -44,7 +41,7 @@ pub fn Heading.new(path: [Text], ranks: [Rank] = []) -> Heading {
 pub fn Heading.with_key(take names: List<Text>, take key: Key) -> Heading {
   proved require spells(names, key)
 
-  Heading { ranks: List.filled(names.size, 0), names, key }
+  Heading { ranks: List.filled(names.size, authors_rank), names, key }
 }
 
 pub fn Heading.last_name(self) -> Str { @names[@names.size - 1] }
@@ -58,30 +55,27 @@ pub fn path_of(names: [Text]) -> Path {
 pub fn Heading.is_within(self, other: Heading) -> Bool { @key.starts_with(other.key) }
 
 // Puts `to` in place of `from`, or returns false if that makes too many levels. The heading keeps
-// its own spelling of those that it stays under, and with `keeps_name`, of `from`'s last level. It
-// takes the rest of `to`'s names, at this rank. An undo may call this 80 million times, so it works
-// in place.
-pub fn Heading.rebase(edit self, from: Heading, to: Heading, rank: Rank, keeps_name: Bool) -> Bool {
+// its names for the levels that it stays under, and those beneath `from`. An undo may call this 80
+// million times, so it works in place.
+pub fn Heading.rebase(edit self, from: Heading, to: Heading, naming: Naming) -> Bool {
   require @is_within(from)
-  require not keeps_name or from.key.last() == to.key.last()
+  require not naming.brings_name or from.key.last() == to.key.last()
   claim result == (to.key.size + (old @key).size - from.key.size <= max_levels)
   claim if result { @key == to.key + (old @key)[from.key.size..] } else { self == old self }
 
-  depth = from.key.size
-  if to.key.size + @key.size - depth > max_levels { return false }
+  if to.key.size + @key.size - from.key.size > max_levels { return false }
 
-  var start = shared_levels(from.key[..depth - 1], to.key)
-
-  // "a / A" can move up into "a", and then has two names for it. Its own only wins as a respelling.
-  if keeps_name and start == to.key.size and @ranks[depth - 1] < min(@ranks[start - 1], 0) {
-    start -= 1
+  // Its levels from `start` to `end` give way to those of `to`, from `start` to `new_end`.
+  (end, new_end) = if naming.keeps_own_name(self, from, to) {
+    (from.key.size - 1, to.key.size - 1)
+  } else {
+    (from.key.size, to.key.size)
   }
 
-  kept = if keeps_name and start < to.key.size { 1 } else { 0 }
-  typed = to.names[start..to.key.size - kept]
-  splice(edit @names, start, depth - kept, typed)
-  splice(edit @ranks, start, depth - kept, [rank; max_levels][..typed.size])
-  splice(edit @key, 0, depth, to.key)
+  start = shared_levels(from.key[..from.key.size - 1], to.key[..new_end])
+  splice(edit @key, start, end, to.key[start..new_end])
+  splice(edit @names, start, end, to.names[start..new_end])
+  splice(edit @ranks, start, end, [naming.rank; max_levels][start..new_end])
   true
 }
 

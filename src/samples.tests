@@ -4,6 +4,7 @@ import ./edits { Edit }
 import ./index { Index }
 import ./layouts { Layout, Pagination }
 import ./levels { Levels }
+import ./model { Action, Design, Draft }
 import ./notation
 import ./report
 import ./terms { Term }
@@ -14,6 +15,16 @@ pub fn terms_after(book: [List<Text>], made: [Edit] = [], under: Layout = no_lay
   edited = edits.applied(edits.changes_of(made), notation.chapters(book))
   dropped = made.filter_map(one => if one is :drop_chapter(drop) { drop.chapter } else { none })
   Pagination(under, Set.of(dropped)).laid_out(edited)
+}
+
+// The same, for a book that's written in the model's terms.
+pub fn generated_terms(
+  drafts: [Draft],
+  actions: [Action],
+  design: Design = Design {},
+) -> List<Term> {
+  book = drafts.map(draft => draft.map(written => written.line()))
+  terms_after(book, actions.map(action => action.as_edit()), design.as_layout())
 }
 
 // Returns the index's lines, with no more than `depth` levels if that's given.

@@ -6,9 +6,10 @@ import server/db { Tx }
 import server/row
 import ./access { Author, Editor, Reader, Terms }
 import ./edits { Change, Edit }
-import ./headings { Heading, Path, Rank }
+import ./headings { Heading, Path }
 import ./layouts { Layout, Pagination }
 import ./pages { Page, Range }
+import ./spellings { Rank }
 import ./terms { Mark, Term, Withdrawal }
 
 data TermRow is Row {

@@ -1,6 +1,7 @@
 // What edits do to a whole book.
 part of edits
 
+import ../layouts { Pagination }
 import ../support
 
 // Making some changes and then more is the same as making them all at once. So what's proved of one
