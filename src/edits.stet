@@ -1,11 +1,10 @@
 // What the editor does to the index, and what that does to each term.
 import json { Json }
-import ./headings { Heading, Key, Path, max_levels }
-import ./index { Index }
+import ./headings { Heading, Path, max_levels }
 import ./layouts { Layout }
 import ./names { Name, has_blank_name }
 import ./spellings { Naming }
-import ./terms { Term, Withdrawal }
+import ./terms { Term }
 
 part proofs/edits
 
@@ -194,95 +193,4 @@ fn after_all(changes: [Change], term: Term) -> (Term, Bool) {
   }
 
   (current, all_fit)
-}
-
-// The term after each of the changes in turn.
-pub spec fn replayed(changes: [Change], term: Term) -> Term {
-  claim is_same_mark(term, result)
-
-  last = changes.last() else return term
-  before = replayed(changes[..changes.size - 1], term)
-  last.result_for(before) else before
-}
-
-// None of the changes is too deep for the term, as the earlier ones leave it.
-pub spec fn fits(changes: [Change], term: Term) -> Bool {
-  last = changes.last() else return true
-  earlier = changes[..changes.size - 1]
-  before = replayed(earlier, term)
-  fits(earlier, term) and not is_too_deep(last, before) and last.result_for(before) is not none
-}
-
-// This is optional so that a claim can call it without showing that it returns.
-fn Change.result_for(self, term: Term) -> Term? { @applied_to(term).0 }
-
-spec fn is_same_mark(before: Term, after: Term) -> Bool {
-  after.mark == before.mark
-    and after.chapter == before.chapter
-    and after.position == before.position
-    and after.pages == before.pages
-    and after.was_cut == before.was_cut
-}
-
-spec fn is_within(key: [Text], above: [Text]) -> Bool {
-  above.size <= key.size and key[..above.size] == above
-}
-
-// Where a heading is once `from` has become `to`.
-spec fn relocated(key: [Text], from: [Text], to: [Text]) -> [Text] {
-  if is_within(key, from) { to + key[from.size..] } else { key }
-}
-
-spec fn is_too_deep(change: Change, term: Term) -> Bool {
-  term.is_live()
-    and change is :merge(from, to, _) | :move(from, to, _)
-    and (sinks(term.heading, from, to) or (term.target is some(target) and sinks(target, from, to)))
-}
-
-// The limit is written out, so that a slip in `max_levels` can't change the claim too.
-spec fn sinks(heading: Heading, from: Heading, to: Heading) -> Bool {
-  is_within(heading.key, from.key) and relocated(heading.key, from.key, to.key).size > 5
-}
-
-spec fn follows(change: Change, before: Term, after: Term) -> Bool {
-  not is_too_deep(change, before) and follows_where_it_fits(change, before, after)
-}
-
-// What a change has to do to a term.
-spec fn follows_where_it_fits(change: Change, before: Term, after: Term) -> Bool {
-  is_same_mark(before, after) and match change {
-    :merge(from, to, _) | :move(from, to, _) => {
-      is_taken = is_within(before.heading.key, from.key) and not sinks(before.heading, from, to)
-      after.withdrawal == before.withdrawal
-        and after.was_merged == (before.was_merged or (is_taken and change is :merge(_, _, _)))
-        and after.was_moved == (before.was_moved or (is_taken and change is :move(_, _, _)))
-        and is_relocated(before, after, from, to)
-    }
-    :remove(heading) =>
-      is_withdrawn_if(is_within(before.heading.key, heading.key), :removed, before, after)
-    :drop_chapter(chapter) =>
-      is_withdrawn_if(before.chapter == chapter, :chapter_dropped, before, after)
-  }
-}
-
-// A term's heading and its target each go along if they fit, whatever becomes of the other.
-spec fn is_relocated(before: Term, after: Term, from: Heading, to: Heading) -> Bool {
-  goes_along(before.heading, after.heading, from, to) and match before.target {
-    some(target) => after.target is some(now) and goes_along(target, now, from, to)
-    none => after.target is none
-  }
-}
-
-spec fn goes_along(before: Heading, after: Heading, from: Heading, to: Heading) -> Bool {
-  if sinks(before, from, to) {
-    after.key == before.key
-  } else {
-    after.key == relocated(before.key, from.key, to.key)
-  }
-}
-
-// A term keeps the first reason that it was withdrawn for.
-spec fn is_withdrawn_if(is_named: Bool, reason: Withdrawal, before: Term, after: Term) -> Bool {
-  after
-    == if is_named and before.is_live() { Term { ..before, withdrawal: reason } } else { before }
 }
