@@ -36,7 +36,7 @@ fn set_terms(author: Author, edit tx: Tx, sent: NewTerms) {
       and saved.size == sent.terms.size
       and every i in 0..saved.size {
         original = Term(author.chapter, i, sent.terms[i])
-        edits.fits(changes, original) and saved[i] == edits.replayed(changes, original)
+        edits.fits(changes, original) and saved[i] == edits.expected_after(changes, original)
       }
   }
 
@@ -44,7 +44,7 @@ fn set_terms(author: Author, edit tx: Tx, sent: NewTerms) {
   books.check_not_dropped(changes, author.chapter)
 
   written = List.filled_by(sent.terms.size, at => Term(author.chapter, at, sent.terms[at]))
-  terms = quotas.applied_within_depth(changes, written)
+  terms = quotas.apply_within_depth(changes, written)
 
   before = stored.load_terms(edit tx, author.reader.terms())
   after = before.filter(term => term.chapter != author.chapter) + terms

@@ -6,7 +6,7 @@ import server/http { Created }
 import server/verbs { Verbs }
 import ./access { Account, Editor, Reader }
 import ./books
-import ./edits { Edit, Refusal, fits, replayed }
+import ./edits { Edit, Refusal, fits, expected_after }
 import ./index { Entry, Index }
 import ./levels { Levels }
 import ./quotas
@@ -57,9 +57,9 @@ fn add_edit(editor: Editor, edit tx: Tx, sent: Edit) -> Created<Added> {
       and after.size == before.size
       and every i in 0..before.size {
         every written: Term {
-          if before[i] == replayed(earlier, written) {
+          if before[i] == expected_after(earlier, written) {
             changes = earlier + [sent.change(earlier.size + 1)]
-            after[i] == replayed(changes, written)
+            after[i] == expected_after(changes, written)
               and fits(changes, written) == fits(earlier, written)
           }
         }
@@ -80,7 +80,7 @@ fn add_edit(editor: Editor, edit tx: Tx, sent: Edit) -> Created<Added> {
   change = sent.change(earlier.size + 1)
   if change.refusal(before, layout) is some(refusal) { fail error_for(refusal) }
 
-  after = quotas.applied_within_depth([change], before)
+  after = quotas.apply_within_depth([change], before)
   quotas.check_terms(before, after, layout)
   stored.save_placements(edit tx, editor, before, after)
   Created(Added { id: stored.add_edit(edit tx, editor, sent) })
@@ -110,7 +110,7 @@ fn undo_edit(editor: Editor, edit tx: Tx, id: Int) {
       and last stored.save_placements(_, _, replaced, after) returned _
       and replaced == before
       and after.size == before.size
-      and every i in 0..before.size { after[i] == replayed(changes, before[i].as_written()) }
+      and every i in 0..before.size { after[i] == expected_after(changes, before[i].as_written()) }
   }
 
   all = stored.load_changes(edit tx, editor.reader)
@@ -118,7 +118,7 @@ fn undo_edit(editor: Editor, edit tx: Tx, id: Int) {
   kept = stored.load_changes(edit tx, editor.reader)
   before = stored.load_terms(edit tx, editor.reader.terms())
   written = before.map(term => term.as_written())
-  after = quotas.reapplied_within_depth(kept, all, written)
+  after = quotas.apply_within_depth(kept, written, before_undo: all)
   quotas.check_terms(before, after, stored.load_layout(edit tx, editor.reader))
   stored.save_placements(edit tx, editor, before, after)
 }

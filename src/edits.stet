@@ -90,22 +90,74 @@ pub fn Change.refusal(self, terms: [Term], layout: Layout) -> Refusal? {
 // This term, or what it refers to, would have too many levels.
 pub data TooDeep { chapter: Int, position: Int }
 
-// Returns the term after this change, which leaves behind its heading or its target if that would
-// be too deep. Also returns whether it fit. A withdrawn term always does, so that it's never in the
-// editor's way.
-fn Change.applied_to(self, take term: Term) -> (Term, Bool) {
-  claim follows_where_it_fits(self, old term, result.0)
-  claim result.1 == not is_too_deep(self, old term)
+// Makes the changes in order. Terms that arrive after an edit go through it too, so an author's
+// revision doesn't undo the editor's work.
+//
+// An undo also passes the changes that the book had `before_undo`. In a book that was saved when
+// fewer names matched, a term may not fit those either, and that isn't held against the undo.
+pub fn apply(changes: [Change], terms: [Term], before_undo: [Change] = []) -> List<Term> {
+  claim fails == any term in terms { fits(before_undo, term) and not fits(changes, term) }
+  claim if before_undo.is_empty() {
+    fails == any term in terms { not fits(changes, term) }
+  }
+
+  claim if succeeds { result.size == terms.size }
+  claim if succeeds {
+    every i in 0..terms.size { result[i] == expected_after(changes, terms[i]) }
+  }
+
+  claim if succeeds and changes.size == 1 and before_undo.is_empty() {
+    every i in 0..terms.size { follows(changes[0], terms[i], result[i]) }
+  }
+
+  var placed = List<Term>()
+  for at, term in terms {
+    invariant placed.size == at
+
+    placement = apply_to_term(changes, term)
+    if not placement.has_fit and apply_to_term(before_undo, term).has_fit {
+      fail TooDeep { chapter: term.chapter, position: term.position }
+    }
+
+    placed.push(placement.term)
+  }
+
+  placed
+}
+
+// Where some changes put a term, and whether it fit them all.
+data Placement { term: Term, has_fit: Bool }
+
+fn apply_to_term(changes: [Change], term: Term) -> Placement {
+  claim result.term == expected_after(changes, term) and result.has_fit == fits(changes, term)
+  claim if changes.size == 1 and result.has_fit { follows(changes[0], term, result.term) }
+
+  var current = copy term, has_fit = true
+  for at, change in changes {
+    invariant current == expected_after(changes[..at], term)
+    invariant has_fit == fits(changes[..at], term)
+
+    if not change.apply(edit current) { has_fit = false }
+  }
+
+  Placement { term: current, has_fit }
+}
+
+// Leaves behind the term's heading or its target if that would be too deep, and returns whether the
+// term fit. A withdrawn one always does, so that it's never in the editor's way.
+fn Change.apply(self, edit term: Term) -> Bool {
+  claim follows_where_it_fits(self, old term, term)
+  claim result == not is_too_deep(self, old term)
 
   var has_fit = true
   match self {
     :merge(from, to, naming) | :move(from, to, naming) => {
       heading = relocate(edit term.heading, from, to, naming)
+      if heading == :too_deep { has_fit = false }
       if heading == :taken {
         if self is :move(_, _, _) { term.was_moved = true } else { term.was_merged = true }
       }
 
-      has_fit = heading != :too_deep
       if edit term.target is some(target) {
         if relocate(edit target, from, to, naming.for_target()) == :too_deep { has_fit = false }
       }
@@ -118,8 +170,7 @@ fn Change.applied_to(self, take term: Term) -> (Term, Bool) {
     }
   }
 
-  if not term.is_live() { has_fit = true }
-  (term, has_fit)
+  has_fit or not term.is_live()
 }
 
 type Relocation = untouched | taken | too_deep
@@ -127,70 +178,4 @@ type Relocation = untouched | taken | too_deep
 fn relocate(edit heading: Heading, from: Heading, to: Heading, naming: Naming) -> Relocation {
   if not heading.is_within(from) { return :untouched }
   if heading.rebase(from, to, naming) { :taken } else { :too_deep }
-}
-
-// Makes the changes in order. Terms that arrive after an edit go through it too, so an author's
-// revision doesn't undo the editor's work.
-pub fn applied(changes: [Change], terms: [Term]) -> List<Term> {
-  claim fails == any term in terms { not fits(changes, term) }
-  claim if succeeds { result.size == terms.size }
-  claim if succeeds {
-    every i in 0..terms.size { result[i] == replayed(changes, terms[i]) }
-  }
-
-  claim if succeeds and changes.size == 1 {
-    every i in 0..terms.size { follows(changes[0], terms[i], result[i]) }
-  }
-
-  var placed = List<Term>()
-  for at, term in terms {
-    invariant placed.size == at
-
-    (after, has_fit) = after_all(changes, term)
-    if not has_fit {
-      fail TooDeep { chapter: term.chapter, position: term.position }
-    }
-
-    placed.push(after)
-  }
-
-  placed
-}
-
-// Makes the changes that are `kept` after one of `all` is undone. In a book that was saved when
-// fewer names matched, a term may not fit either way, and that isn't held against the undo.
-pub fn reapplied(kept: [Change], all: [Change], terms: [Term]) -> List<Term> {
-  claim fails == any term in terms { fits(all, term) and not fits(kept, term) }
-  claim if succeeds { result.size == terms.size }
-  claim if succeeds {
-    every i in 0..terms.size { result[i] == replayed(kept, terms[i]) }
-  }
-
-  var placed = List<Term>()
-  for term in terms {
-    (after, has_fit) = after_all(kept, term)
-    if not has_fit and after_all(all, term).1 {
-      fail TooDeep { chapter: term.chapter, position: term.position }
-    }
-
-    placed.push(after)
-  }
-
-  placed
-}
-
-fn after_all(changes: [Change], term: Term) -> (Term, Bool) {
-  claim result.0 == replayed(changes, term) and result.1 == fits(changes, term)
-  claim if changes.size == 1 and result.1 { follows(changes[0], term, result.0) }
-
-  var current = copy term, all_fit = true
-  for at, change in changes {
-    invariant current == replayed(changes[..at], term) and all_fit == fits(changes[..at], term)
-
-    (next, has_fit) = change.applied_to(current)
-    current = next
-    if not has_fit { all_fit = false }
-  }
-
-  (current, all_fit)
 }

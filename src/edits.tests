@@ -117,7 +117,7 @@ test "a reference follows a move, even through dropped terms that are too deep t
 test "a term that fits neither way skips just what's too deep, and doesn't hold up an undo" {
   terms = notation.chapters([["a/b/c/d/e 1", "a/x see a/b/c/d/e", "a/y 2"]])
   made: List<Edit> = [move("a", "z"), merge("a/b", "b"), merge("z", "top"), remove("top/a/y")]
-  placed = reapplied(changes_of(made[..3]), changes_of(made), terms)
+  placed = apply(changes_of(made[..3]), terms, before_undo: changes_of(made))
   expect outcomes(placed, [1]) == [
     "listed b/c/d/e 1 merged",
     "listed top/a/x see b/c/d/e merged moved redirected",

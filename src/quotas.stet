@@ -19,19 +19,18 @@ pub fn check_edit_count(count: Int) {
   }
 }
 
-pub fn applied_within_depth(changes: [Change], terms: [Term]) -> List<Term> {
-  edits.applied(changes, terms) catch TooDeep(term) { fail error_for(term) }
-}
-
-pub fn reapplied_within_depth(kept: [Change], all: [Change], terms: [Term]) -> List<Term> {
-  edits.reapplied(kept, all, terms) catch TooDeep(term) { fail error_for(term) }
-}
-
-fn error_for(term: TooDeep) -> error.Error {
-  error.conflict(
-    "terms[{term.position}] of chapter {term.chapter} would have more than {max_levels} levels",
-    code: "too_deep",
-  )
+// Applies the changes as `edits.apply` does, and refuses a term that they take too deep.
+pub fn apply_within_depth(
+  changes: [Change],
+  terms: [Term],
+  before_undo: [Change] = [],
+) -> List<Term> {
+  edits.apply(changes, terms, before_undo) catch TooDeep(term) {
+    fail error.conflict(
+      "terms[{term.position}] of chapter {term.chapter} would have more than {max_levels} levels",
+      code: "too_deep",
+    )
+  }
 }
 
 // Checks the terms that are to replace the `saved` ones.

@@ -1,4 +1,4 @@
-import ./edits { Edit, Merge, Move, Parent, TooDeep, applied }
+import ./edits { Edit, Merge, Move, Parent, TooDeep, apply }
 import ./headings { Path }
 import ./model { Action, Actions, Draft }
 import ./notation { drop_chapter, merge, move }
@@ -97,7 +97,7 @@ test "the latest respelling shows after any merge or move that doesn't name its 
   name = "{path[path.size - 1]}\u{200b}"
   into = headings.path_of(path[..path.size - 1] + [name])
   respelling = Edit.merge(Merge { heading: path, into }).change(actions.size + 1)
-  (respelled, heading) = (applied([respelling], before), Heading(path))
+  (respelled, heading) = (apply([respelling], before), Heading(path))
   for next in edits_among(paths) {
     change = next.change(actions.size + 2)
     :merge(from, to, _) | :move(from, to, _) = change else continue
@@ -110,7 +110,7 @@ test "the latest respelling shows after any merge or move that doesn't name its 
     })
 
     if not (is_taken or has_others or to.is_within(heading)) { continue }
-    after = applied([change], respelled) catch TooDeep(_) { continue }
+    after = apply([change], respelled) catch TooDeep(_) { continue }
     key = if is_taken { to.key + heading.key[from.key.size..] } else { heading.key }
     expect Spellings(after).last_name(key) == name
   }

@@ -10,24 +10,30 @@ import ../terms { Withdrawal }
 // ## One term
 
 // The term after each of the changes in turn.
-pub spec fn replayed(changes: [Change], term: Term) -> Term {
+pub spec fn expected_after(changes: [Change], term: Term) -> Term {
   claim is_same_mark(term, result)
 
   last = changes.last() else return term
-  before = replayed(changes[..changes.size - 1], term)
-  last.result_for(before) else before
+  before = expected_after(changes[..changes.size - 1], term)
+  last.result_for_claims(before) else before
 }
 
 // None of the changes is too deep for the term, as the earlier ones leave it.
 pub spec fn fits(changes: [Change], term: Term) -> Bool {
   last = changes.last() else return true
   earlier = changes[..changes.size - 1]
-  before = replayed(earlier, term)
-  fits(earlier, term) and not is_too_deep(last, before) and last.result_for(before) is not none
+  before = expected_after(earlier, term)
+  fits(earlier, term)
+    and not is_too_deep(last, before)
+    and last.result_for_claims(before) is not none
 }
 
 // This is optional so that a claim can call it without showing that it returns.
-fn Change.result_for(self, term: Term) -> Term? { @applied_to(term).0 }
+fn Change.result_for_claims(self, term: Term) -> Term? {
+  var after = copy term
+  _ = @apply(edit after)
+  after
+}
 
 spec fn is_same_mark(before: Term, after: Term) -> Bool {
   after.mark == before.mark
@@ -105,8 +111,8 @@ spec fn is_withdrawn_if(is_named: Bool, reason: Withdrawal, before: Term, after:
 // Making some changes and then more is the same as making them all at once. So what's proved of one
 // change holds at each step of a list, whether its terms were saved before that step or sent after.
 pub proof fn changes_add_up(earlier: [Change], later: [Change], term: Term) {
-  spec between = replayed(earlier, term)
-  claim replayed(earlier + later, term) == replayed(later, between)
+  spec between = expected_after(earlier, term)
+  claim expected_after(earlier + later, term) == expected_after(later, between)
   claim fits(earlier + later, term) == (fits(earlier, term) and fits(later, between))
 
   if not later.is_empty() { changes_add_up(earlier, later[..later.size - 1], term) }
@@ -116,7 +122,7 @@ pub proof fn changes_add_up(earlier: [Change], later: [Change], term: Term) {
 pub proof fn undoing_the_latest_is_never_too_deep(edits: [Edit], terms: [Term]) {
   require not edits.is_empty()
   claim if changes_of(edits) returns all and changes_of(edits[..edits.size - 1]) returns kept {
-    not (reapplied(kept, all, terms) fails _)
+    not (apply(kept, terms, before_undo: all) fails _)
   }
 }
 
@@ -145,7 +151,7 @@ spec fn withdraw(changes: [Change], term: Term) -> Bool {
 // target follow every merge and move.
 pub proof fn terms_follow_every_change(changes: [Change], term: Term) {
   claim if fits(changes, term) {
-    placed = replayed(changes, term)
+    placed = expected_after(changes, term)
     placed.is_live() == (term.is_live() and not withdraw(changes, term))
       and if placed.is_live() {
         placed.heading.key == destination(changes, term.heading.key)
@@ -171,7 +177,7 @@ pub proof fn merging_keeps_pages(
 ) {
   claim if change is :merge(from, to, _) | :move(from, to, _)
       and Index(terms) returns before
-      and applied([change], terms) returns placed
+      and apply([change], terms) returns placed
       and Index(placed) returns after {
     after.shows(key, page, only_main) == any origin: Key {
       before.shows(origin, page, only_main) and relocated(origin, from.key, to.key) == key
@@ -180,7 +186,7 @@ pub proof fn merging_keeps_pages(
 
   if change is :merge(from, to, _) | :move(from, to, _)
       and Index(terms) returns before
-      and applied([change], terms) returns placed
+      and apply([change], terms) returns placed
       and Index(placed) returns after {
     prove every i in 0..terms.size {
       placed[i].gives(page, only_main) == terms[i].gives(page, only_main)
@@ -214,7 +220,7 @@ pub proof fn dropping_keeps_other_pages(
   page: Int,
   only_main: Bool,
 ) {
-  claim if applied([:drop_chapter(chapter)], terms) returns placed and Index(placed) returns after {
+  claim if apply([:drop_chapter(chapter)], terms) returns placed and Index(placed) returns after {
     after.shows(key, page, only_main) == any term in terms {
       term.chapter != chapter and term.heading.key == key and term.gives(page, only_main)
     }
@@ -223,14 +229,14 @@ pub proof fn dropping_keeps_other_pages(
 
 // A drop removes no entry that the other chapters would have listed by themselves.
 pub proof fn dropping_keeps_other_entries(terms: [Term], chapter: Int, key: Key) {
-  claim if applied([:drop_chapter(chapter)], terms) returns placed
+  claim if apply([:drop_chapter(chapter)], terms) returns placed
       and Index(placed) returns after
       and support.is_supported(terms.filter(term => term.chapter != chapter), key) {
     after.network.listed.has(key)
   }
 
   others = terms.filter(term => term.chapter != chapter)
-  if applied([:drop_chapter(chapter)], terms) returns placed and support.is_supported(others, key) {
+  if apply([:drop_chapter(chapter)], terms) returns placed and support.is_supported(others, key) {
     prove every i in 0..terms.size {
       if terms[i].chapter == chapter { not placed[i].is_live() } else { placed[i] == terms[i] }
     }
