@@ -31,20 +31,20 @@ data NewTerms is Json { terms: NewMarks }
 fn set_terms(author: Author, edit tx: Tx, sent: NewTerms) {
   // What's saved is what was sent, placed by the book's edits.
   claim if succeeds {
-    last stored.load_changes returned changes
+    last stored.load_prepared_edits returned made
       and last stored.replace_chapter(_, _, saved) returned _
       and saved.size == sent.terms.size
       and every i in 0..saved.size {
         original = Term(author.chapter, i, sent.terms[i])
-        edits.fits(changes, original) and saved[i] == edits.expected_after(changes, original)
+        edits.fits(made, original) and saved[i] == edits.expected_after(made, original)
       }
   }
 
-  changes = stored.load_changes(edit tx, author.reader)
-  books.check_not_dropped(changes, author.chapter)
+  made = stored.load_prepared_edits(edit tx, author.reader)
+  books.check_not_dropped(made, author.chapter)
 
   written = List.filled_by(sent.terms.size, at => Term(author.chapter, at, sent.terms[at]))
-  terms = quotas.apply_within_depth(changes, written)
+  terms = quotas.apply_within_depth(made, written)
 
   before = stored.load_terms(edit tx, author.reader.terms())
   after = before.filter(term => term.chapter != author.chapter) + terms

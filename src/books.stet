@@ -9,7 +9,7 @@ import server/row
 import server/row_ids { Id }
 import server/verbs { Verbs }
 import ./access { Account, Books, Editor, Reader, Staffer }
-import ./edits { Change }
+import ./edits { PreparedEdit }
 import ./pages { Range }
 import ./stored
 
@@ -82,8 +82,8 @@ pub fn check_has_chapters(edit tx: Tx, editor: Editor, numbers: [Int]) {
   }
 }
 
-pub fn check_not_dropped(changes: [Change], chapter: Int) {
-  if changes.has(:drop_chapter(chapter)) {
+pub fn check_not_dropped(made: [PreparedEdit], chapter: Int) {
+  if made.has(:drop_chapter(chapter)) {
     fail error.conflict("chapter {chapter} has been dropped", code: "chapter_dropped")
   }
 }

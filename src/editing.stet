@@ -48,7 +48,7 @@ data Added is Json { id: Int }
 fn add_edit(editor: Editor, edit tx: Tx, sent: Edit) -> Created<Added> {
   // If the saved terms were where the saved edits put them, they still are.
   claim if succeeds {
-    last stored.load_changes returned earlier
+    last stored.load_prepared_edits returned earlier
       and last stored.load_terms returned before
       and last stored.add_edit(_, _, details) returned _
       and last stored.save_placements(_, _, replaced, after) returned _
@@ -58,9 +58,9 @@ fn add_edit(editor: Editor, edit tx: Tx, sent: Edit) -> Created<Added> {
       and every i in 0..before.size {
         every written: Term {
           if before[i] == expected_after(earlier, written) {
-            changes = earlier + [sent.change(earlier.size + 1)]
-            after[i] == expected_after(changes, written)
-              and fits(changes, written) == fits(earlier, written)
+            all = earlier + [sent.prepare(earlier.size + 1)]
+            after[i] == expected_after(all, written)
+              and fits(all, written) == fits(earlier, written)
           }
         }
       }
@@ -68,7 +68,7 @@ fn add_edit(editor: Editor, edit tx: Tx, sent: Edit) -> Created<Added> {
 
   if sent.has_blank_name() { fail error.bad_request("an edit can't have a blank name") }
 
-  earlier = stored.load_changes(edit tx, editor.reader)
+  earlier = stored.load_prepared_edits(edit tx, editor.reader)
   quotas.check_edit_count(earlier.size + 1)
   if sent is :drop_chapter(dropped) {
     books.check_has_chapters(edit tx, editor, [dropped.chapter])
@@ -77,10 +77,10 @@ fn add_edit(editor: Editor, edit tx: Tx, sent: Edit) -> Created<Added> {
 
   before = stored.load_terms(edit tx, editor.reader.terms())
   layout = stored.load_layout(edit tx, editor.reader)
-  change = sent.change(earlier.size + 1)
-  if change.refusal(before, layout) is some(refusal) { fail error_for(refusal) }
+  prepared = sent.prepare(earlier.size + 1)
+  if prepared.refusal(before, layout) is some(refusal) { fail error_for(refusal) }
 
-  after = quotas.apply_within_depth([change], before)
+  after = quotas.apply_within_depth([prepared], before)
   quotas.check_terms(before, after, layout)
   stored.save_placements(edit tx, editor, before, after)
   Created(Added { id: stored.add_edit(edit tx, editor, sent) })
@@ -103,19 +103,19 @@ fn list_edits(reader: Reader, edit tx: Tx) -> History {
 // Places every term again, as if this edit had never been made.
 fn undo_edit(editor: Editor, edit tx: Tx, id: Int) {
   claim if succeeds { stored.delete_edit(_, _, id) returned _ }
-  claim after stored.delete_edit(_, _, _) returned _ { stored.load_changes called }
+  claim after stored.delete_edit(_, _, _) returned _ { stored.load_prepared_edits called }
   claim if succeeds {
-    last stored.load_changes returned changes
+    last stored.load_prepared_edits returned kept
       and last stored.load_terms returned before
       and last stored.save_placements(_, _, replaced, after) returned _
       and replaced == before
       and after.size == before.size
-      and every i in 0..before.size { after[i] == expected_after(changes, before[i].as_written()) }
+      and every i in 0..before.size { after[i] == expected_after(kept, before[i].as_written()) }
   }
 
-  all = stored.load_changes(edit tx, editor.reader)
+  all = stored.load_prepared_edits(edit tx, editor.reader)
   stored.delete_edit(edit tx, editor, id)
-  kept = stored.load_changes(edit tx, editor.reader)
+  kept = stored.load_prepared_edits(edit tx, editor.reader)
   before = stored.load_terms(edit tx, editor.reader.terms())
   written = before.map(term => term.as_written())
   after = quotas.apply_within_depth(kept, written, before_undo: all)

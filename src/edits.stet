@@ -34,15 +34,15 @@ pub fn Edit.has_blank_name(self) -> Bool {
   }
 }
 
-// An edit with its headings ready to be compared.
-pub type Change =
+// An edit that's ready to be applied: its headings have their keys, and its names their rank.
+pub type PreparedEdit =
   | merge(from: Heading, to: Heading, naming: Naming)
   | move(from: Heading, to: Heading, naming: Naming)
   | remove(Heading)
   | drop_chapter(Int)
 
 // `number` is the edit's place among the book's edits, counting from 1.
-pub fn Edit.change(self, number: Size) -> Change {
+pub fn Edit.prepare(self, number: Size) -> PreparedEdit {
   match self {
     :merge(merge) => {
       (from, to) = (Heading(merge.heading), Heading(merge.into))
@@ -58,17 +58,17 @@ pub fn Edit.change(self, number: Size) -> Change {
 }
 
 // Takes all of a book's edits, in the order that they were made.
-pub fn changes_of(edits: [Edit]) -> List<Change> {
+pub fn prepare_all(edits: [Edit]) -> List<PreparedEdit> {
   claim result.size == edits.size
-  claim every at in 0..edits.size { result[at] == edits[at].change(at + 1) }
+  claim every at in 0..edits.size { result[at] == edits[at].prepare(at + 1) }
 
-  List.filled_by(edits.size, at => edits[at].change(at + 1))
+  List.filled_by(edits.size, at => edits[at].prepare(at + 1))
 }
 
 pub type Refusal = no_such_heading | beneath_itself | already_there
 
-// Returns why the editor can't make this change to a book that has these terms, if they can't.
-pub fn Change.refusal(self, terms: [Term], layout: Layout) -> Refusal? {
+// Returns why the editor can't make this edit to a book that has these terms, if they can't.
+pub fn PreparedEdit.refusal(self, terms: [Term], layout: Layout) -> Refusal? {
   match self {
     :merge(from, to, _) | :move(from, to, _) => {
       if not terms.any(term => term.is_live() and term.mentions(from)) { return :no_such_heading }
@@ -90,31 +90,31 @@ pub fn Change.refusal(self, terms: [Term], layout: Layout) -> Refusal? {
 // This term, or what it refers to, would have too many levels.
 pub data TooDeep { chapter: Int, position: Int }
 
-// Makes the changes in order. Terms that arrive after an edit go through it too, so an author's
+// Makes the edits in order. Terms that arrive after an edit go through it too, so an author's
 // revision doesn't undo the editor's work.
 //
-// An undo also passes the changes that the book had `before_undo`. In a book that was saved when
+// An undo also passes the edits that the book had `before_undo`. In a book that was saved when
 // fewer names matched, a term may not fit those either, and that isn't held against the undo.
-pub fn apply(changes: [Change], terms: [Term], before_undo: [Change] = []) -> List<Term> {
-  claim fails == any term in terms { fits(before_undo, term) and not fits(changes, term) }
+pub fn apply(edits: [PreparedEdit], terms: [Term], before_undo: [PreparedEdit] = []) -> List<Term> {
+  claim fails == any term in terms { fits(before_undo, term) and not fits(edits, term) }
   claim if before_undo.is_empty() {
-    fails == any term in terms { not fits(changes, term) }
+    fails == any term in terms { not fits(edits, term) }
   }
 
   claim if succeeds { result.size == terms.size }
   claim if succeeds {
-    every i in 0..terms.size { result[i] == expected_after(changes, terms[i]) }
+    every i in 0..terms.size { result[i] == expected_after(edits, terms[i]) }
   }
 
-  claim if succeeds and changes.size == 1 and before_undo.is_empty() {
-    every i in 0..terms.size { follows(changes[0], terms[i], result[i]) }
+  claim if succeeds and edits.size == 1 and before_undo.is_empty() {
+    every i in 0..terms.size { follows(edits[0], terms[i], result[i]) }
   }
 
   var placed = List<Term>()
   for at, term in terms {
     invariant placed.size == at
 
-    placement = apply_to_term(changes, term)
+    placement = apply_to_term(edits, term)
     if not placement.has_fit and apply_to_term(before_undo, term).has_fit {
       fail TooDeep { chapter: term.chapter, position: term.position }
     }
@@ -125,19 +125,19 @@ pub fn apply(changes: [Change], terms: [Term], before_undo: [Change] = []) -> Li
   placed
 }
 
-// Where some changes put a term, and whether it fit them all.
+// Where some edits put a term, and whether it fit them all.
 data Placement { term: Term, has_fit: Bool }
 
-fn apply_to_term(changes: [Change], term: Term) -> Placement {
-  claim result.term == expected_after(changes, term) and result.has_fit == fits(changes, term)
-  claim if changes.size == 1 and result.has_fit { follows(changes[0], term, result.term) }
+fn apply_to_term(edits: [PreparedEdit], term: Term) -> Placement {
+  claim result.term == expected_after(edits, term) and result.has_fit == fits(edits, term)
+  claim if edits.size == 1 and result.has_fit { follows(edits[0], term, result.term) }
 
   var current = copy term, has_fit = true
-  for at, change in changes {
-    invariant current == expected_after(changes[..at], term)
-    invariant has_fit == fits(changes[..at], term)
+  for at, prepared in edits {
+    invariant current == expected_after(edits[..at], term)
+    invariant has_fit == fits(edits[..at], term)
 
-    if not change.apply(edit current) { has_fit = false }
+    if not prepared.apply(edit current) { has_fit = false }
   }
 
   Placement { term: current, has_fit }
@@ -145,7 +145,7 @@ fn apply_to_term(changes: [Change], term: Term) -> Placement {
 
 // Leaves behind the term's heading or its target if that would be too deep, and returns whether the
 // term fit. A withdrawn one always does, so that it's never in the editor's way.
-fn Change.apply(self, edit term: Term) -> Bool {
+fn PreparedEdit.apply(self, edit term: Term) -> Bool {
   claim follows_where_it_fits(self, old term, term)
   claim result == not is_too_deep(self, old term)
 

@@ -5,7 +5,7 @@ import ./notation { drop_chapter, merge, move, remove }
 import ./samples { generated_terms, listing, outcomes }
 
 fn refusal(lines: [Text], wanted: Edit) -> Refusal? {
-  wanted.change(1).refusal(notation.chapters([lines]), notation.layout([]))
+  wanted.prepare(1).refusal(notation.chapters([lines]), notation.layout([]))
 }
 
 test "a merge joins pages, combines matching subheadings and keeps what's main" {
@@ -117,7 +117,7 @@ test "a reference follows a move, even through dropped terms that are too deep t
 test "a term that fits neither way skips just what's too deep, and doesn't hold up an undo" {
   terms = notation.chapters([["a/b/c/d/e 1", "a/x see a/b/c/d/e", "a/y 2"]])
   made: List<Edit> = [move("a", "z"), merge("a/b", "b"), merge("z", "top"), remove("top/a/y")]
-  placed = apply(changes_of(made[..3]), terms, before_undo: changes_of(made))
+  placed = apply(prepare_all(made[..3]), terms, before_undo: prepare_all(made))
   expect outcomes(placed, [1]) == [
     "listed b/c/d/e 1 merged",
     "listed top/a/x see b/c/d/e merged moved redirected",
@@ -164,7 +164,7 @@ test "an edit is refused just when a plain model refuses it" (
   // It's the route that refuses a second drop.
   if book.is_too_deep() or next is :drop(_) { return }
   refused = next.as_edit()
-    .change(actions.size + 1)
+    .prepare(actions.size + 1)
     .refusal(generated_terms([draft], actions), design.as_layout())
   expect refused.map(reason => copy reason.name) == book.refusal(next)
 }

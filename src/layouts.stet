@@ -32,10 +32,10 @@ pub data Addition { after: Page, count: Int where 1 <= it <= last_page }
 fn are_distinct(numbers: [Int]) -> Bool { Set.of(numbers).size == numbers.size }
 
 // What can be wrong with a layout whose chapters are each sound.
-pub table Flaw     | message: Literal {
-  repeated_chapter | "a layout can't name a chapter twice"
-  too_many_changes | "a layout can't have more than 2000 cuts and additions"
-  too_long         | "a layout can't pass page 1000000"
+pub table Flaw                | message: Literal {
+  repeated_chapter            | "a layout can't name a chapter twice"
+  too_many_cuts_and_additions | "a layout can't have more than 2000 cuts and additions"
+  too_long                    | "a layout can't pass page 1000000"
 }
 
 pub fn Layout.flaw(self) -> Flaw? {
@@ -46,7 +46,7 @@ pub fn Layout.flaw(self) -> Flaw? {
 
   if not are_distinct(@chapters.map(plan => plan.number)) { return :repeated_chapter }
   if @chapters.sum(plan => plan.cut.size + plan.added.size) > max_cuts_and_additions {
-    return :too_many_changes
+    return :too_many_cuts_and_additions
   }
 
   var end = 0

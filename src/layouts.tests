@@ -25,9 +25,9 @@ test "a chapter loses its cuts, and gains pages even after one that's cut" {
     == ["1-11", "12", "-"]
 }
 
-fn is_read(changes: Str) -> Bool {
-  body = `{"chapters":[{"number":3,"marked":{"first":41,"last":60},CHANGES}]}`
-  json.try_decode<Layout>(body.replace("CHANGES", changes)) is not none
+fn is_read(fields: Str) -> Bool {
+  body = `{"chapters":[{"number":3,"marked":{"first":41,"last":60},FIELDS}]}`
+  json.try_decode<Layout>(body.replace("FIELDS", fields)) is not none
 }
 
 test "a chapter's cuts and additions have to make sense, in any order" {
@@ -69,7 +69,7 @@ test "a layout takes 2,000 cuts and additions in all" {
   cuts = "1 1-5000" + List.filled_by(1_000, at => " cut {at + 1}").join("")
   additions = "2 1-5000" + List.filled_by(1_000, at => " add {at + 1}").join("")
   expect layout([cuts, additions]).flaw() is none
-  expect layout([cuts, additions, "3 1 add 1"]).flaw() == :too_many_changes
+  expect layout([cuts, additions, "3 1 add 1"]).flaw() == :too_many_cuts_and_additions
 }
 
 test "a term runs from its first remaining page to its last, across cuts that touch" {

@@ -55,26 +55,26 @@ fn Design.galleys(self) -> List<(Int, Galley)> {
   if @is_backward { galleys.reversed() } else { galleys }
 }
 
-fn Galley.changes(self) -> List<Text> {
-  var changes: List<Text> = ["skip {@pages_before}"], cut_from: Int? = none
+fn Galley.clauses(self) -> List<Text> {
+  var clauses: List<Text> = ["skip {@pages_before}"], cut_from: Int? = none
   for at, leaf in @leaves() {
     page = @first + at
-    if leaf.added > 0 { changes.push("add {page}+{leaf.added}") }
+    if leaf.added > 0 { clauses.push("add {page}+{leaf.added}") }
     if leaf.trim == :kept { continue }
 
     if cut_from is none { cut_from = page }
     if @leaves().get(at + 1)?.trim != :cut_on {
-      changes.push("cut {cut_from.take() else page}-{page}")
+      clauses.push("cut {cut_from.take() else page}-{page}")
     }
   }
 
-  changes
+  clauses
 }
 
 pub fn Design.as_layout(self) -> Layout {
   lines = @galleys().map(((chapter, galley)) => {
-    changes = if @is_backward { galley.changes().reversed() } else { galley.changes() }
-    "{chapter} {galley.first}-{galley.first + galley.leaves().size - 1} {changes.join(" ")}"
+    clauses = if @is_backward { galley.clauses().reversed() } else { galley.clauses() }
+    "{chapter} {galley.first}-{galley.first + galley.leaves().size - 1} {clauses.join(" ")}"
   })
 
   notation.layout(lines, @start_on_odd)

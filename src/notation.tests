@@ -44,20 +44,20 @@ pub fn remove(heading: Str) -> Edit { :remove(Remove { heading: path(heading) })
 
 pub fn drop_chapter(chapter: Int) -> Edit { :drop_chapter(DropChapter { chapter }) }
 
-// A chapter's number and marked pages, and then any changes, as in "3 41-60 skip 2 cut 50 add
-// 48+1".
+// A chapter's number and marked pages, and then any clauses, as in
+// "3 41-60 skip 2 cut 50 add 48+1".
 pub fn plan(line: Str) -> Plan {
   words = line.words().list()
   var pages_before = 0, cut = List<Range>(), added = List<Addition>()
-  for change in words[2..].chunks(2) {
-    match change {
+  for clause in words[2..].chunks(2) {
+    match clause {
       ["skip", count] => pages_before = page(count)
       ["cut", span] => cut.push(range(span))
       ["add", addition] => {
         (after, count) = addition.cut('+')
         added.push(Addition { after: page(after), count: page(count else "1") })
       }
-      else => panic("that isn't a change to a chapter")
+      else => panic("that isn't a clause of a chapter's plan")
     }
   }
 

@@ -1,6 +1,6 @@
 // How large a book may grow. Every write checks the book that it would leave.
 import error
-import ./edits { Change, TooDeep }
+import ./edits { PreparedEdit, TooDeep }
 import ./headings { max_levels }
 import ./layouts { Layout, Pagination }
 import ./references
@@ -19,13 +19,13 @@ pub fn check_edit_count(count: Int) {
   }
 }
 
-// Applies the changes as `edits.apply` does, and refuses a term that they take too deep.
+// Applies the edits as `edits.apply` does, and refuses a term that they take too deep.
 pub fn apply_within_depth(
-  changes: [Change],
+  made: [PreparedEdit],
   terms: [Term],
-  before_undo: [Change] = [],
+  before_undo: [PreparedEdit] = [],
 ) -> List<Term> {
-  edits.apply(changes, terms, before_undo) catch TooDeep(term) {
+  edits.apply(made, terms, before_undo) catch TooDeep(term) {
     fail error.conflict(
       "terms[{term.position}] of chapter {term.chapter} would have more than {max_levels} levels",
       code: "too_deep",

@@ -12,7 +12,7 @@ import ./terms { Term }
 const no_layout = Layout { chapters: [] }
 
 pub fn terms_after(book: [List<Text>], made: [Edit] = [], under: Layout = no_layout) -> List<Term> {
-  edited = edits.apply(edits.changes_of(made), notation.chapters(book))
+  edited = edits.apply(edits.prepare_all(made), notation.chapters(book))
   dropped = made.filter_map(one => if one is :drop_chapter(drop) { drop.chapter } else { none })
   Pagination(under, Set.of(dropped)).laid_out(edited)
 }

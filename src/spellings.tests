@@ -96,11 +96,11 @@ test "the latest respelling shows after any merge or move that doesn't name its 
   // No author and no other edit has this spelling.
   name = "{path[path.size - 1]}\u{200b}"
   into = headings.path_of(path[..path.size - 1] + [name])
-  respelling = Edit.merge(Merge { heading: path, into }).change(actions.size + 1)
+  respelling = Edit.merge(Merge { heading: path, into }).prepare(actions.size + 1)
   (respelled, heading) = (apply([respelling], before), Heading(path))
   for next in edits_among(paths) {
-    change = next.change(actions.size + 2)
-    :merge(from, to, _) | :move(from, to, _) = change else continue
+    prepared = next.prepare(actions.size + 2)
+    :merge(from, to, _) | :move(from, to, _) = prepared else continue
     if next is :merge(_) and from.key == heading.key { continue }
 
     // An edit from beneath the heading may take all of its terms away.
@@ -110,7 +110,7 @@ test "the latest respelling shows after any merge or move that doesn't name its 
     })
 
     if not (is_taken or has_others or to.is_within(heading)) { continue }
-    after = apply([change], respelled) catch TooDeep(_) { continue }
+    after = apply([prepared], respelled) catch TooDeep(_) { continue }
     key = if is_taken { to.key + heading.key[from.key.size..] } else { heading.key }
     expect Spellings(after).last_name(key) == name
   }

@@ -5,7 +5,7 @@ import sql { Row }
 import server/db { Tx }
 import server/row
 import ./access { Author, Editor, Reader, Terms }
-import ./edits { Change, Edit }
+import ./edits { Edit, PreparedEdit }
 import ./headings { Heading, Path }
 import ./layouts { Layout, Pagination }
 import ./pages { Page, Range }
@@ -123,8 +123,8 @@ pub fn delete_edit(edit tx: Tx, editor: Editor, id: Int) {
   tx.must_change("delete from {editor.edits()} where id = {id}")
 }
 
-pub fn load_changes(edit tx: Tx, reader: Reader) -> List<Change> {
-  edits.changes_of(load_edits(edit tx, reader).map(saved => saved.details))
+pub fn load_prepared_edits(edit tx: Tx, reader: Reader) -> List<PreparedEdit> {
+  edits.prepare_all(load_edits(edit tx, reader).map(saved => saved.details))
 }
 
 data LayoutRow is Row { details: json.AsText<Layout> }

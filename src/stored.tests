@@ -8,6 +8,6 @@ test "a row reads back as the term that it was made from" (mark: Mark, made: Lis
     :remove(_) | :drop_chapter(_) => one
   })
 
-  placed = edits.apply(edits.changes_of(aimed), [Term(0, 0, mark)]) catch TooDeep(_) { return }
+  placed = edits.apply(edits.prepare_all(aimed), [Term(0, 0, mark)]) catch TooDeep(_) { return }
   expect TermRow(1, placed[0]).term() == placed[0]
 }

@@ -9,19 +9,19 @@ import ../terms { Withdrawal }
 
 // ## One term
 
-// The term after each of the changes in turn.
-pub spec fn expected_after(changes: [Change], term: Term) -> Term {
+// The term after each of the edits in turn.
+pub spec fn expected_after(edits: [PreparedEdit], term: Term) -> Term {
   claim is_same_mark(term, result)
 
-  last = changes.last() else return term
-  before = expected_after(changes[..changes.size - 1], term)
+  last = edits.last() else return term
+  before = expected_after(edits[..edits.size - 1], term)
   last.result_for_claims(before) else before
 }
 
-// None of the changes is too deep for the term, as the earlier ones leave it.
-pub spec fn fits(changes: [Change], term: Term) -> Bool {
-  last = changes.last() else return true
-  earlier = changes[..changes.size - 1]
+// None of the edits is too deep for the term, as the earlier ones leave it.
+pub spec fn fits(edits: [PreparedEdit], term: Term) -> Bool {
+  last = edits.last() else return true
+  earlier = edits[..edits.size - 1]
   before = expected_after(earlier, term)
   fits(earlier, term)
     and not is_too_deep(last, before)
@@ -29,7 +29,7 @@ pub spec fn fits(changes: [Change], term: Term) -> Bool {
 }
 
 // This is optional so that a claim can call it without showing that it returns.
-fn Change.result_for_claims(self, term: Term) -> Term? {
+fn PreparedEdit.result_for_claims(self, term: Term) -> Term? {
   var after = copy term
   _ = @apply(edit after)
   after
@@ -52,9 +52,9 @@ spec fn relocated(key: [Text], from: [Text], to: [Text]) -> [Text] {
   if is_within(key, from) { to + key[from.size..] } else { key }
 }
 
-spec fn is_too_deep(change: Change, term: Term) -> Bool {
+spec fn is_too_deep(prepared: PreparedEdit, term: Term) -> Bool {
   term.is_live()
-    and change is :merge(from, to, _) | :move(from, to, _)
+    and prepared is :merge(from, to, _) | :move(from, to, _)
     and (sinks(term.heading, from, to) or (term.target is some(target) and sinks(target, from, to)))
 }
 
@@ -63,18 +63,18 @@ spec fn sinks(heading: Heading, from: Heading, to: Heading) -> Bool {
   is_within(heading.key, from.key) and relocated(heading.key, from.key, to.key).size > 5
 }
 
-spec fn follows(change: Change, before: Term, after: Term) -> Bool {
-  not is_too_deep(change, before) and follows_where_it_fits(change, before, after)
+spec fn follows(prepared: PreparedEdit, before: Term, after: Term) -> Bool {
+  not is_too_deep(prepared, before) and follows_where_it_fits(prepared, before, after)
 }
 
-// What a change has to do to a term.
-spec fn follows_where_it_fits(change: Change, before: Term, after: Term) -> Bool {
-  is_same_mark(before, after) and match change {
+// What an edit has to do to a term.
+spec fn follows_where_it_fits(prepared: PreparedEdit, before: Term, after: Term) -> Bool {
+  is_same_mark(before, after) and match prepared {
     :merge(from, to, _) | :move(from, to, _) => {
       is_taken = is_within(before.heading.key, from.key) and not sinks(before.heading, from, to)
       after.withdrawal == before.withdrawal
-        and after.was_merged == (before.was_merged or (is_taken and change is :merge(_, _, _)))
-        and after.was_moved == (before.was_moved or (is_taken and change is :move(_, _, _)))
+        and after.was_merged == (before.was_merged or (is_taken and prepared is :merge(_, _, _)))
+        and after.was_moved == (before.was_moved or (is_taken and prepared is :move(_, _, _)))
         and is_relocated(before, after, from, to)
     }
     :remove(heading) =>
@@ -108,38 +108,38 @@ spec fn is_withdrawn_if(is_named: Bool, reason: Withdrawal, before: Term, after:
 
 // ## A whole book
 
-// Making some changes and then more is the same as making them all at once. So what's proved of one
-// change holds at each step of a list, whether its terms were saved before that step or sent after.
-pub proof fn changes_add_up(earlier: [Change], later: [Change], term: Term) {
+// Making some edits and then more is the same as making them all at once. So what's proved of one
+// edit holds at each step of a list, whether its terms were saved before that step or sent after.
+pub proof fn edits_add_up(earlier: [PreparedEdit], later: [PreparedEdit], term: Term) {
   spec between = expected_after(earlier, term)
   claim expected_after(earlier + later, term) == expected_after(later, between)
   claim fits(earlier + later, term) == (fits(earlier, term) and fits(later, between))
 
-  if not later.is_empty() { changes_add_up(earlier, later[..later.size - 1], term) }
+  if not later.is_empty() { edits_add_up(earlier, later[..later.size - 1], term) }
 }
 
 // So an editor can always get back to the start, an edit at a time.
 pub proof fn undoing_the_latest_is_never_too_deep(edits: [Edit], terms: [Term]) {
   require not edits.is_empty()
-  claim if changes_of(edits) returns all and changes_of(edits[..edits.size - 1]) returns kept {
+  claim if prepare_all(edits) returns all and prepare_all(edits[..edits.size - 1]) returns kept {
     not (apply(kept, terms, before_undo: all) fails _)
   }
 }
 
-// Where a heading is once each of these changes has been made.
-spec fn destination(changes: [Change], key: [Text]) -> [Text] {
-  last = changes.last() else return key
-  earlier = destination(changes[..changes.size - 1], key)
+// Where a heading is once each of these edits has been made.
+spec fn destination(edits: [PreparedEdit], key: [Text]) -> [Text] {
+  last = edits.last() else return key
+  earlier = destination(edits[..edits.size - 1], key)
   match last {
     :merge(from, to, _) | :move(from, to, _) => relocated(earlier, from.key, to.key)
     :remove(_) | :drop_chapter(_) => earlier
   }
 }
 
-// One of the changes drops the term's chapter, or removes a heading that it's within by then.
-spec fn withdraw(changes: [Change], term: Term) -> Bool {
-  last = changes.last() else return false
-  earlier = changes[..changes.size - 1]
+// One of the edits drops the term's chapter, or removes a heading that it's within by then.
+spec fn withdraw(edits: [PreparedEdit], term: Term) -> Bool {
+  last = edits.last() else return false
+  earlier = edits[..edits.size - 1]
   withdraw(earlier, term) or match last {
     :merge(_, _, _) | :move(_, _, _) => false
     :remove(heading) => is_within(destination(earlier, term.heading.key), heading.key)
@@ -149,44 +149,44 @@ spec fn withdraw(changes: [Change], term: Term) -> Bool {
 
 // A term that fits stays in the index until an edit withdraws it, and both its heading and its
 // target follow every merge and move.
-pub proof fn terms_follow_every_change(changes: [Change], term: Term) {
-  claim if fits(changes, term) {
-    placed = expected_after(changes, term)
-    placed.is_live() == (term.is_live() and not withdraw(changes, term))
+pub proof fn terms_follow_every_edit(edits: [PreparedEdit], term: Term) {
+  claim if fits(edits, term) {
+    placed = expected_after(edits, term)
+    placed.is_live() == (term.is_live() and not withdraw(edits, term))
       and if placed.is_live() {
-        placed.heading.key == destination(changes, term.heading.key)
+        placed.heading.key == destination(edits, term.heading.key)
           and if term.target is some(target) {
-            placed.target is some(now) and now.key == destination(changes, target.key)
+            placed.target is some(now) and now.key == destination(edits, target.key)
           } else {
             placed.target is none
           }
       }
   }
 
-  if not changes.is_empty() { terms_follow_every_change(changes[..changes.size - 1], term) }
+  if not edits.is_empty() { terms_follow_every_edit(edits[..edits.size - 1], term) }
 }
 
 // After a merge or a move, a heading has exactly the pages of the headings that went there or
 // stayed there. So no page is lost or added, and the same goes for main discussions.
 pub proof fn merging_keeps_pages(
   terms: [Term],
-  change: Change,
+  prepared: PreparedEdit,
   key: Key,
   page: Int,
   only_main: Bool,
 ) {
-  claim if change is :merge(from, to, _) | :move(from, to, _)
+  claim if prepared is :merge(from, to, _) | :move(from, to, _)
       and Index(terms) returns before
-      and apply([change], terms) returns placed
+      and apply([prepared], terms) returns placed
       and Index(placed) returns after {
     after.shows(key, page, only_main) == any origin: Key {
       before.shows(origin, page, only_main) and relocated(origin, from.key, to.key) == key
     }
   }
 
-  if change is :merge(from, to, _) | :move(from, to, _)
+  if prepared is :merge(from, to, _) | :move(from, to, _)
       and Index(terms) returns before
-      and apply([change], terms) returns placed
+      and apply([prepared], terms) returns placed
       and Index(placed) returns after {
     prove every i in 0..terms.size {
       placed[i].gives(page, only_main) == terms[i].gives(page, only_main)
@@ -255,7 +255,7 @@ pub proof fn dropping_keeps_other_entries(terms: [Term], chapter: Int, key: Key)
 pub proof fn merging_keeps_laid_out_pages(
   pagination: Pagination,
   saved: [Term],
-  change: Change,
+  prepared: PreparedEdit,
   edited: [Term],
   before: [Term],
   after: [Term],
@@ -264,15 +264,15 @@ pub proof fn merging_keeps_laid_out_pages(
   only_main: Bool,
 ) {
   require edited.size == saved.size,
-    every i in 0..saved.size { follows(change, saved[i], edited[i]) }
+    every i in 0..saved.size { follows(prepared, saved[i], edited[i]) }
   require pagination.lays_out(saved, before), pagination.lays_out(edited, after)
-  claim if change is :merge(from, to, _) | :move(from, to, _) {
+  claim if prepared is :merge(from, to, _) | :move(from, to, _) {
     index.is_given(after, key, page, only_main) == any term in before {
       term.gives(page, only_main) and relocated(term.heading.key, from.key, to.key) == key
     }
   }
 
-  if change is :merge(from, to, _) | :move(from, to, _) {
+  if prepared is :merge(from, to, _) | :move(from, to, _) {
     prove every i in 0..saved.size {
       after[i].gives(page, only_main) == before[i].gives(page, only_main)
         and (not before[i].gives(page, only_main)

@@ -82,14 +82,14 @@ test "a layout that's refused changes nothing, and one may end on page 1,000,000
     path = "{team.book}/layout"
     _ = team.lay_out(layout(plain_plans))
     expect team.lay_out(layout(["1 1-19", "1 1-19"])).status() == 400
-    for change in [
+    for field in [
       `"cut":[{"first":45,"last":47},{"first":47,"last":48}]`,
       `"cut":[{"first":41,"last":60}]`,
       `"added":[{"after":61,"count":1}]`,
       `"pages_before":999981`,
     ] {
-      body = `{"chapters":[{"number":3,"marked":{"first":41,"last":60},CHANGE}]}`
-      expect team.eve.client.put(path, body.replace("CHANGE", change)).status() == 400
+      body = `{"chapters":[{"number":3,"marked":{"first":41,"last":60},FIELD}]}`
+      expect team.eve.client.put(path, body.replace("FIELD", field)).status() == 400
     }
 
     missing = team.lay_out(layout(["9 1-5"]))
