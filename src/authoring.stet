@@ -1,16 +1,14 @@
-// The routes for a chapter's author.
+// The routes that send and read a chapter's terms.
 import json { Json }
 import server/db { Tx }
 import server/http
 import server/verbs { Verbs }
 import ./access { Account, Author, Reader }
 import ./books { ChapterNumber }
-import ./index { Index }
+import ./edits
 import ./quotas
-import ./report { Outcome }
 import ./stored
 import ./terms { Mark, NewMark, Term }
-import ./edits
 
 const max_chapter_terms = 2_000
 
@@ -21,7 +19,6 @@ pub fn add_routes(edit router: http.Router<Account>) {
   })
 
   router.query("GET /books/:book/chapters/:number/terms", list_terms)
-  router.query("GET /books/:book/report", show_report)
 }
 
 type NewMarks = List<NewMark> where it.size <= max_chapter_terms, "can't have more than 2000 terms"
@@ -59,22 +56,4 @@ fn list_terms(reader: Reader, edit tx: Tx, number: ChapterNumber) -> ChapterTerm
   reader.check_own_chapter(edit tx, number)
   terms = stored.load_terms(edit tx, reader.terms().where("chapter = {number}"))
   ChapterTerms { terms: terms.map(term => term.mark) }
-}
-
-data Report is Json { terms: List<Outcome> }
-
-fn show_report(reader: Reader, edit tx: Tx) -> Report {
-  claim if succeeds {
-    last stored.load_laid_out returned laid_out
-      and last own_chapters returned chapters
-      and report.is_report_of(result.terms, laid_out, chapters)
-  }
-
-  chapters = own_chapters(edit tx, reader)
-  terms = stored.load_laid_out(edit tx, reader)
-  Report { terms: report.outcomes_of(terms, chapters, Index(terms)) }
-}
-
-fn own_chapters(edit tx: Tx, reader: Reader) -> Set<Int> {
-  Set.of(tx.all<Int>("select number from {reader.own_chapters()}"))
 }

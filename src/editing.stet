@@ -1,4 +1,4 @@
-// The routes that show a book's index, and that edit it.
+// The routes that make, list and undo a book's edits.
 import error
 import json { Json }
 import server/db { Tx }
@@ -7,40 +7,14 @@ import server/verbs { Verbs }
 import ./access { Account, Editor, Reader }
 import ./books
 import ./edits { Edit, Refusal, fits, expected_after }
-import ./index { Entry, Index }
-import ./levels { Levels }
 import ./quotas
 import ./stored { SavedEdit }
 import ./terms { Term }
 
 pub fn add_routes(edit router: http.Router<Account>) {
-  router.query("GET /books/:book/index", show_index)
   router.change("POST /books/:book/edits", add_edit)
   router.query("GET /books/:book/edits", list_edits)
   router.change("DELETE /books/:book/edits/:id", undo_edit)
-}
-
-data Depth { levels: Levels? }
-Depth is http.Query { null_is_none = false }  // so that `?levels=` gets 400
-
-data Listing is Json { entries: List<Entry> }
-
-fn show_index(reader: Reader, edit tx: Tx, wanted: Depth) -> Listing {
-  claim if succeeds and wanted.levels is none {
-    last stored.load_laid_out returned terms and index.is_index_of(result.entries, terms)
-  }
-
-  claim if succeeds and wanted.levels is some(count) {
-    last stored.load_laid_out returned terms and levels.is_listing_of(result.entries, terms, count)
-  }
-
-  loaded = stored.load_laid_out(edit tx, reader)
-  Listing {
-    entries: match wanted.levels {
-      some(count) => levels.entries(loaded, count)
-      none => Index(loaded).entries()
-    },
-  }
 }
 
 data Added is Json { id: Int }

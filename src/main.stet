@@ -14,6 +14,7 @@ import ./authoring
 import ./books
 import ./database
 import ./editing
+import ./reading
 import ./stored
 import ./typesetting
 
@@ -54,6 +55,7 @@ fn add_routes(edit router: http.Router<Account>) {
     group => {
       authoring.add_routes(edit group)
       editing.add_routes(edit group)
+      reading.add_routes(edit group)
       typesetting.add_routes(edit group)
     },
   )
