@@ -7,6 +7,7 @@ import ./access { Account, Author, Reader }
 import ./books { ChapterNumber }
 import ./edits
 import ./quotas
+import ./refusals
 import ./stored
 import ./terms { Mark, NewMark, Term }
 
@@ -38,7 +39,7 @@ fn set_terms(author: Author, edit tx: Tx, sent: NewTerms) {
   }
 
   made = stored.load_prepared_edits(edit tx, author.reader)
-  books.check_not_dropped(made, author.chapter)
+  refusals.check_not_dropped(made, author.chapter)
 
   written = List.filled_by(sent.terms.size, at => Term(author.chapter, at, sent.terms[at]))
   terms = quotas.apply_within_depth(made, written)

@@ -9,7 +9,6 @@ import server/row
 import server/row_ids { Id }
 import server/verbs { Verbs }
 import ./access { Account, Books, Editor, Reader, Staffer }
-import ./edits { PreparedEdit }
 import ./pages { Range }
 import ./stored
 
@@ -72,18 +71,5 @@ fn list_chapters(reader: Reader, edit tx: Tx) -> Contents {
 fn check_account(edit tx: Tx, field: Str, id: Int) {
   if not access.has_account(edit tx, id) {
     fail error.with_field(error.bad_request("there's no such account"), field)
-  }
-}
-
-pub fn check_has_chapters(edit tx: Tx, editor: Editor, numbers: [Int]) {
-  found = Set.of(tx.all<Int>("select number from {editor.chapters()}"))
-  if not numbers.all(number => found.has(number)) {
-    fail error.conflict("the book has no such chapter", code: "no_such_chapter")
-  }
-}
-
-pub fn check_not_dropped(made: [PreparedEdit], chapter: Int) {
-  if made.has(:drop_chapter(chapter)) {
-    fail error.conflict("chapter {chapter} has been dropped", code: "chapter_dropped")
   }
 }

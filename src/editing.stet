@@ -1,13 +1,12 @@
 // The routes that make, list and undo a book's edits.
-import error
 import json { Json }
 import server/db { Tx }
 import server/http { Created }
 import server/verbs { Verbs }
 import ./access { Account, Editor, Reader }
-import ./books
-import ./edits { Edit, Refusal, fits, expected_after }
+import ./edits { Edit, expected_after, fits }
 import ./quotas
+import ./refusals
 import ./stored { SavedEdit }
 import ./terms { Term }
 
@@ -40,32 +39,23 @@ fn add_edit(editor: Editor, edit tx: Tx, sent: Edit) -> Created<Added> {
       }
   }
 
-  if sent.has_blank_name() { fail error.bad_request("an edit can't have a blank name") }
-
+  refusals.check_names(sent)
   earlier = stored.load_prepared_edits(edit tx, editor.reader)
   quotas.check_edit_count(earlier.size + 1)
   if sent is :drop_chapter(dropped) {
-    books.check_has_chapters(edit tx, editor, [dropped.chapter])
-    books.check_not_dropped(earlier, dropped.chapter)
+    refusals.check_has_chapters(edit tx, editor, [dropped.chapter])
+    refusals.check_not_dropped(earlier, dropped.chapter)
   }
 
   before = stored.load_terms(edit tx, editor.reader.terms())
   layout = stored.load_layout(edit tx, editor.reader)
   prepared = sent.prepare(earlier.size + 1)
-  if prepared.refusal(before, layout) is some(refusal) { fail error_for(refusal) }
+  refusals.check_headings(prepared, before, layout)
 
   after = quotas.apply_within_depth([prepared], before)
   quotas.check_terms(before, after, layout)
   stored.save_placements(edit tx, editor, before, after)
   Created(Added { id: stored.add_edit(edit tx, editor, sent) })
-}
-
-fn error_for(refusal: Refusal) -> error.Error {
-  match refusal {
-    :no_such_heading => error.conflict("no term names that heading", code: "no_such_heading")
-    :beneath_itself => error.conflict("a heading can't go beneath itself", code: "beneath_itself")
-    :already_there => error.conflict("the heading is already there", code: "already_there")
-  }
 }
 
 data History is Json { edits: List<SavedEdit> }

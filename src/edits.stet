@@ -1,8 +1,7 @@
 // What the editor does to the index, and what that does to each term.
 import json { Json }
 import ./headings { Heading, Path, max_levels }
-import ./layouts { Layout }
-import ./names { Name, has_blank_name }
+import ./names { Name }
 import ./spellings { Naming }
 import ./terms { Term }
 
@@ -24,15 +23,6 @@ pub type Parent = List<Name> where it.size < max_levels, "can't have more than 4
 
 pub data Remove { heading: Path }
 pub data DropChapter { chapter: Int }
-
-pub fn Edit.has_blank_name(self) -> Bool {
-  match self {
-    :merge(merge) => has_blank_name(merge.heading) or has_blank_name(merge.into)
-    :move(move) => has_blank_name(move.heading) or has_blank_name(move.under)
-    :remove(remove) => has_blank_name(remove.heading)
-    :drop_chapter(_) => false
-  }
-}
 
 // An edit that's ready to be applied: its headings have their keys, and its names their rank.
 pub type PreparedEdit =
@@ -63,28 +53,6 @@ pub fn prepare_all(edits: [Edit]) -> List<PreparedEdit> {
   claim every at in 0..edits.size { result[at] == edits[at].prepare(at + 1) }
 
   List.filled_by(edits.size, at => edits[at].prepare(at + 1))
-}
-
-pub type Refusal = no_such_heading | beneath_itself | already_there
-
-// Returns why the editor can't make this edit to a book that has these terms, if they can't.
-pub fn PreparedEdit.refusal(self, terms: [Term], layout: Layout) -> Refusal? {
-  match self {
-    :merge(from, to, _) | :move(from, to, _) => {
-      if not terms.any(term => term.is_live() and term.mentions(from)) { return :no_such_heading }
-      if not to.is_within(from) { return none }
-      if to.key != from.key { return :beneath_itself }
-
-      respells =
-        self is :merge(_, _, _) and spellings.is_new_spelling(to.last_name(), from, terms, layout)
-      if respells { none } else { :already_there }
-    }
-    :remove(heading) => {
-      has_terms = terms.any(term => term.is_live() and term.heading.is_within(heading))
-      if has_terms { none } else { :no_such_heading }
-    }
-    :drop_chapter(_) => none
-  }
 }
 
 // This term, or what it refers to, would have too many levels.

@@ -4,10 +4,6 @@ import ./model { Action, Actions, Design, Draft }
 import ./notation { drop_chapter, merge, move, remove }
 import ./samples { generated_terms, listing, outcomes }
 
-fn refusal(lines: [Text], wanted: Edit) -> Refusal? {
-  wanted.prepare(1).refusal(notation.chapters([lines]), notation.layout([]))
-}
-
 test "a merge joins pages, combines matching subheadings and keeps what's main" {
   book: [List<Text>] = [
     ["car 3-5*", "car/Engine 7", "car/tire 9", "cart 1"],
@@ -27,7 +23,6 @@ test "references between two merged headings are gone" {
 }
 
 test "a merge can mend a reference whose target is misspelled" {
-  expect refusal(["van see crr", "car 1"], merge("crr", "car")) is none
   expect listing([["van see crr", "car 1"]], [merge("crr", "car")]) == ["car 1", "van see car"]
 }
 
@@ -43,12 +38,7 @@ test "a move takes along subheadings and references, and can go back to the top"
     == ["aging see LRU", "LRU 3-4 3*", "LRU/cost 5"]
 }
 
-test "a heading can't go where it is, beneath itself or too deep" {
-  expect refusal(["a/b 1"], merge("b", "a")) == :no_such_heading
-  expect refusal(["a/b 1"], each(merge("a", "a/b"), move("a", "A"), move("a", "a/b")))
-    == :beneath_itself
-  expect refusal(["a/b 1"], each(merge("a", "a"), move("a/b", "A"), move("a", "")))
-    == :already_there
+test "a heading or a target can't go too deep" {
   expect listing([["z 1", "a/b/c/d/e 1"]], [move("a", "z")]) fails TooDeep {
     chapter: 1,
     position: 1,
@@ -101,7 +91,6 @@ test "a term under a name that was merged away follows that merge, though the na
 test "removing a heading removes what's beneath it, and the references to those" {
   book: [List<Text>] = [["a 1", "a/b 2", "a/b/c 3", "x see a/b/c", "y see a"]]
   expect listing(book, [remove("A/b")]) == ["a 1", "y see a"]
-  expect refusal(["x see a"], remove("a")) == :no_such_heading
 }
 
 test "a dropped term never makes a move too deep" {
@@ -151,22 +140,6 @@ test "the index and the reports agree with a plain model, with no layout and und
       expect notation.lines(levels.entries(terms, depth)) == book.index_to(depth)
     }
   }
-}
-
-test "an edit is refused just when a plain model refuses it" (
-  draft: Draft,
-  actions: Actions,
-  next: Action,
-  design: Design,
-) {
-  book = model.Book { drafts: [draft, []], actions, design }
-
-  // It's the route that refuses a second drop.
-  if book.is_too_deep() or next is :drop(_) { return }
-  refused = next.as_edit()
-    .prepare(actions.size + 1)
-    .refusal(generated_terms([draft], actions), design.as_layout())
-  expect refused.map(reason => copy reason.name) == book.refusal(next)
 }
 
 test "a reader can get from every entry to some page" (one: Draft, two: Draft, actions: Actions) {

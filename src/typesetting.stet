@@ -4,9 +4,9 @@ import server/db { Tx }
 import server/http
 import server/verbs { Verbs }
 import ./access { Account, Editor, Reader }
-import ./books
 import ./layouts { Layout }
 import ./quotas
+import ./refusals
 import ./stored
 
 pub fn add_routes(edit router: http.Router<Account>) {
@@ -25,7 +25,7 @@ fn set_layout(editor: Editor, edit tx: Tx, sent: Layout) {
 
   if sent.flaw() is some(flaw) { fail error.bad_request("{flaw.message}") }
 
-  books.check_has_chapters(edit tx, editor, sent.chapters.map(plan => plan.number))
+  refusals.check_has_chapters(edit tx, editor, sent.chapters.map(plan => plan.number))
   terms = stored.load_terms(edit tx, editor.reader.terms())
   quotas.check_layout(stored.load_layout(edit tx, editor.reader), sent, terms)
   stored.replace_layout(edit tx, editor, sent)
