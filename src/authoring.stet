@@ -6,12 +6,11 @@ import server/verbs { Verbs }
 import ./access { Account, Author, Reader }
 import ./books { ChapterNumber }
 import ./edits
+import ./limits { max_chapter_terms }
 import ./quotas
 import ./refusals
 import ./stored
 import ./terms { Mark, NewMark, Term }
-
-const max_chapter_terms = 2_000
 
 pub fn add_routes(edit router: http.Router<Account>) {
   // The largest chapter is 4 MB, or three times that if its JSON escapes every accent.
@@ -22,7 +21,9 @@ pub fn add_routes(edit router: http.Router<Account>) {
   router.query("GET /books/:book/chapters/:number/terms", list_terms)
 }
 
-type NewMarks = List<NewMark> where it.size <= max_chapter_terms, "can't have more than 2000 terms"
+pub type NewMarks = List<NewMark>
+  where it.size <= max_chapter_terms, "can't have more than 2000 terms"
+
 data NewTerms is Json { terms: NewMarks }
 
 // Replaces all of the chapter's terms.

@@ -9,6 +9,7 @@ import server/row
 import server/row_ids { Id }
 import server/verbs { Verbs }
 import ./access { Account, Books, Editor, Reader, Staffer }
+import ./limits { last_chapter }
 import ./pages { Range }
 import ./stored
 
@@ -37,7 +38,7 @@ fn list_books(user: SignedIn<Account>, paging: owned.Wanted<100>) -> Page<Book> 
 }
 
 // A preface can be chapter 0.
-pub type ChapterNumber = Int where 0 <= it <= 999
+pub type ChapterNumber = Int where 0 <= it <= last_chapter
 
 data NewChapter is Json { title: Title, author_id: Int }
 data ChapterRow is Row { number: Int, title: Text, author_id: Int }

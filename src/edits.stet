@@ -1,6 +1,7 @@
 // What the editor does to the index, and what that does to each term.
 import json { Json }
-import ./headings { Heading, Path, max_levels }
+import ./headings { Heading, Path }
+import ./limits { max_levels }
 import ./names { Name }
 import ./spellings { Naming }
 import ./terms { Term }

@@ -1,8 +1,7 @@
 // A heading, and how an edit puts it somewhere else.
+import ./limits { max_levels }
 import ./names { Name, key_of, name_key, single_spaced }
 import ./spellings { Naming, Rank, authors_rank }
-
-pub const max_levels = 5
 
 // A heading as a caller writes it, from the top level down, as in ["cache", "eviction"].
 pub type Path = List<Name> where 1 <= it.size <= max_levels, "must have 1 to 5 levels"

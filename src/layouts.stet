@@ -1,11 +1,10 @@
 // How the editor says that a book's pages run, and where that puts each chapter and term.
 import json { Json }
-import ./pages { Page, Range, last_page }
+import ./limits { last_page, max_cuts_and_additions }
+import ./pages { Page, Range }
 import ./terms { Term }
 
 part proofs/layouts
-
-const max_cuts_and_additions = 2_000
 
 // A layout as it's sent and stored.
 pub data Layout { start_on_odd: Bool = false, chapters: List<Plan> }
@@ -32,11 +31,7 @@ pub data Addition { after: Page, count: Int where 1 <= it <= last_page }
 fn are_distinct(numbers: [Int]) -> Bool { Set.of(numbers).size == numbers.size }
 
 // What can be wrong with a layout whose chapters are each sound.
-pub table Flaw                | message: Literal {
-  repeated_chapter            | "a layout can't name a chapter twice"
-  too_many_cuts_and_additions | "a layout can't have more than 2000 cuts and additions"
-  too_long                    | "a layout can't pass page 1000000"
-}
+pub type Flaw = repeated_chapter | too_many_cuts_and_additions | too_long
 
 pub fn Layout.flaw(self) -> Flaw? {
   // The limit is written out, so that a slip in `last_page` can't change the claim too.

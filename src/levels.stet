@@ -1,8 +1,9 @@
 // The index with fewer levels. What the full index lists is put into terms with shorter headings,
 // and those make an index as any others do. So ranges are joined again, and a reference is repaired
 // if it would now point to itself, or to a heading that only refers onward.
-import ./headings { Heading, Key, max_levels, spells }
+import ./headings { Heading, Key, spells }
 import ./index { Entry, Index, is_given, is_index_of, names_heading }
+import ./limits { max_levels }
 import ./pages
 import ./references
 import ./support {

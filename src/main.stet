@@ -49,7 +49,7 @@ fn add_routes(edit router: http.Router<Account>) {
   accounts.add_routes(edit router)
   books.add_routes(edit router)
 
-  // These work on a whole book at once, and the limits are for the largest that quotas.stet allows.
+  // These work on a whole book at once, and the limits are for the largest that limits.stet allows.
   router.with(
     http.Options { cpu: book_time_limit, time_limit: book_time_limit, memory: 2 << 30 },
     group => {

@@ -1,8 +1,10 @@
 // The name at one level of a heading: what it may be, and when two are the same.
 import unicode
+import ./limits { max_name_bytes }
 
 pub type Name = Text
-  where it.size <= 200 and is_readable(it), "must have 1 to 200 bytes, and no control characters"
+  where it.size <= max_name_bytes and is_readable(it),
+    "must have 1 to 200 bytes, and no control characters"
 
 fn is_readable(name: Str) -> Bool {
   not unicode.trim(name).is_empty()

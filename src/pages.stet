@@ -1,7 +1,6 @@
 // Page ranges, and how they're joined.
 import json { Json }
-
-pub const last_page = 1_000_000
+import ./limits { last_page }
 
 pub type Page = Int where 1 <= it <= last_page
 

@@ -1,14 +1,10 @@
-// How large a book may grow. Every write checks the book that it would leave.
+// Holds a whole book to the limits in limits.stet. Every write checks the book that it would leave.
 import error
 import ./edits { PreparedEdit, TooDeep }
-import ./headings { max_levels }
 import ./layouts { Layout, Pagination }
+import ./limits { max_book_edits, max_book_terms, max_levels, max_references }
 import ./references
 import ./terms { Term }
-
-const max_book_terms = 20_000
-const max_book_edits = 2_000
-const max_references = 50_000
 
 pub fn check_edit_count(count: Int) {
   if count > max_book_edits {
