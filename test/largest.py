@@ -5,62 +5,20 @@ It has 20,000 terms, each with five levels of the longest names, and half of the
 EDITS is how many edits it gets, nearly all of which move every term. It then gets a layout of
 1,000 chapters and 2,000 cuts, and goes through the routes again.
 """
-import json
 import os
-import subprocess
-import time
-import urllib.error
-import urllib.request
+import sys
 
-ADMIN = "the admin's token for this script"
+sys.dont_write_bytecode = True
+from harness import ALL_PAGES, TERMS, add_chapters, call, heading, name, new_book, timed, with_server
+
 EDITS = int(os.environ.get("EDITS", "20"))
-CHAPTERS, TERMS = 10, 2000
-
-
-def call(token, method, path, body=None, status=None):
-    request = urllib.request.Request(
-        os.environ["URL"] + path,
-        method=method,
-        data=None if body is None else json.dumps(body, ensure_ascii=False).encode(),
-        headers={"authorization": "Bearer " + token, "content-type": "application/json"},
-    )
-    try:
-        reply = urllib.request.urlopen(request, timeout=120)
-    except urllib.error.HTTPError as refusal:
-        reply = refusal
-    text = reply.read()
-    assert reply.status == status if status else reply.status < 300, (path, reply.status, text[:300])
-    return json.loads(text) if text else None
-
-
-def timed(label, *args):
-    began = time.monotonic()
-    reply = call(*args)
-    print(f"{label}: {time.monotonic() - began:.2f} s", flush=True)
-    return reply
-
-
-def wait_until_up():
-    for _ in range(600):
-        try:
-            return urllib.request.urlopen(os.environ["URL"] + "/healthz")
-        except OSError:
-            time.sleep(0.1)
-    raise SystemExit("the server didn't start")
-
-
-def name(label):
-    return f"É{label}".rjust(199, "x")
-
-
-def heading(number):
-    return [name("root")] + [name(f"{number} {level}") for level in range(4)]
+CHAPTERS = 10
 
 
 def term(number):
     if number % 2:
         return {"heading": heading(number), "see": heading(number - 1)}
-    return {"heading": heading(number), "pages": {"first": 1, "last": 1_000_000}, "is_main": True}
+    return {"heading": heading(number), "pages": ALL_PAGES, "is_main": True}
 
 
 def chapter_terms(chapter):
@@ -76,8 +34,7 @@ def largest_layout():
 
 
 def check_layout(eve, account, book, top):
-    for chapter in range(CHAPTERS + 1, 1000):
-        call(eve, "PUT", f"{book}/chapters/{chapter}", {"title": "One", "author_id": account})
+    add_chapters(eve, account, book, range(CHAPTERS + 1, 1000))
 
     # This term has no pages left, so each write has to count the references twice.
     sent = chapter_terms(0)
@@ -102,11 +59,8 @@ def check_layout(eve, account, book, top):
 
 
 def check():
-    account = call(ADMIN, "POST", "/accounts", {"name": "eve", "role": "member"})["id"]
-    eve = call(ADMIN, "POST", f"/accounts/{account}/token", {})["token"]
-    book = "/books/%d" % call(ADMIN, "POST", "/books", {"title": "Big", "editor_id": account})["id"]
-    for chapter in range(CHAPTERS + 1):
-        call(eve, "PUT", f"{book}/chapters/{chapter}", {"title": "One", "author_id": account})
+    eve, account, book = new_book()
+    add_chapters(eve, account, book, range(CHAPTERS + 1))
 
     # The last two edits that the book has room for are made below.
     call(eve, "PUT", f"{book}/chapters/0/terms", {"terms": [term(n) for n in range(2)]})
@@ -137,15 +91,4 @@ def check():
     check_layout(eve, account, book, old)
 
 
-def with_server(scene):
-    server = subprocess.Popen([os.environ["PROGRAM"]], env={**os.environ, "ADMIN_TOKEN": ADMIN})
-    try:
-        wait_until_up()
-        scene()
-    finally:
-        server.terminate()
-        server.wait()
-
-
-if __name__ == "__main__":
-    with_server(check)
+with_server(check)

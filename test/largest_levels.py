@@ -3,20 +3,16 @@
 import sys
 
 sys.dont_write_bytecode = True
-from largest import ADMIN, TERMS, call, heading, timed, with_server
-
-PAGES = {"first": 1, "last": 1_000_000}
+from harness import ALL_PAGES, TERMS, add_chapters, call, heading, new_book, timed, with_server
 
 
-def new_book(terms):
-    """Returns the editor's token, and the path of the book's index."""
-    account = call(ADMIN, "POST", "/accounts", {"name": "eve", "role": "member"})["id"]
-    eve = call(ADMIN, "POST", f"/accounts/{account}/token", {})["token"]
-    book = "/books/%d" % call(ADMIN, "POST", "/books", {"title": "Big", "editor_id": account})["id"]
-    for number, start in enumerate(range(0, len(terms), TERMS)):
-        chapter = f"{book}/chapters/{number}"
-        call(eve, "PUT", chapter, {"title": "One", "author_id": account})
-        call(eve, "PUT", f"{chapter}/terms", {"terms": terms[start : start + TERMS]})
+def index_of(terms):
+    """Sends the terms to a new book. Returns the editor's token, and the path of its index."""
+    eve, account, book = new_book()
+    chapters = [terms[start : start + TERMS] for start in range(0, len(terms), TERMS)]
+    add_chapters(eve, account, book, range(len(chapters)))
+    for number, sent in enumerate(chapters):
+        call(eve, "PUT", f"{book}/chapters/{number}/terms", {"terms": sent})
     return eve, f"{book}/index"
 
 
@@ -26,8 +22,8 @@ def count_references(entries):
 
 def check_most_terms():
     """It has 20,000 terms and 49,988 references, with five levels of the longest names."""
-    eve, index = new_book(
-        [{"heading": heading(n), "pages": PAGES, "is_main": True} for n in range(7_500)]
+    eve, index = index_of(
+        [{"heading": heading(n), "pages": ALL_PAGES, "is_main": True} for n in range(7_500)]
         + [{"heading": heading("hub"), "see": heading(n)} for n in range(4)]
         + [{"heading": heading(n), "see": heading("hub")} for n in range(7_500, 19_996)]
     )
@@ -35,14 +31,15 @@ def check_most_terms():
         entries = timed(f"{levels} levels", eve, "GET", f"{index}?levels={levels}")["entries"]
         assert len(entries) == 1 + (levels - 1) * 19_997 and count_references(entries) == 49_988
 
-    root = {"heading": heading(0)[:1], "pages": [PAGES], "main_pages": [PAGES], "see": [], "see_also": []}
+    pages = [ALL_PAGES]
+    root = {"heading": heading(0)[:1], "pages": pages, "main_pages": pages, "see": [], "see_also": []}
     assert timed("1 level", eve, "GET", f"{index}?levels=1")["entries"] == [root]
 
 
 def check_redirects():
     """At one level "hub" has only references, so each one to it is redirected to all of those."""
-    eve, index = new_book(
-        [{"heading": [f"t{n}"], "pages": PAGES} for n in range(1_000)]
+    eve, index = index_of(
+        [{"heading": [f"t{n}"], "pages": ALL_PAGES} for n in range(1_000)]
         + [{"heading": ["hub", f"x{n}"], "see": [f"t{n}"]} for n in range(1_000)]
         + [{"heading": [f"s{n}"], "see": ["hub"]} for n in range(999)]
     )
