@@ -2,7 +2,7 @@
 // read, and quotas.stet checks those on a whole book.
 //
 // A `where` can't put a constant in its message, so limits.tests holds each such message to its
-// limit. Claims write these numbers out on purpose, so that a slip here can't change them too.
+// limit. A claim that writes a number out does so on purpose, so that a slip here can't change it.
 
 // ## A request
 
