@@ -80,9 +80,7 @@ pub fn apply(edits: [PreparedEdit], terms: [Term], before_undo: [PreparedEdit] =
   }
 
   var placed = List<Term>()
-  for at, term in terms {
-    invariant placed.size == at
-
+  for term in terms {
     placement = apply_to_term(edits, term)
     if not placement.has_fit and apply_to_term(before_undo, term).has_fit {
       fail TooDeep { chapter: term.chapter, position: term.position }

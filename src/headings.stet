@@ -84,11 +84,7 @@ fn splice<T: Copy + Equal>(edit items: List<T>, start: Size, end: Size, replacem
   claim items == (old items)[..start] + replacement + (old items)[end..]
 
   items.remove_range(start, end)
-  for at, item in replacement {
-    invariant items == (old items)[..start] + replacement[..at] + (old items)[end..]
-
-    items.insert(start + at, item)
-  }
+  for at, item in replacement { items.insert(start + at, item) }
 }
 
 fn shared_levels(one: [Text], other: [Text]) -> Size {

@@ -241,12 +241,6 @@ pub proof fn dropping_keeps_other_entries(terms: [Term], chapter: Int, key: Key)
       if terms[i].chapter == chapter { not placed[i].is_live() } else { placed[i] == terms[i] }
     }
 
-    prove every term in placed {
-      if term.is_live() {
-        any other in others { other == term }
-      }
-    }
-
     support.support_grows(others, placed, key)
   }
 }
